@@ -1,0 +1,215 @@
+// Splits a file into tokens, and lets a parser step through them.
+import codec
+import scan
+import ./problems { Place, Problem }
+
+pub type Kind = word | symbol | number(u64) | string(List<u8>) | hex(List<u8>) | line_end | file_end
+
+pub data Token { kind: Kind, spelling: Str, offset: Size, line: Int }
+
+pub type Tokens { file: Str, source: Str, all: List<Token>, at: Size = 0 }
+
+const blanks = ascii_set(" \t\r")
+const hex_separators = ascii_set(" \t\r,")
+const word_bytes = ascii_set_where(c => c is 'a'..='z' | 'A'..='Z' | '0'..='9' | '_')
+const symbols = `.. << >> { } ( ) , : . = + - * / % & | ^ ~`
+
+pub fn Tokens.new(file: Str, source: Str) -> Tokens {
+  var input = scan.new(source), all = List<Token>(), place = Place { file, line: 1 }
+  _ = input.eat("\u{FEFF}")
+  loop {
+    input.skip_while(blanks)
+    skip_comment(edit input)
+    offset = input.offset()
+    kind = scan_token(edit input, place)
+    spelling = input.text_since(offset)
+    all.push(Token { kind, spelling, offset, line: place.line })
+    if spelling.is_empty() { return Tokens { file, source, all } }
+    place.line += spelling.count("\n")
+  }
+}
+
+fn skip_comment(edit input: scan.Scanner) {
+  if input.eat("#") { _ = input.eat_until('\n') }
+}
+
+fn scan_token(edit input: scan.Scanner, place: Place) -> Kind {
+  first = input.peek() else return :file_end
+  if input.eat("\n") { return :line_end }
+  if input.eat("\"") { return :string(scan_string(edit input, place)) }
+  if input.eat("[") { return :hex(scan_hex(edit input, place)) }
+  if first.is_digit() { return :number(scan_number(edit input, place)) }
+  if not input.eat_while(word_bytes).is_empty() { return :word }
+  for symbol in symbols.words() {
+    if input.eat(symbol) { return :symbol }
+  }
+
+  fail place.problem("unexpected character '{first}' (U+{Int(first).hex(4).upper_ascii()})")
+}
+
+fn scan_number(edit input: scan.Scanner, place: Place) -> u64 {
+  word = input.eat_while(word_bytes)
+  (digits, radix) = match word.bytes {
+    ['0', 'x' | 'X', ..] => (word[2..], 16)
+    ['0', 'b', ..] => (word[2..], 2)
+    else => (word, 10)
+  }
+
+  parse_u64(digits, radix)
+    else fail place.problem("{word} isn't a number of at most 64 bits, such as 126, 0x7E or 0b1010")
+}
+
+// The prelude's parse_digits stops at 63 bits.
+fn parse_u64(digits: [u8], radix: Int) -> u64? {
+  if digits.is_empty() { return none }
+
+  var number: u64 = 0
+  for digit in digits {
+    number = try u64.of(i128(number) * radix + try digit.to_digit(radix))
+  }
+
+  number
+}
+
+fn scan_string(edit input: scan.Scanner, place: Place) -> List<u8> {
+  var bytes = List<u8>()
+  loop {
+    bytes.extend(input.eat_chars_while(c => c is not '"' | '\\' | '\n'))
+    if input.eat("\"") { return bytes }
+    if not input.eat("\\") { fail place.problem("this text has no closing quote") }
+    bytes.push(
+      scan_backslashed(edit input) else fail place.problem(
+        `a backslash has to begin \r, \n, \t, \", \\ or a byte such as \x1B`
+      )
+    )
+  }
+}
+
+fn scan_backslashed(edit input: scan.Scanner) -> u8? {
+  if input.eat("r") { return '\r' }
+  if input.eat("n") { return '\n' }
+  if input.eat("t") { return '\t' }
+  if input.eat("\"") { return '"' }
+  if input.eat("\\") { return '\\' }
+  if not input.eat("x") { return none }
+
+  digits = input.rest.first_bytes(2)
+  _ = input.eat(digits)
+  (try codec.from_hex(digits)).first()
+}
+
+// Takes bytes as manuals print them: in pairs or runs of digits, with or without 0x and commas.
+fn scan_hex(edit input: scan.Scanner, start: Place) -> List<u8> {
+  var bytes = List<u8>(), line = start.line
+  loop {
+    row = input.eat_chars_while(c => c is not ']' | '#' | '\n')
+    for group in row.split_in(hex_separators) {
+      digits = if group.bytes is ['0', 'x' | 'X', _, ..] { group[2..] } else { group }
+      bytes.append(
+        codec.from_hex(digits) else fail Place { ..start, line }.problem(
+          "expected pairs of hex digits or ], but found {group}"
+        )
+      )
+    }
+
+    skip_comment(edit input)
+    if input.eat("]") { return bytes }
+    if not input.eat("\n") { fail start.problem("these bytes have no closing ]") }
+    line += 1
+  }
+}
+
+pub fn Tokens.peek(self) -> read Token { @all[@at] }
+
+pub fn Tokens.place(self) -> Place { Place { file: @file, line: @peek().line } }
+
+pub fn Tokens.advance(edit self) {
+  require @peek().kind is not :file_end
+
+  @at += 1
+}
+
+// Consumes a keyword or a symbol, if it comes next.
+pub fn Tokens.eat(edit self, spelling: Str) -> Bool {
+  if @peek().spelling != spelling { return false }
+  @advance()
+  true
+}
+
+pub fn Tokens.skip(edit self, spelling: Str) {
+  if not @eat(spelling) { fail @expected("'{spelling}'") }
+}
+
+pub fn Tokens.word(edit self, what: Str) -> Text {
+  if @peek().kind is not :word { fail @expected(what) }
+  word: Text = @peek().spelling
+  @advance()
+  word
+}
+
+pub fn Tokens.number(edit self) -> u64 {
+  :number(number) = @peek().kind else fail @expected("a number")
+  @advance()
+  number
+}
+
+pub fn Tokens.hex(edit self) -> List<u8> {
+  :hex(bytes) = copy @peek().kind else fail @expected("bytes in brackets, such as [7E 01]")
+  @advance()
+  bytes
+}
+
+// Consumes words in quotes that are meant for the manual's reader, if they come next.
+pub fn Tokens.prose(edit self) -> Text? {
+  :string(bytes) = @peek().kind else return none
+  prose: Text = bytes.utf8() else fail @place().problem("this text isn't UTF-8")
+  if prose.chars.any(c => c.is_unsafe_to_print()) {
+    fail @place().problem("a title or an explanation can't hold a control character")
+  }
+
+  @advance()
+  prose
+}
+
+pub fn Tokens.skip_line_ends(edit self) {
+  while @eat("\n") {}
+}
+
+// Consumes a comma, after which a list may go on in the next line.
+pub fn Tokens.eat_comma(edit self) -> Bool {
+  if not @eat(",") { return false }
+  @skip_line_ends()
+  true
+}
+
+// Reads braces that hold an item on each line, or items with commas between them.
+pub fn Tokens.block(edit self, read_item: fn(edit Tokens) fails Problem) {
+  @skip("\{")
+  @skip_line_ends()
+  while not @eat("}") {
+    if @peek().kind is :file_end { fail @expected("'}'") }
+    read_item(edit self)
+    if not @eat(",") and not @eat("\n") and @peek().spelling != "}" {
+      fail @expected("the end of the line or '}'")
+    }
+
+    @skip_line_ends()
+  }
+}
+
+// Returns the source from an earlier token's offset to the end of the last token consumed.
+pub fn Tokens.source_since(self, offset: Size) -> Str {
+  last = @all[@at - 1]
+  @source[offset..last.offset + last.spelling.size]
+}
+
+pub fn Tokens.expected(self, what: Str) -> Problem {
+  found = match @peek().kind {
+    :line_end => "the end of the line"
+    :file_end => "the end of the file"
+    :hex(_) => "bytes in brackets"
+    :word | :symbol | :number(_) | :string(_) => "'{@peek().spelling}'"
+  }
+
+  @place().problem("expected {what}, but found {found}")
+}

@@ -1,0 +1,33 @@
+import ./values { quoted, spaced_hex }
+
+fn kinds(source: Str) -> List<Kind> { Tokens("a", source).all.map(token => token.kind) }
+
+fn refusal(source: Str) -> Text {
+  _ = kinds(source) catch problem { return "{problem}" }
+  "accepted"
+}
+
+test "each kind of token" {
+  expect kinds("\u{FEFF}a..b # why\r\n") == [:word, :symbol, :word, :line_end, :file_end]
+  expect kinds("010 0x10 0b10") == [:number(10), :number(16), :number(2), :file_end]
+  expect kinds("0xFFFFFFFFFFFFFFFF") == [:number(u64.max_value()), :file_end]
+}
+
+test "hex may be pasted in several styles" {
+  source = each("[7e 01 FF]", "[7E01ff]", "[0x7E, 0x01, 0XFF]", "[7E # a ] here\r\n 01 FF\n]")
+  expect kinds(source) == [:hex([0x7E, 1, 0xFF]), :file_end]
+}
+
+test "printed values can be read back" (bytes: List<u8>) {
+  expect kinds("{quoted(bytes)} [{spaced_hex(bytes)}]") == [:string(bytes), :hex(bytes), :file_end]
+}
+
+test "a bad token is refused at its line" {
+  expect refusal("[01\n02]\n?") == "a:3: unexpected character '?' (U+003F)"
+  expect refusal("[01\n2]") == "a:2: expected pairs of hex digits or ], but found 2"
+  expect refusal("[0x]") == "a:1: expected pairs of hex digits or ], but found 0x"
+  expect refusal("[01\n") == "a:1: these bytes have no closing ]"
+  expect refusal("\"a\nb\"") == "a:1: this text has no closing quote"
+  expect refusal(each(`"\q"`, `"\x1"`, `"\x`)).starts_with("a:1: a backslash has to begin")
+  expect refusal(each("7E", "0x", "0x10000000000000000")).contains("isn't a number of at most")
+}
