@@ -1,0 +1,170 @@
+// Arithmetic on values. What an operand stands for is up to the caller.
+import ./problems { Problem }
+import ./tokens { Tokens }
+import ./values { Value }
+
+// Operators bind as they do in C.
+pub table Operator | symbol: Str | precedence: Int {
+  bit_or           | "|"         | 1
+  bit_xor          | "^"         | 2
+  bit_and          | "&"         | 3
+  shift_left       | "<<"        | 4
+  shift_right      | ">>"        | 4
+  add              | "+"         | 5
+  subtract         | "-"         | 5
+  multiply         | "*"         | 6
+  divide           | "/"         | 6
+  modulo           | "%"         | 6
+}
+
+pub type Term<Operand> = literal(Value) | operand(Operand) | apply(Operator)
+
+// The terms are in postfix order, so only parsing needs recursion.
+pub type Expression<Operand> { pub readonly terms: List<Term<Operand>>, pub readonly source: Text }
+
+// A calculation has no answer, or its answer doesn't suit its field.
+pub data BadValue { reason: Text }
+
+pub fn parse<Operand>(
+  edit input: Tokens,
+  parse_operand: fn(edit Tokens) -> Operand fails Problem,
+) -> Expression<Operand> {
+  start = input.peek().offset
+  var terms = List<Term<Operand>>()
+  parse_above(0, edit input, edit terms, parse_operand) catch TooDeep(_) {
+    fail input.place().problem("this calculation is nested too deeply")
+  }
+
+  Expression { terms, source: input.source_since(start) }
+}
+
+const prefix_precedence = 7
+
+// Parses up to the first operator that binds no tighter than `precedence`.
+fn parse_above<Operand>(
+  precedence: Int,
+  edit input: Tokens,
+  edit terms: List<Term<Operand>>,
+  parse_operand: fn(edit Tokens) -> Operand fails Problem,
+) {
+  max_depth 1000
+
+  if input.eat("(") {
+    parse_above(0, edit input, edit terms, parse_operand)
+    input.skip(")")
+  } else if eat_prefix(edit input) is some(minuend) {
+    terms.push(:literal(:number(minuend)))
+    parse_above(prefix_precedence, edit input, edit terms, parse_operand)
+    terms.push(:apply(:subtract))
+  } else if eat_literal(edit input) is some(value) {
+    terms.push(:literal(value))
+  } else {
+    terms.push(:operand(parse_operand(edit input)))
+  }
+
+  loop {
+    operator = Operator.all.first_where(it => it.symbol == input.peek().spelling) else return
+    if operator.precedence <= precedence { return }
+    input.advance()
+    parse_above(operator.precedence, edit input, edit terms, parse_operand)
+    terms.push(:apply(operator))
+  }
+}
+
+// Both prefixes are subtractions: -x is 0 - x, and ~x is -1 - x. Returns what x is taken from.
+fn eat_prefix(edit input: Tokens) -> Int? {
+  if input.eat("-") { 0 } else if input.eat("~") { -1 } else { none }
+}
+
+fn eat_literal(edit input: Tokens) -> Value? {
+  value: Value = match input.peek().kind {
+    :number(number) => :number(number)
+    :string(bytes) | :hex(bytes) => :bytes(bytes)
+    :word | :symbol | :line_end | :file_end => return none
+  }
+
+  input.advance()
+  value
+}
+
+pub fn Expression.operands<Operand: Copy>(self) -> List<Operand> {
+  @terms.filter_map(term => if term is :operand(operand) { some(operand) } else { none })
+}
+
+pub fn Expression.map<Operand, Other, E>(
+  self,
+  convert: fn(Operand) -> Other fails E,
+) -> Expression<Other> {
+  var terms = List<Term<Other>>()
+  for term in @terms {
+    terms.push(match term {
+      :literal(value) => :literal(value)
+      :operand(operand) => :operand(convert(operand))
+      :apply(operator) => :apply(operator)
+    })
+  }
+
+  Expression { terms, source: @source }
+}
+
+// Returns none if an operand's value is unknown.
+pub fn Expression.evaluate<Operand>(self, value_of: fn(Operand) -> Value?) -> Value? {
+  var stack = List<Value>()
+  for term in @terms {
+    match term {
+      :literal(value) => stack.push(value)
+      :operand(operand) => stack.push(try value_of(operand))
+      :apply(operator) => {
+        right = pop_value(edit stack)
+        left = pop_value(edit stack)
+        stack.push(operator.apply(left, right))
+      }
+    }
+  }
+
+  pop_value(edit stack)
+}
+
+fn pop_value(edit stack: List<Value>) -> Value {
+  stack.pop() else panic("the parser puts two values before each operator")
+}
+
+fn Operator.apply(self, take left: Value, take right: Value) -> Value {
+  match take (left, right) {
+    (:number(a), :number(b)) => :number(@calculate(a, b))
+    (:bytes(a), :bytes(b)) if self == :add => :bytes(a + b)
+    _ if self == :add => fail BadValue { reason: "+ can't join a number to bytes" }
+    else => fail BadValue { reason: "{@symbol} works on numbers, and not on bytes" }
+  }
+}
+
+fn Operator.calculate(self, a: i128, b: i128) -> i128 {
+  if @objection(a, b) is some(objection) {
+    fail BadValue { reason: "{a} {@symbol} {b} {objection}" }
+  }
+
+  answer: i128? = match self {
+    :bit_or => a | b
+    :bit_xor => a ^ b
+    :bit_and => a & b
+    :shift_left => a.checked_mul(i128(1) << Int(b))
+    :shift_right => a >> Int(b)
+    :add => a.checked_add(b)
+    :subtract => a.checked_sub(b)
+    :multiply => a.checked_mul(b)
+    :divide => a / b
+    :modulo => a.floor_mod(b)
+  }
+
+  answer else fail BadValue { reason: "{a} {@symbol} {b} is too large" }
+}
+
+fn Operator.objection(self, a: i128, b: i128) -> Str? {
+  match self {
+    :shift_left | :shift_right if not 0 <= b <= 126 => "has a shift that isn't from 0 to 126"
+    :divide | :modulo if b <= 0 => "has a divisor that isn't above 0"
+    // Rounding would let a count of 16-bit words leave out an odd byte.
+    :divide if a % b != 0 => "leaves a remainder"
+    else => none
+  }
+}
