@@ -1,0 +1,124 @@
+// Formulas say how a field gets its value. They're parsed as drafts, since one may name a field
+// that's declared after it, and are bound once all of a message's fields are known.
+import ./checksums { Checksum }
+import ./expressions { Expression }
+import ./problems { Place }
+import ./tokens { Tokens }
+
+pub type Formula = Expression<Input>
+
+pub type Input =
+  | field(Size)  // the position of a field in the same message
+  | echo(Echo)
+  | next(counter: Text)
+  | length(Coverage)
+  | checksum(name: Text, Checksum, Coverage)
+
+// A field of an earlier message.
+pub data Echo { message: Text, field: Text }
+
+// The bytes of the fields at these positions, in this order.
+pub data Coverage { fields: List<Size>, stage: Stage }
+
+pub table Stage | words: Str {
+  before        | "before escaping"
+  after         | "after escaping"
+}
+
+pub type Draft = Expression<Reference>
+pub type Reference = field(Text) | echo(Echo) | next(counter: Text) | call(Call)
+pub type Call { function: Text, ranges: List<Range>, stage: Stage }
+type Range { first: Text, last: Text }
+
+pub fn parse(edit input: Tokens) -> Draft { expressions.parse(edit input, parse_reference) }
+
+fn parse_reference(edit input: Tokens) -> Reference {
+  name = input.word("a value")
+  if input.eat(".") {
+    return :echo(Echo { message: name, field: input.word("a field's name") })
+  }
+
+  if not input.eat("(") { return :field(name) }
+
+  reference: Reference = if name == "next" {
+    :next(input.word("a counter's name"))
+  } else {
+    var ranges: List<Range> = [parse_range(edit input)]
+    while input.eat_comma() { ranges.push(parse_range(edit input)) }
+    :call(Call { function: name, ranges, stage: parse_stage(edit input) })
+  }
+
+  input.skip(")")
+  reference
+}
+
+fn parse_range(edit input: Tokens) -> Range {
+  first = input.word("a field's name")
+  Range { first, last: if input.eat("..") { input.word("a field's name") } else { first } }
+}
+
+pub fn parse_stage(edit input: Tokens) -> Stage {
+  for stage in Stage.all {
+    if input.eat(stage.name) {
+      input.skip("escaping")
+      return stage
+    }
+  }
+
+  :before
+}
+
+// What the names in one message's formulas stand for.
+pub data Scope {
+  message: Str,
+  positions: read Map<Text, Size>,
+  counters: [Text],
+  checksums: read Map<Text, Checksum>,
+}
+
+pub fn Scope.bind(self, draft: Draft, place: Place) -> Formula {
+  draft.map(reference => @bind_reference(reference, place))
+}
+
+fn Scope.bind_reference(self, reference: Reference, place: Place) -> Input {
+  match reference {
+    :field(name) => :field(@position(name, place))
+    :echo(echo) => :echo(echo)
+    :next(counter) if @counters.has(counter) => :next(counter)
+    :next(counter) => fail place.problem("no counter named {counter} has been declared")
+    :call(call) if call.function == "length" => :length(@coverage(call, place))
+    :call(call) => {
+      checksum = @checksums.get(call.function) else {
+        known = @checksums.keys().join(", ")
+        fail place.problem("{call.function} isn't length, next or a known checksum ({known})")
+      }
+
+      :checksum(call.function, checksum, @coverage(call, place))
+    }
+  }
+}
+
+fn Scope.coverage(self, call: Call, place: Place) -> Coverage {
+  var fields = Set<Size>()
+  for range in call.ranges {
+    first = @position(range.first, place)
+    last = @position(range.last, place)
+    if first > last {
+      fail place.problem("{range.first}..{range.last} runs backward")
+    }
+
+    for at in first..=last {
+      if fields.has(at) {
+        fail place.problem("{@positions.key_at(at)} is covered twice")
+      }
+
+      fields.add(at)
+    }
+  }
+
+  Coverage { fields: fields.keys(), stage: call.stage }
+}
+
+pub fn Scope.position(self, field: Str, place: Place) -> Size {
+  @positions.get(field) else fail place.problem("{@message} has no field named {field}")
+}

@@ -1,0 +1,34 @@
+// Binds a formula in a message whose fields are a, b, c and d.
+fn inputs(source: Str) -> List<Input> {
+  var input = Tokens("a", source)
+  positions: Map<Text, Size> = Map.of_pairs([("a", 0), ("b", 1), ("c", 2), ("d", 3)])
+  known = checksums.built_in()
+  counters: List<Text> = ["seq"]
+  scope = Scope { message: "M", positions, counters, checksums: known }
+  scope.bind(parse(edit input), input.place()).operands()
+}
+
+fn refusal(source: Str) -> Text {
+  _ = inputs(source) catch problem { return problem.message }
+  "accepted"
+}
+
+test "names are bound to fields, echoes and counters" {
+  expect inputs("c + Read.id + next(seq)")
+    == [:field(2), :echo(Echo { message: "Read", field: "id" }), :next("seq")]
+}
+
+test "a range includes both ends, and ranges keep their order" {
+  expect inputs("length(b..d)") == [:length(Coverage { fields: [1, 2, 3], stage: :before })]
+  expect inputs("length(b before escaping)") == [:length(Coverage { fields: [1], stage: :before })]
+  expect inputs("xor8(d, a..b after escaping)")
+    == [:checksum("xor8", :xor8, Coverage { fields: [3, 0, 1], stage: :after })]
+}
+
+test "a name or a range that makes no sense is refused" {
+  expect refusal(each("e", "length(a..e)")) == "M has no field named e"
+  expect refusal("length(c..b)") == "c..b runs backward"
+  expect refusal("sum8(a..c, b)") == "b is covered twice"
+  expect refusal("next(id)") == "no counter named id has been declared"
+  expect refusal("crc(a)").starts_with("crc isn't length, next or a known checksum (sum8, ")
+}
