@@ -1,0 +1,127 @@
+// Reads the lines that declare a message's fields:
+//
+//     NAME TYPE [raw] [= FORMULA | default FORMULA] ["description"]
+import ./escaping { Escapes }
+import ./formulas { Draft, Scope, Stage }
+import ./layouts { Extent, Field, Kind, Layout }
+import ./numbers { Format }
+import ./problems { Place }
+import ./tokens { Tokens }
+
+// A field as it was written, before the names in it are bound.
+pub data Declaration {
+  name: Text,
+  place: Place,
+  kind: Kind,
+  ending: Ending,
+  is_raw: Bool,
+  assignment: Assignment?,
+  description: Text?,
+}
+
+pub type Ending = fixed(Size) | counted(Draft, Stage) | rest
+pub data Assignment { draft: Draft, is_default: Bool, place: Place }
+
+pub fn parse(edit input: Tokens) -> Declaration {
+  place = input.place()
+  name = input.word("a field's name")
+  kind = parse_kind(edit input)
+  ending: Ending = if kind is :number(format) {
+    :fixed(format.width)
+  } else {
+    parse_ending(edit input)
+  }
+
+  is_raw = input.eat("raw")
+  assignment = parse_assignment(edit input)
+  Declaration { name, place, kind, ending, is_raw, assignment, description: input.prose() }
+}
+
+fn parse_kind(edit input: Tokens) -> Kind {
+  if input.eat("bytes") { return :bytes }
+  if input.eat("text") { return :text }
+
+  format = Format.named(input.peek().spelling)
+    else fail input.expected("a type such as u8, u16be, i32le, hex2, dec3, bcd4, bytes or text")
+
+  input.advance()
+  :number(format)
+}
+
+fn parse_ending(edit input: Tokens) -> Ending {
+  if not input.eat("(") { return :rest }
+
+  size = formulas.parse(edit input)
+  stage = formulas.parse_stage(edit input)
+  input.skip(")")
+  if stage == :before and size.terms is [:literal(:number(count))] {
+    return :fixed(Size.of(count) else fail input.place().problem("{count} bytes are too many"))
+  }
+
+  :counted(size, stage)
+}
+
+fn parse_assignment(edit input: Tokens) -> Assignment? {
+  place = input.place()
+  is_default = input.eat("default")
+  if not is_default and not input.eat("=") { return none }
+  Assignment { draft: formulas.parse(edit input), is_default, place }
+}
+
+pub fn positions(declarations: [Declaration]) -> Map<Text, Size> {
+  var by_name = Map<Text, Size>()
+  for at, field in declarations {
+    if by_name.has(field.name) {
+      fail field.place.problem("two fields are named {field.name}")
+    }
+
+    by_name[field.name] = at
+  }
+
+  by_name
+}
+
+pub fn bind(declarations: [Declaration], scope: Scope, escapes: Escapes, place: Place) -> Layout {
+  if declarations.is_empty() { fail place.problem("{scope.message} has no fields") }
+
+  fields = declarations.map(field => Frozen.of(field.bind(scope, escapes)))
+  check_decodable(fields)
+  Layout(scope.message, fields, place)
+}
+
+fn Declaration.bind(self, scope: Scope, escapes: Escapes) -> Field {
+  extent: Extent = match @ending {
+    :fixed(size) => :fixed(size)
+    :counted(size, stage) => :counted(scope.bind(size, @place), stage)
+    :rest => :rest
+  }
+
+  Field {
+    name: @name,
+    place: @place,
+    kind: @kind,
+    extent,
+    escapes: if @is_raw { Escapes.empty() } else { escapes },
+    formula: @assignment.map(given => scope.bind(given.draft, given.place)),
+    is_open: @assignment?.is_default else true,
+    description: @description,
+  }
+}
+
+// Refuses fields whose ends a receiver couldn't find.
+fn check_decodable(fields: [Frozen<Field>]) {
+  if fields.filter(field => field.extent is :rest) is [first, second, ..] {
+    fail second.place.problem(
+      "{first.name} and {second.name} both have no size, so a receiver couldn't tell them apart"
+    )
+  }
+
+  for at, field in fields {
+    :counted(size, _) = field.extent else continue
+    if layouts.fields_read_by(size, fields).first_where(needed => needed >= at) is some(late) {
+      fail field.place.problem(
+        "the size of {field.name} depends on {fields[late].name}, which isn't sent before it"
+      )
+    }
+  }
+}

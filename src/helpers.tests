@@ -1,0 +1,17 @@
+// Helpers for the tests of several modules.
+import ./manuals { Manual }
+
+// On one line, so that it doesn't change the line numbers of what follows.
+pub const hdlc = `escapes { [7E] as [7D 5E], [7D] as [7D 5D] } `
+
+pub fn manual_of(source: Str) -> Manual {
+  var manual = Manual {}
+  manual.add_file("a", source)
+  manual
+}
+
+// Returns the message with which a file is refused.
+pub fn refusal(source: Str) -> Text? {
+  _ = manual_of(source) catch problem { return problem.message }
+  none
+}

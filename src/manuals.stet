@@ -1,0 +1,22 @@
+// All that the writer's files say.
+import ./protocols { Protocol }
+import ./tokens { Tokens }
+
+pub data Manual { protocol: Protocol = Protocol {} }
+
+// Adds a file's declarations, each of which may use those before it.
+pub fn Manual.add_file(edit self, name: Str, source: Str) {
+  var input = Tokens(name, source)
+  loop {
+    input.skip_line_ends()
+    if input.peek().kind is :file_end { return }
+    @parse_declaration(edit input)
+  }
+}
+
+fn Manual.parse_declaration(edit self, edit input: Tokens) {
+  if input.eat("escapes") { return @protocol.parse_escapes(edit input) }
+  if input.eat("message") { return @protocol.parse_message(edit input) }
+
+  fail input.expected("escapes or message")
+}

@@ -1,0 +1,71 @@
+// The declarations that describe a protocol: its escapes, counters and messages.
+import ./checksums { Checksum }
+import ./escaping { Escapes, Flaw, Rule }
+import ./fields { Declaration }
+import ./formulas { Scope }
+import ./layouts { Layout }
+import ./tokens { Tokens }
+import ./values { spaced_hex }
+
+pub data Protocol {
+  escapes: Escapes = Escapes.empty(),
+  checksums: Map<Text, Checksum> = checksums.built_in(),
+  counters: List<Text> = [],
+  messages: Map<Text, Frozen<MessageType>> = Map(),
+}
+
+pub data MessageType {
+  name: Text,
+  sender: Text,
+  layout: Layout,
+  positions: Map<Text, Size>,  // of the fields, by name
+}
+
+pub fn Protocol.scope(self, message: Str, positions: Map<Text, Size>) -> Scope {
+  Scope { message, positions, counters: @counters, checksums: @checksums }
+}
+
+// message NAME from SENDER { FIELD... }
+pub fn Protocol.parse_message(edit self, edit input: Tokens) {
+  place = input.place()
+  name = input.word("the message's name")
+  if @messages.has(name) { fail place.problem("the name {name} is already in use") }
+  input.skip("from")
+  sender = input.word("the sender's name")
+
+  var declarations = List<Declaration>()
+  input.block(line => declarations.push(fields.parse(edit line)))
+  positions = fields.positions(declarations)
+  layout = fields.bind(declarations, @scope(name, positions), @escapes, place)
+  @messages[name] = Frozen.of(MessageType { name, sender, layout, positions })
+}
+
+// escapes { [7E] as [7D 5E]... }
+pub fn Protocol.parse_escapes(edit self, edit input: Tokens) {
+  place = input.place()
+  if not @escapes.is_empty() or not @messages.is_empty() {
+    fail place.problem("escapes have to be declared once, before the first message")
+  }
+
+  var rules = List<Rule>()
+  input.block(line => rules.push_unique(parse_rule(edit line)))
+  @escapes = Escapes.of(rules) catch flaw {
+    fail place.problem("a receiver couldn't undo these escapes: {describe(flaw)}")
+  }
+}
+
+fn parse_rule(edit input: Tokens) -> Rule {
+  place = input.place()
+  [byte] = input.hex() else fail place.problem("an escape has to replace one byte")
+  input.skip("as")
+  [lead, code] = input.hex() else fail place.problem("an escape sequence has to be two bytes")
+  Rule { byte, lead, code }
+}
+
+fn describe(flaw: Flaw) -> Text {
+  match flaw {
+    :escaped_twice(rule) => "{spaced_hex([rule.byte])} is escaped in two ways"
+    :shared_sequence(rule) => "{spaced_hex([rule.lead, rule.code])} stands for two bytes"
+    :unescaped_lead(rule) => "{spaced_hex([rule.lead])} begins a sequence, but isn't escaped itself"
+  }
+}
