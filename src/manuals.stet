@@ -1,8 +1,9 @@
 // All that the writer's files say.
+import ./conversations { Conversation }
 import ./protocols { Protocol }
 import ./tokens { Tokens }
 
-pub data Manual { protocol: Protocol = Protocol {} }
+pub data Manual { protocol: Protocol = Protocol {}, conversations: List<Conversation> = [] }
 
 // Adds a file's declarations, each of which may use those before it.
 pub fn Manual.add_file(edit self, name: Str, source: Str) {
@@ -17,6 +18,9 @@ pub fn Manual.add_file(edit self, name: Str, source: Str) {
 fn Manual.parse_declaration(edit self, edit input: Tokens) {
   if input.eat("escapes") { return @protocol.parse_escapes(edit input) }
   if input.eat("message") { return @protocol.parse_message(edit input) }
+  if input.eat("conversation") {
+    return @conversations.push(conversations.parse(edit input, @protocol))
+  }
 
-  fail input.expected("escapes or message")
+  fail input.expected("escapes, message or conversation")
 }

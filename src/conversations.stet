@@ -1,0 +1,74 @@
+// A conversation as the writer tells it, with a line for each message:
+//
+//     [LABEL:] MESSAGE [FIELD = FORMULA, ...] ["note"]
+import ./formulas
+import ./layouts { Field, Layout }
+import ./problems { Place }
+import ./protocols { MessageType, Protocol }
+import ./tokens { Tokens }
+
+pub type Conversation { pub readonly title: Text, pub readonly steps: List<Step> }
+
+// One message of a conversation.
+pub data Step {
+  place: Place,
+  label: Text?,
+  message: Frozen<MessageType>,
+  layout: Layout,  // the message's, with the writer's values as formulas
+  note: Text?,
+}
+
+pub fn Step.field_name(self, at: Size) -> Text { "{@message.name}.{@layout.fields[at].name}" }
+
+// conversation "TITLE" { STEP... }
+pub fn parse(edit input: Tokens, protocol: Protocol) -> Conversation {
+  title = input.prose() else fail input.expected("the conversation's title in quotes")
+  var steps = List<Step>()
+  input.block(line => steps.push(parse_step(edit line, protocol)))
+  Conversation { title, steps }
+}
+
+fn parse_step(edit input: Tokens, protocol: Protocol) -> Step {
+  place = input.place()
+  first_word = input.word("a message's name")
+  label: Text? = if input.eat(":") { first_word } else { none }
+  name = if label is none { first_word } else { input.word("a message's name") }
+  message =
+    protocol.messages.get(name) else fail place.problem("no message named {name} has been declared")
+
+  layout = Layout(name, parse_values(edit input, message, protocol), place)
+  missing = layout.fields.filter(field => field.formula is none).map(field => field.name)
+  if not missing.is_empty() {
+    fail place.problem("{name} needs a value for {missing.join(", ")}")
+  }
+
+  Step { place, label, message, layout, note: input.prose() }
+}
+
+// Returns the message's fields, with the step's values in place of their defaults.
+fn parse_values(
+  edit input: Tokens,
+  message: MessageType,
+  protocol: Protocol,
+) -> List<Frozen<Field>> {
+  var fields = copy message.layout.fields
+  if input.peek().kind is not :word { return fields }
+
+  scope = protocol.scope(message.name, message.positions)
+  loop {
+    place = input.place()
+    at = scope.position(input.word("a field's name"), place)
+    field = message.layout.fields[at]
+    if not field.is_open {
+      fail place.problem(
+        "{message.name}.{field.name} is computed, so it can't be given a value (a default can)"
+      )
+    }
+
+    if not fields[at].is_open { fail place.problem("{field.name} is given two values") }
+    input.skip("=")
+    formula = scope.bind(formulas.parse(edit input), place)
+    fields[at] = Frozen.of(Field { ..field, formula, is_open: false })
+    if not input.eat_comma() { return fields }
+  }
+}
