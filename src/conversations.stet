@@ -1,6 +1,7 @@
 // A conversation as the writer tells it, with a line for each message:
 //
 //     [LABEL:] MESSAGE [FIELD = FORMULA, ...] ["note"]
+import ./counters { Counter }
 import ./formulas
 import ./layouts { Field, Layout }
 import ./problems { Place }
@@ -16,6 +17,7 @@ pub data Step {
   message: Frozen<MessageType>,
   layout: Layout,  // the message's, with the writer's values as formulas
   note: Text?,
+  counts: Map<Text, u64>,  // what it takes from each counter that it uses
 }
 
 pub fn Step.field_name(self, at: Size) -> Text { "{@message.name}.{@layout.fields[at].name}" }
@@ -23,12 +25,32 @@ pub fn Step.field_name(self, at: Size) -> Text { "{@message.name}.{@layout.field
 // conversation "TITLE" { STEP... }
 pub fn parse(edit input: Tokens, protocol: Protocol) -> Conversation {
   title = input.prose() else fail input.expected("the conversation's title in quotes")
-  var steps = List<Step>()
-  input.block(line => steps.push(parse_step(edit line, protocol)))
+  var steps = List<Step>(), counters = copy protocol.counters
+  input.block(line => {
+    if line.eat("set") {
+      parse_set(edit line, edit counters)
+    } else {
+      steps.push(parse_step(edit line, protocol, edit counters))
+    }
+  })
+
   Conversation { title, steps }
 }
 
-fn parse_step(edit input: Tokens, protocol: Protocol) -> Step {
+// set COUNTER = NUMBER
+fn parse_set(edit input: Tokens, edit counters: Map<Text, Counter>) {
+  place = input.place()
+  name = input.word("a counter's name")
+  edit counter =
+    counters.get(name) else fail place.problem("no counter named {name} has been declared")
+
+  input.skip("=")
+  if not counter.set(input.number()) {
+    fail place.problem("{name} only counts from {counter.first} to {counter.last}")
+  }
+}
+
+fn parse_step(edit input: Tokens, protocol: Protocol, edit counters: Map<Text, Counter>) -> Step {
   place = input.place()
   first_word = input.word("a message's name")
   label: Text? = if input.eat(":") { first_word } else { none }
@@ -42,7 +64,8 @@ fn parse_step(edit input: Tokens, protocol: Protocol) -> Step {
     fail place.problem("{name} needs a value for {missing.join(", ")}")
   }
 
-  Step { place, label, message, layout, note: input.prose() }
+  counts = take_counts(layout, edit counters)
+  Step { place, label, message, layout, note: input.prose(), counts }
 }
 
 // Returns the message's fields, with the step's values in place of their defaults.
@@ -71,4 +94,17 @@ fn parse_values(
     fields[at] = Frozen.of(Field { ..field, formula, is_open: false })
     if not input.eat_comma() { return fields }
   }
+}
+
+// A counter moves once for a message, however many of its fields use it.
+fn take_counts(layout: Layout, edit counters: Map<Text, Counter>) -> Map<Text, u64> {
+  var counts = Map<Text, u64>()
+  for input in layout.fields.flat_map(field => field.inputs()) {
+    if input is :next(name) and not counts.has(name) {
+      counts[name] = counters[name].next
+      counters[name].advance()
+    }
+  }
+
+  counts
 }

@@ -1,6 +1,7 @@
 // Formulas say how a field gets its value. They're parsed as drafts, since one may name a field
 // that's declared after it, and are bound once all of a message's fields are known.
 import ./checksums { Checksum }
+import ./counters { Counter }
 import ./expressions { Expression }
 import ./problems { Place }
 import ./tokens { Tokens }
@@ -72,7 +73,7 @@ pub fn parse_stage(edit input: Tokens) -> Stage {
 pub data Scope {
   message: Str,
   positions: read Map<Text, Size>,
-  counters: [Text],
+  counters: read Map<Text, Counter>,
   checksums: read Map<Text, Checksum>,
 }
 

@@ -1,5 +1,6 @@
 // The declarations that describe a protocol: its escapes, counters and messages.
 import ./checksums { Checksum }
+import ./counters { Counter }
 import ./escaping { Escapes, Flaw, Rule }
 import ./fields { Declaration }
 import ./formulas { Scope }
@@ -10,7 +11,7 @@ import ./values { spaced_hex }
 pub data Protocol {
   escapes: Escapes = Escapes.empty(),
   checksums: Map<Text, Checksum> = checksums.built_in(),
-  counters: List<Text> = [],
+  counters: Map<Text, Counter> = Map(),
   messages: Map<Text, Frozen<MessageType>> = Map(),
 }
 
@@ -38,6 +39,18 @@ pub fn Protocol.parse_message(edit self, edit input: Tokens) {
   positions = fields.positions(declarations)
   layout = fields.bind(declarations, @scope(name, positions), @escapes, place)
   @messages[name] = Frozen.of(MessageType { name, sender, layout, positions })
+}
+
+// counter NAME from FIRST to LAST
+pub fn Protocol.parse_counter(edit self, edit input: Tokens) {
+  place = input.place()
+  name = input.word("the counter's name")
+  if @counters.has(name) { fail place.problem("two counters are named {name}") }
+  input.skip("from")
+  first = input.number()
+  input.skip("to")
+  last = input.number()
+  @counters[name] = Counter.of(first, last) else fail place.problem("a counter has to count upward")
 }
 
 // escapes { [7E] as [7D 5E]... }
