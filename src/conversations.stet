@@ -2,13 +2,20 @@
 //
 //     [LABEL:] MESSAGE [FIELD = FORMULA, ...] ["note"]
 import ./counters { Counter }
-import ./formulas
+import ./echoes { Source }
+import ./formulas { Echo }
 import ./layouts { Field, Layout }
 import ./problems { Place }
 import ./protocols { MessageType, Protocol }
 import ./tokens { Tokens }
 
-pub type Conversation { pub readonly title: Text, pub readonly steps: List<Step> }
+pub type Conversation {
+  pub readonly title: Text,
+  pub readonly steps: List<Step>,
+  pub readonly sources: List<Map<Echo, Source>>,  // for each step, where its echoes come from
+}
+  // A value is only ever echoed from an earlier message.
+  claim @sources.size == @steps.size and echoes.look_back(@sources)
 
 // One message of a conversation.
 pub data Step {
@@ -34,7 +41,8 @@ pub fn parse(edit input: Tokens, protocol: Protocol) -> Conversation {
     }
   })
 
-  Conversation { title, steps }
+  sources = echoes.resolve(steps)
+  Conversation { title, steps, sources }
 }
 
 // set COUNTER = NUMBER
@@ -54,6 +62,7 @@ fn parse_step(edit input: Tokens, protocol: Protocol, edit counters: Map<Text, C
   place = input.place()
   first_word = input.word("a message's name")
   label: Text? = if input.eat(":") { first_word } else { none }
+  if label is some(new_name) { protocol.check_unused(new_name, place) }
   name = if label is none { first_word } else { input.word("a message's name") }
   message =
     protocol.messages.get(name) else fail place.problem("no message named {name} has been declared")

@@ -5,6 +5,7 @@ import ./escaping { Escapes, Flaw, Rule }
 import ./fields { Declaration }
 import ./formulas { Scope }
 import ./layouts { Layout }
+import ./problems { Place }
 import ./tokens { Tokens }
 import ./values { spaced_hex }
 
@@ -12,6 +13,7 @@ pub data Protocol {
   escapes: Escapes = Escapes.empty(),
   checksums: Map<Text, Checksum> = checksums.built_in(),
   counters: Map<Text, Counter> = Map(),
+  senders: Set<Text> = Set(),
   messages: Map<Text, Frozen<MessageType>> = Map(),
 }
 
@@ -26,13 +28,22 @@ pub fn Protocol.scope(self, message: Str, positions: Map<Text, Size>) -> Scope {
   Scope { message, positions, counters: @counters, checksums: @checksums }
 }
 
+// An echo may name a message by its type, its sender or its label, so those can't share a name.
+pub fn Protocol.check_unused(self, name: Str, place: Place) {
+  if name is "previous" | "set" or @messages.has(name) or @senders.has(name) {
+    fail place.problem("the name {name} is already in use")
+  }
+}
+
 // message NAME from SENDER { FIELD... }
 pub fn Protocol.parse_message(edit self, edit input: Tokens) {
   place = input.place()
   name = input.word("the message's name")
-  if @messages.has(name) { fail place.problem("the name {name} is already in use") }
   input.skip("from")
   sender = input.word("the sender's name")
+  if not @senders.has(sender) { @check_unused(sender, place) }
+  @senders.add(sender)
+  @check_unused(name, place)
 
   var declarations = List<Declaration>()
   input.block(line => declarations.push(fields.parse(edit line)))

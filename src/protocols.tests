@@ -10,4 +10,6 @@ test "escapes are checked as they're declared" {
 
 test "a name means one thing" {
   expect refusal(`message M from a { x u8 } `.repeat(2)) == "the name M is already in use"
+  expect refusal(`message a from a { x u8 }`) == "the name a is already in use"
+  expect refusal(`message M from previous { x u8 }`) == "the name previous is already in use"
 }
