@@ -99,6 +99,8 @@ fn Escapes.rule_sending(self, lead: u8, code: u8) -> Rule? {
 }
 
 pub spec fn escaped(escapes: Escapes, plain: [u8]) -> [u8] {
+  claim if escapes.rules.size == 0 { result == plain }
+
   last = plain.last() else return []
   escaped(escapes, plain[..plain.size - 1]) + sent_as(escapes, last)
 }

@@ -1,0 +1,130 @@
+// A field with its value and its bytes, and the bytes that a length or a checksum covers.
+import ./escaping
+import ./expressions { BadValue }
+import ./formulas { Coverage, Stage }
+import ./layouts { Field }
+import ./values { Value }
+
+pub type Piece {
+  pub readonly field: Frozen<Field>,
+  pub readonly value: Value,
+  pub readonly plain: List<u8>,
+  pub readonly wire: List<u8>,
+}
+  claim @wire == escaping.escaped(@field.escapes, @plain)
+  claim if @field.constant_size(:before) is some(size) { @plain.size == size }
+  claim if @field.constant_size(:after) is some(size) { @wire.size == size }
+
+pub fn Piece.new(field: Frozen<Field>, value: Value) -> Piece {
+  claim if succeeds { identical(result.field, field) and result.value == value }
+
+  // A receiver that reads these bytes gets the value back.
+  claim if succeeds { read_value(field, result.wire) == value }
+
+  plain = plain_bytes(field, value)
+  proof escaping.escaping_is_undone(field.escapes, plain)
+  Piece { field, value, plain, wire: field.escapes.escape(plain) }
+}
+
+fn plain_bytes(field: Field, value: Value) -> List<u8> {
+  bytes = match (field.kind, value) {
+    (:number(format), :number(number)) => format.encode(number)
+      else fail BadValue { reason: "{number} isn't from {format.lowest()} to {format.highest()}" }
+    (:bytes | :text, :bytes(given)) => given
+    (:number(_), :bytes(_)) => fail BadValue { reason: "it takes a number, and not bytes or text" }
+    (:bytes | :text, :number(_)) => {
+      fail BadValue { reason: "it takes bytes in brackets or text in quotes, and not a number" }
+    }
+  }
+
+  if field.extent is :fixed(size) and bytes.size != size {
+    fail BadValue {
+      reason: "it has {bytes.size.with_noun("byte", "bytes")}, but its size is {size}",
+    }
+  }
+
+  bytes
+}
+
+// Returns none if the bytes aren't a number in the field's notation.
+pub fn read_value(field: Field, wire: [u8]) -> Value? {
+  plain = field.escapes.unescape(wire)
+  if field.kind is :number(format) { :number(try format.decode(plain)) } else { :bytes(plain) }
+}
+
+pub fn Piece.bytes(self, stage: Stage) -> [u8] {
+  match stage {
+    :before => @plain
+    :after => @wire
+  }
+}
+
+// A message that's being worked out, in which some fields have no piece yet.
+pub type Partial = List<Piece?>
+
+// Returns none if a covered field has no piece.
+pub fn covered_bytes(coverage: Coverage, partial: Partial) -> List<u8>? {
+  claim (result is not none) == every at in coverage.fields { partial.get(at) is some(some(_)) }
+
+  // However the message is finished, these are exactly its declared bytes.
+  claim every finished: List<Piece> {
+    if result is some(bytes) and finishes(finished, partial) {
+      bytes == declared(coverage.fields, coverage.stage, finished)
+    }
+  }
+
+  var covered = List<u8>()
+  for done, at in coverage.fields {
+    invariant every finished: List<Piece> {
+      if finishes(finished, partial) {
+        covered == declared(coverage.fields[..done], coverage.stage, finished)
+      }
+    }
+
+    covered.extend((try partial[at]).bytes(coverage.stage))
+  }
+
+  covered
+}
+
+// Returns none if the size of a covered field isn't known yet.
+pub fn covered_size(coverage: Coverage, fields: [Frozen<Field>], partial: Partial) -> i128? {
+  // However the message is finished, this is exactly the number of its declared bytes.
+  claim every finished: List<Piece> {
+    if result is some(size) and finishes(finished, partial) and fills(finished, fields) {
+      size == declared(coverage.fields, coverage.stage, finished).size
+    }
+  }
+
+  var total: i128 = 0
+  for done, at in coverage.fields {
+    invariant every finished: List<Piece> {
+      if finishes(finished, partial) and fills(finished, fields) {
+        total == declared(coverage.fields[..done], coverage.stage, finished).size
+      }
+    }
+
+    total += fields[at].constant_size(coverage.stage)
+      else (try partial[at]).bytes(coverage.stage).size
+  }
+
+  total
+}
+
+spec fn finishes(finished: [Piece], partial: [Piece?]) -> Bool {
+  finished.size == partial.size and every at, piece in finished {
+    if partial[at] is some(early) { identical(early, piece) }
+  }
+}
+
+spec fn fills(finished: [Piece], fields: [Frozen<Field>]) -> Bool {
+  finished.size == fields.size
+    and every at, piece in finished { identical(piece.field, fields[at]) }
+}
+
+spec fn declared(positions: [Size], stage: Stage, finished: [Piece]) -> [u8] {
+  last = positions.last() else return []
+  piece = finished.get(last) else return []
+  declared(positions[..positions.size - 1], stage, finished)
+    + if stage == :after { escaping.escaped(piece.field.escapes, piece.plain) } else { piece.plain }
+}
