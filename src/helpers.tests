@@ -1,4 +1,5 @@
 // Helpers for the tests of several modules.
+import ./conversations { Step }
 import ./manuals { Manual }
 
 // On one line, so that it doesn't change the line numbers of what follows.
@@ -14,4 +15,10 @@ pub fn manual_of(source: Str) -> Manual {
 pub fn refusal(source: Str) -> Text? {
   _ = manual_of(source) catch problem { return problem.message }
   none
+}
+
+// Returns the only step of a conversation, which gives values to a message with these fields.
+pub fn step_of(fields: Str, values: Str, escapes: Str = hdlc) -> Step {
+  manual = manual_of("{escapes} message M from a \{ {fields} } conversation \"T\" \{ M {values} }")
+  manual.conversations[0].steps[0]
 }
