@@ -87,6 +87,11 @@ pub fn Escapes.unescape(self, wire: [u8]) -> List<u8> {
   plain
 }
 
+// Returns how many bytes of the wire stand for its first unescaped byte.
+pub fn Escapes.first_width(self, wire: [u8]) -> Size {
+  if @sequence_at_start(wire) is none { 1 } else { 2 }
+}
+
 fn Escapes.rule_for(self, byte: u8) -> Rule? { @rules.first_where(rule => rule.byte == byte) }
 
 fn Escapes.sequence_at_start(self, wire: [u8]) -> Rule? {

@@ -1,0 +1,105 @@
+// Splits a message's bytes into fields as a receiver would, without the formulas for their values.
+import ./encoding { Context }
+import ./escaping { Escapes }
+import ./expressions { BadValue }
+import ./layouts { Field }
+import ./pieces { Partial, Piece }
+
+pub data Decoder { context: read Context, wire: [u8] }
+
+pub type Reading {
+  pub readonly ends: List<Size>,  // of the fields, up to the first whose end wasn't found
+  pub readonly pieces: Partial,
+}
+
+// Returns the offset at which a field begins.
+pub fn Reading.start(self, at: Size) -> Size {
+  if at == 0 { 0 } else { @ends[at - 1] }
+}
+
+// Returns the offset of the first byte that hasn't been read.
+pub fn Reading.offset(self) -> Size { @start(@ends.size) }
+
+fn Reading.forget_from(edit self, first: Size) {
+  for at in first..@ends.size { @pieces[at] = none }
+  @ends.truncate(first)
+}
+
+pub fn Decoder.decode(self) -> Reading {
+  var reading = Reading { ends: [], pieces: List.filled(@fields().size, none) }
+  @read_on(edit reading)
+  reading
+}
+
+// Whether the reading found every field, and left no bytes over.
+pub fn Decoder.is_exact(self, reading: Reading) -> Bool {
+  reading.ends.size == @fields().size and reading.offset() == @wire.size
+}
+
+pub fn Decoder.fields(self) -> [Frozen<Field>] { @context.step.layout.fields }
+
+fn Decoder.read_on(self, edit reading: Reading) {
+  while reading.ends.size < @fields().size {
+    end = @find_end(edit reading) else return
+    @read_field(edit reading, end)
+  }
+}
+
+fn Decoder.read_field(self, edit reading: Reading, end: Size) {
+  at = reading.ends.size
+  field = @fields()[at]
+  if pieces.read_value(field, @wire[reading.offset()..end]) is some(value) {
+    reading.pieces[at] = Piece(field, value) catch _ { panic("what a field held fits in it") }
+  }
+
+  reading.ends.push(end)
+}
+
+// Returns where the next field ends. It may try out readings, but leaves this one as it was.
+fn Decoder.find_end(self, edit reading: Reading) -> Size? {
+  field = @fields()[reading.ends.size]
+  start = reading.offset()
+  match field.extent {
+    :fixed(size) => @skip(start, size, field.escapes)
+    :counted(formula, stage) => {
+      // A size that makes no sense gives no end. Encoding the same values says what's wrong.
+      size = @context.evaluate_size(formula, reading.pieces) catch BadValue(_) { return none }
+      @skip(
+        start,
+        try Size.of(try size),
+        if stage == :before { field.escapes } else { Escapes.empty() },
+      )
+    }
+    :rest => @find_end_of_rest(edit reading)
+  }
+}
+
+// Returns the offset after `count` unescaped bytes.
+fn Decoder.skip(self, start: Size, count: Size, escapes: Escapes) -> Size? {
+  var end = start
+  for _ in 0..count {
+    if end == @wire.size { return none }
+    end += escapes.first_width(@wire[end..])
+  }
+
+  end
+}
+
+// Returns the first end from which the later fields take exactly the bytes that are left.
+fn Decoder.find_end_of_rest(self, edit reading: Reading) -> Size? {
+  at = reading.ends.size
+  most_left =
+    @fields()[at + 1..].sum(field => 2 * i128(field.constant_size(:before) else @wire.size))
+  var end = reading.offset()
+  loop {
+    if @wire.size - end <= most_left {
+      reading.ends.push(end)
+      @read_on(edit reading)
+      fits = @is_exact(reading)
+      reading.forget_from(at)
+      if fits { return end }
+    }
+
+    end = try @skip(end, 1, @fields()[at].escapes)
+  }
+}
