@@ -1,6 +1,8 @@
 // Helpers for the tests of several modules.
 import ./conversations { Step }
 import ./manuals { Manual }
+import ./transcripts
+import ./values { spaced_hex }
 
 // On one line, so that it doesn't change the line numbers of what follows.
 pub const hdlc = `escapes { [7E] as [7D 5E], [7D] as [7D 5D] } `
@@ -21,4 +23,11 @@ pub fn refusal(source: Str) -> Text? {
 pub fn step_of(fields: Str, values: Str, escapes: Str = hdlc) -> Step {
   manual = manual_of("{escapes} message M from a \{ {fields} } conversation \"T\" \{ M {values} }")
   manual.conversations[0].steps[0]
+}
+
+// Returns the hex of each message in a file's first conversation, or why it's refused.
+pub fn built(source: Str) -> Text {
+  manual = manual_of(source)
+  transcript = transcripts.play(manual.conversations[0]) catch problem { return problem.message }
+  transcript.examples.map(example => spaced_hex(example.wire())).join(", ")
 }

@@ -1,0 +1,8 @@
+import ./helpers { built, hdlc }
+
+test "a message that a receiver would read differently is refused" {
+  protocol = hdlc + `message M from a { x bytes, y u8 raw, z u8 } `
+  expect built(protocol + `conversation "T" { M x = [01], y = 0x7D, z = 0x5F }`) == "01 7D 5F"
+  expect built(protocol + `conversation "T" { M x = [01], y = 0x7D, z = 0x5E }`)
+    == "M.x wouldn't decode to its value, since a receiver would mistake its end"
+}
