@@ -1,0 +1,96 @@
+// What a manual says about each field of an example, whatever its format.
+import ./conversations { Step }
+import ./echoes { Source }
+import ./formulas { Coverage, Echo, Formula }
+import ./numbers { Format }
+import ./pieces { Piece }
+import ./transcripts { Transcript }
+import ./values { quoted, spaced_hex }
+
+pub data Row { offset: Int, bytes: [u8], field: Str, value: Text, explanation: Text }
+
+pub const columns: List<Text> = ["Offset", "Bytes", "Field", "Value", "Explanation"]
+
+pub fn heading(transcript: Transcript, at: Size) -> Text {
+  step = transcript.conversation.steps[at]
+  label = if step.label is some(name) { " ({name})" } else { "" }
+  "{at + 1}. {step.message.name}{label}, from {step.message.sender}"
+}
+
+// Returns a row for each field of one of the transcript's messages.
+pub fn rows(transcript: Transcript, at: Size) -> List<Row> {
+  conversation = transcript.conversation
+  var all = List<Row>(), offset = 0
+  for piece in transcript.examples[at].pieces {
+    explanation = explain(piece, conversation.steps[at], conversation.sources[at])
+    all.push(Row {
+      offset,
+      bytes: piece.wire,
+      field: piece.field.name,
+      value: show(piece),
+      explanation,
+    })
+
+    offset += piece.wire.size
+  }
+
+  all
+}
+
+pub fn show(piece: Piece) -> Text {
+  match (piece.field.kind, piece.value) {
+    (:number(format), :number(number)) => show_number(number, format)
+    (:text, _) => quoted(piece.plain)
+    else => piece.plain.size.with_noun("byte", "bytes")
+  }
+}
+
+fn show_number(number: i128, format: Format) -> Text {
+  if number < 10 or format.notation is :bcd | :ascii_decimal { return "{number}" }
+
+  digits = if format.notation == :binary { 2 * format.width } else { format.width }
+  "{number} (0x{u64(number).hex(digits).upper_ascii()})"
+}
+
+// Says what a field is for, where its value came from, and which of its bytes were escaped.
+pub fn explain(piece: Piece, step: Step, sources: Map<Echo, Source>) -> Text {
+  var clauses = List<Text>()
+  if piece.field.description is some(description) { clauses.push(description.trim_suffix(".")) }
+  if piece.field.formula is some(formula) and not formula.operands().is_empty() {
+    clauses.push(explain_formula(formula, step, sources))
+  }
+
+  for rule in piece.field.escapes.rules {
+    if piece.plain.has(rule.byte) {
+      clauses.push("{spaced_hex([rule.byte])} is sent as {spaced_hex([rule.lead, rule.code])}")
+    }
+  }
+
+  clauses.join("; ")
+}
+
+fn explain_formula(formula: Formula, step: Step, sources: Map<Echo, Source>) -> Text {
+  [:operand(input)] =
+    formula.terms else return "computed as {formula.source.words().list().join(" ")}"
+  match input {
+    :field(at) => "same as {step.layout.fields[at].name}"
+    :echo(echo) => "echoes {echo.field} of message {sources[echo].step + 1}"
+    :next(counter) => "next from counter {counter}"
+    :length(coverage) => "length of {explain_coverage(coverage, step)}"
+    :checksum(name, _, coverage) => "{name} of {explain_coverage(coverage, step)}"
+  }
+}
+
+fn explain_coverage(coverage: Coverage, step: Step) -> Text {
+  fields = step.layout.fields
+  var runs = List<Text>(), run_start = 0
+  for turn, at in coverage.fields {
+    if coverage.fields.get(turn + 1) == at + 1 { continue }
+    first = fields[coverage.fields[run_start]].name
+    runs.push(if turn == run_start { first } else { "{first} to {fields[at].name}" })
+    run_start = turn + 1
+  }
+
+  stage_matters = coverage.fields.any(at => not fields[at].escapes.is_empty())
+  runs.join(" and ") + if stage_matters { ", {coverage.stage.words}" } else { "" }
+}

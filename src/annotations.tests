@@ -1,0 +1,37 @@
+import ./helpers { hdlc, manual_of }
+
+test "each kind of value is shown and explained" {
+  manual = manual_of(
+    hdlc + `
+      counter n from 126 to 200
+      message First from a { id i8 }
+      message Second from b {
+        start u8 raw = 2 "Start."
+        seq u8 = next(n) "Order"
+        id i16be = First.id
+        twin dec3 = seq
+        name text
+        size u16le = length(start)
+        sum hex2 = xor8(seq..id, name after escaping)
+        more u8 = size + 1
+        tail bytes(1) = [00]
+      }
+      conversation "T" { First id = -2
+        last: Second name = "a\n" }
+      `
+  )
+  transcript = transcripts.play(manual.conversations[0])
+  expect heading(transcript, 1) == "2. Second (last), from b"
+  expect rows(transcript, 1).map(row => "{row.offset} {row.field} {row.value}: {row.explanation}")
+    == [
+      "0 start 2: Start",
+      "1 seq 126 (0x7E): Order; next from counter n; 7E is sent as 7D 5E",
+      "3 id -2: echoes id of message 1",
+      "5 twin 126: same as seq",
+      `8 name "a\n": `,
+      "10 size 1: length of start",
+      "12 sum 73 (0x49): xor8 of seq to id and name, after escaping",
+      "14 more 2: computed as size + 1",
+      "15 tail 1 byte: ",
+    ]
+}
