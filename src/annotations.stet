@@ -82,6 +82,8 @@ fn explain_formula(formula: Formula, step: Step, sources: Map<Echo, Source>) -> 
 }
 
 fn explain_coverage(coverage: Coverage, step: Step) -> Text {
+  if coverage.fields.is_empty() { return "the empty body" }
+
   fields = step.layout.fields
   var runs = List<Text>(), run_start = 0
   for turn, at in coverage.fields {

@@ -86,7 +86,7 @@ fn parse_values(
   var fields = copy message.layout.fields
   if input.peek().kind is not :word { return fields }
 
-  scope = protocol.scope(message.name, message.positions)
+  scope = protocol.scope(message.name, message.positions, message.body)
   loop {
     place = input.place()
     at = scope.position(input.word("a field's name"), place)

@@ -35,6 +35,7 @@ pub fn resolve(steps: [Step]) -> List<Map<Echo, Source>> {
 
 fn names_of(step: Step) -> List<Text> {
   var names: List<Text> = [step.message.name, step.message.sender]
+  if step.message.frame is some(frame) { names.push(frame) }
   if step.label is some(label) { names.push(label) }
   names
 }

@@ -22,6 +22,8 @@ pub data Declaration {
 pub type Ending = fixed(Size) | counted(Draft, Stage) | rest
 pub data Assignment { draft: Draft, is_default: Bool, place: Place }
 
+pub fn Declaration.is_open(self) -> Bool { @assignment?.is_default else true }
+
 pub fn parse(edit input: Tokens) -> Declaration {
   place = input.place()
   name = input.word("a field's name")
@@ -61,7 +63,7 @@ fn parse_ending(edit input: Tokens) -> Ending {
   :counted(size, stage)
 }
 
-fn parse_assignment(edit input: Tokens) -> Assignment? {
+pub fn parse_assignment(edit input: Tokens) -> Assignment? {
   place = input.place()
   is_default = input.eat("default")
   if not is_default and not input.eat("=") { return none }
@@ -103,7 +105,7 @@ fn Declaration.bind(self, scope: Scope, escapes: Escapes) -> Field {
     extent,
     escapes: if @is_raw { Escapes.empty() } else { escapes },
     formula: @assignment.map(given => scope.bind(given.draft, given.place)),
-    is_open: @assignment?.is_default else true,
+    is_open: @is_open(),
     description: @description,
   }
 }

@@ -69,10 +69,14 @@ pub fn parse_stage(edit input: Tokens) -> Stage {
   :before
 }
 
+// The positions of some neighboring fields, up to but not including `end`.
+pub data Span { start: Size, end: Size }
+
 // What the names in one message's formulas stand for.
 pub data Scope {
   message: Str,
   positions: read Map<Text, Size>,
+  body: Span?,  // Only a message in a frame has one.
   counters: read Map<Text, Counter>,
   checksums: read Map<Text, Checksum>,
 }
@@ -102,13 +106,13 @@ fn Scope.bind_reference(self, reference: Reference, place: Place) -> Input {
 fn Scope.coverage(self, call: Call, place: Place) -> Coverage {
   var fields = Set<Size>()
   for range in call.ranges {
-    first = @position(range.first, place)
-    last = @position(range.last, place)
-    if first > last {
+    first = @span(range.first, place)
+    last = @span(range.last, place)
+    if first.start > last.start or first.end > last.end {
       fail place.problem("{range.first}..{range.last} runs backward")
     }
 
-    for at in first..=last {
+    for at in first.start..last.end {
       if fields.has(at) {
         fail place.problem("{@positions.key_at(at)} is covered twice")
       }
@@ -118,6 +122,13 @@ fn Scope.coverage(self, call: Call, place: Place) -> Coverage {
   }
 
   Coverage { fields: fields.keys(), stage: call.stage }
+}
+
+fn Scope.span(self, name: Str, place: Place) -> Span {
+  if name == "body" and @body is some(body) { return body }
+
+  start = @position(name, place)
+  Span { start, end: start + 1 }
 }
 
 pub fn Scope.position(self, field: Str, place: Place) -> Size {

@@ -1,9 +1,10 @@
-// The declarations that describe a protocol: its escapes, counters and messages.
+// The declarations that describe a protocol: its escapes, counters, frames and messages.
 import ./checksums { Checksum }
 import ./counters { Counter }
 import ./escaping { Escapes, Flaw, Rule }
-import ./fields { Declaration }
-import ./formulas { Scope }
+import ./fields
+import ./formulas { Scope, Span }
+import ./frames { Frame }
 import ./layouts { Layout }
 import ./problems { Place }
 import ./tokens { Tokens }
@@ -13,6 +14,7 @@ pub data Protocol {
   escapes: Escapes = Escapes.empty(),
   checksums: Map<Text, Checksum> = checksums.built_in(),
   counters: Map<Text, Counter> = Map(),
+  frames: Map<Text, Frame> = Map(),
   senders: Set<Text> = Set(),
   messages: Map<Text, Frozen<MessageType>> = Map(),
 }
@@ -20,22 +22,24 @@ pub data Protocol {
 pub data MessageType {
   name: Text,
   sender: Text,
+  frame: Text?,
   layout: Layout,
   positions: Map<Text, Size>,  // of the fields, by name
+  body: Span?,
 }
 
-pub fn Protocol.scope(self, message: Str, positions: Map<Text, Size>) -> Scope {
-  Scope { message, positions, counters: @counters, checksums: @checksums }
+pub fn Protocol.scope(self, message: Str, positions: Map<Text, Size>, body: Span?) -> Scope {
+  Scope { message, positions, body, counters: @counters, checksums: @checksums }
 }
 
-// An echo may name a message by its type, its sender or its label, so those can't share a name.
+// An echo may name a message by its type, frame, sender or label, so those can't share a name.
 pub fn Protocol.check_unused(self, name: Str, place: Place) {
-  if name is "previous" | "set" or @messages.has(name) or @senders.has(name) {
+  if name is "previous" | "set" or @messages.has(name) or @frames.has(name) or @senders.has(name) {
     fail place.problem("the name {name} is already in use")
   }
 }
 
-// message NAME from SENDER { FIELD... }
+// message NAME from SENDER [in FRAME] { FIELD... }
 pub fn Protocol.parse_message(edit self, edit input: Tokens) {
   place = input.place()
   name = input.word("the message's name")
@@ -45,11 +49,31 @@ pub fn Protocol.parse_message(edit self, edit input: Tokens) {
   @senders.add(sender)
   @check_unused(name, place)
 
-  var declarations = List<Declaration>()
-  input.block(line => declarations.push(fields.parse(edit line)))
-  positions = fields.positions(declarations)
-  layout = fields.bind(declarations, @scope(name, positions), @escapes, place)
-  @messages[name] = Frozen.of(MessageType { name, sender, layout, positions })
+  frame: Text? = if input.eat("in") { input.word("a frame's name") } else { none }
+  var filled = if frame is some(frame_name) {
+    copy @frames.get(frame_name)
+      else fail place.problem("no frame named {frame_name} has been declared")
+  } else {
+    Frame.bare()
+  }
+
+  filled.parse_body(edit input)
+  positions = fields.positions(filled.declarations)
+  body = frame.map(_ => filled.body)
+  if body is not none and positions.has("body") {
+    fail place.problem("in a frame, no field can be named body")
+  }
+
+  layout = fields.bind(filled.declarations, @scope(name, positions, body), @escapes, place)
+  @messages[name] = Frozen.of(MessageType { name, sender, frame, layout, positions, body })
+}
+
+// frame NAME { FIELD... body FIELD... }
+pub fn Protocol.parse_frame(edit self, edit input: Tokens) {
+  place = input.place()
+  name = input.word("the frame's name")
+  @check_unused(name, place)
+  @frames[name] = frames.parse(edit input)
 }
 
 // counter NAME from FIRST to LAST

@@ -121,6 +121,8 @@ fn scan_hex(edit input: scan.Scanner, start: Place) -> List<u8> {
 
 pub fn Tokens.peek(self) -> read Token { @all[@at] }
 
+pub fn Tokens.peek_second(self) -> read Token? { @all.get(@at + 1) }
+
 pub fn Tokens.place(self) -> Place { Place { file: @file, line: @peek().line } }
 
 pub fn Tokens.advance(edit self) {
