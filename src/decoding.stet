@@ -70,6 +70,7 @@ fn Decoder.find_end(self, edit reading: Reading) -> Size? {
         if stage == :before { field.escapes } else { Escapes.empty() },
       )
     }
+    :until(delimiter) => @find_delimiter(start, delimiter, field.escapes)
     :rest => @find_end_of_rest(edit reading)
   }
 }
@@ -82,6 +83,13 @@ fn Decoder.skip(self, start: Size, count: Size, escapes: Escapes) -> Size? {
     end += escapes.first_width(@wire[end..])
   }
 
+  end
+}
+
+// The second byte of an escape sequence never begins a delimiter.
+fn Decoder.find_delimiter(self, start: Size, delimiter: [u8], escapes: Escapes) -> Size? {
+  var end = start
+  while not @wire[end..].starts_with(delimiter) { end = try @skip(end, 1, escapes) }
   end
 }
 

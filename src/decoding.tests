@@ -36,3 +36,9 @@ test "a field with no size leaves room for a trailer, escaped or not" {
 test "a bad digit spoils only its own field" {
   expect split("a dec2, b u8", "a = 0, b = 0", "31 41 05") == "?|05"
 }
+
+test "a field ends at the first delimiter that isn't escaped" {
+  fields = "x bytes until end, end bytes(2) raw = [10 03], y bytes"
+  expect split(fields, "x = [], y = []", "10 10 03 10 03 07", doubling) == "10 03|10 03|07"
+  expect split(fields, "x = [], y = []", "10 10 03", doubling) == "?|?|?"
+}

@@ -6,3 +6,10 @@ test "a message that a receiver would read differently is refused" {
   expect built(protocol + `conversation "T" { M x = [01], y = 0x7D, z = 0x5E }`)
     == "M.x wouldn't decode to its value, since a receiver would mistake its end"
 }
+
+test "text can't hold its own delimiter" {
+  protocol = `message M from a { x text until end, end u8 = 0 } `
+  expect built(protocol + `conversation "T" { M x = "ab" }`) == "61 62 00"
+  expect built(protocol + `conversation "T" { M x = "a\x00b" }`)
+    == "M.x wouldn't decode to its value, since a receiver would mistake its end"
+}

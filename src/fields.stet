@@ -5,6 +5,7 @@ import ./escaping { Escapes }
 import ./formulas { Draft, Scope, Stage }
 import ./layouts { Extent, Field, Kind, Layout }
 import ./numbers { Format }
+import ./pieces { Piece }
 import ./problems { Place }
 import ./tokens { Tokens }
 
@@ -19,7 +20,7 @@ pub data Declaration {
   description: Text?,
 }
 
-pub type Ending = fixed(Size) | counted(Draft, Stage) | rest
+pub type Ending = fixed(Size) | counted(Draft, Stage) | until(field: Text) | rest
 pub data Assignment { draft: Draft, is_default: Bool, place: Place }
 
 pub fn Declaration.is_open(self) -> Bool { @assignment?.is_default else true }
@@ -51,6 +52,7 @@ fn parse_kind(edit input: Tokens) -> Kind {
 }
 
 fn parse_ending(edit input: Tokens) -> Ending {
+  if input.eat("until") { return :until(input.word("the next field's name")) }
   if not input.eat("(") { return :rest }
 
   size = formulas.parse(edit input)
@@ -86,15 +88,25 @@ pub fn positions(declarations: [Declaration]) -> Map<Text, Size> {
 pub fn bind(declarations: [Declaration], scope: Scope, escapes: Escapes, place: Place) -> Layout {
   if declarations.is_empty() { fail place.problem("{scope.message} has no fields") }
 
-  fields = declarations.map(field => Frozen.of(field.bind(scope, escapes)))
+  // The last is bound first, since a field may end at the one after it.
+  var fields = List<Frozen<Field>>()
+  for field in reverse declarations {
+    fields.push(Frozen.of(field.bind(scope, escapes, fields.last())))
+  }
+
+  fields.reverse()
+
   check_decodable(fields)
   Layout(scope.message, fields, place)
 }
 
-fn Declaration.bind(self, scope: Scope, escapes: Escapes) -> Field {
+fn Declaration.bind(self, scope: Scope, escapes: Escapes, next: Frozen<Field>?) -> Field {
   extent: Extent = match @ending {
     :fixed(size) => :fixed(size)
     :counted(size, stage) => :counted(scope.bind(size, @place), stage)
+    :until(name) if next is some(field) and field.name == name => :until(delimiter(field))
+    :until(name) => fail @place.problem("{@name} ends at {name}, which has to be the next field")
+    :rest if @literal_size() is some(size) => :fixed(size)
     :rest => :rest
   }
 
@@ -108,6 +120,28 @@ fn Declaration.bind(self, scope: Scope, escapes: Escapes) -> Field {
     is_open: @is_open(),
     description: @description,
   }
+}
+
+// A field such as `end text = "\r\n"` needn't state its size.
+fn Declaration.literal_size(self) -> Size? {
+  [:literal(:bytes(bytes))] = (try @assignment).draft.terms else return none
+  if @is_open() { none } else { bytes.size }
+}
+
+// Returns the bytes that are sent for a field at which another ends.
+fn delimiter(field: Frozen<Field>) -> List<u8> {
+  {
+    if not field.is_open and field.formula?.evaluate(_ => none) is some(value) {
+      wire = Piece(field, value).wire
+      if not wire.is_empty() { return wire }
+    }
+  } catch bad {
+    fail field.place.problem("{field.name}: {bad.reason}")
+  }
+
+  fail field.place.problem(
+    "{field.name} ends another field, so it has to be a constant of one byte or more"
+  )
 }
 
 // Refuses fields whose ends a receiver couldn't find.

@@ -12,8 +12,20 @@ test "a badly declared field is refused" {
 
 test "a receiver has to be able to find where each field ends" {
   expect fields_refusal("n u8, x text(n), y bytes, z bytes(4)") is none
-  expect fields_refusal("x text, y bytes")
+  expect fields_refusal("x text, y bytes = [0D 0A]") is none
+  expect fields_refusal(each("x text, y bytes", "x text, y bytes default [0D 0A]"))
     == "x and y both have no size, so a receiver couldn't tell them apart"
   expect fields_refusal("x text(n), n u8")
     == "the size of x depends on n, which isn't sent before it"
+}
+
+test "a delimiter is a constant that comes next" {
+  expect fields_refusal("x text until y, y u8 = 0, z text") is none
+  expect fields_refusal(each("x text until y", "x text until y, z u8 = 0, y u8 = 0"))
+    == "x ends at y, which has to be the next field"
+  expect fields_refusal("x text until y, y u8 = 256") == "y: 256 isn't from 0 to 255"
+
+  y = each("u8", "u8 default 0", "u8 = length(x)", "bytes(0) = []")
+  expect fields_refusal("x text until y, y {y}")
+    == "y ends another field, so it has to be a constant of one byte or more"
 }

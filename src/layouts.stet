@@ -22,6 +22,7 @@ pub type Kind = number(Format) | bytes | text
 pub type Extent =
   | fixed(Size)              // so many bytes, before escaping
   | counted(Formula, Stage)  // as many bytes as earlier fields say
+  | until(List<u8>)          // up to where these bytes are first on the wire
   | rest                     // all that the later fields leave
 
 // Returns the field's size at a stage, if that doesn't depend on its value.
