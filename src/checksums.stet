@@ -1,4 +1,5 @@
 // The checksums that serial protocols use.
+import ./tokens { Tokens }
 
 pub type Checksum = sum(modulus: Modulus) | negated_sum8 | xor8 | fletcher16 | crc(Crc)
 pub type Modulus = u64 where it > 0
@@ -34,6 +35,51 @@ pub fn built_in() -> Map<Text, Checksum> {
 }
 
 fn reflected(crc: Crc) -> Checksum { :crc(Crc { ..crc, refin: true, refout: true }) }
+
+// { width = 16, poly = 0x1021, init = 0, refin = false, refout = false, xorout = 0 }
+pub fn parse_crc(edit input: Tokens) -> Crc {
+  place = input.place()
+  var crc = Crc { width: 64, poly: 0 }, given = Set<Text>()
+  input.block(line => {
+    name = copy line.peek().spelling
+    if given.has(name) { fail line.place().problem("{name} is given two values") }
+    crc.parse_parameter(edit line)
+    given.add(name)
+  })
+
+  if not given.has("width") or not given.has("poly") {
+    fail place.problem("a CRC needs a width and a poly")
+  }
+
+  for (name, bits) in [("poly", crc.poly), ("init", crc.init), ("xorout", crc.xorout)] {
+    if bits.bit_width() > crc.width { fail place.problem("{name} is wider than {crc.width} bits") }
+  }
+
+  crc
+}
+
+fn Crc.parse_parameter(edit self, edit input: Tokens) {
+  place = input.place()
+  name = input.word("a CRC's parameter")
+  input.skip("=")
+  match name {
+    "width" =>
+      @width = CrcWidth.of(input.number()) else fail place.problem("a CRC's width is from 1 to 64")
+    "poly" => @poly = input.number()
+    "init" => @init = input.number()
+    "refin" => @refin = parse_flag(edit input)
+    "refout" => @refout = parse_flag(edit input)
+    "xorout" => @xorout = input.number()
+    else => fail place.problem("{name} isn't width, poly, init, refin, refout or xorout")
+  }
+}
+
+fn parse_flag(edit input: Tokens) -> Bool {
+  if input.eat("true") { return true }
+  if input.eat("false") { return false }
+
+  fail input.expected("true or false")
+}
 
 pub fn Checksum.compute(self, bytes: [u8]) -> u64 {
   match self {

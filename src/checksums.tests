@@ -1,4 +1,5 @@
 import crc as library_crc
+import ./helpers { built, refusal }
 
 test "each checksum of 123456789 is its published check value" {
   all = built_in()
@@ -38,4 +39,23 @@ test "wide CRCs agree with the library's" (bytes: List<u8>) {
 test "an LRC brings the sum to zero" (bytes: List<u8>) {
   lrc = u8(Checksum.negated_sum8.compute(bytes))
   expect Checksum.sum(256).compute(bytes + [lrc]) == 0
+}
+
+test "a writer can declare a CRC from a catalog" {
+  source = `
+    crc dnp { width = 16, poly = 0x3D65, init = 0, refin = true, refout = true, xorout = 0xFFFF }
+    crc genibus { width = 16, poly = 0x1021, init = 0xFFFF, refin = false, xorout = 0xFFFF }
+    crc umts { width = 12, poly = 0x80F, refout = true }
+    message M from a { a u16be = dnp(x), b u16be = genibus(x), c u16be = umts(x), x text }
+    conversation "T" { M x = "123456789" }
+    `
+  expect built(source).starts_with("EA 82 D6 4E 0D AF")
+}
+
+test "a CRC's parameters are checked" {
+  expect refusal(`crc c { width = 8 }`) == "a CRC needs a width and a poly"
+  expect refusal(`crc c { width = 65 }`) == "a CRC's width is from 1 to 64"
+  expect refusal(`crc c { width = 8, poly = 0x107 }`) == "poly is wider than 8 bits"
+  expect refusal(`crc c { poly = 1, poly = 1 }`) == "poly is given two values"
+  expect refusal(`crc crc32 {}`) == "the name crc32 is already in use"
 }

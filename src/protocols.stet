@@ -88,6 +88,17 @@ pub fn Protocol.parse_counter(edit self, edit input: Tokens) {
   @counters[name] = Counter.of(first, last) else fail place.problem("a counter has to count upward")
 }
 
+// crc NAME { PARAMETER = VALUE... }
+pub fn Protocol.parse_crc(edit self, edit input: Tokens) {
+  place = input.place()
+  name = input.word("the CRC's name")
+  if name is "length" | "next" or @checksums.has(name) {
+    fail place.problem("the name {name} is already in use")
+  }
+
+  @checksums[name] = :crc(checksums.parse_crc(edit input))
+}
+
 // escapes { [7E] as [7D 5E]... }
 pub fn Protocol.parse_escapes(edit self, edit input: Tokens) {
   place = input.place()
