@@ -39,6 +39,8 @@ pub fn rows(transcript: Transcript, at: Size) -> List<Row> {
 
 pub fn show(piece: Piece) -> Text {
   match (piece.field.kind, piece.value) {
+    (_, :number(number)) if piece.field.named_values.name_of(number) is some(name) =>
+      "{number} ({name})"
     (:number(format), :number(number)) => show_number(number, format)
     (:text, _) => quoted(piece.plain)
     else => piece.plain.size.with_noun("byte", "bytes")

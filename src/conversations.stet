@@ -99,7 +99,7 @@ fn parse_values(
 
     if not fields[at].is_open { fail place.problem("{field.name} is given two values") }
     input.skip("=")
-    formula = scope.bind(formulas.parse(edit input), place)
+    formula = scope.bind(field.named_values.substitute(formulas.parse(edit input)), place)
     fields[at] = Frozen.of(Field { ..field, formula, is_open: false })
     if not input.eat_comma() { return fields }
   }

@@ -87,6 +87,10 @@ fn eat_literal(edit input: Tokens) -> Value? {
   value
 }
 
+pub fn Expression.literal<Operand>(value: Value, source: Str) -> Expression<Operand> {
+  Expression { terms: [:literal(value)], source }
+}
+
 pub fn Expression.operands<Operand: Copy>(self) -> List<Operand> {
   @terms.filter_map(term => if term is :operand(operand) { some(operand) } else { none })
 }

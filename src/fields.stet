@@ -1,9 +1,10 @@
 // Reads the lines that declare a message's fields:
 //
-//     NAME TYPE [raw] [= FORMULA | default FORMULA] ["description"]
+//     NAME TYPE [raw] [as VALUES] [= FORMULA | default FORMULA] ["description"]
 import ./escaping { Escapes }
 import ./formulas { Draft, Scope, Stage }
 import ./layouts { Extent, Field, Kind, Layout }
+import ./named_values { NamedValues }
 import ./numbers { Format }
 import ./pieces { Piece }
 import ./problems { Place }
@@ -16,6 +17,7 @@ pub data Declaration {
   kind: Kind,
   ending: Ending,
   is_raw: Bool,
+  named_values: Text?,
   assignment: Assignment?,
   description: Text?,
 }
@@ -36,8 +38,18 @@ pub fn parse(edit input: Tokens) -> Declaration {
   }
 
   is_raw = input.eat("raw")
+  named_values: Text? = if input.eat("as") { input.word("the name of some values") } else { none }
   assignment = parse_assignment(edit input)
-  Declaration { name, place, kind, ending, is_raw, assignment, description: input.prose() }
+  Declaration {
+    name,
+    place,
+    kind,
+    ending,
+    is_raw,
+    named_values,
+    assignment,
+    description: input.prose(),
+  }
 }
 
 fn parse_kind(edit input: Tokens) -> Kind {
@@ -110,16 +122,26 @@ fn Declaration.bind(self, scope: Scope, escapes: Escapes, next: Frozen<Field>?) 
     :rest => :rest
   }
 
+  named_values = @find_named_values(scope)
   Field {
     name: @name,
     place: @place,
     kind: @kind,
     extent,
     escapes: if @is_raw { Escapes.empty() } else { escapes },
-    formula: @assignment.map(given => scope.bind(given.draft, given.place)),
+    named_values,
+    formula: @assignment.map(
+      given => scope.bind(named_values.substitute(given.draft), given.place)
+    ),
     is_open: @is_open(),
     description: @description,
   }
+}
+
+fn Declaration.find_named_values(self, scope: Scope) -> Frozen<NamedValues> {
+  name = @named_values else return Frozen.of(NamedValues {})
+  if @kind is not :number(_) { fail @place.problem("only a number can have named values") }
+  scope.named_values.get(name) else fail @place.problem("no values named {name} have been declared")
 }
 
 // A field such as `end text = "\r\n"` needn't state its size.

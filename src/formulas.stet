@@ -3,6 +3,7 @@
 import ./checksums { Checksum }
 import ./counters { Counter }
 import ./expressions { Expression }
+import ./named_values { NamedValues }
 import ./problems { Place }
 import ./tokens { Tokens }
 
@@ -79,6 +80,7 @@ pub data Scope {
   body: Span?,  // Only a message in a frame has one.
   counters: read Map<Text, Counter>,
   checksums: read Map<Text, Checksum>,
+  named_values: read Map<Text, Frozen<NamedValues>>,
 }
 
 pub fn Scope.bind(self, draft: Draft, place: Place) -> Formula {

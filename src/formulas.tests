@@ -2,9 +2,10 @@
 fn inputs(source: Str) -> List<Input> {
   var input = Tokens("a", source)
   positions: Map<Text, Size> = Map.of_pairs([("a", 0), ("b", 1), ("c", 2), ("d", 3)])
+  named_values = Map<Text, Frozen<NamedValues>>()
   known = checksums.built_in()
   counters: Map<Text, Counter> = Map.of_pairs([("seq", Counter.of(0, 9) else panic("0 <= 9"))])
-  scope = Scope { message: "M", positions, body: none, counters, checksums: known }
+  scope = Scope { message: "M", positions, body: none, counters, checksums: known, named_values }
   scope.bind(parse(edit input), input.place()).operands()
 }
 

@@ -2,6 +2,7 @@
 import graph
 import ./escaping { Escapes }
 import ./formulas { Formula, Input, Stage }
+import ./named_values { NamedValues }
 import ./numbers { Format }
 import ./problems { Place, Problem }
 
@@ -11,6 +12,7 @@ pub data Field {
   kind: Kind,
   extent: Extent,
   escapes: Escapes,  // A raw field has none.
+  named_values: Frozen<NamedValues>,
   formula: Formula?,
   is_open: Bool,  // whether a conversation may give it a value
   description: Text?,

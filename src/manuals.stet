@@ -19,11 +19,12 @@ fn Manual.parse_declaration(edit self, edit input: Tokens) {
   if input.eat("escapes") { return @protocol.parse_escapes(edit input) }
   if input.eat("counter") { return @protocol.parse_counter(edit input) }
   if input.eat("crc") { return @protocol.parse_crc(edit input) }
+  if input.eat("values") { return @protocol.parse_values(edit input) }
   if input.eat("frame") { return @protocol.parse_frame(edit input) }
   if input.eat("message") { return @protocol.parse_message(edit input) }
   if input.eat("conversation") {
     return @conversations.push(conversations.parse(edit input, @protocol))
   }
 
-  fail input.expected("escapes, counter, crc, frame, message or conversation")
+  fail input.expected("escapes, counter, crc, values, frame, message or conversation")
 }

@@ -6,6 +6,7 @@ import ./fields
 import ./formulas { Scope, Span }
 import ./frames { Frame }
 import ./layouts { Layout }
+import ./named_values { NamedValues }
 import ./problems { Place }
 import ./tokens { Tokens }
 import ./values { spaced_hex }
@@ -14,6 +15,7 @@ pub data Protocol {
   escapes: Escapes = Escapes.empty(),
   checksums: Map<Text, Checksum> = checksums.built_in(),
   counters: Map<Text, Counter> = Map(),
+  named_values: Map<Text, Frozen<NamedValues>> = Map(),
   frames: Map<Text, Frame> = Map(),
   senders: Set<Text> = Set(),
   messages: Map<Text, Frozen<MessageType>> = Map(),
@@ -29,7 +31,14 @@ pub data MessageType {
 }
 
 pub fn Protocol.scope(self, message: Str, positions: Map<Text, Size>, body: Span?) -> Scope {
-  Scope { message, positions, body, counters: @counters, checksums: @checksums }
+  Scope {
+    message,
+    positions,
+    body,
+    counters: @counters,
+    checksums: @checksums,
+    named_values: @named_values,
+  }
 }
 
 // An echo may name a message by its type, frame, sender or label, so those can't share a name.
@@ -86,6 +95,14 @@ pub fn Protocol.parse_counter(edit self, edit input: Tokens) {
   input.skip("to")
   last = input.number()
   @counters[name] = Counter.of(first, last) else fail place.problem("a counter has to count upward")
+}
+
+// values NAME { NAME = NUMBER... }
+pub fn Protocol.parse_values(edit self, edit input: Tokens) {
+  place = input.place()
+  name = input.word("a name for the values")
+  if @named_values.has(name) { fail place.problem("two lists of values are named {name}") }
+  @named_values[name] = Frozen.of(named_values.parse(edit input))
 }
 
 // crc NAME { PARAMETER = VALUE... }
