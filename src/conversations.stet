@@ -1,6 +1,6 @@
 // A conversation as the writer tells it, with a line for each message:
 //
-//     [LABEL:] MESSAGE [FIELD = FORMULA, ...] ["note"]
+//     [LABEL:] MESSAGE [FIELD = FORMULA, ...] [is HEX] ["note"]
 import ./counters { Counter }
 import ./echoes { Source }
 import ./formulas { Echo }
@@ -23,6 +23,7 @@ pub data Step {
   label: Text?,
   message: Frozen<MessageType>,
   layout: Layout,  // the message's, with the writer's values as formulas
+  hex: List<u8>?,  // the message as an existing manual has it
   note: Text?,
   counts: Map<Text, u64>,  // what it takes from each counter that it uses
 }
@@ -68,13 +69,14 @@ fn parse_step(edit input: Tokens, protocol: Protocol, edit counters: Map<Text, C
     protocol.messages.get(name) else fail place.problem("no message named {name} has been declared")
 
   layout = Layout(name, parse_values(edit input, message, protocol), place)
+  hex: List<u8>? = if input.eat("is") { input.hex() } else { none }
   missing = layout.fields.filter(field => field.formula is none).map(field => field.name)
-  if not missing.is_empty() {
+  if hex is none and not missing.is_empty() {
     fail place.problem("{name} needs a value for {missing.join(", ")}")
   }
 
   counts = take_counts(layout, edit counters)
-  Step { place, label, message, layout, note: input.prose(), counts }
+  Step { place, label, message, layout, hex, note: input.prose(), counts }
 }
 
 // Returns the message's fields, with the step's values in place of their defaults.
@@ -84,7 +86,8 @@ fn parse_values(
   protocol: Protocol,
 ) -> List<Frozen<Field>> {
   var fields = copy message.layout.fields
-  if input.peek().kind is not :word { return fields }
+  is_at_hex = input.peek().spelling == "is" and input.peek_second()?.spelling != "="
+  if input.peek().kind is not :word or is_at_hex { return fields }
 
   scope = protocol.scope(message.name, message.positions, message.body)
   loop {

@@ -12,13 +12,15 @@ pub data Context { step: read Step, echoed: Map<Echo, Value> }
 // since an earlier field may be wrong too.
 pub data Attempt {
   pieces: Partial,
-  faults: Map<Size, Text>,  // why the field at a position has no piece of its own
+  faults: Map<Size, Text>,  // what's wrong with the value of the field at a position
 }
 
-pub fn Context.encode(self) -> Attempt {
+// A field that can't be worked out takes its piece from `found`, if it has one there.
+pub fn Context.encode(self, found: [Piece?] = []) -> Attempt {
   layout = @step.layout
   var partial: Partial = List.filled(layout.fields.size, none), faults = Map<Size, Text>()
   for at in layout.order {
+    if found.get(at) is some(piece) { partial[at] = piece }
     formula = layout.fields[at].formula else continue
     {
       if @evaluate(formula, partial) is some(value) {

@@ -1,22 +1,18 @@
 // A finished message, which is the only kind that's printed.
 import ./decoding { Decoder }
 import ./encoding { Attempt, Context }
-import ./pieces { Piece }
+import ./pieces { Partial, Piece }
 
-pub type Example { pub readonly pieces: List<Piece> }
-
-pub fn Example.wire(self) -> List<u8> { @pieces.flat_map(piece => piece.wire) }
+pub type Example { pub readonly pieces: List<Piece>, pub readonly wire: List<u8> }
 
 pub fn Example.new(context: Context, attempt: Attempt) -> Example {
   claim if succeeds { first_misread(context, result) is none }
+  claim if succeeds { result.wire == pieces.joined(attempt.pieces) }
 
   step = context.step
   for at, reason in attempt.faults { fail step.place.problem("{step.field_name(at)}: {reason}") }
 
-  example = Example {
-    pieces: attempt.pieces.map(piece => piece else panic("only a fault leaves a field unknown")),
-  }
-
+  example = assemble(attempt.pieces)
   if first_misread(context, example) is some(at) {
     fail step.place.problem(
       "{step.field_name(at)} wouldn't decode to its value, since a receiver would mistake its end"
@@ -26,10 +22,24 @@ pub fn Example.new(context: Context, attempt: Attempt) -> Example {
   example
 }
 
+fn assemble(partial: Partial) -> Example {
+  claim result.wire == pieces.joined(partial)
+
+  var all = List<Piece>(), wire = List<u8>()
+  for at, slot in partial {
+    invariant wire == pieces.joined(partial[..at])
+
+    piece = slot else panic("only a fault leaves a field unknown")
+    all.push(piece)
+    wire.extend(piece.wire)
+  }
+
+  Example { pieces: all, wire }
+}
+
 // Decodes the example, and returns the first field that doesn't give back its value.
 fn first_misread(context: Context, example: Example) -> Size? {
-  wire = example.wire()
-  reading = Decoder { context, wire }.decode()
+  reading = Decoder { context, wire: example.wire }.decode()
   var end = 0
   for at, piece in example.pieces {
     end += piece.wire.size

@@ -29,5 +29,5 @@ pub fn step_of(fields: Str, values: Str, escapes: Str = hdlc) -> Step {
 pub fn built(source: Str) -> Text {
   manual = manual_of(source)
   transcript = transcripts.play(manual.conversations[0]) catch problem { return problem.message }
-  transcript.examples.map(example => spaced_hex(example.wire())).join(", ")
+  transcript.examples.map(example => spaced_hex(example.wire)).join(", ")
 }

@@ -62,6 +62,12 @@ pub fn Piece.bytes(self, stage: Stage) -> [u8] {
 // A message that's being worked out, in which some fields have no piece yet.
 pub type Partial = List<Piece?>
 
+pub spec fn joined(partial: [Piece?]) -> [u8] {
+  some(last) = partial.last() else return []
+  before = joined(partial[..partial.size - 1])
+  if last is some(piece) { before + piece.wire } else { before }
+}
+
 // Returns none if a covered field has no piece.
 pub fn covered_bytes(coverage: Coverage, partial: Partial) -> List<u8>? {
   claim (result is not none) == every at in coverage.fields { partial.get(at) is some(some(_)) }

@@ -14,7 +14,7 @@ pub fn render(transcript: Transcript) -> Text {
     text.add("\n{annotations.heading(transcript, at)}\n")
     if transcript.conversation.steps[at].note is some(note) { text.add("{indent}{note}\n") }
     text.add("\n")
-    for line in hex_lines(example.wire()) { text.add("{indent}{line}\n") }
+    for line in hex_lines(example.wire) { text.add("{indent}{line}\n") }
     text.add("\n")
     for line in format_table(annotations.rows(transcript, at)).lines() {
       text.add("{indent}{line.trim_end()}\n")

@@ -1,0 +1,47 @@
+import ./helpers { step_of }
+import ./values { spaced_hex }
+
+const framed = "size u8 = length(data), data bytes, sum u8 = sum8(size..data), end u8 raw = 0x7E"
+
+fn verdict(fields: Str, line: Str) -> Text {
+  step = step_of(fields, line)
+  wire = step.hex else panic("the step has no hex")
+  :wrong(mistake) = check(Context { step, echoed: Map() }, wire) else return "right"
+  what = match mistake.flaw {
+    :differs(at, _, expected) => "{step.field_name(at)} should be {spaced_hex(expected.wire)}"
+    :invalid(at, reason) => "{step.field_name(at)}: {reason}"
+    :cut_short(at) => "{step.field_name(at)} is cut short"
+    :extra_bytes => "extra bytes"
+  }
+
+  "{mistake.start}..{mistake.end} {what}"
+}
+
+test "values that aren't stated are read from the hex" {
+  expect verdict(framed, each("", "data = [01 7E] ") + "is [02 01 7D 5E 81 7E]") == "right"
+}
+
+test "the first wrong field is named" {
+  expect verdict(framed, "is [02 01 02 06 7E]") == "3..4 M.sum should be 05"
+  expect verdict(framed, "is [02 01 02 06 7F]") == "3..4 M.sum should be 05"
+  expect verdict(framed, "is [03 01 02 06 7E]") == "0..1 M.size should be 02"
+  expect verdict(framed, "data = [01 03] is [02 01 02 05 7E]") == "1..3 M.data should be 01 03"
+  expect verdict("x u8 default 1", "is [02]") == "0..1 M.x should be 01"
+}
+
+test "a missing escape is a mistake" {
+  expect verdict(framed, "is [01 7E 7F 7E]") == "1..2 M.data should be 7D 5E"
+}
+
+test "a message may be too short, too long or unreadable" {
+  expect verdict("x u8, y u16be", "is [01 02]") == "1..2 M.y is cut short"
+  expect verdict("x u8", "is []") == "0..0 M.x is cut short"
+  expect verdict("x u8", "is [01 02]") == "1..2 extra bytes"
+  expect verdict("x bcd2", "is [1A]") == "0..1 M.x: it has a byte that isn't one of its digits"
+  expect verdict("x u8, y u8 = x + 1", "is [FF 00]") == "1..2 M.y: 256 isn't from 0 to 255"
+}
+
+test "a field isn't blamed for what's missing after it" {
+  expect verdict("sum u8 = sum8(x), x u16be", "is [09 01]") == "1..2 M.x is cut short"
+  expect verdict("n u8 = length(x), x u16be", "is [09 01]") == "0..1 M.n should be 02"
+}
