@@ -3,6 +3,7 @@
 import ./decoding { Decoder, Reading }
 import ./encoding { Attempt, Context }
 import ./examples { Example }
+import ./expressions { BadValue }
 import ./pieces { Piece }
 
 pub type Verdict = right(Example) | wrong(Mistake)
@@ -27,8 +28,7 @@ pub fn check(context: Context, wire: [u8]) -> Verdict {
   // A message passes only if it's, byte for byte, one that could have been built.
   claim if succeeds and result is :right(example) { example.wire == wire }
 
-  decoder = Decoder { context, wire }
-  comparison = compare(decoder, decoder.decode())
+  comparison = likeliest_comparison(Decoder { context, wire })
   at = comparison.first_wrong() else return :right(Example(context, comparison.attempt))
 
   start = comparison.reading.start(at)
@@ -39,6 +39,70 @@ pub fn check(context: Context, wire: [u8]) -> Verdict {
     end,
     corrected: correct(context, comparison.attempt),
   })
+}
+
+// A wrong length or a missing trailer makes a receiver split a message in the wrong places, and
+// then an innocent field would be blamed. So if the receiver's reading isn't right, this tries
+// other ends for each field of variable size, and keeps the reading with the fewest mistakes.
+fn likeliest_comparison(decoder: Decoder) -> Comparison {
+  received = decoder.decode()
+  var best = compare(decoder, received)
+  if best.first_wrong() is none { return best }
+
+  var best_rank = best.rank(decoder)
+  for (at, end) in other_ends(decoder, received) {
+    other = compare(decoder, decoder.with_end(received, at, end))
+    rank = other.rank(decoder)
+    if rank < best_rank {
+      best = other
+      best_rank = rank
+    }
+  }
+
+  best
+}
+
+// About how many bytes may be read again in search of a likelier reading.
+const search_bytes = 1_000_000
+const min_reach = 4
+
+// Returns the fields and ends to try. Each try reads the whole message, so in a long one these are
+// only the ends near the field's start, the receiver's end for it, or the end of the message.
+fn other_ends(decoder: Decoder, received: Reading) -> List<(Size, Size)> {
+  size = decoder.wire.size
+  variable_count = decoder.fields().count(field => field.extent is not :fixed(_))
+  var ends = List<(Size, Size)>()
+  for at, field in decoder.fields().first_items(received.ends.size + 1) {
+    if field.extent is :fixed(_) { continue }
+
+    reach = max(min_reach, search_bytes / variable_count / (size + decoder.fields().size))
+    start = received.start(at)
+    landmarks = [start, received.ends.get(at) else size, size]
+    for end in start..=size {
+      if landmarks.any(landmark => (end - landmark).abs() <= reach) { ends.push((at, end)) }
+    }
+  }
+
+  ends
+}
+
+// A lower rank is likelier. Between equal counts of mistakes, a reading that uses every byte wins.
+fn Comparison.rank(self, decoder: Decoder) -> (Int, Bool) {
+  count = @attempt.pieces.size
+  var mistakes = if @reading.ends.size == count and @reading.offset() < @wire.size { 1 } else { 0 }
+  for at in 0..count {
+    if not @is_right(at) and not @follows_from_others(at, decoder.context) { mistakes += 1 }
+  }
+
+  (mistakes, not decoder.is_exact(@reading))
+}
+
+// A checksum that was rightly worked out from a wrong length isn't a second mistake.
+fn Comparison.follows_from_others(self, at: Size, context: Context) -> Bool {
+  found = @reading.pieces[at] else return false
+  formula = found.field.formula else return false
+  computed = context.evaluate(formula, @reading.pieces) catch BadValue(_) { return false }
+  computed == found.value and @found_bytes(at) == found.wire
 }
 
 fn compare(decoder: Decoder, take reading: Reading) -> Comparison {

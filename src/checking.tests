@@ -45,3 +45,23 @@ test "a field isn't blamed for what's missing after it" {
   expect verdict("sum u8 = sum8(x), x u16be", "is [09 01]") == "1..2 M.x is cut short"
   expect verdict("n u8 = length(x), x u16be", "is [09 01]") == "0..1 M.n should be 02"
 }
+
+test "a wrong length is blamed, and not the fields that it displaces" {
+  fields = "m u8 = length(x), x bytes(m), n u8 = length(y), y bytes(n), sum u8 = sum8(m..y)"
+  expect verdict(fields, "is [02 10 20 01 30 63]") == "right"
+
+  // The sum may be the right message's, or have been worked out from the wrong one.
+  wrong = each("01 10 20 01 30 63", "01 10 20 01 30 62", "03 10 20 01 30 64", "FF 10 20 01 30 63")
+  expect verdict(fields, "is [{wrong}]") == "0..1 M.m should be 02"
+  expect verdict(fields, "is [02 10 20 02 30 64]") == "3..4 M.n should be 01"
+}
+
+test "a damaged trailer is blamed, and not the length before it" {
+  expect verdict(framed, "is [02 01 02 05]") == "4..4 M.end is cut short"
+  expect verdict(framed, "is [02 01 02 05 7E 7E]") == "5..6 extra bytes"
+}
+
+test "a wrong delimiter is blamed, and not the text before it" {
+  fields = "x text until end, end u8 = 0, sum u8 = sum8(x)"
+  expect verdict(fields, "is [41 42 20 83]") == "2..3 M.end should be 00"
+}

@@ -31,6 +31,16 @@ pub fn Decoder.decode(self) -> Reading {
   reading
 }
 
+// Reads the message again, as if one of its fields of variable size ended somewhere else.
+pub fn Decoder.with_end(self, take reading: Reading, at: Size, end: Size) -> Reading {
+  require @fields()[at].extent is not :fixed(_)
+
+  reading.forget_from(at)
+  @read_field(edit reading, end)
+  @read_on(edit reading)
+  reading
+}
+
 // Whether the reading found every field, and left no bytes over.
 pub fn Decoder.is_exact(self, reading: Reading) -> Bool {
   reading.ends.size == @fields().size and reading.offset() == @wire.size
