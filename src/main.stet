@@ -5,18 +5,21 @@ import system
 import ./manuals { Manual }
 import ./plain_text
 import ./problems { Problem }
+import ./reports { Tally }
 import ./transcripts
 
-// Compiles a protocol manual's sample conversations into annotated bytes.
+// Compiles a protocol manual's sample conversations into annotated bytes, and checks old examples.
 data Options { command: Command }
 
 type Command =
   | build(files: Files)  // print each conversation's messages, with every field explained
+  | check(files: Files)  // check the messages that are given in hex, and show the first wrong field
 
 type Files = List<cli.File> where it.size > 0
 
 Options is cli.Cli { command as "COMMAND" }
 
+const exit_wrong_example = 1
 const exit_refused = 2
 const exit_output_lost = 3
 
@@ -28,7 +31,9 @@ fn read_manual(files: Files) -> Manual {
 
 fn build(files: Files) -> u8 {
   // A build that's refused prints no examples.
-  claim if fails { io.with_stdout never called }
+  claim if fails or result == exit_wrong_example or result == exit_refused {
+    io.with_stdout never called
+  }
 
   manual = read_manual(files)
   if manual.conversations.is_empty() {
@@ -36,7 +41,25 @@ fn build(files: Files) -> u8 {
   }
 
   played = manual.conversations.map(transcripts.play)
+  mistakes = played.filter_map(reports.describe)
+  if not mistakes.is_empty() {
+    io.print_error(mistakes.join("\n").trim_end())
+    return exit_wrong_example
+  }
+
   print(played.map(plain_text.render).join("\n"), 0)
+}
+
+fn check(files: Files) -> u8 {
+  manual = read_manual(files)
+  played = manual.conversations.map(transcripts.play)
+  tally = Tally.of(played)
+  if tally.right + tally.wrong == 0 {
+    return complain(exit_refused, "wirebook: no message has hex to check, as in `Read is [01 03]`")
+  }
+
+  paragraphs = played.filter_map(reports.describe) + [tally.summary()]
+  print(paragraphs.join("\n"), if tally.wrong > 0 { exit_wrong_example } else { 0 })
 }
 
 fn print(output: Str, exit_code: u8) -> u8 {
@@ -56,6 +79,7 @@ fn main() -> u8 {
   {
     match options.command {
       :build(files) => build(files)
+      :check(files) => check(files)
     }
   } catch e {
     match e {

@@ -2,6 +2,7 @@
 import server/scenarios { CommandResult, run_command, start_command, write_file }
 
 const modbus: [u8] = embed "../examples/modbus.wire"
+const old_manual: [u8] = embed "../examples/old_manual.wire"
 const modbus_text: [u8] = embed "../examples/modbus.txt"
 
 fn with_tool(scene: fn()) {
@@ -37,9 +38,53 @@ test "a refusal names its file and line, and no example is printed" with scenari
   })
 }
 
-test "there has to be something to build" with scenarios {
+test "check pinpoints the first wrong field" with scenarios {
+  with_tool(() => {
+    write_file("old", old_manual)
+    report = """
+      old:10: Registers.size, at offset 2, is wrong
+        in         message 2 of "Section 4.2"
+        written    11 03 04 AE 41 56 52 43 40 49 AD
+                         ^^
+        found      [04] = 4
+        expected   [06] = 6
+                   length of data
+        corrected  11 03 06 AE 41 56 52 43 40 49 AD
+      """
+    expect run_command("check modbus old") == CommandResult {
+      exit_code: 1,
+      stdout: "{report}\n\nChecked 4 examples: 3 right, 1 wrong.\n",
+    }
+
+    expect run_command("build modbus old") == CommandResult { exit_code: 1, stderr: "{report}\n" }
+  })
+}
+
+test "values read from hex are echoed, and can be built on" with scenarios {
+  with_tool(() => {
+    write_file("story", `conversation "T" { Ping is [41], Ping id = previous.id + 1 }`)
+    expect run_command("check ping story")
+      == CommandResult { stdout: "Checked 1 example: 1 right, 0 wrong.\n" }
+    expect run_command("build ping story").stdout.contains("\n   42\n")
+  })
+}
+
+test "a wrong message ends only its own conversation" with scenarios {
+  with_tool(() => {
+    write_file(
+      "story",
+      `conversation "A" { Ping is [], Ping is [] } conversation "B" { Ping is [01] }`,
+    )
+    expect run_command("check ping story").stdout
+      .ends_with("Checked 2 examples: 1 right, 1 wrong. Skipped 1 that came after a wrong one.\n")
+  })
+}
+
+test "there has to be something to build or check" with scenarios {
   with_tool(() => {
     expect run_command("build ping") == refused("wirebook: these files have no conversations")
+    expect run_command("check modbus")
+      == refused("wirebook: no message has hex to check, as in `Read is [01 03]`")
     expect run_command("build x") == refused("wirebook: x: no such file or folder")
     expect run_command("build").exit_code == 2
     expect run_command("--help").stdout.contains("usage")

@@ -1,4 +1,5 @@
 // Plays a conversation from its first message to its last.
+import ./checking { Mistake }
 import ./conversations { Conversation }
 import ./encoding { Context }
 import ./examples { Example }
@@ -7,9 +8,11 @@ import ./values { Value }
 
 pub data Transcript {
   conversation: read Conversation,
-  examples: List<Example>,  // one for each step
+  examples: List<Example>,  // one for each step, up to the first that's wrong
+  mistake: Mistake? = none,
 }
 
+// Stops at a wrong message, since those after it would be judged by values that can't be trusted.
 pub fn play(conversation: Conversation) -> Transcript {
   var examples = List<Example>()
   for at, step in conversation.steps {
@@ -19,7 +22,14 @@ pub fn play(conversation: Conversation) -> Transcript {
     }
 
     context = Context { step, echoed }
-    examples.push(Example(context, context.encode()))
+    if step.hex is some(wire) {
+      match take checking.check(context, wire) {
+        :right(example) => examples.push(example)
+        :wrong(mistake) => return Transcript { conversation, examples, mistake }
+      }
+    } else {
+      examples.push(Example(context, context.encode()))
+    }
   }
 
   Transcript { conversation, examples }
