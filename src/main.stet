@@ -3,21 +3,25 @@ import cli
 import io
 import system
 import ./manuals { Manual }
+import ./markdown_text
 import ./plain_text
 import ./problems { Problem }
 import ./reports { Tally }
-import ./transcripts
+import ./transcripts { Transcript }
 
 // Compiles a protocol manual's sample conversations into annotated bytes, and checks old examples.
 data Options { command: Command }
 
 type Command =
-  | build(files: Files)  // print each conversation's messages, with every field explained
-  | check(files: Files)  // check the messages that are given in hex, and show the first wrong field
+  | build(files: Files, Build)  // print each message, with every field explained
+  | check(files: Files)         // find the first wrong field in the messages that have hex
 
+data Build { format: Format = :text }
+type Format = text | markdown
 type Files = List<cli.File> where it.size > 0
 
 Options is cli.Cli { command as "COMMAND" }
+Build is cli.Cli { format as "--format" }
 
 const exit_wrong_example = 1
 const exit_refused = 2
@@ -29,7 +33,14 @@ fn read_manual(files: Files) -> Manual {
   manual
 }
 
-fn build(files: Files) -> u8 {
+fn Format.render(self, transcript: Transcript) -> Text {
+  match self {
+    :text => plain_text.render(transcript)
+    :markdown => markdown_text.render(transcript)
+  }
+}
+
+fn build(files: Files, format: Format) -> u8 {
   // A build that's refused prints no examples.
   claim if fails or result == exit_wrong_example or result == exit_refused {
     io.with_stdout never called
@@ -47,7 +58,7 @@ fn build(files: Files) -> u8 {
     return exit_wrong_example
   }
 
-  print(played.map(plain_text.render).join("\n"), 0)
+  print(played.map(transcript => format.render(transcript)).join("\n"), 0)
 }
 
 fn check(files: Files) -> u8 {
@@ -78,7 +89,7 @@ fn main() -> u8 {
   options = cli.read<Options>("wirebook") catch e { return cli.report(e) }
   {
     match options.command {
-      :build(files) => build(files)
+      :build(files, chosen) => build(files, chosen.format)
       :check(files) => check(files)
     }
   } catch e {

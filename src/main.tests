@@ -25,6 +25,30 @@ test "build prints annotated examples" with scenarios {
   })
 }
 
+test "build prints Markdown, in which a value can't break a table" with scenarios {
+  with_tool(() => {
+    write_file(
+      "story",
+      `message Say from host { the_text text } conversation "<T>" { Say the_text = "a|b" "2*2" }`,
+    )
+    expect run_command("build --format markdown story").stdout.lines() == [
+      `## \<T\>`,
+      "",
+      "### 1. Say, from host",
+      "",
+      `2\*2`,
+      "",
+      "```",
+      "61 7C 62",
+      "```",
+      "",
+      "| Offset | Bytes | Field | Value | Explanation |",
+      "|-:|-|-|-|-|",
+      "| 0 | `61 7C 62` | the\\_text | \"a\\|b\" |  |",
+    ]
+  })
+}
+
 test "a refusal names its file and line, and no example is printed" with scenarios {
   with_tool(() => {
     write_file(

@@ -1,0 +1,41 @@
+// Prints a conversation's examples as Markdown, with tables as GitHub writes them.
+import ./annotations
+import ./transcripts { Transcript }
+import ./values { hex_lines, spaced_hex }
+
+pub fn render(transcript: Transcript) -> Text {
+  var text = "## {escape(transcript.conversation.title)}\n"
+  for at, example in transcript.examples {
+    text.add("\n### {escape(annotations.heading(transcript, at))}\n")
+    if transcript.conversation.steps[at].note is some(note) { text.add("\n{escape(note)}\n") }
+    text.add("\n```\n{hex_lines(example.wire).join("\n")}\n```\n\n")
+    text.add(table_row(annotations.columns) + "|-:|-|-|-|-|\n")
+    for row in annotations.rows(transcript, at) {
+      hex = if row.bytes.is_empty() { "" } else { "`{spaced_hex(row.bytes)}`" }
+      text.add(table_row([
+        "{row.offset}",
+        hex,
+        escape(row.field),
+        escape(row.value),
+        escape(row.explanation),
+      ]))
+    }
+  }
+
+  text
+}
+
+fn table_row(cells: [Text]) -> Text { "| {cells.join(" | ")} |\n" }
+
+fn escape(text: Str) -> Text {
+  var escaped = ""
+  for c in text.chars {
+    if c is '\\' | '`' | '*' | '_' | '[' | ']' | '<' | '>' | '|' | '#' | '&' | '~' | '$' {
+      escaped.push('\\')
+    }
+
+    escaped.push_char(c)
+  }
+
+  escaped
+}
