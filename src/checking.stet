@@ -49,9 +49,10 @@ fn likeliest_comparison(decoder: Decoder) -> Comparison {
   var best = compare(decoder, received)
   if best.first_wrong() is none { return best }
 
+  best = realigned(decoder, best)
   var best_rank = best.rank(decoder)
   for (at, end) in other_ends(decoder, received) {
-    other = compare(decoder, decoder.with_end(received, at, end))
+    other = realigned(decoder, compare(decoder, decoder.with_end(received, at, end)))
     rank = other.rank(decoder)
     if rank < best_rank {
       best = other
@@ -60,6 +61,16 @@ fn likeliest_comparison(decoder: Decoder) -> Comparison {
   }
 
   best
+}
+
+// A mistyped escape changes how many bytes even a fixed field seems to have, and so displaces the
+// later ones. Returns the split at the correct message's offsets, if that's likelier.
+fn realigned(decoder: Decoder, take comparison: Comparison) -> Comparison {
+  reading = decoder.split_like(comparison.attempt.pieces)
+  if reading.ends == comparison.reading.ends { return comparison }
+
+  other = compare(decoder, reading)
+  if other.rank(decoder) < comparison.rank(decoder) { other } else { comparison }
 }
 
 // About how many bytes may be read again in search of a likelier reading.
@@ -86,15 +97,22 @@ fn other_ends(decoder: Decoder, received: Reading) -> List<(Size, Size)> {
   ends
 }
 
-// A lower rank is likelier. Between equal counts of mistakes, a reading that uses every byte wins.
-fn Comparison.rank(self, decoder: Decoder) -> (Int, Bool) {
+// A lower rank is likelier. Between equal counts of mistakes, a reading that uses every byte wins,
+// and then one that doesn't blame a field whose correct bytes are all there.
+fn Comparison.rank(self, decoder: Decoder) -> (Int, Bool, Bool) {
   count = @attempt.pieces.size
   var mistakes = if @reading.ends.size == count and @reading.offset() < @wire.size { 1 } else { 0 }
   for at in 0..count {
     if not @is_right(at) and not @follows_from_others(at, decoder.context) { mistakes += 1 }
   }
 
-  (mistakes, not decoder.is_exact(@reading))
+  (mistakes, not decoder.is_exact(@reading), @blames_intact_field())
+}
+
+fn Comparison.blames_intact_field(self) -> Bool {
+  at = @first_wrong() else return false
+  @attempt.pieces.get(at) is some(some(expected))
+    and @wire[@reading.start(at)..].starts_with(expected.wire)
 }
 
 // A checksum that was rightly worked out from a wrong length isn't a second mistake.
@@ -145,8 +163,7 @@ fn Comparison.flaw(self, at: Size) -> Flaw {
   if @attempt.faults.get(at) is some(reason) { return :invalid(at, reason) }
   if @found_bytes(at) is none { return :cut_short(at) }
 
-  expected =
-    @attempt.pieces[at] else return :invalid(at, "it has a byte that isn't one of its digits")
+  expected = @attempt.pieces[at] else return :invalid(at, "its bytes aren't a value of its type")
   :differs(at, @reading.pieces[at], expected)
 }
 

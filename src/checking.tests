@@ -37,7 +37,7 @@ test "a message may be too short, too long or unreadable" {
   expect verdict("x u8, y u16be", "is [01 02]") == "1..2 M.y is cut short"
   expect verdict("x u8", "is []") == "0..0 M.x is cut short"
   expect verdict("x u8", "is [01 02]") == "1..2 extra bytes"
-  expect verdict("x bcd2", "is [1A]") == "0..1 M.x: it has a byte that isn't one of its digits"
+  expect verdict("x bcd2", "is [1A]") == "0..1 M.x: its bytes aren't a value of its type"
   expect verdict("x u8, y u8 = x + 1", "is [FF 00]") == "1..2 M.y: 256 isn't from 0 to 255"
 }
 
@@ -64,4 +64,10 @@ test "a damaged trailer is blamed, and not the length before it" {
 test "a wrong delimiter is blamed, and not the text before it" {
   fields = "x text until end, end u8 = 0, sum u8 = sum8(x)"
   expect verdict(fields, "is [41 42 20 83]") == "2..3 M.end should be 00"
+}
+
+test "a mistyped escape is blamed, and not the data before it" {
+  fields = "seq u8 = 0x7C, size u8 = length(x), x bytes, sum u8 = sum8(seq..x), end u8 raw = 0x7E"
+  expect verdict(fields, each("", "x = [01] ") + "is [7C 01 01 7D 7D 7E]")
+    == "3..5 M.sum should be 7D 5E"
 }

@@ -12,6 +12,10 @@ pub type Reading {
   pub readonly pieces: Partial,
 }
 
+fn Reading.empty(field_count: Size) -> Reading {
+  Reading { ends: [], pieces: List.filled(field_count, none) }
+}
+
 // Returns the offset at which a field begins.
 pub fn Reading.start(self, at: Size) -> Size {
   if at == 0 { 0 } else { @ends[at - 1] }
@@ -26,18 +30,29 @@ fn Reading.forget_from(edit self, first: Size) {
 }
 
 pub fn Decoder.decode(self) -> Reading {
-  var reading = Reading { ends: [], pieces: List.filled(@fields().size, none) }
+  var reading = Reading.empty(@fields().size)
   @read_on(edit reading)
   reading
 }
 
-// Reads the message again, as if one of its fields of variable size ended somewhere else.
+// Reads the message again, as if one of its fields ended somewhere else.
 pub fn Decoder.with_end(self, take reading: Reading, at: Size, end: Size) -> Reading {
-  require @fields()[at].extent is not :fixed(_)
-
   reading.forget_from(at)
   @read_field(edit reading, end)
   @read_on(edit reading)
+  reading
+}
+
+// Splits the message where these pieces would end, as far as they and the message go.
+pub fn Decoder.split_like(self, expected: Partial) -> Reading {
+  var reading = Reading.empty(@fields().size)
+  for slot in expected {
+    piece = slot else break
+    end = reading.offset() + piece.wire.size
+    if end > @wire.size { break }
+    @read_field(edit reading, end)
+  }
+
   reading
 }
 
@@ -57,12 +72,13 @@ fn Decoder.read_on(self, edit reading: Reading) {
 
 fn Decoder.read_field(self, edit reading: Reading, end: Size) {
   at = reading.ends.size
-  field = @fields()[at]
-  if pieces.read_value(field, @wire[reading.offset()..end]) is some(value) {
-    reading.pieces[at] = Piece(field, value) catch _ { panic("what a field held fits in it") }
-  }
-
+  reading.pieces[at] = read_piece(@fields()[at], @wire[reading.offset()..end])
   reading.ends.push(end)
+}
+
+// Returns none if the field can't hold these bytes.
+fn read_piece(field: Frozen<Field>, wire: [u8]) -> Piece? {
+  Piece(field, try pieces.read_value(field, wire)) catch BadValue(_) { return none }
 }
 
 // Returns where the next field ends. It may try out readings, but leaves this one as it was.

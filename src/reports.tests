@@ -11,7 +11,7 @@ const fifteen = "00 00 00 00 00 00 00 00 00 00 00 00 00 00 00"
 
 test "a field is underlined on each line that it's on" {
   expect report("{fifteen} 1A 00") == [
-    "a:1: M.y, at offset 15, is wrong: it has a byte that isn't one of its digits",
+    "a:1: M.y, at offset 15, is wrong: its bytes aren't a value of its type",
     `  in       message 1 of "T"`,
     "  written  {fifteen} 1A",
     "           {" ".repeat(fifteen.size)} ^^",
