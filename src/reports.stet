@@ -1,7 +1,8 @@
 // Tells the writer what a check found.
 import unicode
 import ./annotations
-import ./checking { Flaw, Mistake }
+import ./checking { Mistake }
+import ./comparisons { Flaw }
 import ./conversations { Step }
 import ./transcripts { Transcript }
 import ./values { hex_lines, spaced_hex }

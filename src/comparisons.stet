@@ -1,0 +1,57 @@
+// Compares a message's bytes with the correct ones, a field at a time.
+import ./decoding { Decoder, Reading }
+import ./encoding { Attempt }
+import ./pieces { Piece }
+
+// One way to read a message, and what the message should be if it's read that way.
+pub data Comparison { wire: [u8], reading: Reading, attempt: Attempt }
+
+pub type Flaw =
+  | differs(field: Size, found: Piece?, expected: Piece)
+  | invalid(field: Size, reason: Text)
+  | cut_short(field: Size)
+  | extra_bytes
+
+pub fn compare(decoder: Decoder, take reading: Reading) -> Comparison {
+  attempt = decoder.context.encode(reading.pieces)
+  Comparison { wire: decoder.wire, reading, attempt }
+}
+
+// Returns the position of the first wrong field, or the one after the last if bytes are left over.
+pub fn Comparison.first_wrong(self) -> Size? {
+  claim every at in 0..(result else @attempt.pieces.size) { @is_right(at) }
+  claim if result is some(at) {
+    if at < @attempt.pieces.size { not @is_right(at) } else { @reading.start(at) != @wire.size }
+  }
+
+  claim if result is none { @wire == pieces.joined(@attempt.pieces) }
+
+  count = @attempt.pieces.size
+  for at in 0..count {
+    invariant @reading.start(at) <= @wire.size
+    invariant @wire[..@reading.start(at)] == pieces.joined(@attempt.pieces[..at])
+
+    if not @is_right(at) { return at }
+  }
+
+  if @reading.start(count) == @wire.size { none } else { count }
+}
+
+pub fn Comparison.is_right(self, at: Size) -> Bool {
+  expected = @attempt.pieces[at] else return false
+  not @attempt.faults.has(at) and @found_bytes(at) == expected.wire
+}
+
+pub fn Comparison.found_bytes(self, at: Size) -> [u8]? {
+  end = try @reading.ends.get(at)
+  @wire[@reading.start(at)..end]
+}
+
+pub fn Comparison.flaw(self, at: Size) -> Flaw {
+  if at == @attempt.pieces.size { return :extra_bytes }
+  if @attempt.faults.get(at) is some(reason) { return :invalid(at, reason) }
+  if @found_bytes(at) is none { return :cut_short(at) }
+
+  expected = @attempt.pieces[at] else return :invalid(at, "its bytes aren't a value of its type")
+  :differs(at, @reading.pieces[at], expected)
+}

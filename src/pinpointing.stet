@@ -1,0 +1,91 @@
+// Chooses how to split a wrong message into fields. The choice only affects which field is blamed.
+import ./comparisons { Comparison, compare }
+import ./decoding { Decoder, Reading }
+import ./encoding { Context }
+import ./expressions { BadValue }
+
+// A wrong length or a missing trailer makes a receiver split a message in the wrong places, and
+// then an innocent field would be blamed. So if the receiver's reading isn't right, this tries
+// other ends for each field of variable size, and keeps the reading with the fewest mistakes.
+pub fn likeliest_comparison(decoder: Decoder) -> Comparison {
+  received = decoder.decode()
+  var best = compare(decoder, received)
+  if best.first_wrong() is none { return best }
+
+  best = realigned(decoder, best)
+  var best_rank = rank_of(best, decoder)
+  for (at, end) in other_ends(decoder, received) {
+    other = realigned(decoder, compare(decoder, decoder.with_end(received, at, end)))
+    rank = rank_of(other, decoder)
+    if rank < best_rank {
+      best = other
+      best_rank = rank
+    }
+  }
+
+  best
+}
+
+// A mistyped escape changes how many bytes even a fixed field seems to have, and so displaces the
+// later ones. Returns the split at the correct message's offsets, if that's likelier.
+fn realigned(decoder: Decoder, take comparison: Comparison) -> Comparison {
+  reading = decoder.split_like(comparison.attempt.pieces)
+  if reading.ends == comparison.reading.ends { return comparison }
+
+  other = compare(decoder, reading)
+  if rank_of(other, decoder) < rank_of(comparison, decoder) { other } else { comparison }
+}
+
+// About how many bytes may be read again in search of a likelier reading.
+const search_bytes = 1_000_000
+const min_reach = 4
+
+// Returns the fields and ends to try. Each try reads the whole message, so in a long one these are
+// only the ends near the field's start, the receiver's end for it, or the end of the message.
+fn other_ends(decoder: Decoder, received: Reading) -> List<(Size, Size)> {
+  size = decoder.wire.size
+  variable_count = decoder.fields().count(field => field.extent is not :fixed(_))
+  var ends = List<(Size, Size)>()
+  for at, field in decoder.fields().first_items(received.ends.size + 1) {
+    if field.extent is :fixed(_) { continue }
+
+    reach = max(min_reach, search_bytes / variable_count / (size + decoder.fields().size))
+    start = received.start(at)
+    landmarks = [start, received.ends.get(at) else size, size]
+    for end in start..=size {
+      if landmarks.any(landmark => (end - landmark).abs() <= reach) { ends.push((at, end)) }
+    }
+  }
+
+  ends
+}
+
+// A lower rank is likelier. Between equal counts of mistakes, a reading that uses every byte wins,
+// and then one that doesn't blame a field whose correct bytes are all there.
+fn rank_of(comparison: Comparison, decoder: Decoder) -> (Int, Bool, Bool) {
+  count = decoder.fields().size
+  reading = comparison.reading
+  has_extra_bytes = reading.ends.size == count and reading.offset() < decoder.wire.size
+  var mistakes = if has_extra_bytes { 1 } else { 0 }
+  for at in 0..count {
+    if not comparison.is_right(at) and not follows_from_others(comparison, at, decoder.context) {
+      mistakes += 1
+    }
+  }
+
+  (mistakes, not decoder.is_exact(reading), blames_intact_field(comparison))
+}
+
+fn blames_intact_field(comparison: Comparison) -> Bool {
+  at = comparison.first_wrong() else return false
+  comparison.attempt.pieces.get(at) is some(some(expected))
+    and comparison.wire[comparison.reading.start(at)..].starts_with(expected.wire)
+}
+
+// A checksum that was rightly worked out from a wrong length isn't a second mistake.
+fn follows_from_others(comparison: Comparison, at: Size, context: Context) -> Bool {
+  found = comparison.reading.pieces[at] else return false
+  formula = found.field.formula else return false
+  computed = context.evaluate(formula, comparison.reading.pieces) catch BadValue(_) { return false }
+  computed == found.value and comparison.found_bytes(at) == found.wire
+}
