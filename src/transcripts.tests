@@ -19,3 +19,23 @@ test "one changed value carries through the later messages" {
 test "a value that doesn't fit stops the conversation" {
   expect session("65536") == "Grant.token: 65536 isn't from 0 to 65535"
 }
+
+const sensor: [u8] = embed "../examples/sensor.wire"
+const nmea: [u8] = embed "../examples/nmea.wire"
+
+test "the sensor's conversation matches frames that were worked out separately" {
+  expect built(sensor.utf8_lossy())
+    == [
+      "7E 08 01 01 6C 61 62 00 12 34 E1 BD 7E",
+      "7E 03 01 7D 5E 42 0D 88 7E",
+      "7E 05 02 02 7D 5E 42 02 F1 0A 7E",
+      "7E 02 02 01 4D 51 7E",
+      "7E 05 02 02 7D 5E 42 02 F1 0A 7E",
+      "7E 04 02 00 FF C9 1C 7F 7E",
+    ].join(", ")
+}
+
+test "a well-known NMEA sentence gets its published checksum" {
+  sentence = "$GPGGA,123519,4807.038,N,01131.000,E,1,08,0.9,545.4,M,46.9,M,,*47\r\n"
+  expect built(nmea.utf8_lossy()) == values.spaced_hex(sentence)
+}
