@@ -11,3 +11,15 @@
 4. A value is only ever echoed from an earlier message. If I refer to a later one, I'm told which fields.
 5. An existing example passes only if every byte is right. If it doesn't, I'm shown the first wrong field.
 6. If a build is refused, it prints no examples, so half a manual can't pass for a whole one.
+
+## Other rules
+- A check stops at the first wrong message of each conversation, and counts the later ones as skipped.
+- A check with no hex to check, or a build with no conversation, is refused.
+- A check holds a `default` field to its default, unless the line states another value.
+- A check's "corrected" bytes trust the values that it read from the hex. They're left out if no valid message has those values.
+- A mistake in the files themselves ends the run, and only the first is reported.
+- A circular layout is refused even if no conversation uses it, or if it runs through defaults that a conversation would replace.
+- A receiver is assumed to know where a message ends. A field is only kept from holding its terminator if it's declared with `until`, or the terminator is escaped.
+- A field with no size is read as the shortest that lets the later fields fit. If raw and escaped bytes side by side make that the wrong one, the message is refused.
+- A value's name, such as `busy`, stands for its number only if it's the whole formula, and then it wins over a field with that name.
+- A divisor has to be above 0, and `%` is never negative. A calculation has to fit in 128 bits, and may nest 1,000 deep.

@@ -7,7 +7,7 @@ import ./pieces { Piece }
 import ./transcripts { Transcript }
 import ./values { quoted, spaced_hex }
 
-pub data Row { offset: Int, bytes: [u8], field: Str, value: Text, explanation: Text }
+pub data Row { offset: Int, piece: read Piece, explanation: Text }
 
 pub const columns: List<Text> = ["Offset", "Bytes", "Field", "Value", "Explanation"]
 
@@ -23,13 +23,7 @@ pub fn rows(transcript: Transcript, at: Size) -> List<Row> {
   var all = List<Row>(), offset = 0
   for piece in transcript.examples[at].pieces {
     explanation = explain(piece, conversation.steps[at], conversation.sources[at])
-    all.push(Row {
-      offset,
-      bytes: piece.wire,
-      field: piece.field.name,
-      value: show(piece),
-      explanation,
-    })
+    all.push(Row { offset, piece, explanation })
 
     offset += piece.wire.size
   }

@@ -11,12 +11,12 @@ pub fn render(transcript: Transcript) -> Text {
     text.add("\n```\n{hex_lines(example.wire).join("\n")}\n```\n\n")
     text.add(table_row(annotations.columns) + "|-:|-|-|-|-|\n")
     for row in annotations.rows(transcript, at) {
-      hex = if row.bytes.is_empty() { "" } else { "`{spaced_hex(row.bytes)}`" }
+      hex = if row.piece.wire.is_empty() { "" } else { "`{spaced_hex(row.piece.wire)}`" }
       text.add(table_row([
         "{row.offset}",
         hex,
-        escape(row.field),
-        escape(row.value),
+        escape(row.piece.field.name),
+        escape(annotations.show(row.piece)),
         escape(row.explanation),
       ]))
     }

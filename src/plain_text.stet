@@ -1,8 +1,9 @@
 // Prints a conversation's examples as aligned text.
 import unicode
 import ./annotations { Row }
+import ./pieces { Piece }
 import ./transcripts { Transcript }
-import ./values { hex_lines }
+import ./values { hex_lines, quoted }
 
 const indent = "   "
 const bytes_per_row = 8
@@ -27,16 +28,24 @@ pub fn render(transcript: Transcript) -> Text {
 fn format_table(rows: [Row]) -> Text {
   var cells: List<List<Text>> = [annotations.columns]
   for row in rows {
-    for at, hex in hex_lines(row.bytes, bytes_per_row) {
-      cells.push(
-        if at == 0 {
-          ["{row.offset}", hex, row.field, row.value, row.explanation]
-        } else {
-          ["", hex]
-        }
-      )
+    shown = value_lines(row.piece)
+    for at, hex in hex_lines(row.piece.wire, bytes_per_row) {
+      if at == 0 {
+        cells.push(["{row.offset}", hex, row.piece.field.name, shown[0], row.explanation])
+      } else {
+        cells.push(["", hex, "", shown.get(at) else ""])
+      }
     }
   }
 
   unicode.format_table(cells, [:right])
+}
+
+// Long text runs down beside its bytes, so that it doesn't widen the whole table.
+fn value_lines(piece: Piece) -> List<Text> {
+  if piece.field.kind is :text and piece.plain.size > 2 * bytes_per_row {
+    return piece.plain.chunks(bytes_per_row).map(quoted)
+  }
+
+  [annotations.show(piece)]
 }

@@ -1,0 +1,100 @@
+# Describing a protocol
+
+A run's files are read in order, as one protocol. Declare each thing before it's used, though an
+echo may name any message. `#` begins a comment. Inside braces, put each item on its own line or
+separate them with commas.
+
+## Messages
+
+    message NAME from SENDER [in FRAME] {
+      FIELD TYPE [raw] [as VALUES] [= FORMULA | default FORMULA] ["description"]
+    }
+
+A field with `=` is always computed. One with `default` is computed unless the conversation gives
+it a value. Any other field needs a value from the conversation. A `raw` field isn't escaped.
+
+| Type | What it holds |
+|-|-|
+| `u8`, `i8` | One byte, unsigned or two's complement |
+| `u16be`, `i24le`, … `u64le` | Two to eight bytes, big-endian or little-endian |
+| `hex1` … `hex16` | So many ASCII hex digits, in capitals |
+| `dec1` … `dec20` | So many ASCII decimal digits |
+| `bcd2`, `bcd4`, … `bcd20` | So many decimal digits, two to a byte |
+| `bytes(4)` | A fixed number of bytes, counted before escaping |
+| `bytes(count * 2)`, `bytes(size after escaping)` | As many bytes as earlier fields or messages say |
+| `bytes until end` | Bytes up to the next field, which has to be a constant |
+| `bytes` | All that the other fields leave. A message may have one of these, not counting constants |
+| `text`, with any of those sizes | The same as `bytes`, but shown in quotes |
+
+## Formulas
+
+| Formula | Its value |
+|-|-|
+| `126`, `0x7E`, `0b1010` | A number |
+| `[7E 01]`, `[7E01]`, `[0x7E, 0x01]` | Bytes, which may run over several lines |
+| `"OK\r\n"` | UTF-8 text, with `\r`, `\n`, `\t`, `\"`, `\\` and `\x1B` |
+| `count` | Another field of this message |
+| `Read.count` | A field of the latest earlier message with that type, frame, sender or label |
+| `previous.count` | A field of the message just before this one |
+| `next(requests)` | A counter's next number |
+| `length(FIELDS)` | How many bytes those fields have |
+| `crc16_modbus(FIELDS)` | A checksum of those fields' bytes |
+
+FIELDS is a list of fields and ranges, such as `address, command..data`. A range includes both
+ends. The list may end with `before escaping`, which is the default, or `after escaping`.
+
+Numbers combine with `+ - * / % & | ^ ~ << >>` and parentheses, which bind as in C. `+` also joins
+bytes and text. Nothing is rounded or wrapped for you: `/` is refused if it leaves a remainder, and
+so is a value that doesn't fit its field. To keep a low byte, write `~sum8(data) & 0xFF`.
+
+The built-in checksums are `sum8`, `sum16`, `lrc8` (which brings the sum to zero), `xor8`,
+`fletcher16`, `crc8_smbus`, `crc8_maxim`, `crc16_arc`, `crc16_modbus`, `crc16_xmodem`,
+`crc16_ccitt_false`, `crc16_kermit`, `crc16_x25` and `crc32`.
+
+A length may cover itself and a checksum of it, since their sizes are known. After escaping those
+sizes depend on the values, so that's a circle, and is refused unless those fields are `raw`.
+
+## Other declarations
+
+    # Each reserved byte is sent as two. Declare these before the first message.
+    escapes { [7E] as [7D 5E], [7D] as [7D 5D] }
+
+    # It moves once for each message that uses it, and after 255 comes 1.
+    counter requests from 1 to 255
+
+    # Any CRC of up to 64 bits. Only width and poly are required: the rest are 0 or false.
+    crc dnp { width = 16, poly = 0x3D65, init = 0, refin = true, refout = true, xorout = 0xFFFF }
+
+    # A field that's declared `as Status` may be given `busy`, and is shown with that name.
+    values Status { ok = 0, busy = 1 }
+
+    # The fields of a message that's `in Packet` go where it says `body`.
+    frame Packet {
+      size     u8 = length(body)
+      sequence u8 default next(requests)
+      body
+      check    u16le = dnp(size..body)
+    }
+
+    message Poll from host in Packet { channel u8 }
+
+    # A line without a type sets one of the frame's fields.
+    message Answer from device in Packet { sequence = Poll.sequence, status u8 as Status }
+
+## Conversations
+
+    conversation "Trying again" {
+      set requests = 254
+      first: Poll channel = 1
+      Answer status = busy
+      Poll channel = 1, sequence = first.sequence  "A retry keeps its number."
+    }
+
+Each message is `[LABEL:] MESSAGE [FIELD = FORMULA, ...] [is HEX] ["note"]`. A comma after a value
+always leads to another value, which may be on the next line. Every conversation starts with fresh
+counters, and `set` chooses a counter's next number.
+
+With `is [01 03]`, the message is checked against that hex, and any value that neither the line
+nor the layout gives is read from it. State the values that the manual's prose mentions: a typo in
+one that you leave out can only show up as a wrong checksum or echo. `build` checks such messages
+too, and annotates them if they're right.
