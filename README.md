@@ -61,7 +61,7 @@ Both commands exit with 1 for a wrong example, 2 for a file that's refused or ca
 ## How sure you can be
 
 Proved:
-- A field's bytes, once unescaped, read back as its value. A number is accepted exactly when it's in its type's range. Working out that range is only tested.
+- A field's bytes, once unescaped, read back as its value. A number can be encoded exactly when it's in its type's range. Working out that range is only tested.
 - Escapes that a receiver couldn't undo are refused. An escaped field never holds a reserved byte, unless the escape sequences themselves use it.
 - Given the fields that it covers, a length counts and a checksum is given exactly their bytes, before or after escaping. Turning `a..b` into those fields is only tested.
 - Every accepted message has an order in which each field comes after those that it needs, so none is circular. Finding what a field needs, and naming a circle's fields, are only tested.

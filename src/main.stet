@@ -46,6 +46,8 @@ fn build(files: Files, format: Format) -> u8 {
     io.with_stdout never called
   }
 
+  claim never uses Console except [io.with_stdout]
+
   manual = read_manual(files)
   if manual.conversations.is_empty() {
     return complain(exit_refused, "wirebook: these files have no conversations")
