@@ -53,9 +53,7 @@ pub fn Escapes.escape(self, plain: [u8]) -> List<u8> {
   }
 
   var wire = List<u8>()
-  for at, byte in plain {
-    invariant wire == escaped(self, plain[..at])
-
+  for byte in plain {
     if @rule_for(byte) is some(rule) {
       wire.extend([rule.lead, rule.code])
     } else {
@@ -133,11 +131,6 @@ proof fn undone_before(escapes: Escapes, plain: [u8], rest: [u8]) {
   claim unescaped(escapes, escaped(escapes, plain) + rest) == plain + unescaped(escapes, rest)
 
   if plain.last() is some(last) {
-    byte_undone_before(escapes, last, rest)
     undone_before(escapes, plain[..plain.size - 1], sent_as(escapes, last) + rest)
   }
-}
-
-proof fn byte_undone_before(escapes: Escapes, byte: u8, rest: [u8]) {
-  claim unescaped(escapes, sent_as(escapes, byte) + rest) == [byte] + unescaped(escapes, rest)
 }

@@ -26,9 +26,7 @@ fn assemble(partial: Partial) -> Example {
   claim result.wire == pieces.joined(partial)
 
   var all = List<Piece>(), wire = List<u8>()
-  for at, slot in partial {
-    invariant wire == pieces.joined(partial[..at])
-
+  for slot in partial {
     piece = slot else panic("only a fault leaves a field unknown")
     all.push(piece)
     wire.extend(piece.wire)

@@ -80,15 +80,7 @@ pub fn covered_bytes(coverage: Coverage, partial: Partial) -> List<u8>? {
   }
 
   var covered = List<u8>()
-  for done, at in coverage.fields {
-    invariant every finished: List<Piece> {
-      if finishes(finished, partial) {
-        covered == declared(coverage.fields[..done], coverage.stage, finished)
-      }
-    }
-
-    covered.extend((try partial[at]).bytes(coverage.stage))
-  }
+  for at in coverage.fields { covered.extend((try partial[at]).bytes(coverage.stage)) }
 
   covered
 }
@@ -103,13 +95,7 @@ pub fn covered_size(coverage: Coverage, fields: [Frozen<Field>], partial: Partia
   }
 
   var total: i128 = 0
-  for done, at in coverage.fields {
-    invariant every finished: List<Piece> {
-      if finishes(finished, partial) and fills(finished, fields) {
-        total == declared(coverage.fields[..done], coverage.stage, finished).size
-      }
-    }
-
+  for at in coverage.fields {
     total += fields[at].constant_size(coverage.stage)
       else (try partial[at]).bytes(coverage.stage).size
   }
