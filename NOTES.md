@@ -15,6 +15,7 @@
 ## Other rules
 - A check stops at the first wrong message of each conversation, and counts the later ones as skipped.
 - A check with no hex to check, or a build with no conversation, is refused.
+- Hex that a receiver would split differently, as when a field holds its own delimiter, is a wrong example and not a refused file.
 - A check holds a `default` field to its default, unless the line states another value.
 - A check's "corrected" bytes trust the values that it read from the hex. They're left out if no valid message has those values.
 - A mistake in the files themselves ends the run, and only the first is reported.

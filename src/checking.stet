@@ -1,6 +1,6 @@
 // Checks a message from an existing manual. The values that nothing states are read from its bytes,
 // the message is built again from those, and the two are compared a field at a time.
-import ./comparisons { Flaw }
+import ./comparisons { Comparison, Flaw }
 import ./decoding { Decoder }
 import ./encoding { Attempt, Context }
 import ./examples { Example }
@@ -20,16 +20,21 @@ pub fn check(context: Context, wire: [u8]) -> Verdict {
   claim if succeeds and result is :right(example) { example.wire == wire }
 
   comparison = pinpointing.likeliest_comparison(Decoder { context, wire })
-  at = comparison.first_wrong() else return :right(Example(context, comparison.attempt))
+  if comparison.first_wrong() is some(at) {
+    return :wrong(blame(comparison, at, comparison.flaw(at), correct(context, comparison.attempt)))
+  }
 
-  start = comparison.reading.start(at)
-  end = comparison.reading.ends.get(at) else wire.size
-  :wrong(Mistake {
-    flaw: comparison.flaw(at),
-    start,
-    end,
-    corrected: correct(context, comparison.attempt),
-  })
+  example = Example(context, comparison.attempt) catch examples.Misread(misread) {
+    flaw: Flaw = :invalid(misread.field, "a receiver would mistake its end")
+    return :wrong(blame(comparison, misread.field, flaw, none))
+  }
+
+  :right(example)
+}
+
+fn blame(comparison: Comparison, at: Size, take flaw: Flaw, take corrected: Example?) -> Mistake {
+  end = comparison.reading.ends.get(at) else comparison.wire.size
+  Mistake { flaw, start: comparison.reading.start(at), end, corrected }
 }
 
 // Returns none if the values that were read don't make a message that could be built.

@@ -71,3 +71,10 @@ test "a mistyped escape is blamed, and not the data before it" {
   expect verdict(fields, each("", "x = [01] ") + "is [7C 01 01 7D 7D 7E]")
     == "3..5 M.sum should be 7D 5E"
 }
+
+test "hex that's only right if a field holds its delimiter is wrong, and doesn't end the run" {
+  fields = "x text until end, end u8 = 0"
+  expect verdict(fields, "is [61 00 00]") == "2..3 extra bytes"
+  expect verdict(fields + ", sum u8 = sum8(x)", each("", `x = "a\x00b" `) + "is [61 00 62 00 C3]")
+    == "0..3 M.x: a receiver would mistake its end"
+}

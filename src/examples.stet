@@ -5,6 +5,19 @@ import ./pieces { Partial, Piece }
 
 pub type Example { pub readonly pieces: List<Piece>, pub readonly wire: List<u8> }
 
+// A receiver would take this field to end somewhere else.
+pub data Misread { field: Size }
+
+// Builds a message whose values are all stated.
+pub fn Example.build(context: Context) -> Example {
+  Example(context, context.encode()) catch Misread(misread) {
+    name = context.step.field_name(misread.field)
+    fail context.step.place.problem(
+      "{name} wouldn't decode to its value, since a receiver would mistake its end"
+    )
+  }
+}
+
 pub fn Example.new(context: Context, attempt: Attempt) -> Example {
   claim if succeeds { first_misread(context, result) is none }
   claim if succeeds { result.wire == pieces.joined(attempt.pieces) }
@@ -13,11 +26,7 @@ pub fn Example.new(context: Context, attempt: Attempt) -> Example {
   for at, reason in attempt.faults { fail step.place.problem("{step.field_name(at)}: {reason}") }
 
   example = assemble(attempt.pieces)
-  if first_misread(context, example) is some(at) {
-    fail step.place.problem(
-      "{step.field_name(at)} wouldn't decode to its value, since a receiver would mistake its end"
-    )
-  }
+  if first_misread(context, example) is some(field) { fail Misread { field } }
 
   example
 }

@@ -63,6 +63,9 @@ fn other_ends(decoder: Decoder, received: Reading) -> List<(Size, Size)> {
 // A lower rank is likelier. Between equal counts of mistakes, a reading that uses every byte wins,
 // and then one that doesn't blame a field whose correct bytes are all there.
 fn rank_of(comparison: Comparison, decoder: Decoder) -> (Int, Bool, Bool) {
+  // The receiver's reading was wrong, so a flawless one has a field whose end it would mistake.
+  if comparison.first_wrong() is none { return (1, true, true) }
+
   count = decoder.fields().size
   reading = comparison.reading
   has_extra_bytes = reading.ends.size == count and reading.offset() < decoder.wire.size

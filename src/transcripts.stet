@@ -28,7 +28,7 @@ pub fn play(conversation: Conversation) -> Transcript {
         :wrong(mistake) => return Transcript { conversation, examples, mistake }
       }
     } else {
-      examples.push(Example(context, context.encode()))
+      examples.push(Example.build(context))
     }
   }
 
