@@ -122,12 +122,18 @@ fn Decoder.find_delimiter(self, start: Size, delimiter: [u8], escapes: Escapes) 
 // Returns the first end from which the later fields take exactly the bytes that are left.
 fn Decoder.find_end_of_rest(self, edit reading: Reading) -> Size? {
   at = reading.ends.size
-  most_left =
-    @fields()[at + 1..].sum(field => 2 * i128(field.constant_size(:before) else @wire.size))
+  later = @fields()[at + 1..]
+  most_left = later.sum(field => 2 * i128(field.constant_size(:before) else @wire.size))
+
+  // Reading the field at every try is slow, so that's only done if a later size needs its value.
+  is_needed = later.any(
+    field => field.extent is :counted(size, _) and layouts.fields_read_by(size, @fields()).has(at)
+  )
+
   var end = reading.offset()
   loop {
     if @wire.size - end <= most_left {
-      reading.ends.push(end)
+      if is_needed { @read_field(edit reading, end) } else { reading.ends.push(end) }
       @read_on(edit reading)
       fits = @is_exact(reading)
       reading.forget_from(at)

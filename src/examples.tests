@@ -13,3 +13,8 @@ test "text can't hold its own delimiter" {
   expect built(protocol + `conversation "T" { M x = "a\x00b" }`)
     == "M.x wouldn't decode to its value, since a receiver would mistake its end"
 }
+
+test "a size may be worked out from a field that has none" {
+  protocol = `message M from a { x bytes, mask bytes(length(x)) } `
+  expect built(protocol + `conversation "T" { M x = [01 02], mask = [FF 0F] }`) == "01 02 FF 0F"
+}
