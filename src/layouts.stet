@@ -1,9 +1,9 @@
 // A message's fields, and an order in which their values can be worked out.
-import graph
 import ./escaping { Escapes }
 import ./formulas { Formula, Input, Stage }
 import ./named_values { NamedValues }
 import ./numbers { Format }
+import ./ordering
 import ./problems { Place, Problem }
 
 pub data Field {
@@ -43,56 +43,31 @@ pub fn Field.inputs(self) -> List<Input> {
 
 // The fields are shared, since each message of a conversation has a layout of its own, in which
 // the writer's values have become formulas.
-pub type Layout { pub readonly fields: List<Frozen<Field>>, pub readonly order: List<u32> }
+pub type Layout { pub readonly fields: List<Frozen<Field>>, pub readonly order: List<Size> }
   // No layout is circular: each field can be worked out after all of those that it needs.
-  claim every at in 0..@fields.size {
-    any turn in 0..@order.size { @order[turn] == at }
-  }
-  claim every turn, at in @order {
-    at < @fields.size and every needed in needs(@fields[at], @fields) {
-      any earlier in 0..turn { @order[earlier] == needed }
-    }
-  }
+  claim is_workable(@order, @fields)
 
 // Fails if a calculation is circular, and blames `place`.
 pub fn Layout.new(message: Str, take fields: List<Frozen<Field>>, place: Place) -> Layout {
-  order = dependency_order(fields.map(field => needs(field, fields))) catch cycle {
-    fail circular(message, cycle.nodes.map(at => fields[at].name), place)
+  claim if succeeds { identical(result.fields, fields) }
+
+  // Only a circle is refused, and the refusal is made from exactly that circle's fields.
+  claim if fails problem {
+    any circle: List<Size> {
+      is_circle(circle, fields) and problem == circular(message, circle, fields, place)
+    }
+  }
+
+  order = ordering.sort(fields.map(field => needs(field, fields))) catch circle {
+    prove is_circle(circle.items, fields)
+    fail circular(message, circle.items, fields, place)
   }
 
   Layout { fields, order }
 }
 
-fn dependency_order(needs_of: [List<Int>]) -> List<u32> {
-  claim if succeeds {
-    every at in 0..needs_of.size {
-      any turn in 0..result.size { result[turn] == at }
-    }
-  }
-
-  claim if succeeds {
-    every turn, at in result {
-      at < needs_of.size and every needed in needs_of[at] {
-        any earlier in 0..turn { result[earlier] == needed }
-      }
-    }
-  }
-
-  var edges = List<(Int, Int)>()
-  for at, all_needed in needs_of {
-    invariant every done in 0..at {
-      every needed in needs_of[done] { edges.has((done, needed)) }
-    }
-
-    edges.append(all_needed.map(needed => (at, needed)))
-  }
-
-  dependencies = graph.Graph.from_edges(needs_of.size, edges)
-    else panic("a formula is bound to the fields of its own message")
-  dependencies.reverse_toposort()
-}
-
-fn circular(message: Str, names: [Text], place: Place) -> Problem {
+fn circular(message: Str, circle: [Size], fields: [Frozen<Field>], place: Place) -> Problem {
+  names = circle.map(at => fields[at].name)
   if names is [name] {
     return place.problem("circular calculation in {message}: {name} depends on itself")
   }
@@ -101,24 +76,99 @@ fn circular(message: Str, names: [Text], place: Place) -> Problem {
   place.problem("circular calculation in {message}: {names[0]} depends on {others}{names[0]}")
 }
 
-fn needs(field: Field, fields: [Frozen<Field>]) -> List<Int> {
+fn needs(field: Field, fields: [Frozen<Field>]) -> List<Size> {
+  claim every other: Size { result.has(other) == depends_on(field, other, fields) }
+
   if field.formula is some(formula) { fields_read_by(formula, fields) } else { [] }
 }
 
 // Returns the positions of the fields whose values a formula needs. A length doesn't need the value
 // of a field whose size is constant, which is why it may cover itself.
-pub fn fields_read_by(formula: Formula, fields: [Frozen<Field>]) -> List<Int> {
-  var needed = List<Int>()
-  for input in formula.operands() {
-    match input {
-      :field(at) => needed.push(at)
-      :checksum(_, _, coverage) => for at in coverage.fields { needed.push(at) }
-      :length(coverage) => for at in coverage.fields {
-        if fields[at].constant_size(coverage.stage) is none { needed.push(at) }
+pub fn fields_read_by(formula: Formula, fields: [Frozen<Field>]) -> List<Size> {
+  claim every other: Size { result.has(other) == formula_reads(formula, other, fields) }
+
+  formula.operands().flat_map(input => fields_read_by_input(input, fields))
+}
+
+fn fields_read_by_input(input: Input, fields: [Frozen<Field>]) -> List<Size> {
+  claim every other: Size { result.has(other) == input_reads(input, other, fields) }
+
+  match input {
+    :field(at) => [at]
+    :checksum(_, _, coverage) => coverage.fields
+    :length(coverage) =>
+      coverage.fields.filter(at => fields[at].constant_size(coverage.stage) is none)
+    :echo(_) | :next(_) => []
+  }
+}
+
+// These say when a field depends on another, and share no code with the ordering. If they left out
+// a dependency, the proof that each field holds its formula's value would fail.
+pub spec fn depends_on(field: Field, other: Size, fields: [Frozen<Field>]) -> Bool {
+  field.formula is some(formula) and formula_reads(formula, other, fields)
+}
+
+pub spec fn formula_reads(formula: Formula, other: Size, fields: [Frozen<Field>]) -> Bool {
+  any term in formula.terms {
+    term is :operand(input) and input_reads(input, other, fields)
+  }
+}
+
+pub spec fn input_reads(input: Input, other: Size, fields: [Frozen<Field>]) -> Bool {
+  match input {
+    :field(at) => at == other
+    :checksum(_, _, coverage) => coverage.fields.has(other)
+    :length(coverage) => coverage.fields.has(other)
+      and fields.get(other) is some(field)
+      and size_can_vary(field, coverage.stage)
+    :echo(_) | :next(_) => false
+  }
+}
+
+spec fn size_can_vary(field: Field, stage: Stage) -> Bool {
+  field.extent is not :fixed(_) or (stage == :after and field.escapes.rules.size > 0)
+}
+
+spec fn is_workable(order: [Size], fields: [Frozen<Field>]) -> Bool {
+  ordering.lists_each_once(order, fields.size) and every turn, at in order {
+    every other: Size {
+      if depends_on(fields[at], other, fields) {
+        any earlier in 0..turn { order[earlier] == other }
       }
-      :echo(_) | :next(_) => {}
     }
   }
+}
 
-  needed
+// Each of these fields depends on the next, and the last on the first.
+spec fn is_circle(circle: [Size], fields: [Frozen<Field>]) -> Bool {
+  circle.size > 0
+    and ordering.has_no_repeats(circle)
+    and (every at in circle { at < fields.size })
+    and (every turn in 1..circle.size {
+      depends_on(fields[circle[turn - 1]], circle[turn], fields)
+    })
+    and depends_on(fields[circle[circle.size - 1]], circle[0], fields)
+}
+
+// Every circle is refused.
+pub proof fn no_layout_has_a_circle(layout: Layout, circle: [Size]) {
+  claim not is_circle(circle, layout.fields)
+
+  if is_circle(circle, layout.fields) {
+    prove layout.order.has(circle[0])
+    circle_is_never_reached(layout, circle, layout.order.size)
+  }
+}
+
+proof fn circle_is_never_reached(layout: Layout, circle: [Size], turns: Int) {
+  require is_circle(circle, layout.fields), 0 <= turns <= layout.order.size
+  claim every turn in 0..turns { not circle.has(layout.order[turn]) }
+
+  if turns > 0 {
+    circle_is_never_reached(layout, circle, turns - 1)
+    if circle.find(layout.order[turns - 1]) is some(at) {
+      next = if at + 1 == circle.size { circle[0] } else { circle[at + 1] }
+      prove depends_on(layout.fields[circle[at]], next, layout.fields)
+    }
+  }
 }
