@@ -2,6 +2,7 @@
 import ./problems { Problem }
 import ./tokens { Tokens }
 import ./values { Value }
+import ./worths { Worth, worth }
 
 // Operators bind as they do in C.
 pub table Operator | symbol: Str | precedence: Int {
@@ -113,15 +114,41 @@ pub fn Expression.map<Operand, Other, E>(
 
 // Returns none if an operand's value is unknown.
 pub fn Expression.evaluate<Operand>(self, value_of: fn(Operand) -> Value?) -> Value? {
+  // Whatever the unknown operands turn out to be, the answer is exact, or else there isn't one.
+  claim every operands: List<Worth?> {
+    if @agrees(operands, value_of) and succeeds and result is some(value) {
+      worths.of_terms(@terms, operands) == worth(value)
+    }
+  }
+
+  claim every operands: List<Worth?> {
+    if @agrees(operands, value_of) and fails { worths.of_terms(@terms, operands) is none }
+  }
+
+  claim if succeeds and result is none {
+    any term in @terms { term is :operand(operand) and value_of(operand) is none }
+  }
+
   var stack = List<Value>()
-  for term in @terms {
+  for done, term in @terms {
+    invariant every operands: List<Worth?> {
+      if @agrees(operands, value_of) {
+        worths.stack_after(done, @terms, operands) == stack.map(value => worth(value))
+      }
+    }
+
     match term {
       :literal(value) => stack.push(value)
       :operand(operand) => stack.push(try value_of(operand))
       :apply(operator) => {
-        right = pop_value(edit stack)
-        left = pop_value(edit stack)
-        stack.push(operator.apply(left, right))
+        prove every operands: List<Worth?> {
+          if @agrees(operands, value_of) {
+            worths.stack_after(done + 1, @terms, operands)
+              == worths.applied(operator, stack.map(value => worth(value)))
+          }
+        }
+
+        operator.apply_to_top(edit stack)
       }
     }
   }
@@ -129,11 +156,36 @@ pub fn Expression.evaluate<Operand>(self, value_of: fn(Operand) -> Value?) -> Va
   pop_value(edit stack)
 }
 
+// Each operand that's known has its worth in `operands`.
+pub spec fn Expression.agrees<Operand>(
+  self,
+  operands: [Worth?],
+  value_of: fn(Operand) -> Value?,
+) -> Bool {
+  operands.size == @terms.size and every at, term in @terms {
+    if term is :operand(operand) and value_of(operand) returns some(value) {
+      operands[at] == worth(value)
+    }
+  }
+}
+
+fn Operator.apply_to_top(self, edit stack: List<Value>) {
+  spec exact = worths.applied(self, (old stack).map(value => worth(value)))
+  claim if succeeds { exact == stack.map(value => worth(value)) } else { exact is none }
+
+  right = pop_value(edit stack)
+  left = pop_value(edit stack)
+  stack.push(@apply(left, right))
+}
+
 fn pop_value(edit stack: List<Value>) -> Value {
   stack.pop() else panic("the parser puts two values before each operator")
 }
 
 fn Operator.apply(self, take left: Value, take right: Value) -> Value {
+  spec exact = worths.of_operation(self, worth(old left), worth(old right))
+  claim if succeeds { exact == worth(result) } else { exact is none }
+
   match take (left, right) {
     (:number(a), :number(b)) => :number(@calculate(a, b))
     (:bytes(a), :bytes(b)) if self == :add => :bytes(a + b)
@@ -143,6 +195,10 @@ fn Operator.apply(self, take left: Value, take right: Value) -> Value {
 }
 
 fn Operator.calculate(self, a: i128, b: i128) -> i128 {
+  // Nothing is rounded or wrapped, and nothing that has an answer in 128 bits is refused.
+  spec exact = worths.of_numbers(self, a, b)
+  claim if succeeds { exact == result } else { exact is none }
+
   if @objection(a, b) is some(objection) {
     fail BadValue { reason: "{a} {@symbol} {b} {objection}" }
   }
