@@ -51,6 +51,8 @@ pub fn Format.highest(self) -> i128 { @lowest() + @notation.capacity(@width) - 1
 // Returns none if the number doesn't fit.
 pub fn Format.encode(self, number: i128) -> List<u8>? {
   claim (result is not none) == (@lowest() <= number <= @highest())
+  claim (result is not none) == @holds(number)
+  claim if result is some(bytes) { bytes == @spelling(number) }
   claim if result is some(bytes) { bytes.size == @width and @decode(bytes) == number }
 
   if not @lowest() <= number <= @highest() { return none }
@@ -80,6 +82,7 @@ fn Notation.capacity(self, count: Size) -> i128 {
 fn Notation.write(self, number: i128, count: Size) -> List<u8> {
   proved require 0 <= number < power(@radix, count)
   claim result.size == count and worth(self, result) == number
+  claim result == digits(self, number, count)
 
   if count == 0 { return [] }
 
@@ -115,6 +118,32 @@ fn Notation.digit(self, symbol: u8) -> u8? {
     (:ascii_hex, 'A'..='F') => symbol - 'A' + 10
     else => none
   }
+}
+
+pub spec fn Format.holds(self, number: Int) -> Bool {
+  count = power(@notation.radix, @width)
+  if @is_signed { -count <= 2 * number < count } else { 0 <= number < count }
+}
+
+pub spec fn Format.spelling(self, number: Int) -> [u8] {
+  unsigned = if number < 0 { number + power(@notation.radix, @width) } else { number }
+  high_first = digits(@notation, unsigned, @width)
+  if @is_little_endian { high_first.reversed() } else { high_first }
+}
+
+spec fn digits(notation: Notation, number: Int, count: Int) -> [u8] {
+  decreases count
+
+  if count <= 0 or number < 0 { return [] }
+
+  last: u8 = match notation {
+    :binary => u8(number % 256)
+    :bcd => u8(number % 100 / 10 * 0x10 + number % 10)
+    :ascii_hex => "0123456789ABCDEF".bytes[number % 16]
+    :ascii_decimal => "0123456789".bytes[number % 10]
+  }
+
+  digits(notation, number / notation.radix, count - 1) + [last]
 }
 
 spec fn power(radix: Int, count: Int) -> Int {

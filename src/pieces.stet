@@ -2,7 +2,7 @@
 import ./escaping
 import ./expressions { BadValue }
 import ./formulas { Coverage, Stage }
-import ./layouts { Field }
+import ./layouts { Field, Kind }
 import ./values { Value }
 
 pub type Piece {
@@ -11,6 +11,7 @@ pub type Piece {
   pub readonly plain: List<u8>,
   pub readonly wire: List<u8>,
 }
+  claim spells(@plain, @value, @field.kind)
   claim @wire == escaping.escaped(@field.escapes, @plain)
   claim if @field.constant_size(:before) is some(size) { @plain.size == size }
   claim if @field.constant_size(:after) is some(size) { @wire.size == size }
@@ -20,6 +21,13 @@ pub fn Piece.new(field: Frozen<Field>, value: Value) -> Piece {
 
   // A receiver that reads these bytes gets the value back.
   claim if succeeds { read_value(field, result.wire) == value }
+
+  // A value has one piece at most, and is only refused if it has none.
+  claim every other: Piece {
+    if identical(other.field, field) and other.value == value {
+      succeeds and identical(result, other)
+    }
+  }
 
   plain = plain_bytes(field, value)
   proof escaping.escaping_is_undone(field.escapes, plain)
@@ -44,6 +52,14 @@ fn plain_bytes(field: Field, value: Value) -> List<u8> {
   }
 
   bytes
+}
+
+spec fn spells(plain: [u8], value: Value, kind: Kind) -> Bool {
+  match value {
+    :number(number) =>
+      kind is :number(format) and format.holds(number) and plain == format.spelling(number)
+    :bytes(bytes) => kind is not :number(_) and plain == bytes
+  }
 }
 
 // Returns none if the bytes aren't a number in the field's notation.
@@ -87,6 +103,14 @@ pub fn covered_bytes(coverage: Coverage, partial: Partial) -> List<u8>? {
 
 // Returns none if the size of a covered field isn't known yet.
 pub fn covered_size(coverage: Coverage, fields: [Frozen<Field>], partial: Partial) -> i128? {
+  claim if result is none {
+    any at in coverage.fields {
+      partial.get(at) is some(none)
+        and fields.get(at) is some(field)
+        and field.constant_size(coverage.stage) is none
+    }
+  }
+
   // However the message is finished, this is exactly the number of its declared bytes.
   claim every finished: List<Piece> {
     if result is some(size) and finishes(finished, partial) and fills(finished, fields) {
@@ -103,18 +127,29 @@ pub fn covered_size(coverage: Coverage, fields: [Frozen<Field>], partial: Partia
   total
 }
 
-spec fn finishes(finished: [Piece], partial: [Piece?]) -> Bool {
+pub spec fn is_complete(partial: [Piece?]) -> Bool {
+  every slot in partial { slot is not none }
+}
+
+// Each piece is of the field at its position.
+pub spec fn suits(partial: [Piece?], fields: [Frozen<Field>]) -> Bool {
+  every at, slot in partial {
+    if slot is some(piece) { at < fields.size and identical(piece.field, fields[at]) }
+  }
+}
+
+pub spec fn finishes(finished: [Piece], partial: [Piece?]) -> Bool {
   finished.size == partial.size and every at, piece in finished {
     if partial[at] is some(early) { identical(early, piece) }
   }
 }
 
-spec fn fills(finished: [Piece], fields: [Frozen<Field>]) -> Bool {
+pub spec fn fills(finished: [Piece], fields: [Frozen<Field>]) -> Bool {
   finished.size == fields.size
     and every at, piece in finished { identical(piece.field, fields[at]) }
 }
 
-spec fn declared(positions: [Size], stage: Stage, finished: [Piece]) -> [u8] {
+pub spec fn declared(positions: [Size], stage: Stage, finished: [Piece]) -> [u8] {
   last = positions.last() else return []
   piece = finished.get(last) else return []
   declared(positions[..positions.size - 1], stage, finished)
