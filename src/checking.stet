@@ -4,6 +4,7 @@ import ./comparisons { Comparison, Flaw }
 import ./decoding { Decoder }
 import ./encoding { Attempt, Context }
 import ./examples { Example }
+import ./meanings
 import ./pinpointing
 
 pub type Verdict = right(Example) | wrong(Mistake)
@@ -17,7 +18,9 @@ pub data Mistake {
 
 pub fn check(context: Context, wire: [u8]) -> Verdict {
   // A message passes only if it's, byte for byte, one that could have been built.
-  claim if succeeds and result is :right(example) { example.wire == wire }
+  claim if succeeds and result is :right(example) {
+    example.wire == wire and meanings.is_right(example.pieces, context)
+  }
 
   comparison = pinpointing.likeliest_comparison(Decoder { context, wire })
   if comparison.first_wrong() is some(at) {
@@ -39,6 +42,8 @@ fn blame(comparison: Comparison, at: Size, take flaw: Flaw, take corrected: Exam
 
 // Returns none if the values that were read don't make a message that could be built.
 fn correct(context: Context, attempt: Attempt) -> Example? {
+  proved require context.can_trust(attempt)
+
   if attempt.pieces.any(piece => piece is none) { return none }
   Example(context, attempt) catch _ { return none }
 }

@@ -13,6 +13,9 @@ pub type Flaw =
   | extra_bytes
 
 pub fn compare(decoder: Decoder, take reading: Reading) -> Comparison {
+  proved require decoder.made(reading)
+  claim result.wire == decoder.wire and decoder.context.can_trust(result.attempt)
+
   attempt = decoder.context.encode(reading.pieces)
   Comparison { wire: decoder.wire, reading, attempt }
 }

@@ -29,7 +29,14 @@ fn Reading.forget_from(edit self, first: Size) {
   @ends.truncate(first)
 }
 
+// The reading's pieces are of this message's fields.
+pub spec fn Decoder.made(self, reading: Reading) -> Bool {
+  pieces.suits(reading.pieces, @context.step.layout.fields)
+}
+
 pub fn Decoder.decode(self) -> Reading {
+  claim @made(result)
+
   var reading = Reading.empty(@fields().size)
   @read_on(edit reading)
   reading
@@ -37,6 +44,8 @@ pub fn Decoder.decode(self) -> Reading {
 
 // Reads the message again, as if one of its fields ended somewhere else.
 pub fn Decoder.with_end(self, take reading: Reading, at: Size, end: Size) -> Reading {
+  claim if @made(reading) { @made(result) }
+
   reading.forget_from(at)
   @read_field(edit reading, end)
   @read_on(edit reading)
@@ -45,6 +54,8 @@ pub fn Decoder.with_end(self, take reading: Reading, at: Size, end: Size) -> Rea
 
 // Splits the message where these pieces would end, as far as they and the message go.
 pub fn Decoder.split_like(self, expected: Partial) -> Reading {
+  claim @made(result)
+
   var reading = Reading.empty(@fields().size)
   for slot in expected {
     piece = slot else break
@@ -64,6 +75,8 @@ pub fn Decoder.is_exact(self, reading: Reading) -> Bool {
 pub fn Decoder.fields(self) -> [Frozen<Field>] { @context.step.layout.fields }
 
 fn Decoder.read_on(self, edit reading: Reading) {
+  claim if @made(old reading) { @made(reading) }
+
   while reading.ends.size < @fields().size {
     end = @find_end(edit reading) else return
     @read_field(edit reading, end)
@@ -83,6 +96,8 @@ fn read_piece(field: Frozen<Field>, wire: [u8]) -> Piece? {
 
 // Returns where the next field ends. It may try out readings, but leaves this one as it was.
 fn Decoder.find_end(self, edit reading: Reading) -> Size? {
+  claim if @made(old reading) { @made(reading) }
+
   field = @fields()[reading.ends.size]
   start = reading.offset()
   match field.extent {
@@ -121,6 +136,8 @@ fn Decoder.find_delimiter(self, start: Size, delimiter: [u8], escapes: Escapes) 
 
 // Returns the first end from which the later fields take exactly the bytes that are left.
 fn Decoder.find_end_of_rest(self, edit reading: Reading) -> Size? {
+  claim if @made(old reading) { @made(reading) }
+
   at = reading.ends.size
   later = @fields()[at + 1..]
   most_left = later.sum(field => 2 * i128(field.constant_size(:before) else @wire.size))

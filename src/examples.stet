@@ -1,15 +1,19 @@
 // A finished message, which is the only kind that's printed.
 import ./decoding { Decoder }
 import ./encoding { Attempt, Context }
+import ./meanings
 import ./pieces { Partial, Piece }
 
 pub type Example { pub readonly pieces: List<Piece>, pub readonly wire: List<u8> }
+  claim @wire == @pieces.flat_map(piece => piece.wire)
 
 // A receiver would take this field to end somewhere else.
 pub data Misread { field: Size }
 
 // Builds a message whose values are all stated.
 pub fn Example.build(context: Context) -> Example {
+  claim if succeeds { meanings.is_right(result.pieces, context) }
+
   Example(context, context.encode()) catch Misread(misread) {
     name = context.step.field_name(misread.field)
     fail context.step.place.problem(
@@ -19,6 +23,11 @@ pub fn Example.build(context: Context) -> Example {
 }
 
 pub fn Example.new(context: Context, attempt: Attempt) -> Example {
+  proved require context.can_trust(attempt)
+  claim if succeeds {
+    attempt.gives(result.pieces) and meanings.is_right(result.pieces, context)
+  }
+
   claim if succeeds { first_misread(context, result) is none }
   claim if succeeds { result.wire == pieces.joined(attempt.pieces) }
 
@@ -33,6 +42,7 @@ pub fn Example.new(context: Context, attempt: Attempt) -> Example {
 
 fn assemble(partial: Partial) -> Example {
   claim result.wire == pieces.joined(partial)
+  claim pieces.is_complete(partial) and pieces.finishes(result.pieces, partial)
 
   var all = List<Piece>(), wire = List<u8>()
   for slot in partial {

@@ -8,6 +8,8 @@ import ./expressions { BadValue }
 // then an innocent field would be blamed. So if the receiver's reading isn't right, this tries
 // other ends for each field of variable size, and keeps the reading with the fewest mistakes.
 pub fn likeliest_comparison(decoder: Decoder) -> Comparison {
+  claim result.wire == decoder.wire and decoder.context.can_trust(result.attempt)
+
   received = decoder.decode()
   var best = compare(decoder, received)
   if best.first_wrong() is none { return best }
