@@ -16,16 +16,31 @@ pub type Conversation {
 }
   // A value is only ever echoed from an earlier message.
   claim @sources.size == @steps.size and echoes.look_back(@sources)
+  claim echoes.are_sources(@sources, @steps)
 
 // One message of a conversation.
-pub data Step {
-  place: Place,
-  label: Text?,
-  message: Frozen<MessageType>,
-  layout: Layout,  // the message's, with the writer's values as formulas
-  hex: List<u8>?,  // the message as an existing manual has it
-  note: Text?,
-  counts: Map<Text, u64>,  // what it takes from each counter that it uses
+pub type Step {
+  pub readonly place: Place,
+  pub readonly label: Text?,
+  pub readonly message: Frozen<MessageType>,
+  pub readonly layout: Layout,  // the message's, with the writer's values as formulas
+  pub readonly hex: List<u8>?,  // the message as an existing manual has it
+  pub readonly note: Text?,
+  pub readonly counts: Map<Text, u64>,  // what it takes from each counter that it uses
+}
+  claim only_fills_in(@layout.fields, @message.layout.fields)
+  // A message that has no hex has a formula for every field.
+  claim @hex is not none or every field in @layout.fields { field.formula is not none }
+
+// A conversation changes nothing in a message but the values of its open fields.
+spec fn only_fills_in(fields: [Frozen<Field>], declared: [Frozen<Field>]) -> Bool {
+  fields.size == declared.size and every at, field in fields { is_filled_in(field, declared[at]) }
+}
+
+spec fn is_filled_in(field: Field, declared: Field) -> Bool {
+  identical(field, declared)
+    or (declared.is_open
+      and identical(field, Field { ..declared, formula: field.formula, is_open: false }))
 }
 
 pub fn Step.field_name(self, at: Size) -> Text { "{@message.name}.{@layout.fields[at].name}" }
@@ -85,6 +100,8 @@ fn parse_values(
   message: MessageType,
   protocol: Protocol,
 ) -> List<Frozen<Field>> {
+  claim if succeeds { only_fills_in(result, message.layout.fields) }
+
   var fields = copy message.layout.fields
   is_at_hex = input.peek().spelling == "is" and input.peek_second()?.spelling != "="
   if input.peek().kind is not :word or is_at_hex { return fields }

@@ -12,25 +12,62 @@ pub spec fn look_back(sources: [Map<Echo, Source>]) -> Bool {
   }
 }
 
+// Each source is the named field, in the latest earlier message that goes by the echo's name.
+pub spec fn are_sources(sources: [Map<Echo, Source>], steps: [Step]) -> Bool {
+  sources.size <= steps.size and every at, of_step in sources {
+    every echo, source in of_step { is_source(source, echo, steps[..at]) }
+  }
+}
+
+pub spec fn is_source(source: Source, echo: Echo, earlier: [Step]) -> Bool {
+  is_latest(source.step, echo.message, earlier)
+    and earlier[source.step].layout.fields.get(source.field) is some(field)
+    and field.name == echo.field
+}
+
+spec fn is_latest(at: Size, name: Text, steps: [Step]) -> Bool {
+  at < steps.size
+    and goes_by(steps[at], name)
+    and every later in at + 1..steps.size { not goes_by(steps[later], name) }
+}
+
+spec fn goes_by(step: Step, name: Text) -> Bool {
+  message = step.message
+  name == "previous"
+    or name == message.name
+    or name == message.sender
+    or message.frame == name
+    or step.label == name
+}
+
 // Returns the sources of each step's echoes.
 pub fn resolve(steps: [Step]) -> List<Map<Echo, Source>> {
   claim if succeeds { result.size == steps.size and look_back(result) }
+  claim if succeeds { are_sources(result, steps) }
 
   var sources = List<Map<Echo, Source>>(), latest = Map<Text, Size>()
   for at, step in steps {
-    invariant sources.size == at and look_back(sources)
-    invariant every _, earlier in latest { earlier < at }
+    invariant sources.size == at and look_back(sources) and are_sources(sources, steps)
+    invariant every name, earlier in latest { is_latest(earlier, name, steps[..at]) }
 
     if step.label is some(label) and latest.has(label) {
       fail step.place.problem("two messages are labeled {label}")
     }
 
     sources.push(resolve_step(steps, at, latest))
-    latest["previous"] = at
-    for name in names_of(step) { latest[name] = at }
+    make_latest(step, at, edit latest)
   }
 
   sources
+}
+
+fn make_latest(step: Step, at: Size, edit latest: Map<Text, Size>) {
+  claim every name: Text {
+    latest.get(name) == if goes_by(step, name) { some(at) } else { (old latest).get(name) }
+  }
+
+  latest["previous"] = at
+  for name in names_of(step) { latest[name] = at }
 }
 
 fn names_of(step: Step) -> List<Text> {
@@ -42,7 +79,11 @@ fn names_of(step: Step) -> List<Text> {
 
 fn resolve_step(steps: [Step], at: Size, latest: Map<Text, Size>) -> Map<Echo, Source> {
   claim if succeeds {
-    every echo, source in result { latest.get(echo.message) == source.step }
+    every echo, source in result {
+      latest.get(echo.message) == source.step
+        and steps.get(source.step) is some(step)
+        and step.message.positions.get(echo.field) == source.field
+    }
   }
 
   var sources = Map<Echo, Source>()

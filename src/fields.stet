@@ -85,6 +85,10 @@ pub fn parse_assignment(edit input: Tokens) -> Assignment? {
 }
 
 pub fn positions(declarations: [Declaration]) -> Map<Text, Size> {
+  claim if succeeds {
+    every name, at in result { at < declarations.size and declarations[at].name == name }
+  }
+
   var by_name = Map<Text, Size>()
   for at, field in declarations {
     if by_name.has(field.name) {
@@ -98,11 +102,20 @@ pub fn positions(declarations: [Declaration]) -> Map<Text, Size> {
 }
 
 pub fn bind(declarations: [Declaration], scope: Scope, escapes: Escapes, place: Place) -> Layout {
+  claim if succeeds {
+    result.fields.size == declarations.size
+      and every at, field in result.fields { field.name == declarations[at].name }
+  }
+
   if declarations.is_empty() { fail place.problem("{scope.message} has no fields") }
 
   // The last is bound first, since a field may end at the one after it.
   var fields = List<Frozen<Field>>()
   for field in reverse declarations {
+    invariant every done, bound in fields {
+      done < declarations.size and bound.name == declarations[declarations.size - 1 - done].name
+    }
+
     fields.push(Frozen.of(field.bind(scope, escapes, fields.last())))
   }
 
@@ -113,6 +126,8 @@ pub fn bind(declarations: [Declaration], scope: Scope, escapes: Escapes, place: 
 }
 
 fn Declaration.bind(self, scope: Scope, escapes: Escapes, next: Frozen<Field>?) -> Field {
+  claim if succeeds { result.name == @name }
+
   extent: Extent = match @ending {
     :fixed(size) => :fixed(size)
     :counted(size, stage) => :counted(scope.bind(size, @place), stage)

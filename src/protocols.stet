@@ -21,14 +21,17 @@ pub data Protocol {
   messages: Map<Text, Frozen<MessageType>> = Map(),
 }
 
-pub data MessageType {
-  name: Text,
-  sender: Text,
-  frame: Text?,
-  layout: Layout,
-  positions: Map<Text, Size>,  // of the fields, by name
-  body: Span?,
+pub type MessageType {
+  pub readonly name: Text,
+  pub readonly sender: Text,
+  pub readonly frame: Text?,
+  pub readonly layout: Layout,
+  pub readonly positions: Map<Text, Size>,  // of the fields, by name
+  pub readonly body: Span?,
 }
+  claim every name, at in @positions {
+    at < @layout.fields.size and @layout.fields[at].name == name
+  }
 
 pub fn Protocol.scope(self, message: Str, positions: Map<Text, Size>, body: Span?) -> Scope {
   Scope {
