@@ -33,6 +33,26 @@ fn read_manual(files: Files) -> Manual {
   manual
 }
 
+fn play_all(manual: Manual) -> List<Transcript> {
+  claim if succeeds {
+    result.size == manual.conversations.size and every at, transcript in result {
+      identical(transcript.conversation, manual.conversations[at])
+    }
+  }
+
+  manual.conversations.map(transcripts.play)
+}
+
+// Every conversation in these files was played, and `is_clean` is whether none had a mistake.
+spec fn were_played(files: Files, is_clean: Bool) -> Bool {
+  any read_manual(named) returned manual {
+    identical(named, files) and any play_all(given) returned played {
+      identical(given, manual)
+        and is_clean == every transcript in played { transcript.mistake is none }
+    }
+  }
+}
+
 fn Format.render(self, transcript: Transcript) -> Text {
   match self {
     :text => plain_text.render(transcript)
@@ -47,13 +67,15 @@ fn build(files: Files, format: Format) -> u8 {
   }
 
   claim never uses Console except [io.with_stdout]
+  claim if succeeds and result == 0 { were_played(files, is_clean: true) }
+  claim if succeeds and result == exit_wrong_example { were_played(files, is_clean: false) }
 
   manual = read_manual(files)
   if manual.conversations.is_empty() {
     return complain(exit_refused, "wirebook: these files have no conversations")
   }
 
-  played = manual.conversations.map(transcripts.play)
+  played = play_all(manual)
   mistakes = played.filter_map(reports.describe)
   if not mistakes.is_empty() {
     io.print_error(mistakes.join("\n").trim_end())
@@ -64,8 +86,12 @@ fn build(files: Files, format: Format) -> u8 {
 }
 
 fn check(files: Files) -> u8 {
+  // It exits with 0 only if every example passed, and with 1 only if one is wrong.
+  claim if succeeds and result == 0 { were_played(files, is_clean: true) }
+  claim if succeeds and result == exit_wrong_example { were_played(files, is_clean: false) }
+
   manual = read_manual(files)
-  played = manual.conversations.map(transcripts.play)
+  played = play_all(manual)
   tally = Tally.of(played)
   if tally.right + tally.wrong == 0 {
     return complain(exit_refused, "wirebook: no message has hex to check, as in `Read is [01 03]`")
@@ -88,6 +114,15 @@ fn complain(exit_code: u8, message: Str) -> u8 {
 }
 
 fn main() -> u8 {
+  // No failure is turned into a success on the way out. --help also exits with 0.
+  claim if result == 0 {
+    cli.read<Options> failed _ or any cli.read<Options> returned options {
+      match options.command {
+        :build(files, _) | :check(files) => were_played(files, is_clean: true)
+      }
+    }
+  }
+
   options = cli.read<Options>("wirebook") catch e { return cli.report(e) }
   {
     match options.command {

@@ -11,6 +11,8 @@ pub data Tally { right: Int, wrong: Int, unchecked: Int }
 
 // Counts the messages that came with hex.
 pub fn Tally.of(played: [Transcript]) -> Tally {
+  claim result.wrong == played.count(transcript => transcript.mistake is not none)
+
   total = played.sum(transcript => count_hex(transcript.conversation.steps))
   right =
     played.sum(transcript => count_hex(transcript.conversation.steps[..transcript.examples.size]))
@@ -28,6 +30,8 @@ pub fn Tally.summary(self) -> Text {
 
 // Describes the conversation's mistake, if it has one.
 pub fn describe(transcript: Transcript) -> Text? {
+  claim (result is none) == (transcript.mistake is none)
+
   mistake = try transcript.mistake
   at = transcript.examples.size
   conversation = transcript.conversation

@@ -25,6 +25,20 @@ END
 expect_exit 0 "$PROGRAM" build ping.wire
 expect_text out '01 FF'
 
+echo 'conversation "Right" { Ping is [01 FF] }' > right.wire
+echo 'conversation "Wrong" { Ping is [01 FE] }' > wrong.wire
+expect_exit 0 "$PROGRAM" check ping.wire right.wire
+expect_exit 1 "$PROGRAM" check ping.wire wrong.wire right.wire
+expect_text out 'Ping.sum, at offset 1, is wrong'
+
+# Output that's lost isn't a success.
+if [ -c /dev/full ]; then
+  for command in build check; do
+    expect_exit 3 sh -c '"$@" > /dev/full' sh "$PROGRAM" "$command" ping.wire right.wire
+    expect_text err 'the output is incomplete'
+  done
+fi
+
 expect_exit 2 "$PROGRAM" build missing
 expect_text err 'no such file or folder'
 
