@@ -17,9 +17,21 @@ pub data Mistake {
 }
 
 pub fn check(context: Context, wire: [u8]) -> Verdict {
+  // No hex ends the run.
+  claim never fails
+
   // A message passes only if it's, byte for byte, one that could have been built.
   claim if succeeds and result is :right(example) {
     example.wire == wire and meanings.is_right(example.pieces, context)
+  }
+
+  // Every right message that decodes passes.
+  claim every right: Example {
+    if right.wire == wire
+        and meanings.is_right(right.pieces, context)
+        and Decoder { context, wire }.decode().gives(right.pieces) {
+      succeeds and result is :right(example) and identical(example, right)
+    }
   }
 
   comparison = pinpointing.likeliest_comparison(Decoder { context, wire })
@@ -46,4 +58,10 @@ fn correct(context: Context, attempt: Attempt) -> Example? {
 
   if attempt.pieces.any(piece => piece is none) { return none }
   Example(context, attempt) catch _ { return none }
+}
+
+pub proof fn what_is_built_passes(context: Context) {
+  claim if Example.build(context) returns built and check(context, built.wire) returns verdict {
+    verdict is :right(checked) and identical(checked, built)
+  }
 }

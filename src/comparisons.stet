@@ -1,6 +1,7 @@
 // Compares a message's bytes with the correct ones, a field at a time.
 import ./decoding { Decoder, Reading }
 import ./encoding { Attempt }
+import ./meanings
 import ./pieces { Piece }
 
 // One way to read a message, and what the message should be if it's read that way.
@@ -15,9 +16,18 @@ pub type Flaw =
 pub fn compare(decoder: Decoder, take reading: Reading) -> Comparison {
   proved require decoder.made(reading)
   claim result.wire == decoder.wire and decoder.context.can_trust(result.attempt)
+  claim every finished: List<Piece> {
+    if meanings.is_right(finished, decoder.context) and reading.gives(finished) {
+      result.agrees_on(finished)
+    }
+  }
 
   attempt = decoder.context.encode(reading.pieces)
   Comparison { wire: decoder.wire, reading, attempt }
+}
+
+pub spec fn Comparison.agrees_on(self, finished: [Piece]) -> Bool {
+  @reading.gives(finished) and @attempt.gives(finished)
 }
 
 // Returns the position of the first wrong field, or the one after the last if bytes are left over.
@@ -28,6 +38,9 @@ pub fn Comparison.first_wrong(self) -> Size? {
   }
 
   claim if result is none { @wire == pieces.joined(@attempt.pieces) }
+  claim every finished: List<Piece> {
+    if @agrees_on(finished) and @wire == pieces.sent(finished) { result is none }
+  }
 
   count = @attempt.pieces.size
   for at in 0..count {

@@ -24,6 +24,15 @@ pub fn Reading.start(self, at: Size) -> Size {
 // Returns the offset of the first byte that hasn't been read.
 pub fn Reading.offset(self) -> Size { @start(@ends.size) }
 
+// Whether the reading found just these pieces, each where it was sent.
+pub spec fn Reading.gives(self, finished: [Piece]) -> Bool {
+  every at, piece in finished {
+    @ends.get(at) == pieces.sent(finished[..at + 1]).size
+      and @pieces.get(at) is some(some(found))
+      and identical(found, piece)
+  }
+}
+
 fn Reading.forget_from(edit self, first: Size) {
   for at in first..@ends.size { @pieces[at] = none }
   @ends.truncate(first)

@@ -43,6 +43,7 @@ pub fn Context.encode(self, found: [Piece?] = []) -> Attempt {
 pub spec fn Context.can_trust(self, attempt: Attempt) -> Bool {
   fields = @step.layout.fields
   attempt.pieces.size == fields.size
+    and (every at, _ in attempt.faults { at < fields.size })
     and pieces.suits(attempt.pieces, fields)
     and every finished: List<Piece> {
       if attempt.gives(finished) { meanings.is_right(finished, self) }
@@ -60,7 +61,7 @@ pub spec fn supplies(found: [Piece?], finished: [Piece]) -> Bool {
 
 fn Context.work_out_values(self, found: [Piece?]) -> Attempt {
   spec fields = @step.layout.fields
-  claim result.pieces.size == fields.size
+  claim result.pieces.size == fields.size and every at, _ in result.faults { at < fields.size }
   claim if pieces.suits(found, fields) { pieces.suits(result.pieces, fields) }
   claim every finished: List<Piece> {
     if pieces.fills(finished, fields) and result.gives(finished) {
@@ -134,6 +135,7 @@ fn Context.work_out(self, field: Frozen<Field>, partial: Partial) -> Piece? {
 }
 
 fn Context.check_sizes(self, partial: Partial, edit faults: Map<Size, Text>) {
+  claim every at, _ in faults { at < partial.size or (old faults).has(at) }
   claim every finished: List<Piece> {
     if @can_finish(partial, finished) and pieces.is_complete(partial) {
       faults.is_empty()

@@ -1,11 +1,11 @@
 // A finished message, which is the only kind that's printed.
-import ./decoding { Decoder }
+import ./decoding { Decoder, Reading }
 import ./encoding { Attempt, Context }
 import ./meanings
 import ./pieces { Partial, Piece }
 
 pub type Example { pub readonly pieces: List<Piece>, pub readonly wire: List<u8> }
-  claim @wire == @pieces.flat_map(piece => piece.wire)
+  claim @wire == pieces.sent(@pieces)
 
 // A receiver would take this field to end somewhere else.
 pub data Misread { field: Size }
@@ -13,6 +13,19 @@ pub data Misread { field: Size }
 // Builds a message whose values are all stated.
 pub fn Example.build(context: Context) -> Example {
   claim if succeeds { meanings.is_right(result.pieces, context) }
+  claim if succeeds {
+    Decoder { context, wire: result.wire }.decode().gives(result.pieces)
+  }
+
+  // A right message that decodes isn't refused.
+  claim every example: Example {
+    if meanings.is_right(example.pieces, context)
+        and context.step.hex is none
+        and Decoder { context, wire: example.wire }.decode() returns reading
+        and reading.gives(example.pieces) {
+      succeeds and identical(result, example)
+    }
+  }
 
   Example(context, context.encode()) catch Misread(misread) {
     name = context.step.field_name(misread.field)
@@ -28,14 +41,26 @@ pub fn Example.new(context: Context, attempt: Attempt) -> Example {
     attempt.gives(result.pieces) and meanings.is_right(result.pieces, context)
   }
 
-  claim if succeeds { first_misread(context, result) is none }
+  claim if succeeds {
+    Decoder { context, wire: result.wire }.decode().gives(result.pieces)
+  }
+
+  claim every other: Example {
+    if attempt.gives(other.pieces)
+        and Decoder { context, wire: other.wire }.decode() returns reading
+        and reading.gives(other.pieces) {
+      succeeds and identical(result, other)
+    }
+  }
+
   claim if succeeds { result.wire == pieces.joined(attempt.pieces) }
 
   step = context.step
   for at, reason in attempt.faults { fail step.place.problem("{step.field_name(at)}: {reason}") }
 
   example = assemble(attempt.pieces)
-  if first_misread(context, example) is some(field) { fail Misread { field } }
+  received = Decoder { context, wire: example.wire }.decode()
+  if first_misread(received, example) is some(field) { fail Misread { field } }
 
   example
 }
@@ -54,11 +79,18 @@ fn assemble(partial: Partial) -> Example {
   Example { pieces: all, wire }
 }
 
-// Decodes the example, and returns the first field that doesn't give back its value.
-fn first_misread(context: Context, example: Example) -> Size? {
-  reading = Decoder { context, wire: example.wire }.decode()
+// Returns the first field that the reading doesn't give back.
+fn first_misread(reading: Reading, example: Example) -> Size? {
+  proved require every at, piece in example.pieces {
+    if reading.pieces.get(at) is some(some(found)) { identical(found.field, piece.field) }
+  }
+
+  claim (result is none) == reading.gives(example.pieces)
+
   var end = 0
   for at, piece in example.pieces {
+    invariant end == pieces.sent(example.pieces[..at]).size
+
     end += piece.wire.size
     if reading.ends.get(at) != end or reading.pieces[at]?.value != piece.value { return at }
   }

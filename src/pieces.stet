@@ -78,6 +78,8 @@ pub fn Piece.bytes(self, stage: Stage) -> [u8] {
 // A message that's being worked out, in which some fields have no piece yet.
 pub type Partial = List<Piece?>
 
+pub spec fn sent(finished: [Piece]) -> [u8] { finished.flat_map(piece => piece.wire) }
+
 pub spec fn joined(partial: [Piece?]) -> [u8] {
   some(last) = partial.last() else return []
   before = joined(partial[..partial.size - 1])

@@ -3,12 +3,23 @@ import ./comparisons { Comparison, compare }
 import ./decoding { Decoder, Reading }
 import ./encoding { Context }
 import ./expressions { BadValue }
+import ./meanings
+import ./pieces { Piece }
 
 // A wrong length or a missing trailer makes a receiver split a message in the wrong places, and
 // then an innocent field would be blamed. So if the receiver's reading isn't right, this tries
 // other ends for each field of variable size, and keeps the reading with the fewest mistakes.
 pub fn likeliest_comparison(decoder: Decoder) -> Comparison {
   claim result.wire == decoder.wire and decoder.context.can_trust(result.attempt)
+
+  // There's no guessing if the receiver reads a right message.
+  claim every finished: List<Piece> {
+    if meanings.is_right(finished, decoder.context)
+        and decoder.wire == pieces.sent(finished)
+        and decoder.decode().gives(finished) {
+      result.agrees_on(finished)
+    }
+  }
 
   received = decoder.decode()
   var best = compare(decoder, received)
