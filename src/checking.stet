@@ -5,6 +5,7 @@ import ./decoding { Decoder }
 import ./encoding { Attempt, Context }
 import ./examples { Example }
 import ./meanings
+import ./pieces
 import ./pinpointing
 
 pub type Verdict = right(Example) | wrong(Mistake)
@@ -34,10 +35,13 @@ pub fn check(context: Context, wire: [u8]) -> Verdict {
     }
   }
 
-  comparison = pinpointing.likeliest_comparison(Decoder { context, wire })
-  if comparison.first_wrong() is some(at) {
-    return :wrong(blame(comparison, at, comparison.flaw(at), correct(context, comparison.attempt)))
+  // A correction is a right message, and what's blamed is the first field that differs from it.
+  claim if succeeds and result is :wrong(mistake) and mistake.corrected is some(right) {
+    meanings.is_right(right.pieces, context) and mistake.is_first_difference(wire, right)
   }
+
+  comparison = pinpointing.likeliest_comparison(Decoder { context, wire })
+  if comparison.first_wrong() is some(at) { return :wrong(pinpoint(context, comparison, at)) }
 
   example = Example(context, comparison.attempt) catch examples.Misread(misread) {
     flaw: Flaw = :invalid(misread.field, "a receiver would mistake its end")
@@ -45,6 +49,39 @@ pub fn check(context: Context, wire: [u8]) -> Verdict {
   }
 
   :right(example)
+}
+
+fn pinpoint(context: Context, comparison: Comparison, at: Size) -> Mistake {
+  proved require context.can_trust(comparison.attempt)
+  claim if result.corrected is some(right) {
+    comparison.attempt.gives(right.pieces)
+      and if comparison.first_differs_at(at, right.pieces) {
+        result.is_first_difference(comparison.wire, right)
+      }
+  }
+
+  blame(comparison, at, comparison.flaw(at), correct(context, comparison.attempt))
+}
+
+spec fn Mistake.is_first_difference(self, wire: [u8], right: Example) -> Bool {
+  opaque
+  at = match @flaw {
+    :differs(field, _, _) | :invalid(field, _) | :cut_short(field) => field
+    :extra_bytes => right.pieces.size
+  }
+
+  at <= right.pieces.size
+    and @start <= wire.size
+    and wire[..@start] == pieces.sent(right.pieces[..at])
+    and match @flaw {
+      :differs(_, _, expected) => at < right.pieces.size
+        and identical(expected, right.pieces[at])
+        and @start <= @end <= wire.size
+        and wire[@start..@end] != expected.wire
+      :cut_short(_) => @end == wire.size
+      :extra_bytes => @start < wire.size
+      :invalid(_, _) => false
+    }
 }
 
 fn blame(comparison: Comparison, at: Size, take flaw: Flaw, take corrected: Example?) -> Mistake {
@@ -55,6 +92,7 @@ fn blame(comparison: Comparison, at: Size, take flaw: Flaw, take corrected: Exam
 // Returns none if the values that were read don't make a message that could be built.
 fn correct(context: Context, attempt: Attempt) -> Example? {
   proved require context.can_trust(attempt)
+  claim if result is some(example) { attempt.gives(example.pieces) }
 
   if attempt.pieces.any(piece => piece is none) { return none }
   Example(context, attempt) catch _ { return none }

@@ -30,6 +30,21 @@ pub spec fn Comparison.agrees_on(self, finished: [Piece]) -> Bool {
   @reading.gives(finished) and @attempt.gives(finished)
 }
 
+pub spec fn Comparison.first_differs_at(self, at: Size, finished: [Piece]) -> Bool {
+  opaque
+  if at > @reading.ends.size { return false }
+
+  start = @reading.start(at)
+  if at > finished.size or start > @wire.size or @wire[..start] != pieces.sent(finished[..at]) {
+    return false
+  }
+
+  if at == finished.size { return start < @wire.size }
+
+  end = @reading.ends.get(at) else return true
+  start <= end <= @wire.size and @wire[start..end] != finished[at].wire
+}
+
 // Returns the position of the first wrong field, or the one after the last if bytes are left over.
 pub fn Comparison.first_wrong(self) -> Size? {
   claim every at in 0..(result else @attempt.pieces.size) { @is_right(at) }
@@ -42,10 +57,17 @@ pub fn Comparison.first_wrong(self) -> Size? {
     if @agrees_on(finished) and @wire == pieces.sent(finished) { result is none }
   }
 
+  claim every finished: List<Piece> {
+    if @attempt.gives(finished) and result is some(at) { @first_differs_at(at, finished) }
+  }
+
   count = @attempt.pieces.size
   for at in 0..count {
     invariant @reading.start(at) <= @wire.size
     invariant @wire[..@reading.start(at)] == pieces.joined(@attempt.pieces[..at])
+    invariant every finished: List<Piece> {
+      if @attempt.gives(finished) { @wire[..@reading.start(at)] == pieces.sent(finished[..at]) }
+    }
 
     if not @is_right(at) { return at }
   }
