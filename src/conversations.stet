@@ -127,6 +127,15 @@ fn parse_values(
 
 // A counter moves once for a message, however many of its fields use it.
 fn take_counts(layout: Layout, edit counters: Map<Text, Counter>) -> Map<Text, u64> {
+  claim every name, was in old counters {
+    counters.get(name) is some(now)
+      and if result.get(name) is some(count) {
+        count == was.next and now.follows(was)
+      } else {
+        identical(now, was)
+      }
+  }
+
   var counts = Map<Text, u64>()
   for input in layout.fields.flat_map(field => field.inputs()) {
     if input is :next(name) and not counts.has(name) {

@@ -18,3 +18,9 @@ pub fn Counter.set(edit self, next: u64) -> Bool {
 pub fn Counter.advance(edit self) {
   @next = if @next == @last { @first } else { @next + 1 }
 }
+
+pub spec fn Counter.follows(self, was: Counter) -> Bool {
+  @first == was.first
+    and @last == was.last
+    and (@next == was.next + 1 or (was.next == @last and @next == @first))
+}

@@ -106,15 +106,27 @@ fn Scope.bind_reference(self, reference: Reference, place: Place) -> Input {
 }
 
 fn Scope.coverage(self, call: Call, place: Place) -> Coverage {
+  // It's the fields of each range, in the order written.
+  claim if succeeds {
+    result.fields == call.ranges.flat_map(range => @fields_in(range))
+  }
+
+  claim if succeeds { result.stage == call.stage }
+
   var fields = Set<Size>()
-  for range in call.ranges {
+  for done, range in call.ranges {
+    invariant fields.keys() == call.ranges[..done].flat_map(earlier => @fields_in(earlier))
+
     first = @span(range.first, place)
     last = @span(range.last, place)
     if first.start > last.start or first.end > last.end {
       fail place.problem("{range.first}..{range.last} runs backward")
     }
 
+    spec before = fields.keys()
     for at in first.start..last.end {
+      invariant fields.keys() == before + range_list(first.start, at)
+
       if fields.has(at) {
         fail place.problem("{@positions.key_at(at)} is covered twice")
       }
@@ -124,6 +136,21 @@ fn Scope.coverage(self, call: Call, place: Place) -> Coverage {
   }
 
   Coverage { fields: fields.keys(), stage: call.stage }
+}
+
+// A range includes both of its ends, and `body` stands for all of the message's own fields.
+spec fn Scope.fields_in(self, range: Range) -> [Int] {
+  first = @first_named(range.first) else return []
+  last = @last_named(range.last) else return []
+  range_list(first, last + 1)
+}
+
+spec fn Scope.first_named(self, name: Text) -> Int? {
+  if name == "body" and @body is some(body) { body.start } else { @positions.get(name) }
+}
+
+spec fn Scope.last_named(self, name: Text) -> Int? {
+  if name == "body" and @body is some(body) { body.end - 1 } else { @positions.get(name) }
 }
 
 fn Scope.span(self, name: Str, place: Place) -> Span {
