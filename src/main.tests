@@ -1,5 +1,6 @@
 // These tests run the real main on a simulated machine.
 import server/scenarios { CommandResult, run_command, start_command, write_file }
+import ./models { Dialect, Line, Message, hex }
 
 const modbus: [u8] = embed "../examples/modbus.wire"
 const old_manual: [u8] = embed "../examples/old_manual.wire"
@@ -120,5 +121,41 @@ test "a reader that goes away ends the tool with 141" with scenarios {
     process = start_command("build modbus")
     process.close_output()
     expect process.wait_for_exit(1m) == 141
+  })
+}
+
+type Lines = List<Line> where 1 <= it.size <= 8
+
+// Returns each message's hex, which in both formats is the paragraph before its table.
+fn printed_hex(output: Str) -> List<Text> {
+  paragraphs = output.split_text("\n\n")
+  paragraphs[1..].chunks(3).map(parts => parts[1].replace("```", "").words().list().join(" "))
+}
+
+test "a build prints the model's bytes, and what it prints passes a check" (
+  dialect: Dialect,
+  lines: Lines,
+  format: Format,
+  states_values: Bool,
+) with scenarios {
+  said = dialect.play(lines)
+  with_tool(() => {
+    write_file("told", dialect.source(said.map(message => "{message.head} {message.values}")))
+    built = run_command("build --format {format.name} told")
+    printed = printed_hex(built.stdout)
+    expect built.exit_code == 0 and built.stderr == ""
+    expect printed == said.map(message => hex(message.wire()))
+
+    var pasted = List<Text>()
+    for turn, message in said {
+      pasted.push(
+        "{message.head} {if states_values { message.values } else { "" }} is [{printed[turn]}]"
+      )
+    }
+
+    write_file("pasted", dialect.source(pasted))
+    expect run_command("check pasted") == CommandResult {
+      stdout: "Checked {said.size.with_noun("example", "examples")}: {said.size} right, 0 wrong.\n",
+    }
   })
 }

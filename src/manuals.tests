@@ -1,6 +1,10 @@
 // Compares whole conversations with a plain model of one protocol, which shares no code with the
 // program. Its bytes come from a small alphabet, so that escapes are common.
 import ./helpers { hdlc, manual_of }
+import ./markdown_text
+import ./models
+import ./plain_text
+import ./reports
 import ./transcripts
 import ./values { spaced_hex }
 
@@ -107,4 +111,70 @@ test "with its values stated, a mistyped byte is blamed on its own field" (
 
   expect mistake.start == field_start
   expect mistake.corrected?.wire == right
+}
+
+// The rest use the model of a whole family of protocols.
+type Lines = List<models.Line> where 1 <= it.size <= 3
+
+test "both formats print each field's offset, bytes, name and number" (
+  dialect: models.Dialect,
+  lines: Lines,
+) {
+  said = dialect.play(lines)
+  manual = manual_of(dialect.source(said.map(message => "{message.head} {message.values}")))
+  transcript = transcripts.play(manual.conversations[0])
+
+  // Each row is looked for after the one before it.
+  var markdown = markdown_text.render(transcript)
+  var text = plain_text.render(transcript).words().list().join(" ")
+  for message in said {
+    var offset = 0
+    for field in message.fields {
+      number = field.number.map(it => "{it} ") else ""
+      markdown = after(
+        markdown,
+        "| {offset} | {if field.wire.is_empty() { "" } else { "`{models.hex(field.wire)}`" }} | {field.name} | {number}",
+      )
+      text = after(
+        text,
+        " {offset} {models.hex(field.wire.first_items(8))}".trim_end() + " {field.name} {number}",
+      )
+      offset += field.wire.size
+    }
+  }
+}
+
+// Returns the text from the last byte of `row` on, since that may be the space before the next row.
+fn after(text: Str, row: Str) -> Text {
+  at = text.find_bytes(row) else panic("there's no {row} in {text}")
+  text[at + row.size - 1..]
+}
+
+test "in any dialect, a typo in a message whose values are stated is blamed on its own field" (
+  dialect: models.Dialect,
+  lines: Lines,
+  position: u16,
+  typo: models.Letter,
+) {
+  said = dialect.play(lines)
+  last = said[said.size - 1]
+  var wire = last.wire()
+  offset = Int(position) % wire.size
+  if wire[offset] == dialect.stuffing.byte(typo) { return }
+  wire[offset] = dialect.stuffing.byte(typo)
+
+  var told = said.map(message => "{message.head} {message.values}")
+  told[said.size - 1].add(" is [{models.hex(wire)}]")
+  manual = manual_of(dialect.source(told))
+  transcript = transcripts.play(manual.conversations[0])
+
+  var at = 0, start = 0
+  while start + last.fields[at].wire.size <= offset {
+    start += last.fields[at].wire.size
+    at += 1
+  }
+
+  report = reports.describe(transcript) else panic("the typo was missed")
+  expect report.contains("{last.side.message}.{last.fields[at].name}, at offset {start}, is ")
+  expect transcript.mistake?.corrected?.wire == last.wire()
 }
