@@ -1,4 +1,4 @@
-import ./helpers { step_of }
+import ./helpers { hdlc, step_of }
 import ./values { spaced_hex }
 
 const framed = "size u8 = length(data), data bytes, sum u8 = sum8(size..data), end u8 raw = 0x7E"
@@ -77,4 +77,54 @@ test "hex that's only right if a field holds its delimiter is wrong, and doesn't
   expect verdict(fields, "is [61 00 00]") == "2..3 extra bytes"
   expect verdict(fields + ", sum u8 = sum8(x)", each("", `x = "a\x00b" `) + "is [61 00 62 00 C3]")
     == "0..3 M.x: a receiver would mistake its end"
+}
+
+// The claims only cover calls that return, so these odd layouts look for a panic.
+type Name = a | b | c
+type Use = given | constant | same(Name) | length(Name, Name, Bool) | sum(Name, Name, Bool)
+type Shape = number(Use) | digits(Use) | counted(Use) | until(Name) | rest
+data Sketch { shape: Shape, is_raw: Bool }
+type Letter = Int where 0 <= it < 6
+
+fn Use.formula(self) -> Text {
+  match self {
+    :given | :constant => "1"
+    :same(name) => name.name
+    :length(first, last, is_after) => "length({covered(first, last, is_after)})"
+    :sum(first, last, is_after) => "sum8({covered(first, last, is_after)})"
+  }
+}
+
+fn covered(one: Name, other: Name, is_after: Bool) -> Text {
+  (first, last) = if Int(one) <= Int(other) { (one, other) } else { (other, one) }
+  "{first.name}..{last.name} {if is_after { "after" } else { "before" }} escaping"
+}
+
+fn Sketch.declaration(self) -> Text {
+  raw = if @is_raw { " raw" } else { "" }
+  match @shape {
+    :number(:given) => "u8{raw}"
+    :digits(:given) => "bcd2{raw}"
+    :number(use) => "u8{raw} = {use.formula()}"
+    :digits(use) => "bcd2{raw} = {use.formula()}"
+    :counted(use) => "bytes({use.formula()}){raw}"
+    :until(name) => "bytes until {name.name}{raw}"
+    :rest => "bytes{raw}"
+  }
+}
+
+test "any hex gets a verdict, and a correction passes" (
+  sketches: [Sketch; 3],
+  letters: List<Letter>,
+  doubles: Bool,
+) {
+  fields = Name.all.map(name => "{name.name} {sketches[Int(name)].declaration()}").join(", ")
+  alphabet: [u8] = [0, 1, 2, 0x5E, 0x7D, 0x7E]
+  escapes = if doubles { `escapes { [7D] as [7D 7D] }` } else { hdlc }
+  step = step_of(fields, "is []", escapes) catch _ { return }  // Many sketches are circular.
+
+  context = Context { step, echoed: Map() }
+  :wrong(mistake) = check(context, letters.map(letter => alphabet[letter])) else return
+  expect mistake.start <= mistake.end <= letters.size
+  if mistake.corrected is some(example) { expect check(context, example.wire) is :right(_) }
 }

@@ -40,3 +40,9 @@ test "a label means one message" {
   expect refusal(story(["a: Ask id = 1", "a: Tell"])) == "two messages are labeled a"
   expect refusal(story(["meter: Ask id = 1"])) == "the name meter is already in use"
 }
+
+test "a size can't refer to a later message either" {
+  sized = `message Data from meter { data bytes(1 + Ask.id) } `
+  expect refusal(sized + story([each("Data data = [00]", "Data is [00]"), "Ask id = 0"]))
+    == "Data.data refers to Ask.id, but that's in a later message, on line 3"
+}

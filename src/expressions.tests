@@ -51,3 +51,31 @@ test "bad syntax is refused" {
   expect answer("(1") == "expected ')', but found the end of the file"
   expect answer(each("(", "-").repeat(5000)) == "this calculation is nested too deeply"
 }
+
+fn terms_of(source: Str) -> List<Term<Text>> {
+  var input = Tokens("a", source)
+  parse(edit input, rest => rest.word("a value")).terms
+}
+
+test "every pair of operators groups as it does in C" {
+  loosest_first: List<Text> = ["|", "^", "&", "<< >>", "+ -", "* / %"]
+  left_level = each(0..6)
+  right_level = each(0..6)
+  for left in loosest_first[left_level].words() {
+    expect terms_of("~a {left} -b") == terms_of("(~a) {left} (0 - b)")
+    for right in loosest_first[right_level].words() {
+      grouped = if left_level >= right_level {
+        "(a {left} b) {right} c"
+      } else {
+        "a {left} (b {right} c)"
+      }
+
+      expect terms_of("a {left} b {right} c") == terms_of(grouped)
+    }
+  }
+}
+
+test "each symbol stands for its own operation" {
+  expect "| ^ & << >> + - * / %".words().map(symbol => answer("90 {symbol} 3")).join(" ")
+    == "91 89 2 720 11 93 87 270 30 0"
+}

@@ -33,3 +33,20 @@ test "a number has only one spelling" {
     if format.decode(bytes) is some(number) { expect format.encode(number) == bytes }
   }
 }
+
+test "every binary type has the size, sign and byte order of its name" {
+  size = each(2..9)
+  letter = each("u", "i")
+  zeros = "00".repeat(size - 1)
+  expect encoded("{letter}{size * 8}be", 1) == "{zeros}01"
+  expect encoded("{letter}{size * 8}le", 1) == "01{zeros}"
+  expect (encoded("{letter}{size * 8}{each("be", "le")}", -1) is none) == (letter == "u")
+}
+
+test "every other type has as many digits as its name says" {
+  count = each(1..21)
+  digits = 9.zero_pad(count)
+  expect encoded("dec{count}", 9) == codec.hex(digits)
+  if count <= 16 { expect encoded("hex{count}", 9) == codec.hex(digits) }
+  if count % 2 == 0 { expect encoded("bcd{count}", 9) == digits }
+}
