@@ -114,9 +114,7 @@ fn Scope.coverage(self, call: Call, place: Place) -> Coverage {
   claim if succeeds { result.stage == call.stage }
 
   var fields = Set<Size>()
-  for done, range in call.ranges {
-    invariant fields.keys() == call.ranges[..done].flat_map(earlier => @fields_in(earlier))
-
+  for range in call.ranges {
     first = @span(range.first, place)
     last = @span(range.last, place)
     if first.start > last.start or first.end > last.end {

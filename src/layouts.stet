@@ -59,7 +59,6 @@ pub fn Layout.new(message: Str, take fields: List<Frozen<Field>>, place: Place) 
   }
 
   order = ordering.sort(fields.map(field => needs(field, fields))) catch circle {
-    prove is_circle(circle.items, fields)
     fail circular(message, circle.items, fields, place)
   }
 

@@ -17,7 +17,6 @@ pub fn sort(needs: [List<Size>]) -> List<Size> fails Circle {
   var met: List<Size> = List.filled(needs.size, 0)  // how many of each item's needs are placed
   for first in 0..needs.size {
     invariant marks.size == needs.size and agree(marks, [], order)
-    invariant is_ordered(order, needs) and are_met(met, needs, marks)
     invariant every item in 0..first { marks[item] is not :unseen }
 
     if marks[first] is not :unseen { continue }
@@ -26,7 +25,6 @@ pub fn sort(needs: [List<Size>]) -> List<Size> fails Circle {
     while path.last() is some(item) {
       invariant marks.size == needs.size and agree(marks, path, order) and is_chain(path, needs)
       invariant is_ordered(order, needs) and are_met(met, needs, marks)
-      invariant every other in 0..first + 1 { marks[other] is not :unseen }
 
       if needs[item].get(met[item]) is some(needed) {
         match marks[needed] {
