@@ -114,6 +114,8 @@ fn complain(exit_code: u8, message: Str) -> u8 {
 }
 
 fn main() -> u8 {
+  claim never uses Console except [build, check, cli.read, cli.report]
+
   // No failure is turned into a success on the way out. --help also exits with 0.
   claim if result == 0 {
     cli.read<Options> failed _ or any cli.read<Options> returned options {
