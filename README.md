@@ -60,16 +60,23 @@ Both commands exit with 1 for a wrong example, 2 for a file that's refused or ca
 
 ## How sure you can be
 
+The proofs begin once your files have been read into layouts and formulas, and end at each example's
+fields and bytes, just before they become text. They don't rule out a crash or an endless run.
+
 Proved:
-- A field's bytes, once unescaped, read back as its value. A number can be encoded exactly when it's in its type's range. Working out that range is only tested.
+- Each field of an example holds what its formula gives on the finished message, and a value that you wrote counts as a formula. A conversation can't replace a computed field. [src/meanings.stet](src/meanings.stet) defines such a right message.
+- In the finished message, a length counts and a checksum is given exactly the declared bytes, before or after escaping. `a..b` is those two fields and all between. The checksums' own arithmetic is only tested.
+- A calculation is exact, or it's refused.
+- A field's bytes, once unescaped, read back as its value. A number can be encoded exactly when it's in its type's range, and has that type's digits and byte order. Which type a name such as `i24le` means is only tested.
 - Escapes that a receiver couldn't undo are refused. An escaped field never holds a reserved byte, unless the escape sequences themselves use it.
-- Given the fields that it covers, a length counts and a checksum is given exactly their bytes, before or after escaping. Turning `a..b` into those fields is only tested.
-- Every accepted message has an order in which each field comes after those that it needs, so none is circular. Finding what a field needs, and naming a circle's fields, are only tested.
-- An echo comes from an earlier message. That it's the latest one with that name is only tested.
-- A counter stays in its range.
-- Hex passes a check only if it's, byte for byte, the message that was rebuilt from it. Once it's split into fields, the field that's picked is wrong and all before it are right. Choosing the split of a damaged message is a best guess, and is only tested.
+- A layout is refused as circular exactly when it has a circle, and the refusal is made from just one circle's fields. Its wording is only tested.
+- An echo has the value of the named field, in the latest earlier message that goes by its name. The refusal of one that refers to a later message is only tested.
+- A counter stays in its range, and moves by one, or wraps, when a message takes its number. Which messages take one, `set`, and starting afresh in each conversation are only tested.
+- Hex passes a check only if it's, byte for byte, a right message. A right message that decodes is never refused by a build or failed by a check, so a built message's bytes pass a check with the same values stated. Pasting the printed hex into a file, with or without those values, is only tested.
+- If a check offers a correction, that's a right message, and your hex matches it up to the field that's blamed. Bytes that are shown as expected are that field's, and differ from those found. Choosing how a damaged message splits into fields is a best guess, and is only tested.
+- A check or a build exits with 0 only if every example in every conversation passed, and with 1 only if one didn't.
 - A build that's refused prints no examples.
 
-Checked on every run: each whole message is decoded again before it's printed, and is refused unless every field gives back its value.
+Checked on every run: each whole message is decoded again before it's printed, and is refused unless every field gives back its value. How the decoder finds the end of a field is only tested.
 
-Only tested: reading the files, arithmetic, the checksums (against published values), the printed text, and whole conversations (against a plain model).
+Also only tested: reading the files, and the printed text. Tests compare both commands with [a plain model](src/models.tests) of generated protocols. It has five sets of escapes (one empty, one that doubles a byte), eight checksums, binary, ASCII and BCD numbers, counted and delimited fields, up to two frames, and every way to name an echo. The built-in checksums are also compared with published values.
