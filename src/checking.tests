@@ -79,6 +79,14 @@ test "hex that's only right if a field holds its delimiter is wrong, and doesn't
     == "0..3 M.x: a receiver would mistake its end"
 }
 
+test "a stated value isn't blamed for a byte that's missing or added after it" {
+  named = "x text until nul, nul u8 = 0, end bytes = [0D 0A]"
+  expect verdict(named, `x = "A" is [41 0D 0A]`) == "1..2 M.nul should be 00"
+
+  counted = "n u8 = length(x), x bytes(n), sum u16be = sum16(x), end u8 = 3"
+  expect verdict(counted, "x = [AA] is [01 AA 00 FF AA 03]") == "2..4 M.sum should be 00 AA"
+}
+
 // The claims only cover calls that return, so these odd layouts look for a panic.
 type Name = a | b | c
 type Use = given | constant | same(Name) | length(Name, Name, Bool) | sum(Name, Name, Bool)
