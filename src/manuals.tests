@@ -178,3 +178,39 @@ test "in any dialect, a typo in a message whose values are stated is blamed on i
   expect report.contains("{last.side.message}.{last.fields[at].name}, at offset {start}, is ")
   expect transcript.mistake?.corrected?.wire == last.wire()
 }
+
+type Slip = dropped(Few) | added(Few, models.Letter) | cut_off
+type Few = Int where 1 <= it <= 3
+
+test "when bytes are dropped or added, the blame reaches the first byte that differs" (
+  dialect: models.Dialect,
+  line: models.Line,
+  slip: Slip,
+) {
+  message = dialect.play([line])[0]
+  right = message.wire()
+  for offset in 0..right.size {
+    wire = match slip {
+      :dropped(count) => concat([right[..offset], right[min(offset + count, right.size)..]])
+      :added(count, letter) => concat([
+        right[..offset],
+        List.filled(count, dialect.stuffing.byte(letter)),
+        right[offset..],
+      ])
+      :cut_off => copy right[..offset]
+    }
+
+    var same = 0
+    while wire.get(same) == right.get(same) { same += 1 }
+
+    manual = manual_of(dialect.source(["{message.head} {message.values} is [{models.hex(wire)}]"]))
+    mistake = transcripts.play(manual.conversations[0]).mistake else panic("the slip was missed")
+    right_size = match mistake.flaw {
+      :differs(at, _, _) | :invalid(at, _) | :cut_short(at) => message.fields[at].wire.size
+      :extra_bytes => 0
+    }
+
+    expect mistake.start <= same < max(mistake.end, mistake.start + right_size)
+    expect mistake.corrected?.wire == right
+  }
+}
