@@ -73,11 +73,21 @@ fn other_ends(decoder: Decoder, received: Reading) -> List<(Size, Size)> {
   ends
 }
 
-// A lower rank is likelier. Between equal counts of mistakes, a reading that uses every byte wins,
-// and then one that doesn't blame a field whose correct bytes are all there.
-fn rank_of(comparison: Comparison, decoder: Decoder) -> (Int, Bool, Bool) {
+// A lower rank is likelier, and an earlier field of it counts for more than all the later ones.
+data Rank {
+  blames_only_right_bytes: Bool = false,
+  mistakes: Int,
+  is_inexact: Bool = false,
+  blames_intact_field: Bool = false,
+}
+
+Rank is Ordered
+
+fn rank_of(comparison: Comparison, decoder: Decoder) -> Rank {
   // The receiver's reading was wrong, so a flawless one has a field whose end it would mistake.
-  if comparison.first_wrong() is none { return (1, true, true) }
+  if comparison.first_wrong() is none {
+    return Rank { mistakes: 1, is_inexact: true, blames_intact_field: true }
+  }
 
   count = decoder.fields().size
   reading = comparison.reading
@@ -89,9 +99,30 @@ fn rank_of(comparison: Comparison, decoder: Decoder) -> (Int, Bool, Bool) {
     }
   }
 
-  (mistakes, not decoder.is_exact(reading), blames_intact_field(comparison))
+  Rank {
+    blames_only_right_bytes: blames_only_right_bytes(comparison),
+    mistakes,
+    is_inexact: not decoder.is_exact(reading),
+    blames_intact_field: blames_intact_field(comparison),
+  }
 }
 
+// An intact field is only wrong if it runs on into bytes that shouldn't come next.
+fn blames_only_right_bytes(comparison: Comparison) -> Bool {
+  at = comparison.first_wrong() else return false
+  if comparison.attempt.faults.has(at) or not blames_intact_field(comparison) { return false }
+
+  found = comparison.found_bytes(at) else return true
+  var expected = List<u8>()
+  for slot in comparison.attempt.pieces[at..] {
+    piece = slot else break
+    expected.extend(piece.wire)
+  }
+
+  expected.starts_with(found)
+}
+
+// Whether all of the blamed field's correct bytes are in their place.
 fn blames_intact_field(comparison: Comparison) -> Bool {
   at = comparison.first_wrong() else return false
   comparison.attempt.pieces.get(at) is some(some(expected))
