@@ -29,3 +29,8 @@ test "a delimiter is a constant that comes next" {
   expect fields_refusal("x text until y, y {y}")
     == "y ends another field, so it has to be a constant of one byte or more"
 }
+
+test "a constant may be calculated" {
+  expect fields_refusal(`start bytes = [02] + "ID", x text`) is none
+  expect fields_refusal("n u8, x bytes(n - length(pad)), pad bytes(2 * 2)") is none
+}
