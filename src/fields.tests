@@ -1,4 +1,5 @@
-import ./helpers { refusal }
+import ./helpers { manual_of, refusal }
+import ./values { quoted }
 
 fn fields_refusal(fields: Str) -> Text? { refusal("message M from a \{ {fields} }") }
 
@@ -33,4 +34,23 @@ test "a delimiter is a constant that comes next" {
 test "a constant may be calculated" {
   expect fields_refusal(`start bytes = [02] + "ID", x text`) is none
   expect fields_refusal("n u8, x bytes(n - length(pad)), pad bytes(2 * 2)") is none
+}
+
+fn extents(constant: Str, size: Str) -> List<Text> {
+  fields = "x bytes, y text until z, z text = {constant}, pad bytes({size})"
+  manual = manual_of("message M from a \{ {fields} }")
+  manual.protocol.messages["M"].layout.fields.map(field => match field.extent {
+    :fixed(count) => "{count}"
+    :until(delimiter) => quoted(delimiter)
+    :counted(_, _) | :rest => "varies"
+  })
+}
+
+test "where a field ends doesn't depend on how a constant is written" (
+  head: List<u8>,
+  last: u8,
+  words: u16,
+) {
+  expect extents("{quoted(head)} + ({quoted([last])})", "{words} * 2")
+    == extents(quoted(head + [last]), "{Int(words) * 2}")
 }
