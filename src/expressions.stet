@@ -96,6 +96,11 @@ pub fn Expression.operands<Operand: Copy>(self) -> List<Operand> {
   @terms.filter_map(term => if term is :operand(operand) { some(operand) } else { none })
 }
 
+// Returns none if it has an operand, or no answer.
+pub fn Expression.constant<Operand>(self) -> Value? {
+  @evaluate(_ => none) catch BadValue(_) { none }
+}
+
 pub fn Expression.map<Operand, Other, E>(
   self,
   convert: fn(Operand) -> Other fails E,

@@ -70,7 +70,7 @@ fn parse_ending(edit input: Tokens) -> Ending {
   size = formulas.parse(edit input)
   stage = formulas.parse_stage(edit input)
   input.skip(")")
-  if stage == :before and size.terms is [:literal(:number(count))] {
+  if stage == :before and size.constant() is some(:number(count)) and count >= 0 {
     return :fixed(Size.of(count) else fail input.place().problem("{count} bytes are too many"))
   }
 
@@ -133,7 +133,7 @@ fn Declaration.bind(self, scope: Scope, escapes: Escapes, next: Frozen<Field>?) 
     :counted(size, stage) => :counted(scope.bind(size, @place), stage)
     :until(name) if next is some(field) and field.name == name => :until(delimiter(field))
     :until(name) => fail @place.problem("{@name} ends at {name}, which has to be the next field")
-    :rest if @literal_size() is some(size) => :fixed(size)
+    :rest if @size_of_constant() is some(size) => :fixed(size)
     :rest => :rest
   }
 
@@ -160,8 +160,8 @@ fn Declaration.find_named_values(self, scope: Scope) -> Frozen<NamedValues> {
 }
 
 // A field such as `end text = "\r\n"` needn't state its size.
-fn Declaration.literal_size(self) -> Size? {
-  [:literal(:bytes(bytes))] = (try @assignment).draft.terms else return none
+fn Declaration.size_of_constant(self) -> Size? {
+  some(:bytes(bytes)) = (try @assignment).draft.constant() else return none
   if @is_open() { none } else { bytes.size }
 }
 
