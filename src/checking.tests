@@ -87,6 +87,11 @@ test "a stated value isn't blamed for a byte that's missing or added after it" {
   expect verdict(counted, "x = [AA] is [01 AA 00 FF AA 03]") == "2..4 M.sum should be 00 AA"
 }
 
+test "text with no size may be followed by a separator and more text" {
+  fields = `x text, star text = "*", y text until cr, cr u8 = 13`
+  expect verdict(fields, "is [41 2A 42 0D]") == "right"
+}
+
 // The claims only cover calls that return, so these odd layouts look for a panic.
 type Name = a | b | c
 type Use = given | constant | same(Name) | length(Name, Name, Bool) | sum(Name, Name, Bool)
