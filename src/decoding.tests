@@ -42,3 +42,33 @@ test "a field ends at the first delimiter that isn't escaped" {
   expect split(fields, "x = [], y = []", "10 10 03 10 03 07", doubling) == "10 03|10 03|07"
   expect split(fields, "x = [], y = []", "10 10 03", doubling) == "?|?|?"
 }
+
+table Tail | declaration: Str {
+  fixed    | "y bytes(2)"
+  counted  | "n u8, y bytes(n)"
+  ended    | "y bytes until nul, nul u8 = 0"
+}
+
+fn Tail.allows(self, bytes: [u8]) -> Bool {
+  match self {
+    :fixed => bytes.size == 2
+    :counted => bytes.first() is some(count) and count == bytes.size - 1
+    :ended => bytes.find(0) == bytes.size - 1
+  }
+}
+
+test "a field with no size ends at the first place from which the layout allows the rest" {
+  tail = each(Tail.all)
+  step = step_of("x bytes, mark u8 = 1, {tail.declaration}", "is []")
+  context = Context { step, echoed: Map() }
+
+  // These are all the messages of up to six bytes, each of which is 0, 1 or 2.
+  for size in 0..=6 {
+    for number in 0..3.pow(size) {
+      wire = List.filled_by(size, at => u8(number / 3.pow(at) % 3))
+      ends = List.filled_by(size, at => at)
+      end = ends.first_where(at => wire[at] == 1 and tail.allows(wire[at + 1..])) else continue
+      expect Decoder { context, wire }.decode().ends.first() == end
+    }
+  }
+}
