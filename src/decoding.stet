@@ -1,4 +1,4 @@
-// Splits a message's bytes into fields as a receiver would, without the formulas for their values.
+// Splits a message's bytes into fields as a receiver would, knowing no values but the constants.
 import ./encoding { Context }
 import ./escaping { Escapes }
 import ./expressions { BadValue }
@@ -83,13 +83,26 @@ pub fn Decoder.is_exact(self, reading: Reading) -> Bool {
 
 pub fn Decoder.fields(self) -> [Frozen<Field>] { @context.step.layout.fields }
 
-fn Decoder.read_on(self, edit reading: Reading) {
+// With `heeds_constants`, it stops before a constant whose bytes aren't there.
+fn Decoder.read_on(self, edit reading: Reading, heeds_constants: Bool = false) {
   claim if @made(old reading) { @made(reading) }
 
   while reading.ends.size < @fields().size {
     end = @find_end(edit reading) else return
+    if heeds_constants and @is_wrong_constant(reading.ends.size, @wire[reading.offset()..end]) {
+      return
+    }
+
     @read_field(edit reading, end)
   }
+}
+
+// A receiver knows the layout's constants, but not the values that a conversation gives.
+fn Decoder.is_wrong_constant(self, at: Size, found: [u8]) -> Bool {
+  field = @context.step.message.layout.fields[at]
+  not field.is_open
+    and field.formula?.constant() is some(value)
+    and pieces.read_value(field, found) != value
 }
 
 fn Decoder.read_field(self, edit reading: Reading, end: Size) {
@@ -121,7 +134,9 @@ fn Decoder.find_end(self, edit reading: Reading) -> Size? {
       )
     }
     :until(delimiter) => @find_delimiter(start, delimiter, field.escapes)
-    :rest => @find_end_of_rest(edit reading)
+    // A check needs the fields even if a constant is wrong.
+    :rest => @find_end_of_rest(edit reading, heeds_constants: true)
+      else @find_end_of_rest(edit reading, heeds_constants: false)
   }
 }
 
@@ -144,7 +159,7 @@ fn Decoder.find_delimiter(self, start: Size, delimiter: [u8], escapes: Escapes) 
 }
 
 // Returns the first end from which the later fields take exactly the bytes that are left.
-fn Decoder.find_end_of_rest(self, edit reading: Reading) -> Size? {
+fn Decoder.find_end_of_rest(self, edit reading: Reading, heeds_constants: Bool) -> Size? {
   claim if @made(old reading) { @made(reading) }
 
   at = reading.ends.size
@@ -160,7 +175,7 @@ fn Decoder.find_end_of_rest(self, edit reading: Reading) -> Size? {
   loop {
     if @wire.size - end <= most_left {
       if is_needed { @read_field(edit reading, end) } else { reading.ends.push(end) }
-      @read_on(edit reading)
+      @read_on(edit reading, heeds_constants)
       fits = @is_exact(reading)
       reading.forget_from(at)
       if fits { return end }

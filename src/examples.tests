@@ -18,3 +18,13 @@ test "a size may be worked out from a field that has none" {
   protocol = `message M from a { x bytes, mask bytes(length(x)) } `
   expect built(protocol + `conversation "T" { M x = [01 02], mask = [FF 0F] }`) == "01 02 FF 0F"
 }
+
+test "a receiver finds a separator that the layout gives, but not one that the conversation does" {
+  protocol = `
+    message Known from a { x text, star text = "*", y text until nul, nul u8 = 0 }
+    message Open from a { x text, star text(1) default "*", y text until nul, nul u8 = 0 }
+    `
+  expect built(protocol + `conversation "T" { Known x = "A", y = "B" }`) == "41 2A 42 00"
+  expect built(protocol + `conversation "T" { Open x = "A", star = "*", y = "B" }`)
+    == "Open.x wouldn't decode to its value, since a receiver would mistake its end"
+}
