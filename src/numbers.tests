@@ -1,4 +1,5 @@
 import codec
+import ./helpers { built }
 
 fn encoded(name: Str, number: i128) -> Text? {
   format = Format.named(name) else panic("no format is named {name}")
@@ -49,4 +50,9 @@ test "every other type has as many digits as its name says" {
   expect encoded("dec{count}", 9) == codec.hex(digits)
   if count <= 16 { expect encoded("hex{count}", 9) == codec.hex(digits) }
   if count % 2 == 0 { expect encoded("bcd{count}", 9) == digits }
+}
+
+test "a SIM card's number of 20 digits can be written" {
+  expect built(`message M from a { x bcd20 } conversation "T" { M x = 89014103211118510720 }`)
+    == "89 01 41 03 21 11 18 51 07 20"
 }
