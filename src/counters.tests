@@ -30,5 +30,7 @@ test "a counter stays in its range" {
   expect refusal(protocol + story("set n = 4")) == "n only counts from 1 to 3"
   expect refusal(protocol + story("set m = 1")) == "no counter named m has been declared"
   expect refusal(protocol + "counter n from 0 to 1") == "two counters are named n"
+  expect refusal("counter n from 0 to 0x10000000000000000")
+    == "18446744073709551616 is wider than 64 bits"
   expect refusal("counter n from 2 to 1") == "a counter has to count upward"
 }

@@ -12,7 +12,7 @@ pub fn parse(edit input: Tokens) -> NamedValues {
     name = line.word("a value's name")
     if numbers.has(name) { fail line.place().problem("two values are named {name}") }
     line.skip("=")
-    numbers[name] = if line.eat("-") { -i128(line.number()) } else { line.number() }
+    numbers[name] = if line.eat("-") { -line.wide_number() } else { line.wide_number() }
   })
 
   NamedValues { numbers }

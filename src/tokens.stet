@@ -3,7 +3,14 @@ import codec
 import scan
 import ./problems { Place, Problem }
 
-pub type Kind = word | symbol | number(u64) | string(List<u8>) | hex(List<u8>) | line_end | file_end
+pub type Kind =
+  | word
+  | symbol
+  | number(i128)
+  | string(List<u8>)
+  | hex(List<u8>)
+  | line_end
+  | file_end
 
 pub data Token { kind: Kind, spelling: Str, offset: Size, line: Int }
 
@@ -47,7 +54,7 @@ fn scan_token(edit input: scan.Scanner, place: Place) -> Kind {
   fail place.problem("unexpected character '{first}' (U+{Int(first).hex(4).upper_ascii()})")
 }
 
-fn scan_number(edit input: scan.Scanner, place: Place) -> u64 {
+fn scan_number(edit input: scan.Scanner, place: Place) -> i128 {
   word = input.eat_while(word_bytes)
   (digits, radix) = match word.bytes {
     ['0', 'x' | 'X', ..] => (word[2..], 16)
@@ -55,17 +62,19 @@ fn scan_number(edit input: scan.Scanner, place: Place) -> u64 {
     else => (word, 10)
   }
 
-  parse_u64(digits, radix)
-    else fail place.problem("{word} isn't a number of at most 64 bits, such as 126, 0x7E or 0b1010")
+  parse_i128(digits, radix) else fail place.problem(
+    "{word} isn't a number of at most 127 bits, such as 126, 0x7E or 0b1010"
+  )
 }
 
 // The prelude's parse_digits stops at 63 bits.
-fn parse_u64(digits: [u8], radix: Int) -> u64? {
+fn parse_i128(digits: [u8], radix: Int) -> i128? {
   if digits.is_empty() { return none }
 
-  var number: u64 = 0
+  var number: i128 = 0
   for digit in digits {
-    number = try u64.of(i128(number) * radix + try digit.to_digit(radix))
+    shifted = try number.checked_mul(radix)
+    number = try shifted.checked_add(try digit.to_digit(radix))
   }
 
   number
@@ -150,6 +159,12 @@ pub fn Tokens.word(edit self, what: Str) -> Text {
 }
 
 pub fn Tokens.number(edit self) -> u64 {
+  place = @place()
+  number = @wide_number()
+  u64.of(number) else fail place.problem("{number} is wider than 64 bits")
+}
+
+pub fn Tokens.wide_number(edit self) -> i128 {
   :number(number) = @peek().kind else fail @expected("a number")
   @advance()
   number

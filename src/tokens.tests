@@ -29,5 +29,5 @@ test "a bad token is refused at its line" {
   expect refusal("[01\n") == "a:1: these bytes have no closing ]"
   expect refusal("\"a\nb\"") == "a:1: this text has no closing quote"
   expect refusal(each(`"\q"`, `"\x1"`, `"\x`)).starts_with("a:1: a backslash has to begin")
-  expect refusal(each("7E", "0x", "0x10000000000000000")).contains("isn't a number of at most")
+  expect refusal(each("7E", "0x", "0x8" + "0".repeat(31))).contains("isn't a number of at most")
 }
