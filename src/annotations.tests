@@ -36,3 +36,16 @@ test "each kind of value is shown and explained" {
       "15 tail 1 byte: ",
     ]
 }
+
+fn explained(kind: Str, formula: Str) -> Text {
+  fields = "a text = \"a\", b u8 = 1, x {kind} = {formula}"
+  manual = manual_of("message M from host \{ {fields} } conversation \"T\" \{ M }")
+  transcript = transcripts.play(manual.conversations[0])
+  rows(transcript, 0)[2].explanation
+}
+
+test "a formula is shown with its text intact, and without its comments" {
+  expect explained("text", `"A   B" + a`) == `computed as "A   B" + a`
+  expect explained("u8", "sum8(a,  # Ask Bob.\n b) & 0x7F") == "computed as sum8(a, b) & 0x7F"
+  expect explained("text", "\"\u{1B}\" + a") == `computed as "\x1B" + a`
+}
