@@ -1,4 +1,5 @@
 import ./helpers { hdlc, manual_of }
+import ./tokens { Tokens }
 
 test "each kind of value is shown and explained" {
   manual = manual_of(
@@ -48,4 +49,31 @@ test "a formula is shown with its text intact, and without its comments" {
   expect explained("text", `"A   B" + a`) == `computed as "A   B" + a`
   expect explained("u8", "sum8(a,  # Ask Bob.\n b) & 0x7F") == "computed as sum8(a, b) & 0x7F"
   expect explained("text", "\"\u{1B}\" + a") == `computed as "\x1B" + a`
+}
+
+type Part = text(List<Letter>) | hex(List<Gap>) | field
+type Letter = Int where 0 <= it < 7
+type Gap = Int where 0 <= it < 5
+
+fn Part.source(self) -> Text {
+  letters: List<Text> = [" ", "\t", "\r", "\u{1B}", "#", "é", `\"`]
+  gaps: List<Text> = ["", "  ", "\t", "\r\n", " # secret\n"]
+  match self {
+    :text(chosen) => "\"{chosen.map(at => letters[at]).join("")}\""
+    :hex(chosen) => "[{chosen.map(at => gaps[at]).join("7E")}]"
+    :field => "a"
+  }
+}
+
+fn draft_of(source: Str) -> formulas.Draft {
+  var input = Tokens("a", source)
+  formulas.parse(edit input)
+}
+
+test "a formula is shown as one printable line that means the same" (parts: List<Part>) {
+  source = "a +\ta" + parts.map(part => " + {part.source()}").join("")
+  explanation = explained("text", source)
+  expect draft_of(explanation.trim_prefix("computed as ")).terms == draft_of(source).terms
+  expect not explanation.contains("secret")
+  expect not explanation.chars.any(c => c.is_unsafe_to_print())
 }
