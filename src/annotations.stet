@@ -66,8 +66,7 @@ pub fn explain(piece: Piece, step: Step, sources: Map<Echo, Source>) -> Text {
 }
 
 fn explain_formula(formula: Formula, step: Step, sources: Map<Echo, Source>) -> Text {
-  [:operand(input)] =
-    formula.terms else return "computed as {formula.source.words().list().join(" ")}"
+  [:operand(input)] = formula.terms else return "computed as {formula.source}"
   match input {
     :field(at) => "same as {step.layout.fields[at].name}"
     :echo(echo) => "echoes {echo.field} of message {sources[echo].step + 1}"

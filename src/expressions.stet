@@ -30,7 +30,7 @@ pub fn parse<Operand>(
   edit input: Tokens,
   parse_operand: fn(edit Tokens) -> Operand fails Problem,
 ) -> Expression<Operand> {
-  start = input.peek().offset
+  start = input.position()
   var terms = List<Term<Operand>>()
   parse_above(0, edit input, edit terms, parse_operand) catch TooDeep(_) {
     fail input.place().problem("this calculation is nested too deeply")

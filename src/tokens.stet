@@ -2,6 +2,7 @@
 import codec
 import scan
 import ./problems { Place, Problem }
+import ./values { quoted, spaced_hex }
 
 pub type Kind =
   | word
@@ -14,7 +15,7 @@ pub type Kind =
 
 pub data Token { kind: Kind, spelling: Str, offset: Size, line: Int }
 
-pub type Tokens { file: Str, source: Str, all: List<Token>, at: Size = 0 }
+pub type Tokens { file: Str, all: List<Token>, at: Size = 0 }
 
 const blanks = ascii_set(" \t\r")
 const hex_separators = ascii_set(" \t\r,")
@@ -31,7 +32,7 @@ pub fn Tokens.new(file: Str, source: Str) -> Tokens {
     kind = scan_token(edit input, place)
     spelling = input.text_since(offset)
     all.push(Token { kind, spelling, offset, line: place.line })
-    if spelling.is_empty() { return Tokens { file, source, all } }
+    if spelling.is_empty() { return Tokens { file, all } }
     place.line += spelling.count("\n")
   }
 }
@@ -214,10 +215,30 @@ pub fn Tokens.block(edit self, read_item: fn(edit Tokens) fails Problem) {
   }
 }
 
-// Returns the source from an earlier token's offset to the end of the last token consumed.
-pub fn Tokens.source_since(self, offset: Size) -> Str {
-  last = @all[@at - 1]
-  @source[offset..last.offset + last.spelling.size]
+// Returns how many tokens have been consumed.
+pub fn Tokens.position(self) -> Size { @at }
+
+// Returns what was consumed since an earlier position, as one printable line with no comments.
+pub fn Tokens.source_since(self, position: Size) -> Text {
+  var source = "", end = @all[position].offset
+  for token in @all[position..@at] {
+    if token.kind is :line_end { continue }
+    if token.offset > end { source.push(' ') }
+    source.add(token.printable())
+    end = token.offset + token.spelling.size
+  }
+
+  source
+}
+
+// A comment inside brackets is dropped too, since a line ending always follows it.
+fn Token.printable(self) -> Text {
+  is_unsafe = @spelling.chars.any(c => c.is_unsafe_to_print())
+  match @kind {
+    :string(bytes) if is_unsafe => quoted(bytes)
+    :hex(bytes) if is_unsafe => "[{spaced_hex(bytes)}]"
+    else => @spelling
+  }
 }
 
 pub fn Tokens.expected(self, what: Str) -> Problem {
