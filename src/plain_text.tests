@@ -1,4 +1,4 @@
-import ./helpers { manual_of }
+import ./helpers { hdlc, manual_of }
 
 test "long text is wrapped beside its bytes, and an empty field keeps its row" {
   manual = manual_of(`
@@ -11,5 +11,21 @@ test "long text is wrapped beside its bytes, and an empty field keeps its row" {
     `           38 39 41 42 43 44 45 46         "89ABCDEF"`,
     `           47                              "G"`,
     `       17                           y      0 bytes`,
+  ]
+}
+
+// Returns the table's rows for a message that's just this text.
+fn rows_of(text: Str) -> List<Text> {
+  manual = manual_of("{hdlc} message M from a \{ x text } conversation \"T\" \{ M x = \"{text}\" }")
+  page = render(transcripts.play(manual.conversations[0]))
+  (_, some(rows)) = page.cut_text("Explanation\n") else panic("there's no table")
+  rows.lines().map(row => copy row)
+}
+
+test "escapes don't put long text beside the wrong bytes" {
+  expect rows_of("~~~~abcdefghijklm") == [
+    `        0  7D 5E 7D 5E 7D 5E 7D 5E  x      "~~~~"      7E is sent as 7D 5E`,
+    `           61 62 63 64 65 66 67 68         "abcdefgh"`,
+    `           69 6A 6B 6C 6D                  "ijklm"`,
   ]
 }
