@@ -29,3 +29,19 @@ test "escapes don't put long text beside the wrong bytes" {
     `           69 6A 6B 6C 6D                  "ijklm"`,
   ]
 }
+
+type LongText = List<Bool> where 17 <= it.size <= 40
+
+test "each row shows the characters that begin in its bytes" (are_escaped: LongText) {
+  text = are_escaped.map(is_escaped => if is_escaped { "~" } else { "a" }).join("")
+  for row in rows_of(text) {
+    parts = row.split('"').list()
+    sent = parts[0].words().map(word => match word {
+      "7D" => "~"
+      "61" => "a"
+      else => ""
+    })
+
+    expect (parts.get(1) else "") == sent.join("")
+  }
+}
