@@ -24,3 +24,4 @@
 - A field with no size is read as the shortest that lets the later fields fit, with their constants in place. If that isn't the value that was given, the message is refused.
 - A value's name, such as `busy`, stands for its number only if it's the whole formula, and then it wins over a field with that name.
 - A divisor has to be above 0, and `%` is never negative. A calculation has to fit in 128 bits, and may nest 1,000 deep.
+- In Markdown, a space that begins some text or follows another is printed as `&nbsp;`, so that padding shows.
