@@ -34,3 +34,13 @@ code=0
 "$PROGRAM" check protocol.wire wrong.wire > out || code=$?
 test "$code" = 1
 grep -q 'Block.sum, at offset 2000004, is wrong' out
+
+# Checks the hex $2 against the fields $1, the last of which is `sum`. It should take about a second.
+expect_wrong_sum() {
+  echo "message M from a { $1 } conversation \"T\" { M is [$2] }" > sum.wire
+  timeout 30 "$PROGRAM" check sum.wire > out || true
+  grep -q 'M.sum, at offset [0-9]*, is wrong' out || { echo "no verdict for $3"; exit 1; }
+}
+
+columns=$(seq 8000 | sed 's/.*/x& text until comma&, comma& text = ",",/')
+expect_wrong_sum "$columns sum u8 = xor8(x1..comma8000)" "$(yes 412C | head -n 8000) FF" 'many columns'
