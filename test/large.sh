@@ -35,12 +35,25 @@ code=0
 test "$code" = 1
 grep -q 'Block.sum, at offset 2000004, is wrong' out
 
-# Checks the hex $2 against the fields $1, the last of which is `sum`. It should take about a second.
-expect_wrong_sum() {
-  echo "message M from a { $1 } conversation \"T\" { M is [$2] }" > sum.wire
+# Checks $3 copies of the hex $2 against the fields $1. It should take about a second.
+expect_wrong_sums() {
+  echo "message M from a { $1 }" > sum.wire
+  yes "conversation \"T\" { M is [$2] }" | head -n "$3" >> sum.wire
   timeout 30 "$PROGRAM" check sum.wire > out || true
-  grep -q 'M.sum, at offset [0-9]*, is wrong' out || { echo "no verdict for $3"; exit 1; }
+  if [ "$(grep -c 'M.sum, at offset [0-9]*, is wrong' out)" != "$3" ]; then
+    printf 'no verdict for %.60s\n' "$1"
+    exit 1
+  fi
 }
 
+repeated() { yes "$1" | head -n "$2" | tr -d '\n'; }
+
 columns=$(seq 8000 | sed 's/.*/x& text until comma&, comma& text = ",",/')
-expect_wrong_sum "$columns sum u8 = xor8(x1..comma8000)" "$(yes 412C | head -n 8000) FF" 'many columns'
+expect_wrong_sums "$columns sum u8 = xor8(x1..comma8000)" "$(repeated 412C 8000) FF" 1
+
+# A whole manual has the wrong checksum. After a field with no size comes each kind of size in turn.
+for tail in 'bytes(1000)' 'bytes(n)' 'bytes(n after escaping)' 'bytes(length(x))' 'bytes until end'; do
+  expect_wrong_sums \
+    "name text until nul, nul u8 = 0, n u16be, x bytes, y $tail, end u8 = 3, sum u8 = xor8(x..y)" \
+    "41 00 03E8 $(repeated 41 2000) 03 FF" 100
+done
