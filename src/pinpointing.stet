@@ -27,6 +27,10 @@ pub fn likeliest_comparison(decoder: Decoder) -> Comparison {
 
   best = realigned(decoder, best)
   var best_rank = rank_of(best, decoder)
+
+  // The search is slow, and would find nothing likelier than a single mistake.
+  if best_rank <= (Rank { mistakes: 1 }) { return best }
+
   for (at, end) in other_ends(decoder, received) {
     other = realigned(decoder, compare(decoder, decoder.with_end(received, at, end)))
     rank = rank_of(other, decoder)

@@ -35,7 +35,7 @@ code=0
 test "$code" = 1
 grep -q 'Block.sum, at offset 2000004, is wrong' out
 
-# Checks $3 copies of the hex $2 against the fields $1. It should take about a second.
+# Checks $3 copies of the hex $2 against the fields $1. It should take a few seconds.
 expect_wrong_sums() {
   echo "message M from a { $1 }" > sum.wire
   yes "conversation \"T\" { M is [$2] }" | head -n "$3" >> sum.wire
