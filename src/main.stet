@@ -90,6 +90,9 @@ fn check(files: Files) -> u8 {
   claim if succeeds and result == 0 { were_played(files, is_clean: true) }
   claim if succeeds and result == exit_wrong_example { were_played(files, is_clean: false) }
 
+  // A wrong example that was found is never passed off as there being nothing to check.
+  claim if succeeds and result == exit_refused { were_played(files, is_clean: true) }
+
   manual = read_manual(files)
   played = play_all(manual)
   tally = Tally.of(played)

@@ -105,6 +105,15 @@ test "a wrong message ends only its own conversation" with scenarios {
   })
 }
 
+test "a check in which no example is right still reports them" with scenarios {
+  with_tool(() => {
+    write_file("story", `conversation "A" { Ping is [] }`)
+    checked = run_command("check ping story")
+    expect checked.exit_code == 1
+    expect checked.stdout.starts_with("story:1: Ping.id, at offset 0, is missing or cut short\n")
+  })
+}
+
 test "there has to be something to build or check" with scenarios {
   with_tool(() => {
     expect run_command("build ping") == refused("wirebook: these files have no conversations")
