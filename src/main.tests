@@ -4,6 +4,7 @@ import ./models { Dialect, Line, Message, hex }
 
 const modbus: [u8] = embed "../examples/modbus.wire"
 const old_manual: [u8] = embed "../examples/old_manual.wire"
+const sensor: [u8] = embed "../examples/sensor.wire"
 const modbus_text: [u8] = embed "../examples/modbus.txt"
 
 fn with_tool(scene: fn()) {
@@ -82,6 +83,27 @@ test "check pinpoints the first wrong field" with scenarios {
     }
 
     expect run_command("build modbus old") == CommandResult { exit_code: 1, stderr: "{report}\n" }
+  })
+}
+
+// A thorough run damages these files too, which between them use most of the language.
+test "check finds a missing escape in the sensor's manual" with scenarios {
+  with_tool(() => {
+    write_file("sensor", sensor)
+    write_file(
+      "old",
+      `
+        conversation "Logging in" {
+          set requests = 1
+          Login user = "lab" is [7E 08 01 01 6C 61 62 00 12 34 E1 BD 7E]
+          Welcome is [7E 03 01 7E 42 0D 88 7E]
+        }
+        `,
+    )
+    checked = run_command("check sensor old")
+    expect checked.exit_code == 1
+    expect checked.stdout.starts_with("old:4: Welcome.token, at offset 3, is wrong\n")
+    expect checked.stdout.contains("corrected  7E 03 01 7D 5E 42 0D 88 7E\n")
   })
 }
 
