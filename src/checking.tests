@@ -92,6 +92,11 @@ test "text with no size may be followed by a separator and more text" {
   expect verdict(fields, "is [41 2A 42 0D]") == "right"
 }
 
+test "a length tells where text with no size ends" {
+  fields = "n u8 = length(x), x text, y text until cr, cr u8 = 13"
+  expect verdict(fields, "is [01 41 42 0D]") == "right"
+}
+
 // The claims only cover calls that return, so these odd layouts look for a panic.
 type Name = a | b | c
 type Use = given | constant | same(Name) | length(Name, Name, Bool) | sum(Name, Name, Bool)
