@@ -1,6 +1,7 @@
 import codec
 import ./helpers { hdlc, step_of }
 import ./values { spaced_hex }
+import ./examples
 
 const doubling = `escapes { [10] as [10 10] }`
 
@@ -71,4 +72,15 @@ test "a field with no size ends at the first place from which the layout allows 
       expect Decoder { context, wire }.decode().ends.first() == end
     }
   }
+}
+
+test "a field with no size is found whenever its length is sent" (x: List<Bool>, y: [Bool; 2]) {
+  tail = each(Tail.all)
+  size = "size u32be = length(x {each("before", "after")} escaping) * 2 + 1"
+  fields = each("{size}, x bytes, {tail.declaration}", "x bytes, {tail.declaration}, {size}")
+  x_hex = x.map(is_escaped => if is_escaped { "7E" } else { "03" }).join(" ")
+  y_hex = y.map(is_escaped => if is_escaped { "7D" } else { "01" }).join(" ")
+  count = if tail == :counted { ", n = 2" } else { "" }
+  step = step_of(fields, "x = [{x_hex}], y = [{y_hex}]{count}")
+  expect examples.Example.build(Context { step, echoed: Map() }) succeeds
 }
