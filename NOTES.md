@@ -21,7 +21,7 @@
 - A mistake in the files themselves ends the run, and only the first is reported.
 - A circular layout is refused even if no conversation uses it, or if it runs through defaults that a conversation would replace.
 - A receiver is assumed to know where a message ends. A field is only kept from holding its terminator if it's declared with `until`, or the terminator is escaped.
-- A field with no size is read as the shortest that lets the later fields fit, with their constants in place. If that isn't the value that was given, the message is refused.
+- A field with no size is read as the shortest that lets the later fields fit, with their constants in place and the computed lengths right. If that isn't the value that was meant, a build refuses the message, and a check can fail it.
 - A value's name, such as `busy`, stands for its number only if it's the whole formula, and then it wins over a field with that name.
 - A divisor has to be above 0, and `%` is never negative. A calculation has to fit in 128 bits, and may nest 1,000 deep.
 - In Markdown, a space that begins some text or follows another is printed as `&nbsp;`, so that padding shows.

@@ -1,4 +1,4 @@
-// Splits a message's bytes into fields as a receiver would, knowing no values but the constants.
+// Splits a message's bytes into fields as a receiver would, by its sizes, constants and lengths.
 import ./encoding { Context }
 import ./escaping { Escapes }
 import ./expressions { BadValue }
@@ -105,6 +105,21 @@ fn Decoder.is_wrong_constant(self, at: Size, found: [u8]) -> Bool {
     and pieces.read_value(field, found) != value
 }
 
+fn Decoder.has_right_lengths(self, reading: Reading) -> Bool {
+  for at, field in @context.step.message.layout.fields {
+    formula = field.formula else continue
+    inputs = formula.operands()
+    if field.is_open or inputs.is_empty() or inputs.any(input => input is not :length(_)) {
+      continue
+    }
+
+    length = @context.evaluate(formula, reading.pieces) catch BadValue(_) { return false }
+    if length != reading.pieces[at]?.value { return false }
+  }
+
+  true
+}
+
 fn Decoder.read_field(self, edit reading: Reading, end: Size) {
   at = reading.ends.size
   reading.pieces[at] = read_piece(@fields()[at], @wire[reading.offset()..end])
@@ -134,9 +149,9 @@ fn Decoder.find_end(self, edit reading: Reading) -> Size? {
       )
     }
     :until(delimiter) => @find_delimiter(start, delimiter, field.escapes)
-    // A check needs the fields even if a constant is wrong.
-    :rest => @find_end_of_rest(edit reading, heeds_constants: true)
-      else @find_end_of_rest(edit reading, heeds_constants: false)
+    // A check needs the fields even if a constant or a length is wrong.
+    :rest => @find_end_of_rest(edit reading, is_strict: true)
+      else @find_end_of_rest(edit reading, is_strict: false)
   }
 }
 
@@ -159,7 +174,8 @@ fn Decoder.find_delimiter(self, start: Size, delimiter: [u8], escapes: Escapes) 
 }
 
 // Returns the first end from which the later fields take exactly the bytes that are left.
-fn Decoder.find_end_of_rest(self, edit reading: Reading, heeds_constants: Bool) -> Size? {
+// If it's strict, the constants after it and the message's lengths have to be right too.
+fn Decoder.find_end_of_rest(self, edit reading: Reading, is_strict: Bool) -> Size? {
   claim if @made(old reading) { @made(reading) }
 
   at = reading.ends.size
@@ -175,8 +191,13 @@ fn Decoder.find_end_of_rest(self, edit reading: Reading, heeds_constants: Bool) 
   loop {
     if @wire.size - end <= most_left {
       if is_needed { @read_field(edit reading, end) } else { reading.ends.push(end) }
-      @read_on(edit reading, heeds_constants)
-      fits = @is_exact(reading)
+      @read_on(edit reading, heeds_constants: is_strict)
+      var fits = @is_exact(reading)
+      if fits and is_strict {
+        reading.pieces[at] = read_piece(@fields()[at], @wire[reading.start(at)..end])
+        fits = @has_right_lengths(reading)
+      }
+
       reading.forget_from(at)
       if fits { return end }
     }
