@@ -57,6 +57,7 @@ Paste its hex into a conversation, as in `Read is [01 03 00 00 00 01 84 0A]`. Th
     Checked 4 examples: 3 right, 1 wrong.
 
 Both commands exit with 1 for a wrong example, 2 for a file that's refused or can't be read, and 3 if output was lost.
+A closed pipe ends them quietly with 141.
 
 ## How sure you can be
 
@@ -72,9 +73,9 @@ Proved:
 - A layout is refused as circular exactly when it has a circle, and the refusal is made from just one circle's fields. Its wording is only tested.
 - An echo has the value of the named field, in the latest earlier message that goes by its name. The refusal of one that refers to a later message is only tested.
 - A counter stays in its range, and moves by one, or wraps, when a message takes its number. Which messages take one, `set`, and starting afresh in each conversation are only tested.
-- Hex passes a check only if it's, byte for byte, a right message. A right message that decodes is never refused by a build or failed by a check, so a built message's bytes pass a check with the same values stated. Pasting the printed hex into a file, with or without those values, is only tested.
-- If a check offers a correction, that's a right message, and your hex matches it up to the field that's blamed. Bytes that are shown as expected are that field's, and differ from those found. Choosing how a damaged message splits into fields is a best guess, and is only tested.
-- A check or a build exits with 0 only if every example in every conversation passed, and with 1 only if one didn't.
+- Hex passes a check only if it's, byte for byte, a right message. A right message that decodes is never refused by a build or failed by a check, so a built message's bytes pass a check with the same values stated. Which right messages decode is only tested. Pasting the printed hex into a file, with or without those values, is only tested.
+- If a check offers a correction, that's a right message, and your hex matches it up to the field that's blamed. Bytes that are shown as expected are that field's, and differ from those found. That the blame isn't too early is only tested, as are the guess at how a damaged message splits into fields, when a correction is offered, that it keeps the values that you didn't state, and the blame when there's none.
+- A check or a build exits with 0 only if every example in every conversation passed, and with 1 only if one didn't. A check that found a wrong one never says that there was nothing to check.
 - A build that's refused prints no examples.
 
 Checked on every run: each whole message is decoded again before it's printed, and is refused unless every field gives back its value. How the decoder finds the end of a field is only tested.

@@ -35,7 +35,8 @@ pub fn check(context: Context, wire: [u8]) -> Verdict {
     }
   }
 
-  // A correction is a right message, and what's blamed is the first field that differs from it.
+  // A correction is a right message, and nothing differs from it before the field that's blamed.
+  // That allows blaming too early a field, which only the tests rule out.
   claim if succeeds and result is :wrong(mistake) and mistake.corrected is some(right) {
     meanings.is_right(right.pieces, context) and mistake.is_first_difference(wire, right)
   }
