@@ -1,11 +1,7 @@
 # Notes
 
 ## Open questions
-- Should an example be refused if it holds its frame's own marker? A `raw` length of 126 prints `7E 7E …` in an HDLC frame, and text with no size may hold the CR LF that ends its message. A real receiver would misread both. They're printed, since a layout doesn't say which bytes mark a frame. Refusing them needs a way to say that.
-- Whose fault is it when a check can't work a value out? On a line with hex, it's a wrong example (exit 1), even for `id = 256` in a `u8`. On a line without hex, it's a refused file (exit 2) and no other report is printed, even if a value echoed from earlier hex caused it. Either could be treated like the other.
-- How hard should a check search? A wrong length may be blamed on a later field once a message with two counted fields passes about 1 KB, or one with a single counted field about 150 KB, unless its values are stated. A full search takes quadratic time. So does finding the end of a field with no size that's followed by another whose size varies: if the last delimiter of such a message is missing, 4 KB takes some 3 seconds.
-- Which field is "the first wrong" one, when one mistake makes several wrong? I took it to be the first on the wire whose bytes differ from the correct message's. So if a payload lacks a byte that the conversation states, the length before it may be the field that's named, and if one of two equal bytes is missing, it's the second. A field whose right bytes are all in place is only named if it runs on into wrong ones, or breaks its size.
-- May an example break a rule on purpose, as one about a bad checksum would? I decided that a conversation can only replace a field that its layout marks `default`.
+None.
 
 ## Rules that must always hold
 1. Every example that's printed decodes to the values that I wrote. Nothing is cut or wrapped to make it fit.
@@ -14,6 +10,9 @@
 4. A value is only ever echoed from an earlier message. If I refer to a later one, I'm told which fields.
 5. An existing example passes only if every byte is right. If it doesn't, I'm shown the first wrong field.
 6. If a build is refused, it prints no examples, so half a manual can't pass for a whole one.
+7. Every list that's printed decodes to exactly the items that I wrote: as many, and in order.
+8. An item's lengths, checksums and echoes are worked out for that item, never for its neighbor.
+9. Hex passes only if every byte of every item is right.
 
 ## Other rules
 - A check stops at the first wrong message of each conversation, and counts the later ones as skipped.
@@ -21,10 +20,12 @@
 - Hex that a receiver would split differently, as when a field holds its own delimiter, is a wrong example and not a refused file.
 - A check holds a `default` field to its default, unless the line states another value.
 - A check's "corrected" bytes trust the values that it read from the hex. They're left out if no valid message has those values.
-- A mistake in the files themselves ends the run, and only the first is reported. The second open question has the exception.
+- A mistake in the files themselves ends the run, and only the first is reported.
+- A value that can't be worked out, such as 256 in a `u8`, is a wrong example on a line with hex. On a line without, it's a refused file, even if it was echoed from earlier hex. The same goes for a wrong number of items, and for picking one that isn't there.
+- The first wrong field is the first on the wire whose bytes differ from the correct message's, so if one of two equal bytes is missing, it's the second. A field whose right bytes are all in place is only named if it runs on into wrong ones, or breaks its size.
 - A circular layout is refused even if no conversation uses it, or if it runs through defaults that a conversation would replace.
 - A receiver is assumed to know where a message ends. A field is only kept from holding its terminator if it's declared with `until`, or the terminator is escaped.
-- A field with no size is read as the shortest that lets the later fields fit, with their constants in place and the computed lengths right. If that isn't the value that was meant, a build refuses the message, and a check can fail it.
+- A field with no size, or a bare `list`, is read as the shortest that lets the later fields fit, with their constants in place and the computed lengths and counts right, those inside records aside. If that isn't the value that was meant, a build refuses the message, and a check can fail it.
 - A value's name, such as `busy`, stands for its number only if it's the whole formula, and then it wins over a field with that name.
 - A divisor has to be above 0, and `%` is never negative. A calculation has to fit in 128 bits, and may nest 999 deep.
 - If two names have the same number, the first is the one that's shown.

@@ -59,6 +59,18 @@ Paste its hex into a conversation, as in `Read is [01 03 00 00 00 01 84 0A]`. Th
 Both commands exit with 1 for a wrong example, 2 for a file that's refused or can't be read, and 3 if output was lost.
 A closed pipe ends them quietly with 141.
 
+## What to watch for
+
+Only `until` or escaping keeps a frame's marker out of a field. A `raw` length of 126 prints `7E 7E …`
+in an HDLC frame, and text with no size may hold the CR LF that ends its message.
+
+A check searches for the likeliest way to split damaged hex, and gives up early in a long message.
+Unless you state its values, a wrong length may be blamed on a later field once a message with two
+counted fields passes about 1 KB, or one with a single counted field about 150 KB.
+
+It gets slow when a field with no size is followed by another whose size varies, since that takes
+quadratic time. If the last delimiter of such a message is missing, 4 KB takes some 3 seconds.
+
 ## How sure you can be
 
 The proofs begin once your files have been read into layouts and formulas, and end at each example's
