@@ -7,7 +7,7 @@ import ./pieces { Piece }
 import ./transcripts { Transcript }
 import ./values { quoted, spaced_hex }
 
-pub data Row { offset: Int, piece: read Piece, explanation: Text }
+pub data Row { offset: Int, name: Text, piece: read Piece, explanation: Text }
 
 pub const columns: List<Text> = ["Offset", "Bytes", "Field", "Value", "Explanation"]
 
@@ -20,10 +20,11 @@ pub fn heading(transcript: Transcript, at: Size) -> Text {
 // Returns a row for each field of one of the transcript's messages.
 pub fn rows(transcript: Transcript, at: Size) -> List<Row> {
   conversation = transcript.conversation
+  example = transcript.examples[at]
   var all = List<Row>(), offset = 0
-  for piece in transcript.examples[at].pieces {
+  for position, piece in example.pieces {
     explanation = explain(piece, conversation.steps[at], conversation.sources[at])
-    all.push(Row { offset, piece, explanation })
+    all.push(Row { offset, name: example.shape.name_at(position), piece, explanation })
 
     offset += piece.wire.size
   }

@@ -24,7 +24,7 @@ test "each kind of value is shown and explained" {
   transcript = transcripts.play(manual.conversations[0])
   expect heading(transcript, 1) == "2. Second (last), from b"
   expect rows(transcript, 1)
-      .map(row => "{row.offset} {row.piece.field.name} {show(row.piece)}: {row.explanation}")
+      .map(row => "{row.offset} {row.name} {show(row.piece)}: {row.explanation}")
     == [
       "0 start 2: Start",
       "1 seq 126 (0x7E): Order; next from counter n; 7E is sent as 7D 5E",

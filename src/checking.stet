@@ -12,7 +12,8 @@ pub type Verdict = right(Example) | wrong(Mistake)
 
 pub data Mistake {
   flaw: Flaw,
-  start: Size,  // The wrong bytes are those from `start` up to `end`.
+  attempt: Attempt,  // The flaw's position is in this.
+  start: Size,       // The wrong bytes are those from `start` up to `end`.
   end: Size,
   corrected: Example?,
 }
@@ -23,14 +24,14 @@ pub fn check(context: Context, wire: [u8]) -> Verdict {
 
   // A message passes only if it's, byte for byte, one that could have been built.
   claim if succeeds and result is :right(example) {
-    example.wire == wire and meanings.is_right(example.pieces, context)
+    example.wire == wire and meanings.is_right(example.pieces, example.shape, context)
   }
 
   // Every right message that decodes passes.
   claim every right: Example {
     if right.wire == wire
-        and meanings.is_right(right.pieces, context)
-        and Decoder { context, wire }.decode().gives(right.pieces) {
+        and meanings.is_right(right.pieces, right.shape, context)
+        and Decoder { context, wire }.decode().gives(right.pieces, right.shape) {
       succeeds and result is :right(example) and identical(example, right)
     }
   }
@@ -38,7 +39,8 @@ pub fn check(context: Context, wire: [u8]) -> Verdict {
   // A correction is a right message, and nothing differs from it before the field that's blamed.
   // That allows blaming too early a field, which only the tests rule out.
   claim if succeeds and result is :wrong(mistake) and mistake.corrected is some(right) {
-    meanings.is_right(right.pieces, context) and mistake.is_first_difference(wire, right)
+    meanings.is_right(right.pieces, right.shape, context)
+      and mistake.is_first_difference(wire, right)
   }
 
   comparison = pinpointing.likeliest_comparison(Decoder { context, wire })
@@ -55,7 +57,7 @@ pub fn check(context: Context, wire: [u8]) -> Verdict {
 fn pinpoint(context: Context, comparison: Comparison, at: Size) -> Mistake {
   proved require context.can_trust(comparison.attempt)
   claim if result.corrected is some(right) {
-    comparison.attempt.gives(right.pieces)
+    right.comes_from(comparison.attempt)
       and if comparison.first_differs_at(at, right.pieces) {
         result.is_first_difference(comparison.wire, right)
       }
@@ -87,13 +89,13 @@ spec fn Mistake.is_first_difference(self, wire: [u8], right: Example) -> Bool {
 
 fn blame(comparison: Comparison, at: Size, take flaw: Flaw, take corrected: Example?) -> Mistake {
   end = comparison.reading.ends.get(at) else comparison.wire.size
-  Mistake { flaw, start: comparison.reading.start(at), end, corrected }
+  Mistake { flaw, attempt: comparison.attempt, start: comparison.reading.start(at), end, corrected }
 }
 
 // Returns none if the values that were read don't make a message that could be built.
 fn correct(context: Context, attempt: Attempt) -> Example? {
   proved require context.can_trust(attempt)
-  claim if result is some(example) { attempt.gives(example.pieces) }
+  claim if result is some(example) { example.comes_from(attempt) }
 
   if attempt.pieces.any(piece => piece is none) { return none }
   Example(context, attempt) catch _ { return none }

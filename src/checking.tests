@@ -7,10 +7,12 @@ fn verdict(fields: Str, line: Str) -> Text {
   step = step_of(fields, line)
   wire = step.hex else panic("the step has no hex")
   :wrong(mistake) = check(Context { step, echoed: Map() }, wire) else return "right"
+  shape = mistake.attempt.shape
   what = match mistake.flaw {
-    :differs(at, _, expected) => "{step.field_name(at)} should be {spaced_hex(expected.wire)}"
-    :invalid(at, reason) => "{step.field_name(at)}: {reason}"
-    :cut_short(at) => "{step.field_name(at)} is cut short"
+    :differs(at, _, expected) =>
+      "{step.piece_name(shape, at)} should be {spaced_hex(expected.wire)}"
+    :invalid(at, reason) => "{step.piece_name(shape, at)}: {reason}"
+    :cut_short(at) => "{step.piece_name(shape, at)} is cut short"
     :extra_bytes => "extra bytes"
   }
 

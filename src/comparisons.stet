@@ -3,6 +3,7 @@ import ./decoding { Decoder, Reading }
 import ./encoding { Attempt }
 import ./meanings
 import ./pieces { Piece }
+import ./shapes { Shape }
 
 // One way to read a message, and what the message should be if it's read that way.
 pub data Comparison { wire: [u8], reading: Reading, attempt: Attempt }
@@ -17,17 +18,18 @@ pub fn compare(decoder: Decoder, take reading: Reading) -> Comparison {
   proved require decoder.made(reading)
   claim result.wire == decoder.wire and decoder.context.can_trust(result.attempt)
   claim every finished: List<Piece> {
-    if meanings.is_right(finished, decoder.context) and reading.gives(finished) {
-      result.agrees_on(finished)
+    if meanings.is_right(finished, reading.shape, decoder.context)
+        and reading.gives(finished, reading.shape) {
+      result.agrees_on(finished, reading.shape)
     }
   }
 
-  attempt = decoder.context.encode(reading.pieces)
+  attempt = decoder.context.encode(reading.shape, reading.pieces)
   Comparison { wire: decoder.wire, reading, attempt }
 }
 
-pub spec fn Comparison.agrees_on(self, finished: [Piece]) -> Bool {
-  @reading.gives(finished) and @attempt.gives(finished)
+pub spec fn Comparison.agrees_on(self, finished: [Piece], shape: Shape) -> Bool {
+  @reading.gives(finished, shape) and identical(@attempt.shape, shape) and @attempt.gives(finished)
 }
 
 pub spec fn Comparison.first_differs_at(self, at: Size, finished: [Piece]) -> Bool {
@@ -54,7 +56,7 @@ pub fn Comparison.first_wrong(self) -> Size? {
 
   claim if result is none { @wire == pieces.joined(@attempt.pieces) }
   claim every finished: List<Piece> {
-    if @agrees_on(finished) and @wire == pieces.sent(finished) { result is none }
+    if @agrees_on(finished, @attempt.shape) and @wire == pieces.sent(finished) { result is none }
   }
 
   claim every finished: List<Piece> {

@@ -7,6 +7,7 @@ import ./formulas { Echo }
 import ./layouts { Field, Layout }
 import ./problems { Place }
 import ./protocols { MessageType, Protocol }
+import ./shapes { Shape }
 import ./tokens { Tokens }
 
 pub type Conversation {
@@ -44,6 +45,10 @@ spec fn is_filled_in(field: Field, declared: Field) -> Bool {
 }
 
 pub fn Step.field_name(self, at: Size) -> Text { "{@message.name}.{@layout.fields[at].name}" }
+
+pub fn Step.piece_name(self, shape: Shape, at: Size) -> Text {
+  "{@message.name}.{shape.name_at(at)}"
+}
 
 // conversation "TITLE" { STEP... }
 pub fn parse(edit input: Tokens, protocol: Protocol) -> Conversation {

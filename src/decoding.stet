@@ -1,19 +1,21 @@
 // Splits a message's bytes into fields as a receiver would, by its sizes, constants and lengths.
-import ./encoding { Context }
+import ./encoding { Attempt, Context }
 import ./escaping { Escapes }
 import ./expressions { BadValue }
 import ./layouts { Field }
 import ./pieces { Partial, Piece }
+import ./shapes { Shape }
 
 pub data Decoder { context: read Context, wire: [u8] }
 
 pub type Reading {
-  pub readonly ends: List<Size>,  // of the fields, up to the first whose end wasn't found
+  pub readonly shape: Shape,
+  pub readonly ends: List<Size>,  // of the pieces, up to the first whose end wasn't found
   pub readonly pieces: Partial,
 }
 
-fn Reading.empty(field_count: Size) -> Reading {
-  Reading { ends: [], pieces: List.filled(field_count, none) }
+fn Reading.empty(shape: Shape) -> Reading {
+  Reading { shape, ends: [], pieces: List.filled(shape.slots.size, none) }
 }
 
 // Returns the offset at which a field begins.
@@ -25,8 +27,8 @@ pub fn Reading.start(self, at: Size) -> Size {
 pub fn Reading.offset(self) -> Size { @start(@ends.size) }
 
 // Whether the reading found just these pieces, each where it was sent.
-pub spec fn Reading.gives(self, finished: [Piece]) -> Bool {
-  every at, piece in finished {
+pub spec fn Reading.gives(self, finished: [Piece], shape: Shape) -> Bool {
+  identical(@shape, shape) and every at, piece in finished {
     @ends.get(at) == pieces.sent(finished[..at + 1]).size
       and @pieces.get(at) is some(some(found))
       and identical(found, piece)
@@ -40,13 +42,13 @@ fn Reading.forget_from(edit self, first: Size) {
 
 // The reading's pieces are of this message's fields.
 pub spec fn Decoder.made(self, reading: Reading) -> Bool {
-  pieces.suits(reading.pieces, @context.step.layout.fields)
+  @context.can_have(reading.shape, reading.pieces)
 }
 
 pub fn Decoder.decode(self) -> Reading {
   claim @made(result)
 
-  var reading = Reading.empty(@fields().size)
+  var reading = Reading.empty(Shape(@fields()))
   @read_on(edit reading)
   reading
 }
@@ -62,11 +64,11 @@ pub fn Decoder.with_end(self, take reading: Reading, at: Size, end: Size) -> Rea
 }
 
 // Splits the message where these pieces would end, as far as they and the message go.
-pub fn Decoder.split_like(self, expected: Partial) -> Reading {
-  claim @made(result)
+pub fn Decoder.split_like(self, expected: Attempt) -> Reading {
+  claim if @context.can_trust(expected) { @made(result) }
 
-  var reading = Reading.empty(@fields().size)
-  for slot in expected {
+  var reading = Reading.empty(expected.shape)
+  for slot in expected.pieces {
     piece = slot else break
     end = reading.offset() + piece.wire.size
     if end > @wire.size { break }
@@ -78,7 +80,7 @@ pub fn Decoder.split_like(self, expected: Partial) -> Reading {
 
 // Whether the reading found every field, and left no bytes over.
 pub fn Decoder.is_exact(self, reading: Reading) -> Bool {
-  reading.ends.size == @fields().size and reading.offset() == @wire.size
+  reading.ends.size == reading.pieces.size and reading.offset() == @wire.size
 }
 
 pub fn Decoder.fields(self) -> [Frozen<Field>] { @context.step.layout.fields }
@@ -87,7 +89,7 @@ pub fn Decoder.fields(self) -> [Frozen<Field>] { @context.step.layout.fields }
 fn Decoder.read_on(self, edit reading: Reading, heeds_constants: Bool = false) {
   claim if @made(old reading) { @made(reading) }
 
-  while reading.ends.size < @fields().size {
+  while reading.ends.size < reading.pieces.size {
     end = @find_end(edit reading) else return
     if heeds_constants and @is_wrong_constant(reading.ends.size, @wire[reading.offset()..end]) {
       return
@@ -113,8 +115,11 @@ fn Decoder.has_right_lengths(self, reading: Reading) -> Bool {
       continue
     }
 
-    length = @context.evaluate(formula, reading.pieces) catch BadValue(_) { return false }
-    if length != reading.pieces[at]?.value { return false }
+    length = @context.evaluate(formula, 0, reading.shape, reading.pieces) catch BadValue(_) {
+      return false
+    }
+
+    if length != reading.pieces[reading.shape.position(at, 0)]?.value { return false }
   }
 
   true
@@ -122,7 +127,7 @@ fn Decoder.has_right_lengths(self, reading: Reading) -> Bool {
 
 fn Decoder.read_field(self, edit reading: Reading, end: Size) {
   at = reading.ends.size
-  reading.pieces[at] = read_piece(@fields()[at], @wire[reading.offset()..end])
+  reading.pieces[at] = read_piece(reading.shape.field_at(at), @wire[reading.offset()..end])
   reading.ends.push(end)
 }
 
@@ -135,13 +140,19 @@ fn read_piece(field: Frozen<Field>, wire: [u8]) -> Piece? {
 fn Decoder.find_end(self, edit reading: Reading) -> Size? {
   claim if @made(old reading) { @made(reading) }
 
-  field = @fields()[reading.ends.size]
+  slot = reading.shape.slots[reading.ends.size]
+  field = @fields()[slot.field]
   start = reading.offset()
   match field.extent {
     :fixed(size) => @skip(start, size, field.escapes)
     :counted(formula, stage) => {
       // A size that makes no sense gives no end. Encoding the same values says what's wrong.
-      size = @context.evaluate_size(formula, reading.pieces) catch BadValue(_) { return none }
+      size = @context.evaluate_size(
+        formula, slot.item, reading.shape, reading.pieces,
+      ) catch BadValue(_) {
+        return none
+      }
+
       @skip(
         start,
         try Size.of(try size),

@@ -2,9 +2,10 @@
 import ./conversations { Step }
 import ./expressions { BadValue }
 import ./formulas { Echo, Formula, Input }
-import ./layouts { Field }
+import ./layouts
 import ./meanings
-import ./pieces { Partial, Piece }
+import ./pieces { Partial, Piece, can_finish }
+import ./shapes { Shape }
 import ./values { Value }
 import ./worths { worth }
 
@@ -14,8 +15,9 @@ pub data Context { step: read Step, echoed: Map<Echo, Value> }
 // As much of a message as could be worked out. A check needs that much even if a field has a fault,
 // since an earlier field may be wrong too.
 pub data Attempt {
+  shape: Shape,
   pieces: Partial,
-  faults: Map<Size, Text>,  // what's wrong with the value of the field at a position
+  faults: Map<Size, Text>,  // what's wrong with the value at a position
 }
 
 // Whether the attempt found no fault, and made just these pieces.
@@ -24,29 +26,36 @@ pub spec fn Attempt.gives(self, finished: [Piece]) -> Bool {
 }
 
 // A field that can't be worked out takes its piece from `found`, if it has one there.
-pub fn Context.encode(self, found: [Piece?] = []) -> Attempt {
-  claim if pieces.suits(found, @step.layout.fields) { @can_trust(result) }
+pub fn Context.encode(self, shape: Shape, found: [Piece?] = []) -> Attempt {
+  claim identical(result.shape, shape)
+  claim if @can_have(shape, found) { @can_trust(result) }
 
-  // If there's a right message, this is it.
+  // If there's a right message of this shape, this is it.
   claim every finished: List<Piece> {
-    if meanings.is_right(finished, self) and supplies(found, finished) { result.gives(finished) }
+    if meanings.is_right(finished, shape, self) and supplies(found, finished) {
+      result.gives(finished)
+    }
   }
 
-  var attempt = @work_out_values(found)
+  var attempt = @work_out_values(shape, found)
 
   // Sizes come last, since a size often names a length that's worked out from the field itself.
-  @check_sizes(attempt.pieces, edit attempt.faults)
+  @check_sizes(shape, attempt.pieces, edit attempt.faults)
   attempt
+}
+
+// The shape is of this message's layout, and the pieces are of the shape's fields.
+pub spec fn Context.can_have(self, shape: Shape, partial: [Piece?]) -> Bool {
+  identical(shape.fields, @step.layout.fields) and pieces.suits(partial, shape)
 }
 
 // The attempt is at this message, and can only give a right one.
 pub spec fn Context.can_trust(self, attempt: Attempt) -> Bool {
-  fields = @step.layout.fields
-  attempt.pieces.size == fields.size
-    and (every at, _ in attempt.faults { at < fields.size })
-    and pieces.suits(attempt.pieces, fields)
+  attempt.pieces.size == attempt.shape.slots.size
+    and (every at, _ in attempt.faults { at < attempt.pieces.size })
+    and @can_have(attempt.shape, attempt.pieces)
     and every finished: List<Piece> {
-      if attempt.gives(finished) { meanings.is_right(finished, self) }
+      if attempt.gives(finished) { meanings.is_right(finished, attempt.shape, self) }
     }
 }
 
@@ -59,44 +68,44 @@ pub spec fn supplies(found: [Piece?], finished: [Piece]) -> Bool {
   }
 }
 
-fn Context.work_out_values(self, found: [Piece?]) -> Attempt {
-  spec fields = @step.layout.fields
-  claim result.pieces.size == fields.size and every at, _ in result.faults { at < fields.size }
-  claim if pieces.suits(found, fields) { pieces.suits(result.pieces, fields) }
+fn Context.work_out_values(self, shape: Shape, found: [Piece?]) -> Attempt {
+  claim identical(result.shape, shape) and result.pieces.size == shape.slots.size
+  claim every at, _ in result.faults { at < shape.slots.size }
+  claim if pieces.suits(found, shape) { pieces.suits(result.pieces, shape) }
   claim every finished: List<Piece> {
-    if pieces.fills(finished, fields) and result.gives(finished) {
-      every piece in finished { meanings.has_its_value(piece, finished, self) }
+    if @can_have(shape, found) and pieces.fills(finished, shape) and result.gives(finished) {
+      every at in 0..finished.size { meanings.has_its_value(at, finished, shape, self) }
     }
   }
 
   claim every finished: List<Piece> {
-    if meanings.is_right(finished, self) and supplies(found, finished) { result.gives(finished) }
+    if meanings.is_right(finished, shape, self) and supplies(found, finished) {
+      result.gives(finished)
+    }
   }
 
-  layout = @step.layout
-  var partial: Partial = List.filled(layout.fields.size, none), faults = Map<Size, Text>()
-  for turn, at in layout.order {
+  order = shape.working_order(@step.layout)
+  var partial: Partial = List.filled(shape.slots.size, none), faults = Map<Size, Text>()
+  for turn, at in order {
     spec has_no_gap = faults.is_empty()
-      and every done in 0..turn { partial[layout.order[done]] is not none }
+      and every done in 0..turn { partial[order[done]] is not none }
 
-    invariant partial.size == fields.size
-    invariant if pieces.suits(found, fields) { pieces.suits(partial, fields) }
-    invariant every later in turn..layout.order.size { partial[layout.order[later]] is none }
+    invariant partial.size == shape.slots.size
+    invariant if pieces.suits(found, shape) { pieces.suits(partial, shape) }
+    invariant every later in turn..order.size { partial[order[later]] is none }
     invariant every finished: List<Piece> {
-      if has_no_gap and @can_finish(partial, finished) {
-        every done in 0..turn {
-          meanings.has_its_value(finished[layout.order[done]], finished, self)
-        }
+      if has_no_gap and can_finish(partial, shape, finished) {
+        every done in 0..turn { meanings.has_its_value(order[done], finished, shape, self) }
       }
     }
 
     invariant every finished: List<Piece> {
-      if meanings.is_right(finished, self) and supplies(found, finished) {
+      if meanings.is_right(finished, shape, self) and supplies(found, finished) {
         has_no_gap and pieces.finishes(finished, partial)
       }
     }
 
-    piece = @work_out(layout.fields[at], partial) catch bad {
+    piece = @work_out(at, shape, partial) catch bad {
       faults[at] = bad.reason
       none
     }
@@ -104,70 +113,73 @@ fn Context.work_out_values(self, found: [Piece?]) -> Attempt {
     partial[at] = piece else (found.get(at) else none)
   }
 
-  Attempt { pieces: partial, faults }
+  Attempt { shape, pieces: partial, faults }
 }
 
-// Returns none if the field has no formula, or needs a field that has no piece.
-fn Context.work_out(self, field: Frozen<Field>, partial: Partial) -> Piece? {
+// Returns none if the piece has no formula, or needs one that isn't there.
+fn Context.work_out(self, at: Size, shape: Shape, partial: Partial) -> Piece? {
+  require at < shape.slots.size
   claim if succeeds and result is some(piece) {
-    identical(piece.field, field) and field.formula is not none and every finished: List<Piece> {
-      if @can_finish(partial, finished) { meanings.has_its_value(piece, finished, self) }
-    }
+    identical(piece.field, shape.field_at(at))
+      and piece.field.formula is not none
+      and every finished: List<Piece> {
+        if can_finish(partial, shape, finished) {
+          meanings.has_its_value(at, finished, shape, self) == identical(piece, finished[at])
+        }
+      }
   }
 
-  claim if succeeds and result is none and field.formula is not none {
-    any at, slot in partial {
-      slot is none and layouts.depends_on(field, at, @step.layout.fields)
+  claim if succeeds and result is none and shape.field_at(at).formula is not none {
+    any other, slot in shape.slots {
+      partial.get(other) is some(none)
+        and layouts.depends_on(shape.field_at(at), slot.field, shape.fields)
     }
   }
 
   claim every finished: List<Piece> {
-    every right in finished {
-      if @can_finish(partial, finished)
-          and identical(right.field, field)
-          and meanings.has_its_value(right, finished, self) {
-        succeeds and if result is some(piece) { identical(piece, right) }
-      }
+    if can_finish(partial, shape, finished) and meanings.has_its_value(at, finished, shape, self) {
+      succeeds
     }
   }
 
-  Piece(field, try @evaluate(try field.formula, partial))
+  field = shape.field_at(at)
+  item = shape.slots[at].item
+  Piece(field, try @evaluate(try field.formula, item, shape, partial))
 }
 
-fn Context.check_sizes(self, partial: Partial, edit faults: Map<Size, Text>) {
+fn Context.check_sizes(self, shape: Shape, partial: Partial, edit faults: Map<Size, Text>) {
   claim every at, _ in faults { at < partial.size or (old faults).has(at) }
   claim every finished: List<Piece> {
-    if @can_finish(partial, finished) and pieces.is_complete(partial) {
+    if can_finish(partial, shape, finished) and pieces.is_complete(partial) {
       faults.is_empty()
         == ((old faults).is_empty()
-          and every piece in finished { meanings.has_its_size(piece, finished, self) })
+          and every at in 0..finished.size { meanings.has_its_size(at, finished, shape, self) })
     }
   }
 
-  for at, piece in partial {
+  for at in 0..partial.size {
     invariant every finished: List<Piece> {
-      if @can_finish(partial, finished) and pieces.is_complete(partial) {
+      if can_finish(partial, shape, finished) and pieces.is_complete(partial) {
         faults.is_empty()
           == ((old faults).is_empty()
-            and every done in 0..at { meanings.has_its_size(finished[done], finished, self) })
+            and every done in 0..at { meanings.has_its_size(done, finished, shape, self) })
       }
     }
 
-    if piece is some(known) {
-      @check_size(known, partial) catch bad { faults[at] = bad.reason }
-    }
+    @check_size(at, shape, partial) catch bad { faults[at] = bad.reason }
   }
 }
 
-fn Context.check_size(self, piece: Piece, partial: Partial) {
+fn Context.check_size(self, at: Size, shape: Shape, partial: Partial) {
   claim every finished: List<Piece> {
-    if @can_finish(partial, finished) and pieces.is_complete(partial) {
-      succeeds == meanings.has_its_size(piece, finished, self)
+    if can_finish(partial, shape, finished) and pieces.is_complete(partial) {
+      succeeds == meanings.has_its_size(at, finished, shape, self)
     }
   }
 
+  piece = partial[at] else return
   :counted(formula, stage) = piece.field.extent else return
-  wanted = @evaluate_size(formula, partial) else return
+  wanted = @evaluate_size(formula, shape.slots[at].item, shape, partial) else return
   size = piece.bytes(stage).size
   if size != wanted {
     fail BadValue {
@@ -176,70 +188,82 @@ fn Context.check_size(self, piece: Piece, partial: Partial) {
   }
 }
 
-// Returns none if the formula needs a field that has no piece.
-pub fn Context.evaluate(self, formula: Formula, partial: Partial) -> Value? {
+// Returns none if the formula needs a piece that isn't there.
+pub fn Context.evaluate(
+  self,
+  formula: Formula,
+  item: Size,
+  shape: Shape,
+  partial: Partial,
+) -> Value? {
   claim every finished: List<Piece> {
-    if @can_finish(partial, finished) and succeeds and result is some(value) {
-      meanings.of_formula(formula, finished, self) == worth(value)
+    if can_finish(partial, shape, finished) and succeeds and result is some(value) {
+      meanings.of_formula(formula, item, finished, shape, self) == worth(value)
     }
   }
 
   claim every finished: List<Piece> {
-    if @can_finish(partial, finished) and fails {
-      meanings.of_formula(formula, finished, self) is none
+    if can_finish(partial, shape, finished) and fails {
+      meanings.of_formula(formula, item, finished, shape, self) is none
     }
   }
 
   claim if succeeds and result is none {
-    any at, slot in partial {
-      slot is none and layouts.formula_reads(formula, at, @step.layout.fields)
+    any at, slot in shape.slots {
+      partial.get(at) is some(none) and layouts.formula_reads(formula, slot.field, shape.fields)
     }
   }
 
   prove every finished: List<Piece> {
-    if @can_finish(partial, finished) {
+    if can_finish(partial, shape, finished) {
       formula.agrees(
-        meanings.of_operands(formula, finished, self),
-        input => @value_of(input, partial),
+        meanings.of_operands(formula, item, finished, shape, self),
+        input => @value_of(input, item, shape, partial),
       )
     }
   }
 
-  formula.evaluate(input => @value_of(input, partial))
+  formula.evaluate(input => @value_of(input, item, shape, partial))
 }
 
-pub fn Context.evaluate_size(self, formula: Formula, partial: Partial) -> i128? {
-  :number(size) = try @evaluate(formula, partial)
+pub fn Context.evaluate_size(
+  self,
+  formula: Formula,
+  item: Size,
+  shape: Shape,
+  partial: Partial,
+) -> i128? {
+  :number(size) = try @evaluate(formula, item, shape, partial)
     else fail BadValue { reason: "its size, {formula.source}, isn't a number" }
 
   size
 }
 
-fn Context.value_of(self, input: Input, partial: Partial) -> Value? {
+fn Context.value_of(self, input: Input, item: Size, shape: Shape, partial: Partial) -> Value? {
   claim every finished: List<Piece> {
-    if @can_finish(partial, finished) and result is some(value) {
-      meanings.of_input(input, finished, self) == worth(value)
+    if can_finish(partial, shape, finished) and result is some(value) {
+      meanings.of_input(input, item, finished, shape, self) == worth(value)
     }
   }
 
   claim if result is none {
-    any at, slot in partial {
-      slot is none and layouts.input_reads(input, at, @step.layout.fields)
+    any at, slot in shape.slots {
+      partial.get(at) is some(none) and layouts.input_reads(input, slot.field, shape.fields)
     }
   }
 
   match input {
-    :field(at) => (try partial[at]).value
+    :field(field) => (try partial[shape.position(field, item)]).value
     :echo(echo) => @echoed[echo]
     :next(counter) => :number(@step.counts[counter])
-    :length(coverage) => :number(try pieces.covered_size(coverage, @step.layout.fields, partial))
+    :length(coverage) => {
+      :number(
+        try pieces.covered_size(shape.covered(coverage, item), coverage.stage, shape, partial)
+      )
+    }
     :checksum(_, checksum, coverage) => {
-      :number(checksum.compute(try pieces.covered_bytes(coverage, partial)))
+      bytes = try pieces.covered_bytes(shape.covered(coverage, item), coverage.stage, partial)
+      :number(checksum.compute(bytes))
     }
   }
-}
-
-// Whether `finished` is one way to fill in the rest of this message.
-pub spec fn Context.can_finish(self, partial: [Piece?], finished: [Piece]) -> Bool {
-  pieces.finishes(finished, partial) and pieces.fills(finished, @step.layout.fields)
 }

@@ -2,7 +2,7 @@ import ./helpers { step_of }
 
 fn attempt(fields: Str, given: Str) -> Attempt {
   step = step_of(fields, given)
-  Context { step, echoed: Map() }.encode()
+  Context { step, echoed: Map() }.encode(Shape(step.layout.fields))
 }
 
 fn encoded(fields: Str, given: Str) -> Text {

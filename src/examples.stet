@@ -3,32 +3,42 @@ import ./decoding { Decoder, Reading }
 import ./encoding { Attempt, Context }
 import ./meanings
 import ./pieces { Partial, Piece }
+import ./shapes { Shape }
 
-pub type Example { pub readonly pieces: List<Piece>, pub readonly wire: List<u8> }
+pub type Example {
+  pub readonly shape: Shape,
+  pub readonly pieces: List<Piece>,
+  pub readonly wire: List<u8>,
+}
   claim @wire == pieces.sent(@pieces)
 
-// A receiver would take this field to end somewhere else.
+// A receiver would take the piece at this position to end somewhere else.
 pub data Misread { field: Size }
+
+pub spec fn Example.comes_from(self, attempt: Attempt) -> Bool {
+  identical(@shape, attempt.shape) and attempt.gives(@pieces)
+}
 
 // Builds a message whose values are all stated.
 pub fn Example.build(context: Context) -> Example {
-  claim if succeeds { meanings.is_right(result.pieces, context) }
+  claim if succeeds { meanings.is_right(result.pieces, result.shape, context) }
   claim if succeeds {
-    Decoder { context, wire: result.wire }.decode().gives(result.pieces)
+    Decoder { context, wire: result.wire }.decode().gives(result.pieces, result.shape)
   }
 
   // A right message that decodes isn't refused.
   claim every example: Example {
-    if meanings.is_right(example.pieces, context)
+    if meanings.is_right(example.pieces, example.shape, context)
         and context.step.hex is none
         and Decoder { context, wire: example.wire }.decode() returns reading
-        and reading.gives(example.pieces) {
+        and reading.gives(example.pieces, example.shape) {
       succeeds and identical(result, example)
     }
   }
 
-  Example(context, context.encode()) catch Misread(misread) {
-    name = context.step.field_name(misread.field)
+  shape = Shape(context.step.layout.fields)
+  Example(context, context.encode(shape)) catch Misread(misread) {
+    name = context.step.piece_name(shape, misread.field)
     fail context.step.place.problem(
       "{name} wouldn't decode to its value, since a receiver would mistake its end"
     )
@@ -38,17 +48,17 @@ pub fn Example.build(context: Context) -> Example {
 pub fn Example.new(context: Context, attempt: Attempt) -> Example {
   proved require context.can_trust(attempt)
   claim if succeeds {
-    attempt.gives(result.pieces) and meanings.is_right(result.pieces, context)
+    result.comes_from(attempt) and meanings.is_right(result.pieces, result.shape, context)
   }
 
   claim if succeeds {
-    Decoder { context, wire: result.wire }.decode().gives(result.pieces)
+    Decoder { context, wire: result.wire }.decode().gives(result.pieces, result.shape)
   }
 
   claim every other: Example {
-    if attempt.gives(other.pieces)
+    if other.comes_from(attempt)
         and Decoder { context, wire: other.wire }.decode() returns reading
-        and reading.gives(other.pieces) {
+        and reading.gives(other.pieces, other.shape) {
       succeeds and identical(result, other)
     }
   }
@@ -56,17 +66,19 @@ pub fn Example.new(context: Context, attempt: Attempt) -> Example {
   claim if succeeds { result.wire == pieces.joined(attempt.pieces) }
 
   step = context.step
-  for at, reason in attempt.faults { fail step.place.problem("{step.field_name(at)}: {reason}") }
+  for at, reason in attempt.faults {
+    fail step.place.problem("{step.piece_name(attempt.shape, at)}: {reason}")
+  }
 
-  example = assemble(attempt.pieces)
+  example = assemble(attempt.shape, attempt.pieces)
   received = Decoder { context, wire: example.wire }.decode()
   if first_misread(received, example) is some(field) { fail Misread { field } }
 
   example
 }
 
-fn assemble(partial: Partial) -> Example {
-  claim result.wire == pieces.joined(partial)
+fn assemble(shape: Shape, partial: Partial) -> Example {
+  claim identical(result.shape, shape) and result.wire == pieces.joined(partial)
   claim pieces.is_complete(partial) and pieces.finishes(result.pieces, partial)
 
   var all = List<Piece>(), wire = List<u8>()
@@ -76,7 +88,7 @@ fn assemble(partial: Partial) -> Example {
     wire.extend(piece.wire)
   }
 
-  Example { pieces: all, wire }
+  Example { shape, pieces: all, wire }
 }
 
 // Returns the first field that the reading doesn't give back.
@@ -85,7 +97,7 @@ fn first_misread(reading: Reading, example: Example) -> Size? {
     if reading.pieces.get(at) is some(some(found)) { identical(found.field, piece.field) }
   }
 
-  claim (result is none) == reading.gives(example.pieces)
+  claim (result is none) == reading.gives(example.pieces, example.shape)
 
   var end = 0
   for at, piece in example.pieces {

@@ -15,7 +15,7 @@ pub fn render(transcript: Transcript) -> Text {
       text.add(table_row([
         "{row.offset}",
         hex,
-        escape(row.piece.field.name),
+        escape(row.name),
         escape(annotations.show(row.piece)),
         escape(row.explanation),
       ]))

@@ -1,8 +1,9 @@
 // A field with its value and its bytes, and the bytes that a length or a checksum covers.
 import ./escaping
 import ./expressions { BadValue }
-import ./formulas { Coverage, Stage }
+import ./formulas { Stage }
 import ./layouts { Field, Kind }
+import ./shapes { Shape }
 import ./values { Value }
 
 pub type Piece {
@@ -86,44 +87,43 @@ pub spec fn joined(partial: [Piece?]) -> [u8] {
   if last is some(piece) { before + piece.wire } else { before }
 }
 
-// Returns none if a covered field has no piece.
-pub fn covered_bytes(coverage: Coverage, partial: Partial) -> List<u8>? {
-  claim (result is not none) == every at in coverage.fields { partial.get(at) is some(some(_)) }
+// Returns none if a covered position has no piece.
+pub fn covered_bytes(positions: [Size], stage: Stage, partial: Partial) -> List<u8>? {
+  claim (result is not none) == every at in positions { partial.get(at) is some(some(_)) }
 
   // However the message is finished, these are exactly its declared bytes.
   claim every finished: List<Piece> {
     if result is some(bytes) and finishes(finished, partial) {
-      bytes == declared(coverage.fields, coverage.stage, finished)
+      bytes == declared(positions, stage, finished)
     }
   }
 
   var covered = List<u8>()
-  for at in coverage.fields { covered.extend((try partial[at]).bytes(coverage.stage)) }
+  for at in positions { covered.extend((try partial[at]).bytes(stage)) }
 
   covered
 }
 
-// Returns none if the size of a covered field isn't known yet.
-pub fn covered_size(coverage: Coverage, fields: [Frozen<Field>], partial: Partial) -> i128? {
+// Returns none if the size of a covered piece isn't known yet.
+pub fn covered_size(positions: [Size], stage: Stage, shape: Shape, partial: Partial) -> i128? {
   claim if result is none {
-    any at in coverage.fields {
+    any at in positions {
       partial.get(at) is some(none)
-        and fields.get(at) is some(field)
-        and field.constant_size(coverage.stage) is none
+        and at < shape.slots.size
+        and shape.field_at(at).constant_size(stage) is none
     }
   }
 
   // However the message is finished, this is exactly the number of its declared bytes.
   claim every finished: List<Piece> {
-    if result is some(size) and finishes(finished, partial) and fills(finished, fields) {
-      size == declared(coverage.fields, coverage.stage, finished).size
+    if result is some(size) and can_finish(partial, shape, finished) {
+      size == declared(positions, stage, finished).size
     }
   }
 
   var total: i128 = 0
-  for at in coverage.fields {
-    total += fields[at].constant_size(coverage.stage)
-      else (try partial[at]).bytes(coverage.stage).size
+  for at in positions {
+    total += shape.field_at(at).constant_size(stage) else (try partial[at]).bytes(stage).size
   }
 
   total
@@ -134,9 +134,11 @@ pub spec fn is_complete(partial: [Piece?]) -> Bool {
 }
 
 // Each piece is of the field at its position.
-pub spec fn suits(partial: [Piece?], fields: [Frozen<Field>]) -> Bool {
+pub spec fn suits(partial: [Piece?], shape: Shape) -> Bool {
   every at, slot in partial {
-    if slot is some(piece) { at < fields.size and identical(piece.field, fields[at]) }
+    if slot is some(piece) {
+      at < shape.slots.size and identical(piece.field, shape.field_at(at))
+    }
   }
 }
 
@@ -146,12 +148,17 @@ pub spec fn finishes(finished: [Piece], partial: [Piece?]) -> Bool {
   }
 }
 
-pub spec fn fills(finished: [Piece], fields: [Frozen<Field>]) -> Bool {
-  finished.size == fields.size
-    and every at, piece in finished { identical(piece.field, fields[at]) }
+pub spec fn fills(finished: [Piece], shape: Shape) -> Bool {
+  finished.size == shape.slots.size
+    and every at, piece in finished { identical(piece.field, shape.field_at(at)) }
 }
 
-pub spec fn declared(positions: [Size], stage: Stage, finished: [Piece]) -> [u8] {
+// Whether `finished` is one way to fill in the rest of a message.
+pub spec fn can_finish(partial: [Piece?], shape: Shape, finished: [Piece]) -> Bool {
+  finishes(finished, partial) and fills(finished, shape)
+}
+
+pub spec fn declared(positions: [Int], stage: Stage, finished: [Piece]) -> [u8] {
   last = positions.last() else return []
   piece = finished.get(last) else return []
   declared(positions[..positions.size - 1], stage, finished)

@@ -16,10 +16,10 @@ test "a value that doesn't suit its field is refused" {
 test "coverage is known as soon as the pieces that it needs are" {
   fields = sample_fields()
   partial: Partial = [Piece(fields[0], :number(0x7E)), Piece(fields[1], :number(0x7E)), none]
-  expect covered_bytes(Coverage { fields: [0, 1], stage: :before }, partial) == [0x7E, 0, 0x7E]
-  expect covered_bytes(Coverage { fields: [0, 1], stage: :after }, partial) == [0x7E, 0, 0x7D, 0x5E]
-  expect covered_bytes(Coverage { fields: [1, 2], stage: :before }, partial) is none
-  expect covered_size(Coverage { fields: [1, 2], stage: :before }, fields, partial) == 4
-  expect covered_size(Coverage { fields: [0, 1], stage: :after }, fields, partial) == 4
-  expect covered_size(Coverage { fields: [1, 2], stage: :after }, fields, partial) is none
+  expect covered_bytes([0, 1], :before, partial) == [0x7E, 0, 0x7E]
+  expect covered_bytes([0, 1], :after, partial) == [0x7E, 0, 0x7D, 0x5E]
+  expect covered_bytes([1, 2], :before, partial) is none
+  expect covered_size([1, 2], :before, Shape(fields), partial) == 4
+  expect covered_size([0, 1], :after, Shape(fields), partial) == 4
+  expect covered_size([1, 2], :after, Shape(fields), partial) is none
 }

@@ -5,6 +5,7 @@ import ./encoding { Context }
 import ./expressions { BadValue }
 import ./meanings
 import ./pieces { Piece }
+import ./shapes { Shape }
 
 // A wrong length or a missing trailer makes a receiver split a message in the wrong places, and
 // then an innocent field would be blamed. So if the receiver's reading isn't right, this tries
@@ -13,11 +14,11 @@ pub fn likeliest_comparison(decoder: Decoder) -> Comparison {
   claim result.wire == decoder.wire and decoder.context.can_trust(result.attempt)
 
   // There's no guessing if the receiver reads a right message.
-  claim every finished: List<Piece> {
-    if meanings.is_right(finished, decoder.context)
+  claim every finished: List<Piece>, shape: Shape {
+    if meanings.is_right(finished, shape, decoder.context)
         and decoder.wire == pieces.sent(finished)
-        and decoder.decode().gives(finished) {
-      result.agrees_on(finished)
+        and decoder.decode().gives(finished, shape) {
+      result.agrees_on(finished, shape)
     }
   }
 
@@ -46,7 +47,7 @@ pub fn likeliest_comparison(decoder: Decoder) -> Comparison {
 // A mistyped escape changes how many bytes even a fixed field seems to have, and so displaces the
 // later ones. Returns the split at the correct message's offsets, if that's likelier.
 fn realigned(decoder: Decoder, take comparison: Comparison) -> Comparison {
-  reading = decoder.split_like(comparison.attempt.pieces)
+  reading = decoder.split_like(comparison.attempt)
   if reading.ends == comparison.reading.ends { return comparison }
 
   other = compare(decoder, reading)
@@ -93,8 +94,8 @@ fn rank_of(comparison: Comparison, decoder: Decoder) -> Rank {
     return Rank { mistakes: 1, is_inexact: true, blames_intact_field: true }
   }
 
-  count = decoder.fields().size
   reading = comparison.reading
+  count = reading.pieces.size
   has_extra_bytes = reading.ends.size == count and reading.offset() < decoder.wire.size
   var mistakes = if has_extra_bytes { 1 } else { 0 }
   for at in 0..count {
@@ -135,8 +136,13 @@ fn blames_intact_field(comparison: Comparison) -> Bool {
 
 // A checksum that was rightly worked out from a wrong length isn't a second mistake.
 fn follows_from_others(comparison: Comparison, at: Size, context: Context) -> Bool {
-  found = comparison.reading.pieces[at] else return false
+  reading = comparison.reading
+  found = reading.pieces[at] else return false
+  item = reading.shape.slots[at].item
   formula = found.field.formula else return false
-  computed = context.evaluate(formula, comparison.reading.pieces) catch BadValue(_) { return false }
+  computed = context.evaluate(formula, item, reading.shape, reading.pieces) catch BadValue(_) {
+    return false
+  }
+
   computed == found.value and comparison.found_bytes(at) == found.wire
 }

@@ -31,7 +31,7 @@ fn format_table(rows: [Row]) -> Text {
     shown = value_lines(row.piece)
     for at, hex in hex_lines(row.piece.wire, bytes_per_row) {
       if at == 0 {
-        cells.push(["{row.offset}", hex, row.piece.field.name, shown[0], row.explanation])
+        cells.push(["{row.offset}", hex, row.name, shown[0], row.explanation])
       } else {
         cells.push(["", hex, "", shown.get(at) else ""])
       }

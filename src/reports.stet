@@ -2,7 +2,6 @@
 import unicode
 import ./annotations
 import ./checking { Mistake }
-import ./comparisons { Flaw }
 import ./conversations { Step }
 import ./transcripts { Transcript }
 import ./values { hex_lines, spaced_hex }
@@ -54,16 +53,18 @@ pub fn describe(transcript: Transcript) -> Text? {
     }
   }
 
-  "{step.place}: {headline(mistake.flaw, step, mistake.start)}\n{unicode.format_table(rows, [])}"
+  "{step.place}: {headline(mistake, step)}\n{unicode.format_table(rows, [])}"
 }
 
-fn headline(flaw: Flaw, step: Step, offset: Size) -> Text {
-  match flaw {
-    :differs(at, _, _) => "{step.field_name(at)}, at offset {offset}, is wrong"
-    :invalid(at, reason) => "{step.field_name(at)}, at offset {offset}, is wrong: {reason}"
-    :cut_short(at) => "{step.field_name(at)}, at offset {offset}, is missing or cut short"
+fn headline(mistake: Mistake, step: Step) -> Text {
+  shape = mistake.attempt.shape
+  offset = mistake.start
+  match mistake.flaw {
+    :differs(at, _, _) => "{step.piece_name(shape, at)}, at offset {offset}, is wrong"
+    :invalid(at, reason) => "{step.piece_name(shape, at)}, at offset {offset}, is wrong: {reason}"
+    :cut_short(at) => "{step.piece_name(shape, at)}, at offset {offset}, is missing or cut short"
     :extra_bytes => {
-      last = step.field_name(step.layout.fields.size - 1)
+      last = step.piece_name(shape, shape.slots.size - 1)
       "the message should end after {last}, but goes on at offset {offset}"
     }
   }

@@ -37,7 +37,7 @@ spec fn comes_next(
 ) -> Bool {
   (step.hex is none or step.hex == example.wire) and any echoed: Map<Echo, Value> {
     are_echoes(echoed, sources, earlier)
-      and meanings.is_right(example.pieces, Context { step, echoed })
+      and meanings.is_right(example.pieces, example.shape, Context { step, echoed })
   }
 }
 
@@ -49,7 +49,8 @@ spec fn are_echoes(
   every echo, value in echoed {
     sources.get(echo) is some(source)
       and earlier.get(source.step) is some(example)
-      and example.pieces.get(source.field) is some(piece)
+      and example.shape.find(source.field, 0) is some(at)
+      and example.pieces.get(at) is some(piece)
       and piece.value == value
   }
 }
@@ -81,7 +82,8 @@ fn echoed_values(sources: Map<Echo, Source>, earlier: [Example]) -> Map<Echo, Va
 
   var echoed = Map<Echo, Value>()
   for echo, source in sources {
-    echoed[echo] = earlier[source.step].pieces[source.field].value
+    example = earlier[source.step]
+    echoed[echo] = example.pieces[example.shape.position(source.field, 0)].value
   }
 
   echoed
