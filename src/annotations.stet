@@ -4,6 +4,7 @@ import ./echoes { Source }
 import ./formulas { Coverage, Echo, Formula }
 import ./numbers { Format }
 import ./pieces { Piece }
+import ./shapes { Shape }
 import ./transcripts { Transcript }
 import ./values { quoted, spaced_hex }
 
@@ -17,13 +18,16 @@ pub fn heading(transcript: Transcript, at: Size) -> Text {
   "{at + 1}. {step.message.name}{label}, from {step.message.sender}"
 }
 
-// Returns a row for each field of one of the transcript's messages.
+// Returns a row for each piece of one of the transcript's messages. A list only has a row of its
+// own if it's empty.
 pub fn rows(transcript: Transcript, at: Size) -> List<Row> {
   conversation = transcript.conversation
   example = transcript.examples[at]
   var all = List<Row>(), offset = 0
   for position, piece in example.pieces {
-    explanation = explain(piece, conversation.steps[at], conversation.sources[at])
+    if piece.field.kind is :list and piece.value != :number(0) { continue }
+    explanation =
+      explain(piece, position, example.shape, conversation.steps[at], conversation.sources[at])
     all.push(Row { offset, name: example.shape.name_at(position), piece, explanation })
 
     offset += piece.wire.size
@@ -37,6 +41,7 @@ pub fn show(piece: Piece) -> Text {
     (_, :number(number)) if piece.field.named_values.name_of(number) is some(name) =>
       "{number} ({name})"
     (:number(format), :number(number)) => show_number(number, format)
+    (:list, _) => "no items"
     (:text, _) => quoted(piece.plain)
     else => piece.plain.size.with_noun("byte", "bytes")
   }
@@ -50,10 +55,21 @@ fn show_number(number: i128, format: Format) -> Text {
 }
 
 // Says what a field is for, where its value came from, and which of its bytes were escaped.
-pub fn explain(piece: Piece, step: Step, sources: Map<Echo, Source>) -> Text {
+pub fn explain(
+  piece: Piece,
+  at: Size,
+  shape: Shape,
+  step: Step,
+  sources: Map<Echo, Source>,
+) -> Text {
   var clauses = List<Text>()
+  begins_list = shape.slots[at].is_in_list() and not shape.slots[at - 1].is_in_list()
+  if begins_list and shape.field_at(at - 1).description is some(description) {
+    clauses.push(description.trim_suffix("."))
+  }
+
   if piece.field.description is some(description) { clauses.push(description.trim_suffix(".")) }
-  if piece.field.formula is some(formula) and not formula.operands().is_empty() {
+  if shape.formula_at(at) is some(formula) and not formula.operands().is_empty() {
     clauses.push(explain_formula(formula, step, sources))
   }
 
@@ -70,6 +86,7 @@ fn explain_formula(formula: Formula, step: Step, sources: Map<Echo, Source>) -> 
   [:operand(input)] = formula.terms else return "computed as {formula.source}"
   match input {
     :field(at) => "same as {step.layout.fields[at].name}"
+    :count(list) => "count of {step.layout.fields[list].name}"
     :echo(echo) => "echoes {echo.field} of message {sources[echo].step + 1}"
     :next(counter) => "next from counter {counter}"
     :length(coverage) => "length of {explain_coverage(coverage, step)}"

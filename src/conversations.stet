@@ -8,6 +8,7 @@ import ./layouts { Field, Layout }
 import ./problems { Place }
 import ./protocols { MessageType, Protocol }
 import ./shapes { Shape }
+import ./statements
 import ./tokens { Tokens }
 
 pub type Conversation {
@@ -30,8 +31,9 @@ pub type Step {
   pub readonly counts: Map<Text, u64>,  // what it takes from each counter that it uses
 }
   claim only_fills_in(@layout.fields, @message.layout.fields)
-  // A message that has no hex has a formula for every field.
-  claim @hex is not none or every field in @layout.fields { field.formula is not none }
+  // A message that has no hex has a formula for each of its own fields.
+  claim @hex is not none
+    or every field in @layout.fields { field.formula is not none or field.list is not none }
 
 // A conversation changes nothing in a message but the values of its open fields.
 spec fn only_fills_in(fields: [Frozen<Field>], declared: [Frozen<Field>]) -> Bool {
@@ -40,8 +42,12 @@ spec fn only_fills_in(fields: [Frozen<Field>], declared: [Frozen<Field>]) -> Boo
 
 spec fn is_filled_in(field: Field, declared: Field) -> Bool {
   identical(field, declared)
-    or (declared.is_open
-      and identical(field, Field { ..declared, formula: field.formula, is_open: false }))
+    or (declared.is_open and identical(field, Field {
+      ..declared,
+      formula: field.formula,
+      item_formulas: field.item_formulas,
+      is_open: false,
+    }))
 }
 
 pub fn Step.field_name(self, at: Size) -> Text { "{@message.name}.{@layout.fields[at].name}" }
@@ -90,13 +96,17 @@ fn parse_step(edit input: Tokens, protocol: Protocol, edit counters: Map<Text, C
 
   layout = Layout(name, parse_values(edit input, message, protocol), place)
   hex: List<u8>? = if input.eat("is") { input.hex() } else { none }
-  missing = layout.fields.filter(field => field.formula is none).map(field => field.name)
+  missing = missing_values(layout.fields)
   if hex is none and not missing.is_empty() {
     fail place.problem("{name} needs a value for {missing.join(", ")}")
   }
 
   counts = take_counts(layout, edit counters)
   Step { place, label, message, layout, hex, note: input.prose(), counts }
+}
+
+fn missing_values(fields: [Frozen<Field>]) -> List<Text> {
+  fields.filter(field => field.list is none and field.formula is none).map(field => field.name)
 }
 
 // Returns the message's fields, with the step's values in place of their defaults.
@@ -111,7 +121,8 @@ fn parse_values(
   is_at_hex = input.peek().spelling == "is" and input.peek_second()?.spelling != "="
   if input.peek().kind is not :word or is_at_hex { return fields }
 
-  scope = protocol.scope(message.name, message.positions, message.body)
+  kinds = fields.map(field => field.kind)
+  scope = protocol.scope(message.name, message.positions, kinds, message.body)
   loop {
     place = input.place()
     at = scope.position(input.word("a field's name"), place)
@@ -124,8 +135,16 @@ fn parse_values(
 
     if not fields[at].is_open { fail place.problem("{field.name} is given two values") }
     input.skip("=")
-    formula = scope.bind(field.named_values.substitute(formulas.parse(edit input)), place)
-    fields[at] = Frozen.of(Field { ..field, formula, is_open: false })
+    for stated in statements.parse(edit input, at, message.layout.fields, scope) {
+      declared = message.layout.fields[stated.field]
+      fields[stated.field] = Frozen.of(Field {
+        ..declared,
+        formula: stated.formula,
+        item_formulas: stated.item_formulas,
+        is_open: false,
+      })
+    }
+
     if not input.eat_comma() { return fields }
   }
 }

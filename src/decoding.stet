@@ -4,7 +4,7 @@ import ./escaping { Escapes }
 import ./expressions { BadValue }
 import ./layouts { Field }
 import ./pieces { Partial, Piece }
-import ./shapes { Shape }
+import ./shapes { Shape, Slot }
 
 pub data Decoder { context: read Context, wire: [u8] }
 
@@ -35,9 +35,15 @@ pub spec fn Reading.gives(self, finished: [Piece], shape: Shape) -> Bool {
   }
 }
 
-fn Reading.forget_from(edit self, first: Size) {
-  for at in first..@ends.size { @pieces[at] = none }
-  @ends.truncate(first)
+// A list whose count isn't known has no items, and no piece of its own.
+fn Reading.set_count(edit self, list: Size, count: Size?) {
+  later = @pieces.split_off(@shape.end_of(list))
+  @shape.resize(list, count else 0)
+  end = @shape.end_of(list)
+  @pieces.truncate(end)
+  @pieces.grow_to(end, none)
+  @pieces.append(later)
+  @pieces[@shape.position(list, 0)] = count.map(known => Piece.of_list(@shape.fields[list], known))
 }
 
 // The reading's pieces are of this message's fields.
@@ -49,6 +55,10 @@ pub fn Decoder.decode(self) -> Reading {
   claim @made(result)
 
   var reading = Reading.empty(Shape(@fields()))
+  for at, field in @fields() {
+    if field.kind is :list { reading.set_count(at, @known_count(at)) }
+  }
+
   @read_on(edit reading)
   reading
 }
@@ -57,7 +67,7 @@ pub fn Decoder.decode(self) -> Reading {
 pub fn Decoder.with_end(self, take reading: Reading, at: Size, end: Size) -> Reading {
   claim if @made(reading) { @made(result) }
 
-  reading.forget_from(at)
+  @forget_from(edit reading, at)
   @read_field(edit reading, end)
   @read_on(edit reading)
   reading
@@ -90,20 +100,71 @@ fn Decoder.read_on(self, edit reading: Reading, heeds_constants: Bool = false) {
   claim if @made(old reading) { @made(reading) }
 
   while reading.ends.size < reading.pieces.size {
-    end = @find_end(edit reading) else return
-    if heeds_constants and @is_wrong_constant(reading.ends.size, @wire[reading.offset()..end]) {
-      return
+    slot = reading.shape.slots[reading.ends.size]
+    if @fields()[slot.field].kind is :list {
+      count = @find_count(reading, slot.field) else return
+      reading.set_count(slot.field, count)
+      reading.ends.push(reading.offset())
+      continue
     }
 
+    end = @find_end(edit reading) else return
+    if heeds_constants and @is_wrong_constant(slot, @wire[reading.offset()..end]) { return }
     @read_field(edit reading, end)
   }
 }
 
+fn Decoder.forget_from(self, edit reading: Reading, first: Size) {
+  claim if @made(old reading) { @made(reading) }
+
+  for at in reverse first..reading.ends.size {
+    field = reading.shape.slots[at].field
+    if @fields()[field].kind is :list {
+      reading.set_count(field, @known_count(field))
+    } else {
+      reading.pieces[at] = none
+    }
+  }
+
+  reading.ends.truncate(first)
+}
+
+// Returns a list's number of items, if that's known before any bytes are read.
+fn Decoder.known_count(self, list: Size) -> Size? {
+  @believe(list, try @fields()[list].constant_count())
+}
+
+fn Decoder.find_count(self, reading: Reading, list: Size) -> Size? {
+  :counted(formula, _) = @fields()[list].extent else return none
+  count = @context.evaluate_size(formula, 0, reading.shape, reading.pieces) catch BadValue(_) {
+    return none
+  }
+
+  @believe(list, try count)
+}
+
+// Room is made for a list's items before they're read, so a count of billions has to be doubted.
+fn Decoder.believe(self, list: Size, count: i128) -> Size? {
+  size = try Size.of(count)
+  if size <= @most_items(list) or @context.stated_count(list) == size { size } else { none }
+}
+
+// A count may go past the end of the hex, so that a check can name the first item that's missing.
+const most_missing_items = 255
+const most_empty_items = 65_535
+
+fn Decoder.most_items(self, list: Size) -> Size {
+  takes_bytes =
+    @fields().any(field => field.list == list and field.extent is :fixed(size) and size > 0)
+
+  @wire.size + if takes_bytes { most_missing_items } else { most_empty_items }
+}
+
 // A receiver knows the layout's constants, but not the values that a conversation gives.
-fn Decoder.is_wrong_constant(self, at: Size, found: [u8]) -> Bool {
-  field = @context.step.message.layout.fields[at]
+fn Decoder.is_wrong_constant(self, slot: Slot, found: [u8]) -> Bool {
+  field = @context.step.message.layout.fields[slot.field]
   not field.is_open
-    and field.formula?.constant() is some(value)
+    and field.formula_for(slot.item)?.constant() is some(value)
     and pieces.read_value(field, found) != value
 }
 
@@ -111,7 +172,9 @@ fn Decoder.has_right_lengths(self, reading: Reading) -> Bool {
   for at, field in @context.step.message.layout.fields {
     formula = field.formula else continue
     inputs = formula.operands()
-    if field.is_open or inputs.is_empty() or inputs.any(input => input is not :length(_)) {
+    if field.is_open
+        or inputs.is_empty()
+        or inputs.any(input => input is not :length(_) | :count(_)) {
       continue
     }
 
@@ -127,7 +190,13 @@ fn Decoder.has_right_lengths(self, reading: Reading) -> Bool {
 
 fn Decoder.read_field(self, edit reading: Reading, end: Size) {
   at = reading.ends.size
-  reading.pieces[at] = read_piece(reading.shape.field_at(at), @wire[reading.offset()..end])
+  field = reading.shape.field_at(at)
+  reading.pieces[at] = if field.kind is :list {
+    Piece.of_list(field, reading.shape.counts[reading.shape.slots[at].field])
+  } else {
+    read_piece(field, @wire[reading.offset()..end])
+  }
+
   reading.ends.push(end)
 }
 
@@ -190,12 +259,12 @@ fn Decoder.find_end_of_rest(self, edit reading: Reading, is_strict: Bool) -> Siz
   claim if @made(old reading) { @made(reading) }
 
   at = reading.ends.size
-  later = @fields()[at + 1..]
-  most_left = later.sum(field => 2 * i128(field.constant_size(:before) else @wire.size))
+  rest = reading.shape.slots[at].field
+  most_left = @most_after(rest)
 
   // Reading the field at every try is slow, so that's only done if a later size needs its value.
-  is_needed = later.any(
-    field => field.extent is :counted(size, _) and layouts.fields_read_by(size, @fields()).has(at)
+  is_needed = @fields()[rest + 1..].any(
+    field => field.extent is :counted(size, _) and layouts.fields_read_by(size, @fields()).has(rest)
   )
 
   var end = reading.offset()
@@ -205,14 +274,20 @@ fn Decoder.find_end_of_rest(self, edit reading: Reading, is_strict: Bool) -> Siz
       @read_on(edit reading, heeds_constants: is_strict)
       var fits = @is_exact(reading)
       if fits and is_strict {
-        reading.pieces[at] = read_piece(@fields()[at], @wire[reading.start(at)..end])
+        reading.pieces[at] = read_piece(@fields()[rest], @wire[reading.start(at)..end])
         fits = @has_right_lengths(reading)
       }
 
-      reading.forget_from(at)
+      @forget_from(edit reading, at)
       if fits { return end }
     }
 
-    end = try @skip(end, 1, @fields()[at].escapes)
+    end = try @skip(end, 1, @fields()[rest].escapes)
   }
+}
+
+// Returns the most bytes that can follow one of the message's own fields.
+fn Decoder.most_after(self, owner: Size) -> i128 {
+  later = @fields()[owner + 1..].filter(field => field.list is none)
+  later.sum(field => 2 * i128(field.constant_size(:before) else @wire.size))
 }

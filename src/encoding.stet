@@ -25,6 +25,24 @@ pub spec fn Attempt.gives(self, finished: [Piece]) -> Bool {
   @faults.is_empty() and pieces.is_complete(@pieces) and pieces.finishes(finished, @pieces)
 }
 
+// Returns how many items the layout or the conversation gives a list.
+pub fn Context.stated_count(self, list: Size) -> Size? {
+  some(:number(count)) = @step.layout.fields[list].formula?.constant() else return none
+  Size(count)
+}
+
+// A list that isn't stated is left empty.
+pub fn Context.stated_shape(self) -> Shape {
+  claim identical(result.fields, @step.layout.fields)
+
+  var shape = Shape(@step.layout.fields)
+  for at, field in @step.layout.fields {
+    if field.kind is :list and @stated_count(at) is some(count) { shape.resize(at, count) }
+  }
+
+  shape
+}
+
 // A field that can't be worked out takes its piece from `found`, if it has one there.
 pub fn Context.encode(self, shape: Shape, found: [Piece?] = []) -> Attempt {
   claim identical(result.shape, shape)
@@ -32,7 +50,7 @@ pub fn Context.encode(self, shape: Shape, found: [Piece?] = []) -> Attempt {
 
   // If there's a right message of this shape, this is it.
   claim every finished: List<Piece> {
-    if meanings.is_right(finished, shape, self) and supplies(found, finished) {
+    if meanings.is_right(finished, shape, self) and supplies(found, finished, shape) {
       result.gives(finished)
     }
   }
@@ -60,9 +78,9 @@ pub spec fn Context.can_trust(self, attempt: Attempt) -> Bool {
 }
 
 // `found` has each of these pieces that no formula gives.
-pub spec fn supplies(found: [Piece?], finished: [Piece]) -> Bool {
+pub spec fn supplies(found: [Piece?], finished: [Piece], shape: Shape) -> Bool {
   every at, piece in finished {
-    if piece.field.formula is none {
+    if at < shape.slots.size and shape.formula_at(at) is none {
       found.get(at) is some(some(given)) and identical(given, piece)
     }
   }
@@ -79,7 +97,7 @@ fn Context.work_out_values(self, shape: Shape, found: [Piece?]) -> Attempt {
   }
 
   claim every finished: List<Piece> {
-    if meanings.is_right(finished, shape, self) and supplies(found, finished) {
+    if meanings.is_right(finished, shape, self) and supplies(found, finished, shape) {
       result.gives(finished)
     }
   }
@@ -100,7 +118,7 @@ fn Context.work_out_values(self, shape: Shape, found: [Piece?]) -> Attempt {
     }
 
     invariant every finished: List<Piece> {
-      if meanings.is_right(finished, shape, self) and supplies(found, finished) {
+      if meanings.is_right(finished, shape, self) and supplies(found, finished, shape) {
         has_no_gap and pieces.finishes(finished, partial)
       }
     }
@@ -121,7 +139,7 @@ fn Context.work_out(self, at: Size, shape: Shape, partial: Partial) -> Piece? {
   require at < shape.slots.size
   claim if succeeds and result is some(piece) {
     identical(piece.field, shape.field_at(at))
-      and piece.field.formula is not none
+      and shape.formula_at(at) is not none
       and every finished: List<Piece> {
         if can_finish(partial, shape, finished) {
           meanings.has_its_value(at, finished, shape, self) == identical(piece, finished[at])
@@ -129,7 +147,7 @@ fn Context.work_out(self, at: Size, shape: Shape, partial: Partial) -> Piece? {
       }
   }
 
-  claim if succeeds and result is none and shape.field_at(at).formula is not none {
+  claim if succeeds and result is none and shape.formula_at(at) is not none {
     any other, slot in shape.slots {
       partial.get(other) is some(none)
         and layouts.depends_on(shape.field_at(at), slot.field, shape.fields)
@@ -142,9 +160,8 @@ fn Context.work_out(self, at: Size, shape: Shape, partial: Partial) -> Piece? {
     }
   }
 
-  field = shape.field_at(at)
-  item = shape.slots[at].item
-  Piece(field, try @evaluate(try field.formula, item, shape, partial))
+  formula = try shape.formula_at(at)
+  Piece(shape.field_at(at), try @evaluate(formula, shape.slots[at].item, shape, partial))
 }
 
 fn Context.check_sizes(self, shape: Shape, partial: Partial, edit faults: Map<Size, Text>) {
@@ -178,13 +195,20 @@ fn Context.check_size(self, at: Size, shape: Shape, partial: Partial) {
   }
 
   piece = partial[at] else return
+  is_list = piece.field.kind is :list
+  count = shape.counts[shape.slots[at].field]
+  if is_list and piece.value is :number(stated) and stated != count {
+    fail BadValue { reason: "it has {count.with_noun("item", "items")}, but should have {stated}" }
+  }
+
   :counted(formula, stage) = piece.field.extent else return
   wanted = @evaluate_size(formula, shape.slots[at].item, shape, partial) else return
-  size = piece.bytes(stage).size
-  if size != wanted {
-    fail BadValue {
-      reason: "it has {size.with_noun("byte", "bytes")}, but its size is {formula.source}, which is {wanted}",
-    }
+  size = if is_list { count } else { piece.bytes(stage).size }
+  if size == wanted { return }
+
+  (unit, measure) = if is_list { ("item", "count") } else { ("byte", "size") }
+  fail BadValue {
+    reason: "it has {size.with_noun(unit, "{unit}s")}, but its {measure} is {formula.source}, which is {wanted}",
   }
 }
 
@@ -253,7 +277,7 @@ fn Context.value_of(self, input: Input, item: Size, shape: Shape, partial: Parti
   }
 
   match input {
-    :field(field) => (try partial[shape.position(field, item)]).value
+    :field(field) | :count(field) => (try partial[shape.position(field, item)]).value
     :echo(echo) => @echoed[echo]
     :next(counter) => :number(@step.counts[counter])
     :length(coverage) => {

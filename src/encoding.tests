@@ -2,7 +2,8 @@ import ./helpers { step_of }
 
 fn attempt(fields: Str, given: Str) -> Attempt {
   step = step_of(fields, given)
-  Context { step, echoed: Map() }.encode(Shape(step.layout.fields))
+  context = Context { step, echoed: Map() }
+  context.encode(context.stated_shape())
 }
 
 fn encoded(fields: Str, given: Str) -> Text {

@@ -36,7 +36,7 @@ pub fn Example.build(context: Context) -> Example {
     }
   }
 
-  shape = Shape(context.step.layout.fields)
+  shape = context.stated_shape()
   Example(context, context.encode(shape)) catch Misread(misread) {
     name = context.step.piece_name(shape, misread.field)
     fail context.step.place.problem(

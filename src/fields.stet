@@ -5,6 +5,7 @@ import ./escaping { Escapes }
 import ./formulas { Draft, Scope, Stage }
 import ./layouts { Extent, Field, Kind, Layout }
 import ./named_values { NamedValues }
+import ./names
 import ./numbers { Format }
 import ./pieces { Piece }
 import ./problems { Place }
@@ -17,19 +18,34 @@ pub data Declaration {
   kind: Kind,
   ending: Ending,
   is_raw: Bool,
-  named_values: Text?,
-  assignment: Assignment?,
-  description: Text?,
+  named_values: Text? = none,
+  assignment: Assignment? = none,
+  description: Text? = none,
+  members: List<Declaration> = [],  // the fields of a list's items
+  list: Size? = none,               // the position of a member's list, once they're flattened
 }
 
 pub type Ending = fixed(Size) | counted(Draft, Stage) | until(field: Text) | rest
-pub data Assignment { draft: Draft, is_default: Bool, place: Place }
+pub data Assignment { draft: Draft?, item_drafts: List<Draft> = [], is_default: Bool, place: Place }
 
 pub fn Declaration.is_open(self) -> Bool { @assignment?.is_default else true }
 
 pub fn parse(edit input: Tokens) -> Declaration {
   place = input.place()
   name = input.word("a field's name")
+  var field = if input.eat("list") {
+    parse_list(edit input, name, place)
+  } else {
+    parse_type(edit input, name, place)
+  }
+
+  field.parse_assignment(edit input)
+  field.description = input.prose()
+  field
+}
+
+// TYPE [raw] [as VALUES]
+fn parse_type(edit input: Tokens, name: Str, place: Place) -> Declaration {
   kind = parse_kind(edit input)
   ending: Ending = if kind is :number(format) {
     :fixed(format.width)
@@ -39,17 +55,26 @@ pub fn parse(edit input: Tokens) -> Declaration {
 
   is_raw = input.eat("raw")
   named_values: Text? = if input.eat("as") { input.word("the name of some values") } else { none }
-  assignment = parse_assignment(edit input)
-  Declaration {
-    name,
-    place,
-    kind,
-    ending,
-    is_raw,
-    named_values,
-    assignment,
-    description: input.prose(),
+  Declaration { name, place, kind, ending, is_raw, named_values }
+}
+
+// list (FORMULA) of TYPE [raw] [as VALUES]
+fn parse_list(edit input: Tokens, name: Str, place: Place) -> Declaration {
+  input.skip("(")
+  ending: Ending = :counted(formulas.parse(edit input), :before)
+  input.skip(")")
+  input.skip("of")
+  members: List<Declaration> = [parse_plain_item(edit input, name, place)]
+  Declaration { name, place, kind: :list, ending, is_raw: members.all(it => it.is_raw), members }
+}
+
+fn parse_plain_item(edit input: Tokens, list: Str, place: Place) -> Declaration {
+  item = parse_type(edit input, names.of_items(list), place)
+  if item.ending is not :fixed(_) {
+    fail place.problem("the items of {list} need a type of fixed size")
   }
+
+  item
 }
 
 fn parse_kind(edit input: Tokens) -> Kind {
@@ -77,11 +102,28 @@ fn parse_ending(edit input: Tokens) -> Ending {
   :counted(size, stage)
 }
 
-pub fn parse_assignment(edit input: Tokens) -> Assignment? {
+pub fn Declaration.parse_assignment(edit self, edit input: Tokens) {
   place = input.place()
   is_default = input.eat("default")
-  if not is_default and not input.eat("=") { return none }
-  Assignment { draft: formulas.parse(edit input), is_default, place }
+  if not is_default and not input.eat("=") { return }
+  if @kind is not :list {
+    @assignment = Assignment { draft: formulas.parse(edit input), is_default, place }
+    return
+  }
+
+  given = formulas.parse_list(edit input, @name)
+  @assignment = Assignment { draft: given.count, is_default, place }
+  @members[0].assignment = Assignment { draft: none, item_drafts: given.items, is_default, place }
+}
+
+// Puts the fields of each list's items after the message's own.
+pub fn flattened(declarations: [Declaration]) -> List<Declaration> {
+  var all = copy declarations
+  for list, field in declarations {
+    for member in field.members { all.push(Declaration { ..member, list }) }
+  }
+
+  all
 }
 
 pub fn positions(declarations: [Declaration]) -> Map<Text, Size> {
@@ -138,15 +180,18 @@ fn Declaration.bind(self, scope: Scope, escapes: Escapes, next: Frozen<Field>?) 
   }
 
   named_values = @find_named_values(scope)
+  given = @assignment else Assignment { draft: none, is_default: true, place: @place }
   Field {
     name: @name,
     place: @place,
     kind: @kind,
+    list: @list,
     extent,
     escapes: if @is_raw { Escapes.empty() } else { escapes },
     named_values,
-    formula: @assignment.map(
-      given => scope.bind(named_values.substitute(given.draft), given.place)
+    formula: given.draft.map(draft => scope.bind(named_values.substitute(draft), given.place)),
+    item_formulas: given.item_drafts.map(
+      draft => some(scope.bind(named_values.substitute(draft), given.place))
     ),
     is_open: @is_open(),
     description: @description,
@@ -161,7 +206,7 @@ fn Declaration.find_named_values(self, scope: Scope) -> Frozen<NamedValues> {
 
 // A field such as `end text = "\r\n"` needn't state its size.
 fn Declaration.size_of_constant(self) -> Size? {
-  some(:bytes(bytes)) = (try @assignment).draft.constant() else return none
+  some(:bytes(bytes)) = (try @assignment).draft?.constant() else return none
   if @is_open() { none } else { bytes.size }
 }
 
@@ -191,10 +236,16 @@ fn check_decodable(fields: [Frozen<Field>]) {
 
   for at, field in fields {
     :counted(size, _) = field.extent else continue
-    if layouts.fields_read_by(size, fields).first_where(needed => needed >= at) is some(late) {
+    read = layouts.fields_read_by(size, fields)
+    if read.first_where(needed => not is_known_before(needed, at, fields)) is some(late) {
       fail field.place.problem(
         "the size of {field.name} depends on {fields[late].name}, which isn't sent before it"
       )
     }
   }
+}
+
+fn is_known_before(needed: Size, at: Size, fields: [Frozen<Field>]) -> Bool {
+  (fields[needed].list else needed, needed) < (fields[at].list else at, at)
+    or fields[needed].constant_count() is not none
 }

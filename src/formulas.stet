@@ -11,6 +11,7 @@ pub type Formula = Expression<Input>
 
 pub type Input =
   | field(Size)  // the position of a field in the same message
+  | count(list: Size)
   | echo(Echo)
   | next(counter: Text)
   | length(Coverage)
@@ -33,6 +34,18 @@ pub type Call { function: Text, ranges: List<Range>, stage: Stage }
 type Range { first: Text, last: Text }
 
 pub fn parse(edit input: Tokens) -> Draft { expressions.parse(edit input, parse_reference) }
+
+// What a list of plain values is given.
+pub data ListDraft { count: Draft, items: List<Draft> }
+
+// { FORMULA... }
+pub fn parse_list(edit input: Tokens, name: Str) -> ListDraft {
+  if input.peek().spelling != "\{" { fail input.expected("items in braces for {name}") }
+
+  var items = List<Draft>()
+  input.block(line => items.push(parse(edit line)))
+  ListDraft { count: Expression.literal(:number(items.size), "{items.size}"), items }
+}
 
 fn parse_reference(edit input: Tokens) -> Reference {
   name = input.word("a value")
@@ -77,7 +90,8 @@ pub data Span { start: Size, end: Size }
 pub data Scope {
   message: Str,
   positions: read Map<Text, Size>,
-  body: Span?,  // Only a message in a frame has one.
+  lists: List<Size> = [],  // the positions of the fields that are lists
+  body: Span?,             // Only a message in a frame has one.
   counters: read Map<Text, Counter>,
   checksums: read Map<Text, Checksum>,
   named_values: read Map<Text, Frozen<NamedValues>>,
@@ -89,13 +103,19 @@ pub fn Scope.bind(self, draft: Draft, place: Place) -> Formula {
 
 fn Scope.bind_reference(self, reference: Reference, place: Place) -> Input {
   match reference {
+    :field(name) if @is_list(name) => fail place.problem("{name} is a list, and not one value")
     :field(name) => :field(@position(name, place))
     :echo(echo) => :echo(echo)
     :next(counter) if @counters.has(counter) => :next(counter)
     :next(counter) => fail place.problem("no counter named {counter} has been declared")
     :call(call) if call.function == "length" => :length(@coverage(call, place))
+    :call(call) if @list_counted_by(call) is some(list) => :count(list)
     :call(call) => {
       checksum = @checksums.get(call.function) else {
+        if call.function == "count" {
+          fail place.problem("count takes one list, and not {call.arguments()}")
+        }
+
         known = @checksums.keys().join(", ")
         fail place.problem("{call.function} isn't length, next or a known checksum ({known})")
       }
@@ -104,6 +124,20 @@ fn Scope.bind_reference(self, reference: Reference, place: Place) -> Input {
     }
   }
 }
+
+fn Call.arguments(self) -> Text {
+  @ranges.map(it => if it.first == it.last { it.first } else { "{it.first}..{it.last}" }).join(", ")
+    + if @stage == :after { " {@stage.words}" } else { "" }
+}
+
+// A file may have a CRC named count, which is meant by any other call.
+fn Scope.list_counted_by(self, call: Call) -> Size? {
+  [range] = call.ranges else return none
+  is_count = call.function == "count" and range.first == range.last and call.stage == :before
+  if is_count and @is_list(range.first) { @positions.get(range.first) } else { none }
+}
+
+fn Scope.is_list(self, name: Str) -> Bool { @positions.get(name) is some(at) and @lists.has(at) }
 
 fn Scope.coverage(self, call: Call, place: Place) -> Coverage {
   // It's the fields of each range, in the order written.

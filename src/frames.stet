@@ -47,6 +47,6 @@ fn Frame.parse_setting(edit self, edit input: Tokens) {
     fail place.problem("{name} already has a value that isn't a default")
   }
 
-  field.assignment = fields.parse_assignment(edit input)
+  field.parse_assignment(edit input)
   if input.prose() is some(description) { field.description = description }
 }

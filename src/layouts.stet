@@ -2,28 +2,33 @@
 import ./escaping { Escapes }
 import ./formulas { Formula, Input, Stage }
 import ./named_values { NamedValues }
+import ./names
 import ./numbers { Format }
 import ./ordering
 import ./problems { Place, Problem }
 
+// A list is a field with no bytes, whose value is its number of items. The fields of its items come
+// after all of the message's own, and each stands for that field in every item.
 pub data Field {
   name: Text,
   place: Place,
   kind: Kind,
+  list: Size?,  // the position of the list that it's in
   extent: Extent,
   escapes: Escapes,  // A raw field has none.
   named_values: Frozen<NamedValues>,
   formula: Formula?,
-  is_open: Bool,  // whether a conversation may give it a value
+  item_formulas: List<Formula?>,  // An item that has one here doesn't use `formula`.
+  is_open: Bool,                  // whether a conversation may give it a value
   description: Text?,
 }
 
-pub type Kind = number(Format) | bytes | text
+pub type Kind = number(Format) | bytes | text | list
 
 // How a receiver finds the end of a field.
 pub type Extent =
   | fixed(Size)              // so many bytes, before escaping
-  | counted(Formula, Stage)  // as many bytes as earlier fields say
+  | counted(Formula, Stage)  // as many bytes or items as earlier fields say
   | until(List<u8>)          // up to where these bytes are first on the wire
   | rest                     // all that the later fields leave
 
@@ -33,10 +38,28 @@ pub fn Field.constant_size(self, stage: Stage) -> Size? {
   if stage == :before or @escapes.is_empty() { size } else { none }
 }
 
+// Returns a list's number of items, if its layout gives that as a constant.
+pub fn Field.constant_count(self) -> i128? {
+  if @kind is :list and @extent is :counted(size, _) and size.constant() is some(:number(count)) {
+    count
+  } else {
+    none
+  }
+}
+
+pub fn Field.formula_for(self, item: Size) -> read Formula? {
+  if @item_formulas.get(item) is some(some(formula)) { return formula }
+  if @formula is some(formula) { formula } else { none }
+}
+
 // Returns all that the field's value and size refer to.
 pub fn Field.inputs(self) -> List<Input> {
   var inputs = List<Input>()
   if @formula is some(formula) { inputs.append(formula.operands()) }
+  for given in @item_formulas {
+    if given is some(formula) { inputs.append(formula.operands()) }
+  }
+
   if @extent is :counted(size, _) { inputs.append(size.operands()) }
   inputs
 }
@@ -66,19 +89,25 @@ pub fn Layout.new(message: Str, take fields: List<Frozen<Field>>, place: Place) 
 }
 
 fn circular(message: Str, circle: [Size], fields: [Frozen<Field>], place: Place) -> Problem {
-  names = circle.map(at => fields[at].name)
-  if names is [name] {
+  members = circle.map(at => names.in_any_item(fields[at].name))
+  if members is [name] {
     return place.problem("circular calculation in {message}: {name} depends on itself")
   }
 
-  others = names[1..].map(name => "{name}, which depends on ").join("")
-  place.problem("circular calculation in {message}: {names[0]} depends on {others}{names[0]}")
+  others = members[1..].map(name => "{name}, which depends on ").join("")
+  place.problem("circular calculation in {message}: {members[0]} depends on {others}{members[0]}")
 }
 
 fn needs(field: Field, fields: [Frozen<Field>]) -> List<Size> {
   claim every other: Size { result.has(other) == depends_on(field, other, fields) }
 
-  if field.formula is some(formula) { fields_read_by(formula, fields) } else { [] }
+  var needed = List<Size>()
+  if field.formula is some(formula) { needed.append(fields_read_by(formula, fields)) }
+  for given in field.item_formulas {
+    if given is some(formula) { needed.append(fields_read_by(formula, fields)) }
+  }
+
+  needed
 }
 
 // Returns the positions of the fields whose values a formula needs. A length doesn't need the value
@@ -93,18 +122,35 @@ fn fields_read_by_input(input: Input, fields: [Frozen<Field>]) -> List<Size> {
   claim every other: Size { result.has(other) == input_reads(input, other, fields) }
 
   match input {
-    :field(at) => [at]
-    :checksum(_, _, coverage) => coverage.fields
-    :length(coverage) =>
-      coverage.fields.filter(at => fields[at].constant_size(coverage.stage) is none)
+    :field(at) | :count(at) => [at]
+    :checksum(_, _, coverage) => with_members(coverage.fields, fields)
+    :length(coverage) => with_members(coverage.fields, fields)
+      .filter(at => fields[at].constant_size(coverage.stage) is none)
     :echo(_) | :next(_) => []
   }
+}
+
+// Follows each list with the fields of its items.
+fn with_members(covered: [Size], fields: [Frozen<Field>]) -> List<Size> {
+  claim every other: Size { result.has(other) == is_covered(other, covered, fields) }
+
+  var all = List<Size>()
+  for owner in covered {
+    all.push(owner)
+    if fields[owner].kind is not :list { continue }
+    for at, field in fields {
+      if field.list == owner { all.push(at) }
+    }
+  }
+
+  all
 }
 
 // These say when a field depends on another, and share no code with the ordering. If they left out
 // a dependency, the proof that each field holds its formula's value would fail.
 pub spec fn depends_on(field: Field, other: Size, fields: [Frozen<Field>]) -> Bool {
-  field.formula is some(formula) and formula_reads(formula, other, fields)
+  (field.formula is some(formula) and formula_reads(formula, other, fields))
+    or any given in field.item_formulas { given is some(own) and formula_reads(own, other, fields) }
 }
 
 pub spec fn formula_reads(formula: Formula, other: Size, fields: [Frozen<Field>]) -> Bool {
@@ -115,13 +161,22 @@ pub spec fn formula_reads(formula: Formula, other: Size, fields: [Frozen<Field>]
 
 pub spec fn input_reads(input: Input, other: Size, fields: [Frozen<Field>]) -> Bool {
   match input {
-    :field(at) => at == other
-    :checksum(_, _, coverage) => coverage.fields.has(other)
-    :length(coverage) => coverage.fields.has(other)
+    :field(at) | :count(at) => at == other
+    :checksum(_, _, coverage) => is_covered(other, coverage.fields, fields)
+    :length(coverage) => is_covered(other, coverage.fields, fields)
       and fields.get(other) is some(field)
       and size_can_vary(field, coverage.stage)
     :echo(_) | :next(_) => false
   }
+}
+
+pub spec fn is_covered(other: Size, covered: [Size], fields: [Frozen<Field>]) -> Bool {
+  covered.has(other)
+    or (fields.get(other) is some(field)
+      and field.list is some(list)
+      and covered.has(list)
+      and fields.get(list) is some(owner)
+      and owner.kind is :list)
 }
 
 spec fn size_can_vary(field: Field, stage: Stage) -> Bool {

@@ -17,7 +17,7 @@ pub spec fn is_right(finished: [Piece], shape: Shape, context: Context) -> Bool 
 pub spec fn has_its_value(at: Int, finished: [Piece], shape: Shape, context: Context) -> Bool {
   piece = finished.get(at) else return false
   slot = shape.slots.get(at) else return false
-  formula = piece.field.formula else return true
+  formula = piece.field.formula_for(slot.item) else return true
   of_formula(formula, slot.item, finished, shape, context) == worth(piece.value)
 }
 
@@ -25,9 +25,14 @@ pub spec fn has_its_value(at: Int, finished: [Piece], shape: Shape, context: Con
 pub spec fn has_its_size(at: Int, finished: [Piece], shape: Shape, context: Context) -> Bool {
   piece = finished.get(at) else return false
   slot = shape.slots.get(at) else return false
+  count = shape.counts.get(slot.field) else return false
+  is_list = piece.field.kind is :list
+  if is_list and worth(piece.value) != :number(count) { return false }
+
   :counted(formula, stage) = piece.field.extent else return true
   of_formula(formula, slot.item, finished, shape, context) is some(:number(size))
-    and size == if stage == :after { piece.wire.size } else { piece.plain.size }
+    and size
+      == if is_list { count } else if stage == :after { piece.wire.size } else { piece.plain.size }
 }
 
 pub spec fn of_formula(
@@ -64,7 +69,7 @@ pub spec fn of_input(
 ) -> Worth? {
   opaque
   match input {
-    :field(field) => worth((try finished.get(try shape.find(field, item))).value)
+    :field(field) | :count(field) => worth((try finished.get(try shape.find(field, item))).value)
     :echo(echo) => worth(try context.echoed.get(echo))
     :next(counter) => :number(try context.step.counts.get(counter))
     :length(coverage) => :number(bytes_in(coverage, item, finished, shape).size)

@@ -20,8 +20,8 @@ pub type Piece {
 pub fn Piece.new(field: Frozen<Field>, value: Value) -> Piece {
   claim if succeeds { identical(result.field, field) and result.value == value }
 
-  // A receiver that reads these bytes gets the value back.
-  claim if succeeds { read_value(field, result.wire) == value }
+  // A receiver that reads these bytes gets the value back. A list's bytes are in its items.
+  claim if succeeds and field.kind is not :list { read_value(field, result.wire) == value }
 
   // A value has one piece at most, and is only refused if it has none.
   claim every other: Piece {
@@ -35,12 +35,19 @@ pub fn Piece.new(field: Frozen<Field>, value: Value) -> Piece {
   Piece { field, value, plain, wire: field.escapes.escape(plain) }
 }
 
+pub fn Piece.of_list(field: Frozen<Field>, count: Size) -> Piece {
+  Piece(field, :number(count)) catch BadValue(_) { panic("a list can have any number of items") }
+}
+
 fn plain_bytes(field: Field, value: Value) -> List<u8> {
   bytes = match (field.kind, value) {
     (:number(format), :number(number)) => format.encode(number)
       else fail BadValue { reason: "{number} isn't from {format.lowest()} to {format.highest()}" }
     (:bytes | :text, :bytes(given)) => given
-    (:number(_), :bytes(_)) => fail BadValue { reason: "it takes a number, and not bytes or text" }
+    (:list, :number(_)) => List<u8>()
+    (:number(_) | :list, :bytes(_)) => fail BadValue {
+      reason: "it takes a number, and not bytes or text",
+    }
     (:bytes | :text, :number(_)) => {
       fail BadValue { reason: "it takes bytes in brackets or text in quotes, and not a number" }
     }
@@ -57,6 +64,7 @@ fn plain_bytes(field: Field, value: Value) -> List<u8> {
 
 spec fn spells(plain: [u8], value: Value, kind: Kind) -> Bool {
   match value {
+    :number(_) if kind is :list => plain.size == 0
     :number(number) =>
       kind is :number(format) and format.holds(number) and plain == format.spelling(number)
     :bytes(bytes) => kind is not :number(_) and plain == bytes

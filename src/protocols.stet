@@ -5,7 +5,7 @@ import ./escaping { Escapes, Flaw, Rule }
 import ./fields
 import ./formulas { Scope, Span }
 import ./frames { Frame }
-import ./layouts { Layout }
+import ./layouts { Kind, Layout }
 import ./named_values { NamedValues }
 import ./problems { Place }
 import ./tokens { Tokens }
@@ -33,10 +33,17 @@ pub type MessageType {
     at < @layout.fields.size and @layout.fields[at].name == name
   }
 
-pub fn Protocol.scope(self, message: Str, positions: Map<Text, Size>, body: Span?) -> Scope {
+pub fn Protocol.scope(
+  self,
+  message: Str,
+  positions: Map<Text, Size>,
+  kinds: [Kind],
+  body: Span?,
+) -> Scope {
   Scope {
     message,
     positions,
+    lists: positions.values().filter(at => kinds[at] is :list),
     body,
     counters: @counters,
     checksums: @checksums,
@@ -70,13 +77,15 @@ pub fn Protocol.parse_message(edit self, edit input: Tokens) {
   }
 
   filled.parse_body(edit input)
-  positions = fields.positions(filled.declarations)
+  declarations = fields.flattened(filled.declarations)
+  positions = fields.positions(declarations)
   body = frame.map(_ => filled.body)
   if body is not none and positions.has("body") {
     fail place.problem("in a frame, no field can be named body")
   }
 
-  layout = fields.bind(filled.declarations, @scope(name, positions, body), @escapes, place)
+  kinds = declarations.map(field => field.kind)
+  layout = fields.bind(declarations, @scope(name, positions, kinds, body), @escapes, place)
   @messages[name] = Frozen.of(MessageType { name, sender, frame, layout, positions, body })
 }
 

@@ -39,11 +39,12 @@ pub fn describe(transcript: Transcript) -> Text? {
 
   var rows: List<List<Text>> = [["  in", "message {at + 1} of \"{conversation.title}\""]]
   rows.append(underlined(wire, mistake))
-  if mistake.flaw is :differs(_, found, expected) {
+  if mistake.flaw is :differs(position, found, expected) {
     meaning = found.map(piece => " = {annotations.show(piece)}") else ""
     rows.push(["  found", "[{spaced_hex(wire[mistake.start..mistake.end])}]{meaning}"])
     rows.push(["  expected", "[{spaced_hex(expected.wire)}] = {annotations.show(expected)}"])
-    reason = annotations.explain(expected, step, conversation.sources[at])
+    reason =
+      annotations.explain(expected, position, mistake.attempt.shape, step, conversation.sources[at])
     if not reason.is_empty() { rows.push(["", reason]) }
   }
 

@@ -1,0 +1,122 @@
+// Tries lists from the file to the printed rows and reports.
+import ./annotations
+import ./helpers { hdlc, manual_of }
+import ./reports
+import ./transcripts
+import ./values { spaced_hex }
+
+fn source(fields: Str, steps: Str) -> Text {
+  "{hdlc} values V \{ heat = 1, flow = 2 } counter seq from 1 to 9"
+    + " message M from a \{ {fields} } conversation \"T\" \{ {steps} }"
+}
+
+// Returns the last message's hex, the headline of its mistake, or why the file is refused.
+fn outcome_of(file: Str) -> Text {
+  manual = manual_of(file) catch problem { return problem.message }
+  transcript = transcripts.play(manual.conversations[0]) catch problem { return problem.message }
+  if reports.describe(transcript) is some(report) {
+    return report.lines()[0].cut(' ').1 else panic("a report begins with its place")
+  }
+
+  spaced_hex(transcript.examples[transcript.examples.size - 1].wire)
+}
+
+fn outcome(fields: Str, line: Str) -> Text { outcome_of(source(fields, "M {line}")) }
+
+// Returns the rows of the last message.
+fn rows_of(file: Str) -> List<Text> {
+  manual = manual_of(file)
+  transcript = transcripts.play(manual.conversations[0])
+  annotations.rows(transcript, transcript.examples.size - 1)
+    .map(row => "{row.offset} {row.name} {annotations.show(row.piece)}: {row.explanation}")
+}
+
+const counted = "n u8 = count(ids), ids list(n) of u8"
+
+test "each item is a formula, and they may be on separate lines" {
+  expect outcome(counted, "ids = \{4, n * 2\n 0x7E,\n }") == "03 04 06 7D 5E"
+  expect outcome(counted, `ids = {}`) == "00"
+  expect outcome("x list(2) of text(2)", `x = {"A" + "B", [0001]}`) == "41 42 00 01"
+  expect outcome("x list(2) of u8, y u8 = next(seq)", `x = {next(seq), next(seq)}`) == "01 01 01"
+}
+
+test "a list may be computed, or have a default" {
+  fields = `x list(2) of u8 as V default {flow, heat}, y list(1) of u8 = {count(x)}`
+  expect outcome(fields, "") == "02 01 02"
+  expect outcome(fields, `x = {heat, 7}`) == "01 07 02"
+  expect outcome(fields, `y = {2}`)
+    == "M.y is computed, so it can't be given a value (a default can)"
+}
+
+test "a frame may hold a list, which a message may set" {
+  file = `
+    frame F { n u8 = count(path), path list(n) of u8 default {1}, body, size u8 = length(body) }
+    message M from a in F { x list(2) of u16be, path = {5, 6} }
+    conversation "T" { M x = {1, 2} }
+    `
+  expect outcome_of(file) == "02 05 06 00 01 00 02 04"
+}
+
+test "a length or a checksum covers every item, escaped or raw" {
+  sums = "a u8 = length(x), b u8 = length(x after escaping), c u8 = sum8(x after escaping)"
+  expect outcome("x list(2) of u8, {sums}", `x = {1, 0x7E}`) == "01 7D 5E 02 03 DC"
+  expect outcome("x list(2) of u8 raw, {sums}", `x = {1, 0x7E}`) == "01 7E 02 02 7F"
+}
+
+test "a list's wrong values are refused" {
+  expect outcome("x list(3) of u8", `x = {1, 2}`)
+    == "M.x: it has 2 items, but its count is 3, which is 3"
+  expect outcome("n u8, x list(n - 1) of u8", `n = 0, x = {}`)
+    == "M.x: it has 0 items, but its count is n - 1, which is -1"
+  expect outcome(counted, `ids = {1, 256}`) == "M.ids[1]: 256 isn't from 0 to 255"
+  expect outcome(counted, "ids = 1") == "expected items in braces for M.ids, but found '1'"
+  expect outcome(counted, "") == "M needs a value for ids"
+  expect outcome(counted, `ids = {1, sum8(ids)}`)
+    == "circular calculation in M: ids depends on itself"
+}
+
+test "a list that's badly declared or used is refused" {
+  expect outcome("n u8, x list(1) of {each("bytes", "text(n)", "text until n")}", "")
+    == "the items of x need a type of fixed size"
+  expect outcome("x list(n) of u8, n u8", "")
+    == "the size of x depends on n, which isn't sent before it"
+  expect outcome("x bytes(count(ids)), {counted}", "")
+    == "the size of x depends on ids, which isn't sent before it"
+  expect outcome("{counted}, x u8 = ids", "") == "ids is a list, and not one value"
+  expect outcome("{counted}, x u8 = count(n)", "") == "count takes one list, and not n"
+}
+
+test "a size may use a later list whose size is constant" {
+  fields = "n u8 = length(x..y), x bytes(n - length(y)), y list(2) of u8"
+  expect outcome(fields, each(`x = [09], y = {1, 2}`, "is [03 09 01 02]")) == "03 09 01 02"
+}
+
+test "the new words can still be names" {
+  expect outcome("list u8, of u8 = list, count u8 = of + 1", "list = 1") == "01 01 02"
+  file = `
+    crc count { width = 8, poly = 7 }
+    message M from a { x u8, list list(1) of u8, crc u8 = count(x), n u8 = count(list) }
+    conversation "T" { M x = 1, list = {2} }
+    `
+  expect outcome_of(file) == "01 02 07 01"
+}
+
+test "each item has a row, and only the first has the list's description" {
+  fields = `n u8 = count(ids), ids list(n) of u8 as V "Wanted.", size u8 = length(ids)`
+  expect rows_of(source(fields, `M ids = {flow, 0x7D}`)) == [
+    "0 n 2: count of ids",
+    "1 ids[0] 2 (flow): Wanted",
+    "2 ids[1] 125 (0x7D): 7D is sent as 7D 5D",
+    "4 size 2: length of ids, before escaping",
+  ]
+
+  expect rows_of(source(fields, `M ids = {}`))[1] == "1 ids no items: Wanted"
+}
+
+test "a check reads an unstated list, and names a wrong item" {
+  expect outcome(counted, "is [02 04 09]") == "02 04 09"
+  expect outcome(counted, `ids = {4, 8} is [02 04 09]`) == "M.ids[1], at offset 2, is wrong"
+  expect outcome(counted, "is [02 04 7E]") == "M.ids[1], at offset 2, is wrong"
+  expect outcome("x list(3) of u16be", "is [00 01 00]")
+    == "M.x[1], at offset 2, is missing or cut short"
+}

@@ -1,0 +1,14 @@
+// In a layout, the fields of a list's items have names such as `ids[]` and `params[].size`.
+
+// A list of plain values has no members.
+pub fn of_items(list: Str, member: Str? = none) -> Text {
+  if member is some(name) { "{list}[].{name}" } else { "{list}[]" }
+}
+
+pub fn in_item(name: Str, item: i128) -> Text { name.replace("[]", "[{item}]") }
+
+pub fn in_any_item(name: Str) -> Text { name.replace("[]", "") }
+
+expect in_item(of_items("params", "size"), 1) == "params[1].size"
+expect in_item("crc", 0) == "crc"
+expect in_any_item(of_items("ids")) == "ids"
