@@ -2,6 +2,7 @@
 import ./encoding { Attempt, Context }
 import ./escaping { Escapes }
 import ./expressions { BadValue }
+import ./formulas { Formula }
 import ./layouts { Field }
 import ./pieces { Partial, Piece }
 import ./shapes { Shape, Slot }
@@ -102,10 +103,7 @@ fn Decoder.read_on(self, edit reading: Reading, heeds_constants: Bool = false) {
   while reading.ends.size < reading.pieces.size {
     slot = reading.shape.slots[reading.ends.size]
     if @fields()[slot.field].kind is :list {
-      count = @find_count(reading, slot.field) else return
-      reading.set_count(slot.field, count)
-      reading.ends.push(reading.offset())
-      continue
+      if @begin_list(edit reading, slot.field) { continue } else { return }
     }
 
     end = @find_end(edit reading) else return
@@ -134,8 +132,23 @@ fn Decoder.known_count(self, list: Size) -> Size? {
   @believe(list, try @fields()[list].constant_count())
 }
 
-fn Decoder.find_count(self, reading: Reading, list: Size) -> Size? {
-  :counted(formula, _) = @fields()[list].extent else return none
+// Returns false if its count makes no sense.
+fn Decoder.begin_list(self, edit reading: Reading, list: Size) -> Bool {
+  claim if @made(old reading) { @made(reading) }
+
+  :counted(formula, _) = @fields()[list].extent else {
+    reading.ends.push(reading.offset())
+    @read_bare_list(edit reading, list, fewest: 0)
+    return true
+  }
+
+  count = @find_count(reading, list, formula) else return false
+  reading.set_count(list, count)
+  reading.ends.push(reading.offset())
+  true
+}
+
+fn Decoder.find_count(self, reading: Reading, list: Size, formula: Formula) -> Size? {
   count = @context.evaluate_size(formula, 0, reading.shape, reading.pieces) catch BadValue(_) {
     return none
   }
@@ -145,8 +158,7 @@ fn Decoder.find_count(self, reading: Reading, list: Size) -> Size? {
 
 // Room is made for a list's items before they're read, so a count of billions has to be doubted.
 fn Decoder.believe(self, list: Size, count: i128) -> Size? {
-  size = try Size.of(count)
-  if size <= @most_items(list) or @context.stated_count(list) == size { size } else { none }
+  if 0 <= count <= @most_items(list) { Size(count) } else { none }
 }
 
 // A count may go past the end of the hex, so that a check can name the first item that's missing.
@@ -157,7 +169,8 @@ fn Decoder.most_items(self, list: Size) -> Size {
   takes_bytes =
     @fields().any(field => field.list == list and field.extent is :fixed(size) and size > 0)
 
-  @wire.size + if takes_bytes { most_missing_items } else { most_empty_items }
+  spare = if takes_bytes { most_missing_items } else { most_empty_items }
+  max(@wire.size + spare, @context.stated_count(list) else 0)
 }
 
 // A receiver knows the layout's constants, but not the values that a conversation gives.
@@ -284,6 +297,72 @@ fn Decoder.find_end_of_rest(self, edit reading: Reading, is_strict: Bool) -> Siz
 
     end = try @skip(end, 1, @fields()[rest].escapes)
   }
+}
+
+// Gives a bare list the first number of items that suits the later fields, as for any field with no
+// size. If none fits, it has just enough items to leave no bytes over.
+fn Decoder.read_bare_list(self, edit reading: Reading, list: Size, fewest: Size) {
+  claim if @made(old reading) { @made(reading) }
+
+  most_left = @most_after(list)
+  var first_exact: Size? = none, enough = fewest, last_end: Size? = none
+  for count in fewest..=@most_items(list) {
+    reading.set_count(list, count)
+    if not @read_items(edit reading, list) { break }
+
+    end = reading.offset()
+    fit: Fit = if @wire.size - end > most_left {
+      :bytes_left
+    } else {
+      @try_later_fields(edit reading)
+    }
+
+    if fit == :right { return }
+    if fit == :exact and first_exact is none { first_exact = count }
+    if fit == :bytes_left and last_end != end { enough = count + 1 }
+    last_end = end
+  }
+
+  count = first_exact else enough
+  @forget_from(edit reading, reading.shape.start_of_item(list, count))
+  reading.set_count(list, count)
+}
+
+// Reads to the end of the list that the reading is in. Returns false if an item is cut short.
+fn Decoder.read_items(self, edit reading: Reading, list: Size) -> Bool {
+  claim if @made(old reading) { @made(reading) }
+
+  for _ in reading.ends.size..reading.shape.end_of(list) {
+    end = @find_end(edit reading) else return false
+    @read_field(edit reading, end)
+  }
+
+  true
+}
+
+// An exact fit has a wrong constant or length.
+type Fit = right | exact | bytes_left | cut_short
+
+// Leaves the reading as it was.
+fn Decoder.try_later_fields(self, edit reading: Reading) -> Fit {
+  claim if @made(old reading) { @made(reading) }
+
+  first = reading.ends.size
+  @read_on(edit reading, heeds_constants: true)
+  is_right = @is_exact(reading) and @has_right_lengths(reading)
+  @read_on(edit reading)
+  fit: Fit = if is_right {
+    :right
+  } else if @is_exact(reading) {
+    :exact
+  } else if reading.ends.size == reading.pieces.size {
+    :bytes_left
+  } else {
+    :cut_short
+  }
+
+  @forget_from(edit reading, first)
+  fit
 }
 
 // Returns the most bytes that can follow one of the message's own fields.

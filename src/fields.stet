@@ -58,11 +58,14 @@ fn parse_type(edit input: Tokens, name: Str, place: Place) -> Declaration {
   Declaration { name, place, kind, ending, is_raw, named_values }
 }
 
-// list (FORMULA) of TYPE [raw] [as VALUES]
+// list [(FORMULA)] of TYPE [raw] [as VALUES]
 fn parse_list(edit input: Tokens, name: Str, place: Place) -> Declaration {
-  input.skip("(")
-  ending: Ending = :counted(formulas.parse(edit input), :before)
-  input.skip(")")
+  var ending = Ending.rest
+  if input.eat("(") {
+    ending = :counted(formulas.parse(edit input), :before)
+    input.skip(")")
+  }
+
   input.skip("of")
   members: List<Declaration> = [parse_plain_item(edit input, name, place)]
   Declaration { name, place, kind: :list, ending, is_raw: members.all(it => it.is_raw), members }
@@ -176,6 +179,7 @@ fn Declaration.bind(self, scope: Scope, escapes: Escapes, next: Frozen<Field>?) 
     :until(name) if next is some(field) and field.name == name => :until(delimiter(field))
     :until(name) => fail @place.problem("{@name} ends at {name}, which has to be the next field")
     :rest if @size_of_constant() is some(size) => :fixed(size)
+    :rest if @written_count() is some(count) => :counted(scope.bind(count, @place), :before)
     :rest => :rest
   }
 
@@ -208,6 +212,12 @@ fn Declaration.find_named_values(self, scope: Scope) -> Frozen<NamedValues> {
 fn Declaration.size_of_constant(self) -> Size? {
   some(:bytes(bytes)) = (try @assignment).draft?.constant() else return none
   if @is_open() { none } else { bytes.size }
+}
+
+// Nor need a list such as `version list of u8 = {1, 0}` state its count.
+fn Declaration.written_count(self) -> Draft? {
+  count = try (try @assignment).draft
+  if @kind is :list and not @is_open() and count.constant() is not none { count } else { none }
 }
 
 // Returns the bytes that are sent for a field at which another ends.

@@ -120,3 +120,34 @@ test "a check reads an unstated list, and names a wrong item" {
   expect outcome("x list(3) of u16be", "is [00 01 00]")
     == "M.x[1], at offset 2, is missing or cut short"
 }
+
+test "a bare list takes what the other fields leave" {
+  fields = "x list of u16be, sum u8 = sum8(x), end u8 raw = 0x7E"
+  expect outcome(fields, each(`x = {0x7D, 1}`, "is [00 7D 5D 00 01 7D 5E 7E]"))
+    == "00 7D 5D 00 01 7D 5E 7E"
+  expect outcome(fields, each(`x = {}`, "is [00 7E]")) == "00 7E"
+  expect outcome(fields, "is [00 01 01 7F]") == "M.end, at offset 3, is wrong"
+  expect outcome(fields, "is [00 01 01]") == "M.end, at offset 3, is missing or cut short"
+}
+
+test "a bare list is the one field with no size, unless its layout writes out its items" {
+  expect outcome("x list of u8 {each("", `default {1}`)}, y {each("bytes", "list of u8")}", "")
+    == "x and y both have no size, so a receiver couldn't tell them apart"
+  expect outcome(`x list of u8 = {1, 2}, y bytes`, "y = [03]") == "01 02 03"
+}
+
+test "a bare list that a receiver would miscount is refused" {
+  fields = "x list of u8, y text until nul, nul u8 = 0"
+  line = `x = {1, 2}, y = "A"`
+  expect outcome(fields, line)
+    == "M.x wouldn't decode to its value, since a receiver would mistake its end"
+  expect outcome("{fields}, n u8 = {each("count", "length")}(x)", line) == "01 02 41 00 02"
+}
+
+test "a list may follow a field with no size, or give a later field its size" {
+  expect outcome("x text, {counted}", each(`x = "A", ids = {7}`, "is [41 01 07]")) == "41 01 07"
+  expect outcome(
+    "x list of u8, y list(count(x)) of u16be",
+    each(`x = {1}, y = {2}`, "is [01 00 02]"),
+  ) == "01 00 02"
+}

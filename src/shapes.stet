@@ -36,7 +36,7 @@ pub fn Shape.new(fields: [Frozen<Field>]) -> Shape {
 // Adds or drops items at the end of a list.
 pub fn Shape.resize(edit self, list: Size, count: Size) {
   later = @slots.split_off(@end_of(list))
-  @slots.truncate(@count_before(Slot { owner: list, item: count, field: list + 1 }))
+  @slots.truncate(@start_of_item(list, count))
   for item in @counts[list]..count {
     for field in list + 1..@fields.size {
       if @fields[field].list == list { @slots.push(Slot { owner: list, item, field }) }
@@ -75,6 +75,11 @@ pub fn Shape.position(self, field: Size, item: Size) -> Size {
 // Returns the position after one of the message's own fields, and its items if it's a list.
 pub fn Shape.end_of(self, owner: Size) -> Size {
   @slots.partition_point(slot => slot.owner <= owner)
+}
+
+// Returns the list's end if it has no such item.
+pub fn Shape.start_of_item(self, list: Size, item: Size) -> Size {
+  @count_before(Slot { owner: list, item, field: list + 1 })
 }
 
 fn Shape.count_before(self, wanted: Slot) -> Size { @slots.partition_point(slot => slot < wanted) }
