@@ -2,6 +2,7 @@
 import ./conversations { Step }
 import ./echoes { Source }
 import ./formulas { Coverage, Echo, Formula }
+import ./names
 import ./numbers { Format }
 import ./pieces { Piece }
 import ./shapes { Shape }
@@ -85,7 +86,8 @@ pub fn explain(
 fn explain_formula(formula: Formula, step: Step, sources: Map<Echo, Source>) -> Text {
   [:operand(input)] = formula.terms else return "computed as {formula.source}"
   match input {
-    :field(at) => "same as {step.layout.fields[at].name}"
+    :field(at) => "same as {names.brief(step.layout.fields[at].name)}"
+    :index => "computed as {formula.source}"
     :count(list) => "count of {step.layout.fields[list].name}"
     :echo(echo) => "echoes {echo.field} of message {sources[echo].step + 1}"
     :next(counter) => "next from counter {counter}"
@@ -100,9 +102,12 @@ fn explain_coverage(coverage: Coverage, step: Step) -> Text {
   fields = step.layout.fields
   var runs = List<Text>(), run_start = 0
   for turn, at in coverage.fields {
-    if coverage.fields.get(turn + 1) == at + 1 { continue }
-    first = fields[coverage.fields[run_start]].name
-    runs.push(if turn == run_start { first } else { "{first} to {fields[at].name}" })
+    if coverage.fields.get(turn + 1) == at + 1 and fields[at + 1].list == fields[at].list {
+      continue
+    }
+
+    first = names.brief(fields[coverage.fields[run_start]].name)
+    runs.push(if turn == run_start { first } else { "{first} to {names.brief(fields[at].name)}" })
     run_start = turn + 1
   }
 

@@ -5,6 +5,7 @@ import ./counters { Counter }
 import ./echoes { Source }
 import ./formulas { Echo }
 import ./layouts { Field, Layout }
+import ./names
 import ./problems { Place }
 import ./protocols { MessageType, Protocol }
 import ./shapes { Shape }
@@ -106,7 +107,16 @@ fn parse_step(edit input: Tokens, protocol: Protocol, edit counters: Map<Text, C
 }
 
 fn missing_values(fields: [Frozen<Field>]) -> List<Text> {
-  fields.filter(field => field.list is none and field.formula is none).map(field => field.name)
+  var missing = List<Text>()
+  for field in fields {
+    if field.formula is not none { continue }
+    if field.list is none { missing.push(field.name) }
+    for item, given in field.item_formulas {
+      if given is none { missing.push(names.in_item(field.name, item)) }
+    }
+  }
+
+  missing
 }
 
 // Returns the message's fields, with the step's values in place of their defaults.
@@ -127,12 +137,7 @@ fn parse_values(
     place = input.place()
     at = scope.position(input.word("a field's name"), place)
     field = message.layout.fields[at]
-    if not field.is_open {
-      fail place.problem(
-        "{message.name}.{field.name} is computed, so it can't be given a value (a default can)"
-      )
-    }
-
+    statements.check_open(field, "{message.name}.{field.name}", place)
     if not fields[at].is_open { fail place.problem("{field.name} is given two values") }
     input.skip("=")
     for stated in statements.parse(edit input, at, message.layout.fields, scope) {

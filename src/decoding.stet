@@ -183,6 +183,7 @@ fn Decoder.is_wrong_constant(self, slot: Slot, found: [u8]) -> Bool {
 
 fn Decoder.has_right_lengths(self, reading: Reading) -> Bool {
   for at, field in @context.step.message.layout.fields {
+    if field.list is not none { continue }
     formula = field.formula else continue
     inputs = formula.operands()
     if field.is_open

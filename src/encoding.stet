@@ -278,6 +278,7 @@ fn Context.value_of(self, input: Input, item: Size, shape: Shape, partial: Parti
 
   match input {
     :field(field) | :count(field) => (try partial[shape.position(field, item)]).value
+    :index => :number(item)
     :echo(echo) => @echoed[echo]
     :next(counter) => :number(@step.counts[counter])
     :length(coverage) => {

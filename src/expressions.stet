@@ -92,6 +92,10 @@ pub fn Expression.literal<Operand>(value: Value, source: Str) -> Expression<Oper
   Expression { terms: [:literal(value)], source }
 }
 
+pub fn Expression.number<Operand>(number: i128) -> Expression<Operand> {
+  Expression.literal(:number(number), "{number}")
+}
+
 pub fn Expression.operands<Operand: Copy>(self) -> List<Operand> {
   @terms.filter_map(term => if term is :operand(operand) { some(operand) } else { none })
 }

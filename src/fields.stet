@@ -8,7 +8,7 @@ import ./named_values { NamedValues }
 import ./names
 import ./numbers { Format }
 import ./pieces { Piece }
-import ./problems { Place }
+import ./problems { Place, Problem }
 import ./tokens { Tokens }
 
 // A field as it was written, before the names in it are bound.
@@ -30,7 +30,7 @@ pub data Assignment { draft: Draft?, item_drafts: List<Draft> = [], is_default: 
 
 pub fn Declaration.is_open(self) -> Bool { @assignment?.is_default else true }
 
-pub fn parse(edit input: Tokens) -> Declaration {
+pub fn parse(edit input: Tokens) -> Declaration fails Problem {
   place = input.place()
   name = input.word("a field's name")
   var field = if input.eat("list") {
@@ -58,7 +58,7 @@ fn parse_type(edit input: Tokens, name: Str, place: Place) -> Declaration {
   Declaration { name, place, kind, ending, is_raw, named_values }
 }
 
-// list [(FORMULA)] of TYPE [raw] [as VALUES]
+// list [(FORMULA)] (of TYPE [raw] [as VALUES] | { FIELD... })
 fn parse_list(edit input: Tokens, name: Str, place: Place) -> Declaration {
   var ending = Ending.rest
   if input.eat("(") {
@@ -66,8 +66,16 @@ fn parse_list(edit input: Tokens, name: Str, place: Place) -> Declaration {
     input.skip(")")
   }
 
-  input.skip("of")
-  members: List<Declaration> = [parse_plain_item(edit input, name, place)]
+  var members = List<Declaration>()
+  if input.eat("of") {
+    members.push(parse_plain_item(edit input, name, place))
+  } else if input.peek().spelling == "\{" {
+    input.block(line => members.push(parse_member(edit line, name)))
+  } else {
+    fail input.expected("'of' and a type, or a record's fields in braces")
+  }
+
+  if members.is_empty() { fail place.problem("the record in {name} has no fields") }
   Declaration { name, place, kind: :list, ending, is_raw: members.all(it => it.is_raw), members }
 }
 
@@ -78,6 +86,21 @@ fn parse_plain_item(edit input: Tokens, list: Str, place: Place) -> Declaration 
   }
 
   item
+}
+
+fn parse_member(edit input: Tokens, list: Str) -> Declaration {
+  if input.peek_second()?.spelling == "list" {
+    fail input.place()
+      .problem("{list}.{input.peek().spelling} is a list, which a record can't hold")
+  }
+
+  var member = parse(edit input)
+  if member.ending is :rest and member.size_of_constant() is none {
+    fail member.place.problem("{list}.{member.name} has no size, which a record's field needs")
+  }
+
+  member.name = names.of_items(list, member.name)
+  member
 }
 
 fn parse_kind(edit input: Tokens) -> Kind {
@@ -114,6 +137,10 @@ pub fn Declaration.parse_assignment(edit self, edit input: Tokens) {
     return
   }
 
+  if names.is_in_record(@members[0].name) {
+    fail place.problem("{@name} holds records, so only its fields can have = or default")
+  }
+
   given = formulas.parse_list(edit input, @name)
   @assignment = Assignment { draft: given.count, is_default, place }
   @members[0].assignment = Assignment { draft: none, item_drafts: given.items, is_default, place }
@@ -137,7 +164,7 @@ pub fn positions(declarations: [Declaration]) -> Map<Text, Size> {
   var by_name = Map<Text, Size>()
   for at, field in declarations {
     if by_name.has(field.name) {
-      fail field.place.problem("two fields are named {field.name}")
+      fail field.place.problem("two fields are named {names.in_any_item(field.name)}")
     }
 
     by_name[field.name] = at
@@ -161,7 +188,7 @@ pub fn bind(declarations: [Declaration], scope: Scope, escapes: Escapes, place: 
       done < declarations.size and bound.name == declarations[declarations.size - 1 - done].name
     }
 
-    fields.push(Frozen.of(field.bind(scope, escapes, fields.last())))
+    fields.push(Frozen.of(field.bind(scope.of_field(field.name), escapes, fields.last())))
   }
 
   fields.reverse()
@@ -176,8 +203,11 @@ fn Declaration.bind(self, scope: Scope, escapes: Escapes, next: Frozen<Field>?) 
   extent: Extent = match @ending {
     :fixed(size) => :fixed(size)
     :counted(size, stage) => :counted(scope.bind(size, @place), stage)
-    :until(name) if next is some(field) and field.name == name => :until(delimiter(field))
-    :until(name) => fail @place.problem("{@name} ends at {name}, which has to be the next field")
+    :until(name) if next is some(field) and field.name == scope.full_name(name) =>
+      :until(delimiter(field))
+    :until(name) => fail @place.problem(
+      "{names.in_any_item(@name)} ends at {name}, which has to be the next field"
+    )
     :rest if @size_of_constant() is some(size) => :fixed(size)
     :rest if @written_count() is some(count) => :counted(scope.bind(count, @place), :before)
     :rest => :rest
@@ -228,11 +258,11 @@ fn delimiter(field: Frozen<Field>) -> List<u8> {
       if not wire.is_empty() { return wire }
     }
   } catch bad {
-    fail field.place.problem("{field.name}: {bad.reason}")
+    fail field.place.problem("{field.label()}: {bad.reason}")
   }
 
   fail field.place.problem(
-    "{field.name} ends another field, so it has to be a constant of one byte or more"
+    "{field.label()} ends another field, so it has to be a constant of one byte or more"
   )
 }
 
@@ -249,13 +279,16 @@ fn check_decodable(fields: [Frozen<Field>]) {
     read = layouts.fields_read_by(size, fields)
     if read.first_where(needed => not is_known_before(needed, at, fields)) is some(late) {
       fail field.place.problem(
-        "the size of {field.name} depends on {fields[late].name}, which isn't sent before it"
+        "the size of {field.label()} depends on {fields[late].label()}, which isn't sent before it"
       )
     }
   }
 }
 
 fn is_known_before(needed: Size, at: Size, fields: [Frozen<Field>]) -> Bool {
+  // A bare list's items are only counted once they've all been read.
+  if fields[at].list == needed and fields[needed].extent is :rest { return false }
+
   (fields[needed].list else needed, needed) < (fields[at].list else at, at)
     or fields[needed].constant_count() is not none
 }

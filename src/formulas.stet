@@ -4,13 +4,15 @@ import ./checksums { Checksum }
 import ./counters { Counter }
 import ./expressions { Expression }
 import ./named_values { NamedValues }
+import ./names
 import ./problems { Place }
 import ./tokens { Tokens }
 
 pub type Formula = Expression<Input>
 
 pub type Input =
-  | field(Size)  // the position of a field in the same message
+  | field(Size)  // the position of a field in the same message, or the same item
+  | index
   | count(list: Size)
   | echo(Echo)
   | next(counter: Text)
@@ -44,7 +46,7 @@ pub fn parse_list(edit input: Tokens, name: Str) -> ListDraft {
 
   var items = List<Draft>()
   input.block(line => items.push(parse(edit line)))
-  ListDraft { count: Expression.literal(:number(items.size), "{items.size}"), items }
+  ListDraft { count: Expression.number(items.size), items }
 }
 
 fn parse_reference(edit input: Tokens) -> Reference {
@@ -91,10 +93,23 @@ pub data Scope {
   message: Str,
   positions: read Map<Text, Size>,
   lists: List<Size> = [],  // the positions of the fields that are lists
+  record: Text? = none,    // the list whose record the formulas are in
   body: Span?,             // Only a message in a frame has one.
   counters: read Map<Text, Counter>,
   checksums: read Map<Text, Checksum>,
   named_values: read Map<Text, Frozen<NamedValues>>,
+}
+
+pub fn Scope.of_field(self, name: Str) -> Scope {
+  record: Text? = if names.is_in_record(name) { names.list_of(name) } else { none }
+  Scope { ..self, record }
+}
+
+// In a record, a name means the item's own field if there is one.
+pub fn Scope.full_name(self, name: Str) -> Text {
+  list = @record else return name
+  own = names.of_items(list, name)
+  if @positions.has(own) { own } else { name }
 }
 
 pub fn Scope.bind(self, draft: Draft, place: Place) -> Formula {
@@ -104,11 +119,13 @@ pub fn Scope.bind(self, draft: Draft, place: Place) -> Formula {
 fn Scope.bind_reference(self, reference: Reference, place: Place) -> Input {
   match reference {
     :field(name) if @is_list(name) => fail place.problem("{name} is a list, and not one value")
-    :field(name) => :field(@position(name, place))
+    :field("index") if @record is not none and not @positions.has(@full_name("index")) => :index
+    :field(name) => :field(@position(@full_name(name), place))
     :echo(echo) => :echo(echo)
+    :next(_) if @record is some(list) => fail place.problem("the record in {list} can't use next")
     :next(counter) if @counters.has(counter) => :next(counter)
     :next(counter) => fail place.problem("no counter named {counter} has been declared")
-    :call(call) if call.function == "length" => :length(@coverage(call, place))
+    :call(call) if call.function == "length" => :length(@bind_coverage(call, place))
     :call(call) if @list_counted_by(call) is some(list) => :count(list)
     :call(call) => {
       checksum = @checksums.get(call.function) else {
@@ -120,7 +137,7 @@ fn Scope.bind_reference(self, reference: Reference, place: Place) -> Input {
         fail place.problem("{call.function} isn't length, next or a known checksum ({known})")
       }
 
-      :checksum(call.function, checksum, @coverage(call, place))
+      :checksum(call.function, checksum, @bind_coverage(call, place))
     }
   }
 }
@@ -137,7 +154,29 @@ fn Scope.list_counted_by(self, call: Call) -> Size? {
   if is_count and @is_list(range.first) { @positions.get(range.first) } else { none }
 }
 
-fn Scope.is_list(self, name: Str) -> Bool { @positions.get(name) is some(at) and @lists.has(at) }
+fn Scope.is_list(self, name: Str) -> Bool {
+  @positions.get(@full_name(name)) is some(at) and @lists.has(at)
+}
+
+fn Scope.bind_coverage(self, call: Call, place: Place) -> Coverage {
+  ranges = call.ranges.map(range => @with_full_names(range, place))
+  coverage = @coverage(Call { ..call, ranges }, place)
+  if ranges.first_where(range => names.is_in_record(range.first)) is some(own)
+      and coverage.fields.has(@position(names.list_of(own.first), place)) {
+    fail place.problem("{names.brief(own.first)} is covered twice")
+  }
+
+  coverage
+}
+
+fn Scope.with_full_names(self, range: Range, place: Place) -> Range {
+  full = Range { first: @full_name(range.first), last: @full_name(range.last) }
+  if names.is_in_record(full.first) != names.is_in_record(full.last) {
+    fail place.problem("{range.first}..{range.last} crosses the edge of a record")
+  }
+
+  full
+}
 
 fn Scope.coverage(self, call: Call, place: Place) -> Coverage {
   // It's the fields of each range, in the order written.
@@ -152,7 +191,7 @@ fn Scope.coverage(self, call: Call, place: Place) -> Coverage {
     first = @span(range.first, place)
     last = @span(range.last, place)
     if first.start > last.start or first.end > last.end {
-      fail place.problem("{range.first}..{range.last} runs backward")
+      fail place.problem("{names.brief(range.first)}..{names.brief(range.last)} runs backward")
     }
 
     spec before = fields.keys()
@@ -160,7 +199,7 @@ fn Scope.coverage(self, call: Call, place: Place) -> Coverage {
       invariant fields.keys() == before + range_list(first.start, at)
 
       if fields.has(at) {
-        fail place.problem("{@positions.key_at(at)} is covered twice")
+        fail place.problem("{names.brief(@positions.key_at(at))} is covered twice")
       }
 
       fields.add(at)

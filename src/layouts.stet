@@ -32,6 +32,8 @@ pub type Extent =
   | until(List<u8>)          // up to where these bytes are first on the wire
   | rest                     // all that the later fields leave
 
+pub fn Field.label(self) -> Text { names.in_any_item(@name) }
+
 // Returns the field's size at a stage, if that doesn't depend on its value.
 pub fn Field.constant_size(self, stage: Stage) -> Size? {
   :fixed(size) = @extent else return none
@@ -89,7 +91,7 @@ pub fn Layout.new(message: Str, take fields: List<Frozen<Field>>, place: Place) 
 }
 
 fn circular(message: Str, circle: [Size], fields: [Frozen<Field>], place: Place) -> Problem {
-  members = circle.map(at => names.in_any_item(fields[at].name))
+  members = circle.map(at => fields[at].label())
   if members is [name] {
     return place.problem("circular calculation in {message}: {name} depends on itself")
   }
@@ -126,7 +128,7 @@ fn fields_read_by_input(input: Input, fields: [Frozen<Field>]) -> List<Size> {
     :checksum(_, _, coverage) => with_members(coverage.fields, fields)
     :length(coverage) => with_members(coverage.fields, fields)
       .filter(at => fields[at].constant_size(coverage.stage) is none)
-    :echo(_) | :next(_) => []
+    :index | :echo(_) | :next(_) => []
   }
 }
 
@@ -166,7 +168,7 @@ pub spec fn input_reads(input: Input, other: Size, fields: [Frozen<Field>]) -> B
     :length(coverage) => is_covered(other, coverage.fields, fields)
       and fields.get(other) is some(field)
       and size_can_vary(field, coverage.stage)
-    :echo(_) | :next(_) => false
+    :index | :echo(_) | :next(_) => false
   }
 }
 

@@ -151,3 +151,105 @@ test "a list may follow a field with no size, or give a later field its size" {
     each(`x = {1}, y = {2}`, "is [01 00 02]"),
   ) == "01 00 02"
 }
+
+const tagged = `params list { id u8 default index + 1, size u8 = length(data), data bytes(size), check u8 = sum8(id..data) }`
+
+test "each record's fields are worked out for that item" {
+  line = each(
+    `params = {{data = [01 7E]}, {id = 9, data = []}, {data = [05]}}`,
+    `params = {{}, {id = 9}, {}} is [01 02 01 7D 5E 82 09 00 09 03 01 05 09]`,
+  )
+  expect outcome(tagged, line) == "01 02 01 7D 5E 82 09 00 09 03 01 05 09"
+  expect outcome(
+    `x list { name text until end, end text = ";" }`,
+    `x = {{name = "A"}, {name = ""}}`,
+  ) == "41 3B 3B"
+}
+
+test "in a record, a name is the item's field, or the message's, or the index" {
+  expect outcome(`a u8 = 5, b u8 = 6, x list { a u8 = 1, c u8 = a + b + index }`, `x = {{}, {}}`)
+    == "05 06 01 07 01 08"
+  expect outcome(`index u8 = 5, x list { a u8 }`, `x = {{a = index}}`) == "05 05"
+  expect outcome(`x list { index u8 = 5, a u8 = index }`, `x = {{}}`) == "05 05"
+  expect outcome(`x list { a u8 }`, `x = {{a = 9}, {a = index}}`) == "09 01"
+  expect outcome("x list of u8", `x = {index}`) == "M.x[0]: M has no field named index"
+}
+
+test "a record may cover the message's fields, but not by a range across its edge" {
+  expect outcome(
+    `a u8 = 5, x list { b u8 = index, c u8 = sum8(a, b), n u8 = length(a..x) }`,
+    `x = {{}, {}}`,
+  ) == "05 00 05 07 01 06 07"
+  range = each("a..b", "b..z")
+  expect outcome("a u8, x list \{ b u8, c u8 = sum8({range}) }, z u8", "")
+    == "{range} crosses the edge of a record"
+  expect outcome(`x list { b u8 = length(x, b) }`, "") == "b is covered twice"
+}
+
+test "a record can't hold a list, a counter or a field with no size" {
+  expect outcome(`x list { y list(1) of u8 }`, "") == "x.y is a list, which a record can't hold"
+  expect outcome(`x list(1) { y bytes }`, "") == "x.y has no size, which a record's field needs"
+  expect outcome(`x list { y u8 = next(seq) }`, "") == "the record in x can't use next"
+  expect outcome(`x list { y u8 }`, `x = {{y = next(seq)}}`)
+    == "M.x[0].y: the record in x can't use next"
+  expect outcome(`x list {}`, "") == "the record in x has no fields"
+  expect outcome(`x list { y u8, y u8 }`, "") == "two fields are named x.y"
+  expect outcome(`x list { y u8 } default {}`, "")
+    == "x holds records, so only its fields can have = or default"
+}
+
+test "a receiver has to be able to find where a record's fields end" {
+  expect outcome(`x list { y bytes(n), n u8 }`, "")
+    == "the size of x.y depends on x.n, which isn't sent before it"
+  expect outcome(`x list { y bytes(n) }, n u8`, "")
+    == "the size of x.y depends on n, which isn't sent before it"
+  expect outcome(`x list { y bytes(count(x)) }`, "")
+    == "the size of x.y depends on x, which isn't sent before it"
+  expect outcome(`x list(2) { y text until z, z u8 = 0 }`, `x = {{y = ""}, {y = [00]}}`)
+    == "M.x[1].y wouldn't decode to its value, since a receiver would mistake its end"
+}
+
+test "items with no bytes are only printed if a receiver can count them" {
+  line = `x = {{y = []}, {y = []}}`
+  expect outcome(`n u8 = count(x), x list(n) { y bytes(0) }`, line) == "02"
+  expect outcome(`n u8 = 0, x list { y bytes(n) }`, line)
+    == "M.x wouldn't decode to its value, since a receiver would mistake its end"
+}
+
+test "a refusal names the item" {
+  first = `params = {{data = []}, `
+  expect outcome(tagged, first + `{}}`) == "M needs a value for params[1].data"
+  expect outcome(tagged, first + `{id = 256, data = []}}`)
+    == "M.params[1].id: 256 isn't from 0 to 255"
+  expect outcome(tagged, first + `{id = 1, id = 2}}`) == "M.params[1].id is given two values"
+  expect outcome(tagged, first + `{x = 1}}`) == "M.params[1] has no field named x"
+  expect outcome(tagged, first + "1}")
+    == "expected a record in braces for M.params[1], but found '1'"
+  expect outcome(tagged, first + `{size = 1}}`)
+    == "M.params[1].size is computed, so it can't be given a value (a default can)"
+}
+
+test "in a circle, a record's field is one field" {
+  expect outcome(`x list(2) { seal u8 = total }, total u8 = sum8(x)`, "")
+    == "circular calculation in M: total depends on x.seal, which depends on total"
+
+  fields = `x list { a u8 default b, b u8 }`
+  expect outcome(fields, `x = {{a = 1, b = a}}`) == "01 01"
+  expect outcome(fields, `x = {{a = 1, b = a}, {b = 2}}`)
+    == "circular calculation in M: x.a depends on x.b, which depends on x.a"
+  expect outcome(`n u8 = count(x), x list(n) { left u8 = n - index }`, `x = {{}, {}}`) == "02 02 01"
+}
+
+test "a record's rows name its own fields briefly" {
+  fields =
+    `x list { a u8 raw = index "First", b u8 raw = a, c u8 = sum8(z, a..b) } "All", z u8 raw = 1`
+  expect rows_of(source(fields, `M x = {{}, {}}`)) == [
+    "0 x[0].a 0: All; First; computed as index",
+    "1 x[0].b 0: same as a",
+    "2 x[0].c 1: sum8 of z and a to b",
+    "3 x[1].a 1: First; computed as index",
+    "4 x[1].b 1: same as a",
+    "5 x[1].c 3: sum8 of z and a to b",
+    "6 z 1: ",
+  ]
+}

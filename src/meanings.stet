@@ -70,6 +70,7 @@ pub spec fn of_input(
   opaque
   match input {
     :field(field) | :count(field) => worth((try finished.get(try shape.find(field, item))).value)
+    :index => :number(item)
     :echo(echo) => worth(try context.echoed.get(echo))
     :next(counter) => :number(try context.step.counts.get(counter))
     :length(coverage) => :number(bytes_in(coverage, item, finished, shape).size)
