@@ -1,10 +1,12 @@
 // What a manual says about each field of an example, whatever its format.
 import ./conversations { Step }
 import ./echoes { Source }
-import ./formulas { Coverage, Echo, Formula }
+import ./encoding { Context }
+import ./expressions { BadValue }
+import ./formulas { Coverage, Echo, Formula, Input }
 import ./names
 import ./numbers { Format }
-import ./pieces { Piece }
+import ./pieces { Partial, Piece }
 import ./shapes { Shape }
 import ./transcripts { Transcript }
 import ./values { quoted, spaced_hex }
@@ -22,13 +24,13 @@ pub fn heading(transcript: Transcript, at: Size) -> Text {
 // Returns a row for each piece of one of the transcript's messages. A list only has a row of its
 // own if it's empty.
 pub fn rows(transcript: Transcript, at: Size) -> List<Row> {
-  conversation = transcript.conversation
   example = transcript.examples[at]
+  partial: Partial = example.pieces.map(piece => some(piece))
+  explainer = Explainer(transcript, at, example.shape, partial)
   var all = List<Row>(), offset = 0
   for position, piece in example.pieces {
     if piece.field.kind is :list and piece.value != :number(0) { continue }
-    explanation =
-      explain(piece, position, example.shape, conversation.steps[at], conversation.sources[at])
+    explanation = explainer.explain(piece, position)
     all.push(Row { offset, name: example.shape.name_at(position), piece, explanation })
 
     offset += piece.wire.size
@@ -55,23 +57,40 @@ fn show_number(number: i128, format: Format) -> Text {
   "{number} (0x{u64(number).hex(digits).upper_ascii()})"
 }
 
-// Says what a field is for, where its value came from, and which of its bytes were escaped.
-pub fn explain(
-  piece: Piece,
+// What it takes to explain the pieces of one message.
+pub type Explainer {
+  context: Context,
+  sources: read Map<Echo, Source>,
+  shape: read Shape,
+  partial: read Partial,
+}
+
+pub fn Explainer.new(
+  transcript: Transcript,
   at: Size,
   shape: Shape,
-  step: Step,
-  sources: Map<Echo, Source>,
-) -> Text {
+  partial: Partial,
+) -> Explainer {
+  Explainer {
+    context: transcript.context(at),
+    sources: transcript.conversation.sources[at],
+    shape,
+    partial,
+  }
+}
+
+// Says what a field is for, where its value came from, and which of its bytes were escaped.
+pub fn Explainer.explain(self, piece: Piece, at: Size) -> Text {
   var clauses = List<Text>()
-  begins_list = shape.slots[at].is_in_list() and not shape.slots[at - 1].is_in_list()
-  if begins_list and shape.field_at(at - 1).description is some(description) {
+  slot = @shape.slots[at]
+  begins_list = slot.is_in_list() and not @shape.slots[at - 1].is_in_list()
+  if begins_list and @shape.fields[slot.owner].description is some(description) {
     clauses.push(description.trim_suffix("."))
   }
 
   if piece.field.description is some(description) { clauses.push(description.trim_suffix(".")) }
-  if shape.formula_at(at) is some(formula) and not formula.operands().is_empty() {
-    clauses.push(explain_formula(formula, step, sources))
+  if @shape.formula_at(at) is some(formula) and not formula.operands().is_empty() {
+    clauses.push(@explain_formula(formula, slot.item))
   }
 
   for rule in piece.field.escapes.rules {
@@ -83,17 +102,30 @@ pub fn explain(
   clauses.join("; ")
 }
 
-fn explain_formula(formula: Formula, step: Step, sources: Map<Echo, Source>) -> Text {
+fn Explainer.explain_formula(self, formula: Formula, item: Size) -> Text {
+  step = @context.step
+  if @picked_by(formula, item) is some((:field(at), index)) {
+    return "same as {names.in_item(step.layout.fields[at].name, index)}"
+  }
+
   [:operand(input)] = formula.terms else return "computed as {formula.source}"
   match input {
     :field(at) => "same as {names.brief(step.layout.fields[at].name)}"
     :index => "computed as {formula.source}"
     :count(list) => "count of {step.layout.fields[list].name}"
-    :echo(echo) => "echoes {echo.field} of message {sources[echo].step + 1}"
+    :echo(echo) => "echoes {echo.field} of message {@sources[echo].step + 1}"
     :next(counter) => "next from counter {counter}"
     :length(coverage) => "length of {explain_coverage(coverage, step)}"
     :checksum(name, _, coverage) => "{name} of {explain_coverage(coverage, step)}"
   }
+}
+
+// Returns none if the formula isn't just a pick, or if damaged hex leaves its index unknown.
+fn Explainer.picked_by(self, formula: Formula, item: Size) -> (Input, i128)? {
+  (input, index) = try formula.as_pick()
+  value = @context.evaluate(index, item, @shape, @partial) catch BadValue(_) { return none }
+  :number(number) = try value else return none
+  (input, number)
 }
 
 fn explain_coverage(coverage: Coverage, step: Step) -> Text {

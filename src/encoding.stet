@@ -1,6 +1,6 @@
 // Works out the fields of one message.
 import ./conversations { Step }
-import ./expressions { BadValue }
+import ./expressions { BadValue, Pick }
 import ./formulas { Echo, Formula, Input }
 import ./layouts
 import ./meanings
@@ -243,11 +243,15 @@ pub fn Context.evaluate(
       formula.agrees(
         meanings.of_operands(formula, item, finished, shape, self),
         input => @value_of(input, item, shape, partial),
+        (input, index) => @pick(input, index, shape, partial),
       )
     }
   }
 
-  formula.evaluate(input => @value_of(input, item, shape, partial))
+  formula.evaluate(
+    input => @value_of(input, item, shape, partial),
+    (input, index) => @pick(input, index, shape, partial),
+  )
 }
 
 pub fn Context.evaluate_size(
@@ -291,4 +295,32 @@ fn Context.value_of(self, input: Input, item: Size, shape: Shape, partial: Parti
       :number(checksum.compute(bytes))
     }
   }
+}
+
+fn Context.pick(self, input: Input, index: i128, shape: Shape, partial: Partial) -> Pick {
+  claim every finished: List<Piece> {
+    if can_finish(partial, shape, finished) {
+      result.agrees(worths.item(meanings.of_items(input, finished, shape), index))
+    }
+  }
+
+  claim if result is :unknown {
+    any at, slot in shape.slots {
+      partial.get(at) is some(none) and layouts.input_reads(input, slot.field, shape.fields)
+    }
+  }
+
+  :field(field) = input else panic("only a list's items are picked")
+  list = shape.fields[field].list else panic("only a list's items are picked")
+  if partial[shape.position(list, 0)] is none { return :unknown }
+  if not 0 <= index < shape.counts[list] {
+    return no_such_item(shape.fields[list].name, index, shape.counts[list])
+  }
+
+  piece = partial[shape.position(field, Size(index))] else return :unknown
+  :known(piece.value)
+}
+
+fn no_such_item(list: Str, index: i128, count: Size) -> Pick {
+  :missing("there's no {list}[{index}], since {list} has {count.with_noun("item", "items")}")
 }

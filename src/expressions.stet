@@ -18,7 +18,11 @@ pub table Operator | symbol: Str | precedence: Int {
   modulo           | "%"         | 6
 }
 
-pub type Term<Operand> = literal(Value) | operand(Operand) | apply(Operator)
+pub type Term<Operand> =
+  | literal(Value)
+  | operand(Operand)
+  | pick(Operand)  // one of the operand's items, by the index that comes before this term
+  | apply(Operator)
 
 // The terms are in postfix order, so only parsing needs recursion.
 pub type Expression<Operand> { pub readonly terms: List<Term<Operand>>, pub readonly source: Text }
@@ -26,13 +30,17 @@ pub type Expression<Operand> { pub readonly terms: List<Term<Operand>>, pub read
 // A calculation has no answer, or its answer doesn't suit its field.
 pub data BadValue { reason: Text }
 
+pub type Pick = known(Value) | unknown | missing(reason: Text)
+
+// `parse_picked` reads what follows an operand's index, and returns the operand to pick from.
 pub fn parse<Operand>(
   edit input: Tokens,
   parse_operand: fn(edit Tokens) -> Operand fails Problem,
+  parse_picked: fn(edit Tokens, take Operand) -> Operand fails Problem,
 ) -> Expression<Operand> {
   start = input.position()
   var terms = List<Term<Operand>>()
-  parse_above(0, edit input, edit terms, parse_operand) catch TooDeep(_) {
+  parse_above(0, edit input, edit terms, parse_operand, parse_picked) catch TooDeep(_) {
     fail input.place().problem("this calculation is nested too deeply")
   }
 
@@ -47,27 +55,35 @@ fn parse_above<Operand>(
   edit input: Tokens,
   edit terms: List<Term<Operand>>,
   parse_operand: fn(edit Tokens) -> Operand fails Problem,
+  parse_picked: fn(edit Tokens, take Operand) -> Operand fails Problem,
 ) {
   max_depth 1000
 
   if input.eat("(") {
-    parse_above(0, edit input, edit terms, parse_operand)
+    parse_above(0, edit input, edit terms, parse_operand, parse_picked)
     input.skip(")")
   } else if eat_prefix(edit input) is some(minuend) {
     terms.push(:literal(:number(minuend)))
-    parse_above(prefix_precedence, edit input, edit terms, parse_operand)
+    parse_above(prefix_precedence, edit input, edit terms, parse_operand, parse_picked)
     terms.push(:apply(:subtract))
   } else if eat_literal(edit input) is some(value) {
     terms.push(:literal(value))
   } else {
-    terms.push(:operand(parse_operand(edit input)))
+    operand = parse_operand(edit input)
+    if input.eat("[") {
+      parse_above(0, edit input, edit terms, parse_operand, parse_picked)
+      input.skip("]")
+      terms.push(:pick(parse_picked(edit input, operand)))
+    } else {
+      terms.push(:operand(operand))
+    }
   }
 
   loop {
     operator = Operator.all.first_where(it => it.symbol == input.peek().spelling) else return
     if operator.precedence <= precedence { return }
     input.advance()
-    parse_above(operator.precedence, edit input, edit terms, parse_operand)
+    parse_above(operator.precedence, edit input, edit terms, parse_operand, parse_picked)
     terms.push(:apply(operator))
   }
 }
@@ -97,12 +113,27 @@ pub fn Expression.number<Operand>(number: i128) -> Expression<Operand> {
 }
 
 pub fn Expression.operands<Operand: Copy>(self) -> List<Operand> {
-  @terms.filter_map(term => if term is :operand(operand) { some(operand) } else { none })
+  @terms.filter_map(term => if term is :operand(operand) | :pick(operand) {
+    some(operand)
+  } else {
+    none
+  })
+}
+
+// If the whole expression picks an item, returns what it picks from, and its index.
+pub fn Expression.as_pick<Operand: Copy>(self) -> (Operand, Expression<Operand>)? {
+  some(:pick(operand)) = @terms.last() else return none
+  (operand, Expression { terms: @terms[..@terms.size - 1], source: @source })
 }
 
 // Returns none if it has an operand, or no answer.
 pub fn Expression.constant<Operand>(self) -> Value? {
-  @evaluate(_ => none) catch BadValue(_) { none }
+  @evaluate_alone() catch BadValue(_) { none }
+}
+
+// Returns none if it has an operand.
+pub fn Expression.evaluate_alone<Operand>(self) -> Value? {
+  @evaluate(_ => none, (_, _) => :unknown)
 }
 
 pub fn Expression.map<Operand, Other, E>(
@@ -114,6 +145,7 @@ pub fn Expression.map<Operand, Other, E>(
     terms.push(match term {
       :literal(value) => :literal(value)
       :operand(operand) => :operand(convert(operand))
+      :pick(operand) => :pick(convert(operand))
       :apply(operator) => :apply(operator)
     })
   }
@@ -122,26 +154,33 @@ pub fn Expression.map<Operand, Other, E>(
 }
 
 // Returns none if an operand's value is unknown.
-pub fn Expression.evaluate<Operand>(self, value_of: fn(Operand) -> Value?) -> Value? {
+pub fn Expression.evaluate<Operand>(
+  self,
+  value_of: fn(Operand) -> Value?,
+  item_of: fn(Operand, i128) -> Pick,
+) -> Value? {
   // Whatever the unknown operands turn out to be, the answer is exact, or else there isn't one.
   claim every operands: List<Worth?> {
-    if @agrees(operands, value_of) and succeeds and result is some(value) {
+    if @agrees(operands, value_of, item_of) and succeeds and result is some(value) {
       worths.of_terms(@terms, operands) == worth(value)
     }
   }
 
   claim every operands: List<Worth?> {
-    if @agrees(operands, value_of) and fails { worths.of_terms(@terms, operands) is none }
+    if @agrees(operands, value_of, item_of) and fails { worths.of_terms(@terms, operands) is none }
   }
 
   claim if succeeds and result is none {
-    any term in @terms { term is :operand(operand) and value_of(operand) is none }
+    any term in @terms {
+      (term is :operand(operand) and value_of(operand) is none)
+        or (term is :pick(items) and any index: i128 { item_of(items, index) is :unknown })
+    }
   }
 
   var stack = List<Value>()
   for done, term in @terms {
     invariant every operands: List<Worth?> {
-      if @agrees(operands, value_of) {
+      if @agrees(operands, value_of, item_of) {
         worths.stack_after(done, @terms, operands) == stack.map(value => worth(value))
       }
     }
@@ -149,9 +188,18 @@ pub fn Expression.evaluate<Operand>(self, value_of: fn(Operand) -> Value?) -> Va
     match term {
       :literal(value) => stack.push(value)
       :operand(operand) => stack.push(try value_of(operand))
+      :pick(operand) => {
+        :number(index) = pop_value(edit stack)
+          else fail BadValue { reason: "an index has to be a number" }
+        match take item_of(operand, index) {
+          :known(value) => stack.push(value)
+          :unknown => return none
+          :missing(reason) => fail BadValue { reason }
+        }
+      }
       :apply(operator) => {
         prove every operands: List<Worth?> {
-          if @agrees(operands, value_of) {
+          if @agrees(operands, value_of, item_of) {
             worths.stack_after(done + 1, @terms, operands)
               == worths.applied(operator, stack.map(value => worth(value)))
           }
@@ -170,11 +218,28 @@ pub spec fn Expression.agrees<Operand>(
   self,
   operands: [Worth?],
   value_of: fn(Operand) -> Value?,
+  item_of: fn(Operand, i128) -> Pick,
 ) -> Bool {
-  operands.size == @terms.size and every at, term in @terms {
-    if term is :operand(operand) and value_of(operand) returns some(value) {
-      operands[at] == worth(value)
+  operands.size == @terms.size
+    and (every at, term in @terms {
+      if term is :operand(operand) and value_of(operand) returns some(value) {
+        operands[at] == worth(value)
+      }
+    })
+    and every at, term in @terms {
+      every index: i128 {
+        if term is :pick(operand) and item_of(operand, index) returns picked {
+          picked.agrees(worths.item(operands[at], index))
+        }
+      }
     }
+}
+
+pub spec fn Pick.agrees(self, exact: Worth?) -> Bool {
+  match self {
+    :known(value) => exact == worth(value)
+    :unknown => true
+    :missing(_) => exact is none
   }
 }
 

@@ -1,13 +1,16 @@
 import ./values { spaced_hex }
 
-// Only the operand `ten` has a value.
+// Only the operand `ten` has a value. Any operand's items are the squares.
 fn answer(source: Str) -> Text {
   var input = Tokens("a", source)
-  expression = parse(edit input, rest => rest.word("a value")) catch problem {
+  expression = parse(edit input, rest => rest.word("a value"), (_, name) => name) catch problem {
     return problem.message
   }
 
-  value = expression.evaluate(name => if name == "ten" { :number(10) } else { none }) catch bad {
+  value = expression.evaluate(
+    name => if name == "ten" { :number(10) } else { none },
+    (_, index) => :known(:number(index * index)),
+  ) catch bad {
     return bad.reason
   }
 
@@ -54,7 +57,7 @@ test "bad syntax is refused" {
 
 fn terms_of(source: Str) -> List<Term<Text>> {
   var input = Tokens("a", source)
-  parse(edit input, rest => rest.word("a value")).terms
+  parse(edit input, rest => rest.word("a value"), (_, name) => name).terms
 }
 
 test "every pair of operators groups as it does in C" {
@@ -78,4 +81,12 @@ test "every pair of operators groups as it does in C" {
 test "each symbol stands for its own operation" {
   expect "| ^ & << >> + - * / %".words().map(symbol => answer("90 {symbol} 3")).join(" ")
     == "91 89 2 720 11 93 87 270 30 0"
+}
+
+test "a pick binds tighter than any operator, and its index is a calculation" {
+  expect answer("-a[ten - 7] * a [a[2]]") == "-144"
+  expect answer("a[10] + a[0x10]") == "356"
+  expect answer("a[[01]]") == "an index has to be a number"
+  expect answer("a[1") == "expected ']', but found the end of the file"
+  expect answer("a[".repeat(5000)) == "this calculation is nested too deeply"
 }

@@ -2,7 +2,7 @@
 //
 //     NAME TYPE [raw] [as VALUES] [= FORMULA | default FORMULA] ["description"]
 import ./escaping { Escapes }
-import ./formulas { Draft, Scope, Stage }
+import ./formulas { Draft, Formula, Scope, Stage }
 import ./layouts { Extent, Field, Kind, Layout }
 import ./named_values { NamedValues }
 import ./names
@@ -253,7 +253,7 @@ fn Declaration.written_count(self) -> Draft? {
 // Returns the bytes that are sent for a field at which another ends.
 fn delimiter(field: Frozen<Field>) -> List<u8> {
   {
-    if not field.is_open and field.formula?.evaluate(_ => none) is some(value) {
+    if not field.is_open and field.formula?.evaluate_alone() is some(value) {
       wire = Piece(field, value).wire
       if not wire.is_empty() { return wire }
     }
@@ -277,7 +277,7 @@ fn check_decodable(fields: [Frozen<Field>]) {
   for at, field in fields {
     :counted(size, _) = field.extent else continue
     read = layouts.fields_read_by(size, fields)
-    if read.first_where(needed => not is_known_before(needed, at, fields)) is some(late) {
+    if read.first_where(needed => not is_known_before(needed, at, size, fields)) is some(late) {
       fail field.place.problem(
         "the size of {field.label()} depends on {fields[late].label()}, which isn't sent before it"
       )
@@ -285,9 +285,11 @@ fn check_decodable(fields: [Frozen<Field>]) {
   }
 }
 
-fn is_known_before(needed: Size, at: Size, fields: [Frozen<Field>]) -> Bool {
+fn is_known_before(needed: Size, at: Size, size: Formula, fields: [Frozen<Field>]) -> Bool {
   // A bare list's items are only counted once they've all been read.
-  if fields[at].list == needed and fields[needed].extent is :rest { return false }
+  if fields[at].list == needed and fields[needed].extent is :rest {
+    return not size.operands().has(:count(needed))
+  }
 
   (fields[needed].list else needed, needed) < (fields[at].list else at, at)
     or fields[needed].constant_count() is not none

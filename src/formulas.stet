@@ -11,7 +11,7 @@ import ./tokens { Tokens }
 pub type Formula = Expression<Input>
 
 pub type Input =
-  | field(Size)  // the position of a field in the same message, or the same item
+  | field(Size)  // the position of a field in the same message
   | index
   | count(list: Size)
   | echo(Echo)
@@ -31,11 +31,20 @@ pub table Stage | words: Str {
 }
 
 pub type Draft = Expression<Reference>
-pub type Reference = field(Text) | echo(Echo) | next(counter: Text) | call(Call)
+
+pub type Reference =
+  | field(Text)
+  | items(list: Text, member: Text?)
+  | echo(Echo)
+  | next(counter: Text)
+  | call(Call)
+
 pub type Call { function: Text, ranges: List<Range>, stage: Stage }
 type Range { first: Text, last: Text }
 
-pub fn parse(edit input: Tokens) -> Draft { expressions.parse(edit input, parse_reference) }
+pub fn parse(edit input: Tokens) -> Draft {
+  expressions.parse(edit input, parse_reference, parse_picked)
+}
 
 // What a list of plain values is given.
 pub data ListDraft { count: Draft, items: List<Draft> }
@@ -67,6 +76,13 @@ fn parse_reference(edit input: Tokens) -> Reference {
 
   input.skip(")")
   reference
+}
+
+// [.FIELD]
+fn parse_picked(edit input: Tokens, take list: Reference) -> Reference {
+  member: Text? = if input.eat(".") { input.word("a field's name") } else { none }
+  :field(name) = list else fail input.place().problem("only a list has items")
+  :items(name, member)
 }
 
 fn parse_range(edit input: Tokens) -> Range {
@@ -121,6 +137,9 @@ fn Scope.bind_reference(self, reference: Reference, place: Place) -> Input {
     :field(name) if @is_list(name) => fail place.problem("{name} is a list, and not one value")
     :field("index") if @record is not none and not @positions.has(@full_name("index")) => :index
     :field(name) => :field(@position(@full_name(name), place))
+    :items(list, _) if @full_name(list) != list =>
+      fail place.problem("the item's own {list} isn't a list")
+    :items(list, member) => :field(@position(names.of_items(list, member), place))
     :echo(echo) => :echo(echo)
     :next(_) if @record is some(list) => fail place.problem("the record in {list} can't use next")
     :next(counter) if @counters.has(counter) => :next(counter)
@@ -232,5 +251,5 @@ fn Scope.span(self, name: Str, place: Place) -> Span {
 }
 
 pub fn Scope.position(self, field: Str, place: Place) -> Size {
-  @positions.get(field) else fail place.problem("{@message} has no field named {field}")
+  @positions.get(field) else fail place.problem("{@message} has no {names.describe(field)}")
 }

@@ -124,6 +124,7 @@ fn fields_read_by_input(input: Input, fields: [Frozen<Field>]) -> List<Size> {
   claim every other: Size { result.has(other) == input_reads(input, other, fields) }
 
   match input {
+    :field(at) if fields[at].list is some(list) => [at, list]
     :field(at) | :count(at) => [at]
     :checksum(_, _, coverage) => with_members(coverage.fields, fields)
     :length(coverage) => with_members(coverage.fields, fields)
@@ -157,13 +158,14 @@ pub spec fn depends_on(field: Field, other: Size, fields: [Frozen<Field>]) -> Bo
 
 pub spec fn formula_reads(formula: Formula, other: Size, fields: [Frozen<Field>]) -> Bool {
   any term in formula.terms {
-    term is :operand(input) and input_reads(input, other, fields)
+    term is :operand(input) | :pick(input) and input_reads(input, other, fields)
   }
 }
 
 pub spec fn input_reads(input: Input, other: Size, fields: [Frozen<Field>]) -> Bool {
   match input {
-    :field(at) | :count(at) => at == other
+    :field(at) => at == other or (fields.get(at) is some(field) and field.list == other)
+    :count(list) => list == other
     :checksum(_, _, coverage) => is_covered(other, coverage.fields, fields)
     :length(coverage) => is_covered(other, coverage.fields, fields)
       and fields.get(other) is some(field)

@@ -253,3 +253,38 @@ test "a record's rows name its own fields briefly" {
     "6 z 1: ",
   ]
 }
+
+test "an item is picked by a formula, and named with its index worked out" {
+  fields = `last u8 = x[count(x) - 1].b, ids list(2) of u8, x list { b u8 = ids[1 - index] }`
+  expect rows_of(source(fields, `M ids = {4, 9}, x = {{}, {}}`)) == [
+    "0 last 4: same as x[1].b",
+    "1 ids[0] 4: ",
+    "2 ids[1] 9: ",
+    "3 x[0].b 9: same as ids[1]",
+    "4 x[1].b 4: same as ids[0]",
+  ]
+}
+
+test "a size may pick from what's sent before it" {
+  expect outcome(
+    `sizes list(3) of u8, x list { y bytes(sizes[index]) }`,
+    each(`sizes = {1, 0, 2}, x = {{y = [0A]}, {y = []}, {y = [0B0C]}}`, "is [01 00 02 0A 0B 0C]"),
+  ) == "01 00 02 0A 0B 0C"
+  expect outcome(`x list { n u8, y bytes(x[0].n) }`, "is [01 0A 07 0B]") == "01 0A 07 0B"
+  expect outcome("y bytes(x[0]), x list(1) of u8", "")
+    == "the size of y depends on x, which isn't sent before it"
+}
+
+test "picking what isn't there is refused" {
+  index = each("2", "-1", "18446744073709551616")
+  expect outcome("ids list of u8, x u8 = ids[{index}]", `ids = {4, 9}`)
+    == "M.x: there's no ids[{index}], since ids has 2 items"
+  expect outcome("n u8, x u8 = n[0]", "") == "M has no list of plain values named n"
+  expect outcome(`r list { a u8 }, x u8 = r[0]`, "") == "M has no list of plain values named r"
+  expect outcome("ids list of u8, x u8 = ids[0].a", "")
+    == "M has no list named ids with a field named a"
+  expect outcome(`ids list(1) of u8, r list { ids u8, x u8 = ids[0] }`, "")
+    == "the item's own ids isn't a list"
+  expect outcome(`r list { a u8 }`, `r = {{a = 1}, {a = r[0].a}}`)
+    == "circular calculation in M: r.a depends on itself"
+}

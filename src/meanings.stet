@@ -5,6 +5,7 @@ import ./formulas { Coverage, Formula, Input }
 import ./pieces { Piece }
 import ./shapes { Shape }
 import ./worths { Worth, worth }
+import ./values { Value }
 
 pub spec fn is_right(finished: [Piece], shape: Shape, context: Context) -> Bool {
   identical(shape.fields, context.step.layout.fields)
@@ -53,11 +54,22 @@ pub spec fn of_operands(
   shape: Shape,
   context: Context,
 ) -> [Worth?] {
-  formula.terms.map(term => if term is :operand(input) {
-    of_input(input, item, finished, shape, context)
-  } else {
-    none
+  formula.terms.map(term => match term {
+    :operand(input) => of_input(input, item, finished, shape, context)
+    :pick(input) => of_items(input, finished, shape)
+    :literal(_) | :apply(_) => none
   })
+}
+
+pub spec fn of_items(input: Input, finished: [Piece], shape: Shape) -> Worth? {
+  opaque
+  :field(field) = input else return none
+  count = try shape.counts.get(try (try shape.fields.get(field)).list)
+  :items(range_list(0, count).map(item => of_field(field, item, finished, shape)))
+}
+
+pub spec fn of_field(field: Size, item: Int, finished: [Piece], shape: Shape) -> Value? {
+  (try finished.get(try shape.find(field, item))).value
 }
 
 pub spec fn of_input(
@@ -69,7 +81,7 @@ pub spec fn of_input(
 ) -> Worth? {
   opaque
   match input {
-    :field(field) | :count(field) => worth((try finished.get(try shape.find(field, item))).value)
+    :field(field) | :count(field) => worth(try of_field(field, item, finished, shape))
     :index => :number(item)
     :echo(echo) => worth(try context.echoed.get(echo))
     :next(counter) => :number(try context.step.counts.get(counter))

@@ -16,6 +16,14 @@ pub fn list_of(name: Str) -> Str { name.cut('[').0 }
 // Returns what the other fields of a record call this one.
 pub fn brief(name: Str) -> Str { name.cut('.').1 else name }
 
+pub fn describe(name: Str) -> Text {
+  if is_in_record(name) {
+    return "list named {list_of(name)} with a field named {brief(name)}"
+  }
+
+  if name.has('[') { "list of plain values named {list_of(name)}" } else { "field named {name}" }
+}
+
 expect in_item(of_items("params", "size"), 1) == "params[1].size"
 expect in_item("crc", 0) == "crc"
 expect in_any_item(of_items("ids")) == "ids"

@@ -43,8 +43,8 @@ pub fn describe(transcript: Transcript) -> Text? {
     meaning = found.map(piece => " = {annotations.show(piece)}") else ""
     rows.push(["  found", "[{spaced_hex(wire[mistake.start..mistake.end])}]{meaning}"])
     rows.push(["  expected", "[{spaced_hex(expected.wire)}] = {annotations.show(expected)}"])
-    reason =
-      annotations.explain(expected, position, mistake.attempt.shape, step, conversation.sources[at])
+    explainer = annotations.Explainer(transcript, at, mistake.attempt.shape, mistake.attempt.pieces)
+    reason = explainer.explain(expected, position)
     if not reason.is_empty() { rows.push(["", reason]) }
   }
 

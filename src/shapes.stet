@@ -84,12 +84,12 @@ pub fn Shape.start_of_item(self, list: Size, item: Size) -> Size {
 
 fn Shape.count_before(self, wanted: Slot) -> Size { @slots.partition_point(slot => slot < wanted) }
 
-pub spec fn Shape.find(self, field: Size, item: Size) -> Int? {
+pub spec fn Shape.find(self, field: Size, item: Int) -> Int? {
   @slots.find_where(slot => is_named(slot, field, item))
 }
 
 // Whether this is the slot that one item's formulas mean by a field.
-spec fn is_named(slot: Slot, field: Size, item: Size) -> Bool {
+spec fn is_named(slot: Slot, field: Size, item: Int) -> Bool {
   slot.field == field and (slot.owner == field or slot.item == item)
 }
 

@@ -20,7 +20,7 @@ pub type Tokens { file: Str, all: List<Token>, at: Size = 0 }
 const blanks = ascii_set(" \t\r")
 const hex_separators = ascii_set(" \t\r,")
 const word_bytes = ascii_set_where(c => c is 'a'..='z' | 'A'..='Z' | '0'..='9' | '_')
-const symbols = `.. << >> { } ( ) , : . = + - * / % & | ^ ~`
+const symbols = `.. << >> { } ( ) ] , : . = + - * / % & | ^ ~`
 
 pub fn Tokens.new(file: Str, source: Str) -> Tokens {
   var input = scan.new(source), all = List<Token>(), place = Place { file, line: 1 }
@@ -29,12 +29,27 @@ pub fn Tokens.new(file: Str, source: Str) -> Tokens {
     input.skip_while(blanks)
     skip_comment(edit input)
     offset = input.offset()
-    kind = scan_token(edit input, place)
+    is_index = ends_with_name(all) and not begins_spaced_hex(input.rest) and input.eat("[")
+    kind: Kind = if is_index { :symbol } else { scan_token(edit input, place) }
     spelling = input.text_since(offset)
     all.push(Token { kind, spelling, offset, line: place.line })
     if spelling.is_empty() { return Tokens { file, all } }
     place.line += spelling.count("\n")
   }
+}
+
+// A bracket after a name picks an item. Hex follows three keywords, which may be names too.
+fn ends_with_name(tokens: [Token]) -> Bool {
+  last = tokens.last() else return false
+  if last.spelling is not "default" | "is" | "as" { return last.kind is :word }
+
+  before = tokens.get(tokens.size - 2) else return false
+  before.kind is :symbol | :line_end and before.spelling is not ")" | "]" | "}"
+}
+
+// No index begins like `[01 03`, so that's hex whose `is` or `=` was forgotten.
+fn begins_spaced_hex(rest: [u8]) -> Bool {
+  rest is ['[', a, b, ' ', c, ..] and [a, b, c].all(digit => digit.to_digit(16) is not none)
 }
 
 fn skip_comment(edit input: scan.Scanner) {

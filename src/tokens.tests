@@ -31,3 +31,18 @@ test "a bad token is refused at its line" {
   expect refusal(each(`"\q"`, `"\x1"`, `"\x`)).starts_with("a:1: a backslash has to begin")
   expect refusal(each("7E", "0x", "0x8" + "0".repeat(31))).contains("isn't a number of at most")
 }
+
+test "a bracket begins hex after a keyword, and an index after a name" {
+  before_hex = each(
+    "M is",
+    "M x = is is",
+    "x bytes(1) default",
+    "x = \{} is ",
+    "x = a[0] is",
+    "[7E] as",
+    "x =",
+  )
+  expect kinds("{before_hex}[10]").has(:hex([0x10]))
+  expect kinds(each("ids", "ids ", "x = is", "M.default", "1 + as") + "[10]").has(:number(10))
+  expect kinds("Read [01 0A]").has(:hex([1, 10]))
+}

@@ -77,6 +77,11 @@ pub fn play(conversation: Conversation) -> Transcript {
   Transcript { conversation, examples }
 }
 
+pub fn Transcript.context(self, at: Size) -> Context {
+  echoed = echoed_values(@conversation.sources[at], @examples)
+  Context { step: @conversation.steps[at], echoed }
+}
+
 fn echoed_values(sources: Map<Echo, Source>, earlier: [Example]) -> Map<Echo, Value> {
   claim are_echoes(result, sources, earlier)
 

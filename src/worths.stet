@@ -3,8 +3,8 @@
 import ./expressions { Operator, Term }
 import ./values { Value }
 
-// A value with no limit on its size.
-pub spec type Worth = number(Int) | bytes(List<u8>)
+// A value with no limit on its size, or the items that a pick chooses among.
+pub spec type Worth = number(Int) | bytes(List<u8>) | items(List<Value?>)
 
 pub spec fn worth(value: Value) -> Worth {
   match value {
@@ -29,8 +29,17 @@ pub spec fn stack_after<Operand>(
   match try terms.get(count - 1) {
     :literal(value) => stack + [worth(value)]
     :operand(_) => stack + [try try operands.get(count - 1)]
+    :pick(_) => {
+      :number(index) = try stack.last() else return none
+      stack[..stack.size - 1] + [try item(try operands.get(count - 1), index)]
+    }
     :apply(operator) => applied(operator, stack)
   }
+}
+
+pub spec fn item(list: Worth?, index: Int) -> Worth? {
+  :items(items) = try list else return none
+  worth(try try items.get(index))
 }
 
 pub spec fn applied(operator: Operator, stack: [Worth]) -> [Worth]? {
