@@ -7,7 +7,7 @@ import ./formulas { Coverage, Echo, Formula, Input }
 import ./names
 import ./numbers { Format }
 import ./pieces { Partial, Piece }
-import ./shapes { Shape }
+import ./shapes { Shape, Slot }
 import ./transcripts { Transcript }
 import ./values { quoted, spaced_hex }
 
@@ -90,7 +90,7 @@ pub fn Explainer.explain(self, piece: Piece, at: Size) -> Text {
 
   if piece.field.description is some(description) { clauses.push(description.trim_suffix(".")) }
   if @shape.formula_at(at) is some(formula) and not formula.operands().is_empty() {
-    clauses.push(@explain_formula(formula, slot.item))
+    clauses.push(@explain_formula(formula, slot))
   }
 
   for rule in piece.field.escapes.rules {
@@ -102,22 +102,32 @@ pub fn Explainer.explain(self, piece: Piece, at: Size) -> Text {
   clauses.join("; ")
 }
 
-fn Explainer.explain_formula(self, formula: Formula, item: Size) -> Text {
+fn Explainer.explain_formula(self, formula: Formula, slot: Slot) -> Text {
   step = @context.step
-  if @picked_by(formula, item) is some((:field(at), index)) {
-    return "same as {names.in_item(step.layout.fields[at].name, index)}"
+  match @picked_by(formula, slot.item) {
+    some((:field(at), index)) =>
+      return "same as {names.in_item(step.layout.fields[at].name, index)}"
+    some((:echo(echo), index)) => return @explain_echo(echo, names.in_item(echo.field, index))
+    else => {}
   }
 
   [:operand(input)] = formula.terms else return "computed as {formula.source}"
+  is_list = step.layout.fields[slot.field].kind is :list
   match input {
     :field(at) => "same as {names.brief(step.layout.fields[at].name)}"
-    :index => "computed as {formula.source}"
+    :count(list) if is_list => "same as {step.layout.fields[list].name}"
+    :echoed_count(echo) if is_list => @explain_echo(echo, echo.field)
+    :index | :echoed_count(_) => "computed as {formula.source}"
     :count(list) => "count of {step.layout.fields[list].name}"
-    :echo(echo) => "echoes {echo.field} of message {@sources[echo].step + 1}"
+    :echo(echo) => @explain_echo(echo, echo.field)
     :next(counter) => "next from counter {counter}"
     :length(coverage) => "length of {explain_coverage(coverage, step)}"
     :checksum(name, _, coverage) => "{name} of {explain_coverage(coverage, step)}"
   }
+}
+
+fn Explainer.explain_echo(self, echo: Echo, name: Str) -> Text {
+  "echoes {name} of message {@sources[echo].step + 1}"
 }
 
 // Returns none if the formula isn't just a pick, or if damaged hex leaves its index unknown.

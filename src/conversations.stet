@@ -51,8 +51,6 @@ spec fn is_filled_in(field: Field, declared: Field) -> Bool {
     }))
 }
 
-pub fn Step.field_name(self, at: Size) -> Text { "{@message.name}.{@layout.fields[at].name}" }
-
 pub fn Step.piece_name(self, shape: Shape, at: Size) -> Text {
   "{@message.name}.{shape.name_at(at)}"
 }

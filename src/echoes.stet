@@ -1,6 +1,8 @@
 // Finds the message that each echo comes from, which is the latest earlier one to go by its name.
 import ./conversations { Step }
 import ./formulas { Echo }
+import ./layouts { Field }
+import ./names
 import ./problems { Problem }
 
 // The positions of a step in its conversation, and of a field in that step.
@@ -71,10 +73,10 @@ fn make_latest(step: Step, at: Size, edit latest: Map<Text, Size>) {
 }
 
 fn names_of(step: Step) -> List<Text> {
-  var names: List<Text> = [step.message.name, step.message.sender]
-  if step.message.frame is some(frame) { names.push(frame) }
-  if step.label is some(label) { names.push(label) }
-  names
+  var all: List<Text> = [step.message.name, step.message.sender]
+  if step.message.frame is some(frame) { all.push(frame) }
+  if step.label is some(label) { all.push(label) }
+  all
 }
 
 fn resolve_step(steps: [Step], at: Size, latest: Map<Text, Size>) -> Map<Echo, Source> {
@@ -89,7 +91,7 @@ fn resolve_step(steps: [Step], at: Size, latest: Map<Text, Size>) -> Map<Echo, S
   var sources = Map<Echo, Source>()
   for position, field in steps[at].layout.fields {
     for input in field.inputs() {
-      :echo(echo) = input else continue
+      :echo(echo) | :echoed_count(echo) = input else continue
       step = latest.get(echo.message)
         else fail refuse(steps[at], position, echo, why_not_earlier(echo.message, steps[at + 1..]))
 
@@ -98,8 +100,14 @@ fn resolve_step(steps: [Step], at: Size, latest: Map<Text, Size>) -> Map<Echo, S
         steps[at],
         position,
         echo,
-        "{message.name} has no field named {echo.field}",
+        "{message.name} has no {names.describe(echo.field)}",
       )
+
+      is_list = message.layout.fields[echoed].kind is :list
+      if is_list != (input is :echoed_count(_)) {
+        reason = if is_list { "that's a list, and not one value" } else { "that isn't a list" }
+        fail refuse(steps[at], position, echo, reason)
+      }
 
       sources[echo] = Source { step, field: echoed }
     }
@@ -116,5 +124,20 @@ fn why_not_earlier(name: Text, later_steps: [Step]) -> Text {
 }
 
 fn refuse(step: Step, field: Size, echo: Echo, reason: Str) -> Problem {
-  step.place.problem("{step.field_name(field)} refers to {echo.message}.{echo.field}, but {reason}")
+  name = "{step.message.name}.{referrer(step.layout.fields[field], echo)}"
+  step.place.problem(
+    "{name} refers to {echo.message}.{names.in_any_item(echo.field)}, but {reason}"
+  )
+}
+
+// Names the item too, if the echo is in one item's own formula.
+fn referrer(field: Field, echo: Echo) -> Text {
+  for item, given in field.item_formulas {
+    formula = given else continue
+    if formula.operands().any(input => input is :echo(it) | :echoed_count(it) and it == echo) {
+      return names.in_item(field.name, item)
+    }
+  }
+
+  field.label()
 }

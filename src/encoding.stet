@@ -4,13 +4,15 @@ import ./expressions { BadValue, Pick }
 import ./formulas { Echo, Formula, Input }
 import ./layouts
 import ./meanings
+import ./names
 import ./pieces { Partial, Piece, can_finish }
 import ./shapes { Shape }
 import ./values { Value }
 import ./worths { worth }
 
-// A step, with the values that it takes from earlier messages.
-pub data Context { step: read Step, echoed: Map<Echo, Value> }
+// A step, with the values that it takes from earlier messages. A field in a list has one for each
+// item.
+pub data Context { step: read Step, echoed: Map<Echo, List<Value>> }
 
 // As much of a message as could be worked out. A check needs that much even if a field has a fault,
 // since an earlier field may be wrong too.
@@ -27,8 +29,19 @@ pub spec fn Attempt.gives(self, finished: [Piece]) -> Bool {
 
 // Returns how many items the layout or the conversation gives a list.
 pub fn Context.stated_count(self, list: Size) -> Size? {
-  some(:number(count)) = @step.layout.fields[list].formula?.constant() else return none
-  Size(count)
+  var original = list
+  while @step.layout.fields[original].formula?.terms is some([:operand(:count(other))]) {
+    original = other
+  }
+
+  count = match (try @step.layout.fields[original].formula).terms {
+    [:literal(value)] => value
+    [:operand(:echoed_count(echo))] => @echoed[echo][0]
+    else => panic("a list is given items, or another list")
+  }
+
+  :number(number) = count else panic("a list's value is its count")
+  Size(number)
 }
 
 // A list that isn't stated is left empty.
@@ -283,7 +296,7 @@ fn Context.value_of(self, input: Input, item: Size, shape: Shape, partial: Parti
   match input {
     :field(field) | :count(field) => (try partial[shape.position(field, item)]).value
     :index => :number(item)
-    :echo(echo) => @echoed[echo]
+    :echo(echo) | :echoed_count(echo) => @echoed[echo][0]
     :next(counter) => :number(@step.counts[counter])
     :length(coverage) => {
       :number(
@@ -300,7 +313,7 @@ fn Context.value_of(self, input: Input, item: Size, shape: Shape, partial: Parti
 fn Context.pick(self, input: Input, index: i128, shape: Shape, partial: Partial) -> Pick {
   claim every finished: List<Piece> {
     if can_finish(partial, shape, finished) {
-      result.agrees(worths.item(meanings.of_items(input, finished, shape), index))
+      result.agrees(worths.item(meanings.of_items(input, finished, shape, self), index))
     }
   }
 
@@ -308,6 +321,12 @@ fn Context.pick(self, input: Input, index: i128, shape: Shape, partial: Partial)
     any at, slot in shape.slots {
       partial.get(at) is some(none) and layouts.input_reads(input, slot.field, shape.fields)
     }
+  }
+
+  if input is :echo(echo) {
+    items = @echoed[echo]
+    if 0 <= index < items.size { return :known(items[Size(index)]) }
+    return no_such_item("{echo.message}.{names.list_of(echo.field)}", index, items.size)
   }
 
   :field(field) = input else panic("only a list's items are picked")

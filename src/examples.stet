@@ -4,6 +4,7 @@ import ./encoding { Attempt, Context }
 import ./meanings
 import ./pieces { Partial, Piece }
 import ./shapes { Shape }
+import ./values { Value }
 
 pub type Example {
   pub readonly shape: Shape,
@@ -17,6 +18,21 @@ pub data Misread { field: Size }
 
 pub spec fn Example.comes_from(self, attempt: Attempt) -> Bool {
   identical(@shape, attempt.shape) and attempt.gives(@pieces)
+}
+
+// Returns a field's one value, or its value in each item if it's in a list.
+pub fn Example.values_of(self, field: Size) -> List<Value> {
+  claim @has_values(field, result)
+
+  var values = List<Value>()
+  for item in 0..@shape.count(field) { values.push(@pieces[@shape.position(field, item)].value) }
+  values
+}
+
+pub spec fn Example.has_values(self, field: Size, values: [Value]) -> Bool {
+  field < @shape.fields.size
+    and values.size == @shape.count(field)
+    and every item, value in values { meanings.of_field(field, item, @pieces, @shape) == value }
 }
 
 // Builds a message whose values are all stated.

@@ -104,6 +104,10 @@ fn eat_literal(edit input: Tokens) -> Value? {
   value
 }
 
+pub fn Expression.of<Operand>(take terms: List<Term<Operand>>, source: Str) -> Expression<Operand> {
+  Expression { terms, source }
+}
+
 pub fn Expression.literal<Operand>(value: Value, source: Str) -> Expression<Operand> {
   Expression { terms: [:literal(value)], source }
 }

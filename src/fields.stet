@@ -143,7 +143,12 @@ pub fn Declaration.parse_assignment(edit self, edit input: Tokens) {
 
   given = formulas.parse_list(edit input, @name)
   @assignment = Assignment { draft: given.count, is_default, place }
-  @members[0].assignment = Assignment { draft: none, item_drafts: given.items, is_default, place }
+  @members[0].assignment = Assignment {
+    draft: given.any_item,
+    item_drafts: given.items,
+    is_default,
+    place,
+  }
 }
 
 // Puts the fields of each list's items after the message's own.

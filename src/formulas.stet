@@ -14,6 +14,7 @@ pub type Input =
   | field(Size)  // the position of a field in the same message
   | index
   | count(list: Size)
+  | echoed_count(Echo)
   | echo(Echo)
   | next(counter: Text)
   | length(Coverage)
@@ -21,6 +22,10 @@ pub type Input =
 
 // A field of an earlier message.
 pub data Echo { message: Text, field: Text }
+
+fn Echo.of_items(self, member: Str?) -> Echo {
+  Echo { ..self, field: names.of_items(@field, member) }
+}
 
 // The bytes of the fields at these positions, in this order.
 pub data Coverage { fields: List<Size>, stage: Stage }
@@ -35,6 +40,8 @@ pub type Draft = Expression<Reference>
 pub type Reference =
   | field(Text)
   | items(list: Text, member: Text?)
+  | index
+  | echoed_count(Echo)
   | echo(Echo)
   | next(counter: Text)
   | call(Call)
@@ -46,28 +53,52 @@ pub fn parse(edit input: Tokens) -> Draft {
   expressions.parse(edit input, parse_reference, parse_picked)
 }
 
-// What a list of plain values is given.
-pub data ListDraft { count: Draft, items: List<Draft> }
+// What a list of plain values is given: a formula for each item, or one for them all.
+pub data ListDraft { count: Draft, items: List<Draft> = [], any_item: Draft? = none }
 
-// { FORMULA... }
+// { FORMULA... } | [MESSAGE.]LIST
 pub fn parse_list(edit input: Tokens, name: Str) -> ListDraft {
-  if input.peek().spelling != "\{" { fail input.expected("items in braces for {name}") }
+  if input.peek().spelling != "\{" { return parse_whole_list(edit input, name) }
 
   var items = List<Draft>()
   input.block(line => items.push(parse(edit line)))
   ListDraft { count: Expression.number(items.size), items }
 }
 
-fn parse_reference(edit input: Tokens) -> Reference {
-  name = input.word("a value")
-  if input.eat(".") {
-    return :echo(Echo { message: name, field: input.word("a field's name") })
+// Taking all of `ids` is short for having `count(ids)` items, each of which is `ids[index]`.
+fn parse_whole_list(edit input: Tokens, name: Str) -> ListDraft {
+  place = input.place()
+  whole = parse(edit input)
+  (count, items): (Reference, Reference) = match whole.terms {
+    [:operand(:field(list))] => (
+      :call(Call {
+        function: "count",
+        ranges: [Range { first: list, last: list }],
+        stage: :before,
+      }),
+      :items(list, none),
+    )
+    [:operand(:echo(echo))] => (:echoed_count(echo), :echo(echo.of_items(none)))
+    else => fail place.problem("{name} takes items in braces, or another list")
   }
 
+  ListDraft {
+    count: Expression.of([:operand(count)], whole.source),
+    any_item: Expression.of([:operand(Reference.index), :pick(items)], whole.source),
+  }
+}
+
+fn parse_reference(edit input: Tokens) -> Reference {
+  name = input.word("a value")
+  if input.eat(".") { return :echo(parse_echo(edit input, name)) }
   if not input.eat("(") { return :field(name) }
 
   reference: Reference = if name == "next" {
     :next(input.word("a counter's name"))
+  } else if name == "count" and input.peek_second()?.spelling == "." {
+    message = input.word("a message's name")
+    input.skip(".")
+    :echoed_count(parse_echo(edit input, message))
   } else {
     var ranges: List<Range> = [parse_range(edit input)]
     while input.eat_comma() { ranges.push(parse_range(edit input)) }
@@ -78,11 +109,18 @@ fn parse_reference(edit input: Tokens) -> Reference {
   reference
 }
 
+fn parse_echo(edit input: Tokens, message: Str) -> Echo {
+  Echo { message, field: input.word("a field's name") }
+}
+
 // [.FIELD]
 fn parse_picked(edit input: Tokens, take list: Reference) -> Reference {
   member: Text? = if input.eat(".") { input.word("a field's name") } else { none }
-  :field(name) = list else fail input.place().problem("only a list has items")
-  :items(name, member)
+  match list {
+    :field(name) => :items(name, member)
+    :echo(echo) => :echo(echo.of_items(member))
+    else => fail input.place().problem("only a list has items")
+  }
 }
 
 fn parse_range(edit input: Tokens) -> Range {
@@ -140,6 +178,8 @@ fn Scope.bind_reference(self, reference: Reference, place: Place) -> Input {
     :items(list, _) if @full_name(list) != list =>
       fail place.problem("the item's own {list} isn't a list")
     :items(list, member) => :field(@position(names.of_items(list, member), place))
+    :index => :index
+    :echoed_count(echo) => :echoed_count(echo)
     :echo(echo) => :echo(echo)
     :next(_) if @record is some(list) => fail place.problem("the record in {list} can't use next")
     :next(counter) if @counters.has(counter) => :next(counter)

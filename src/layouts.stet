@@ -129,7 +129,7 @@ fn fields_read_by_input(input: Input, fields: [Frozen<Field>]) -> List<Size> {
     :checksum(_, _, coverage) => with_members(coverage.fields, fields)
     :length(coverage) => with_members(coverage.fields, fields)
       .filter(at => fields[at].constant_size(coverage.stage) is none)
-    :index | :echo(_) | :next(_) => []
+    :index | :echoed_count(_) | :echo(_) | :next(_) => []
   }
 }
 
@@ -170,7 +170,7 @@ pub spec fn input_reads(input: Input, other: Size, fields: [Frozen<Field>]) -> B
     :length(coverage) => is_covered(other, coverage.fields, fields)
       and fields.get(other) is some(field)
       and size_can_vary(field, coverage.stage)
-    :index | :echo(_) | :next(_) => false
+    :index | :echoed_count(_) | :echo(_) | :next(_) => false
   }
 }
 

@@ -69,7 +69,7 @@ test "a list's wrong values are refused" {
   expect outcome("n u8, x list(n - 1) of u8", `n = 0, x = {}`)
     == "M.x: it has 0 items, but its count is n - 1, which is -1"
   expect outcome(counted, `ids = {1, 256}`) == "M.ids[1]: 256 isn't from 0 to 255"
-  expect outcome(counted, "ids = 1") == "expected items in braces for M.ids, but found '1'"
+  expect outcome(counted, "ids = 1") == "M.ids takes items in braces, or another list"
   expect outcome(counted, "") == "M needs a value for ids"
   expect outcome(counted, `ids = {1, sum8(ids)}`)
     == "circular calculation in M: ids depends on itself"
@@ -287,4 +287,45 @@ test "picking what isn't there is refused" {
     == "the item's own ids isn't a list"
   expect outcome(`r list { a u8 }`, `r = {{a = 1}, {a = r[0].a}}`)
     == "circular calculation in M: r.a depends on itself"
+}
+
+// Returns a file in which R answers M.
+fn reply(fields: Str, line: Str, ids: Str = "4, 9") -> Text {
+  asked = counted + `, r list(1) { a text(1) }`
+  source(asked, "M ids = \{{ids}}, r = \{\{a = [41]}}\n R {line}")
+    .replace("conversation", "message R from b \{ {fields} } conversation")
+}
+
+test "an echo may count or pick items, or take them all" {
+  fields = "x list of u16be = M.ids, n u8 = count(M.r), a text(1) = previous.r[n - 1].a"
+  expect rows_of(reply(fields, "")) == [
+    "0 x[0] 4: echoes ids[0] of message 1",
+    "2 x[1] 9: echoes ids[1] of message 1",
+    "4 n 1: computed as count(M.r)",
+    `5 a "A": echoes r[0].a of message 1`,
+  ]
+
+  expect rows_of(reply(fields, "", ids: ""))[0] == "0 x no items: echoes ids of message 1"
+}
+
+test "a list may take all of another, in the layout or the conversation" {
+  fields = "index u8 = 7, z list(2) of u8 = y, y list(count(M.ids)) of u8 default x, x list of u8"
+  expect outcome_of(reply(fields, each("x = M.ids", "is [07 04 09 04 09 04 09]")))
+    == "07 04 09 04 09 04 09"
+  expect outcome_of(reply(fields, `y = {1, M.ids[1]}, x = {}`)) == "07 01 09 01 09"
+  expect outcome("x list(1) of u8 = y, y list(1) of u8", "y = x")
+    == "circular calculation in M: x depends on y, which depends on x"
+}
+
+test "an echo of the wrong kind, or of what isn't there, is refused" {
+  expect outcome_of(reply("x u8 = M.ids", ""))
+    == "R.x refers to M.ids, but that's a list, and not one value"
+  expect outcome_of(reply(each("x u8 = count(M.n)", "x list of u8 = M.n"), ""))
+    == "R.x refers to M.n, but that isn't a list"
+  expect outcome_of(reply("x list of u8 = M.r", ""))
+    == "R.x refers to M.r, but M has no list of plain values named r"
+  expect outcome_of(reply(`x list { id u8 = M.ids[index] }`, `x = {{}, {}, {}}`))
+    == "R.x[2].id: there's no M.ids[2], since M.ids has 2 items"
+  expect outcome_of(reply("x list of u8", "x = \{1, late.ids[0]}\n late: M ids = \{}, r = \{}"))
+    == "R.x[1] refers to late.ids, but that's in a later message, on line 3"
 }

@@ -56,13 +56,17 @@ pub spec fn of_operands(
 ) -> [Worth?] {
   formula.terms.map(term => match term {
     :operand(input) => of_input(input, item, finished, shape, context)
-    :pick(input) => of_items(input, finished, shape)
+    :pick(input) => of_items(input, finished, shape, context)
     :literal(_) | :apply(_) => none
   })
 }
 
-pub spec fn of_items(input: Input, finished: [Piece], shape: Shape) -> Worth? {
+pub spec fn of_items(input: Input, finished: [Piece], shape: Shape, context: Context) -> Worth? {
   opaque
+  if input is :echo(echo) {
+    return :items((try context.echoed.get(echo)).map(value => some(value)))
+  }
+
   :field(field) = input else return none
   count = try shape.counts.get(try (try shape.fields.get(field)).list)
   :items(range_list(0, count).map(item => of_field(field, item, finished, shape)))
@@ -83,7 +87,7 @@ pub spec fn of_input(
   match input {
     :field(field) | :count(field) => worth(try of_field(field, item, finished, shape))
     :index => :number(item)
-    :echo(echo) => worth(try context.echoed.get(echo))
+    :echo(echo) | :echoed_count(echo) => worth(try (try context.echoed.get(echo)).first())
     :next(counter) => :number(try context.step.counts.get(counter))
     :length(coverage) => :number(bytes_in(coverage, item, finished, shape).size)
     :checksum(_, checksum, coverage) => {

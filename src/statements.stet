@@ -35,6 +35,7 @@ pub fn parse(
     else return parse_records(edit input, at, fields, scope)
 
   given = formulas.parse_list(edit input, "{scope.message}.{field.name}")
+  formula = given.any_item.map(draft => scope.bind(draft, place))
   var item_formulas = List<Formula?>()
   for item, draft in given.items {
     item_formulas.push(bind_item(draft, fields[items], item, scope, place))
@@ -42,7 +43,7 @@ pub fn parse(
 
   [
     Statement { field: at, formula: scope.bind(given.count, place) },
-    Statement { field: items, formula: none, item_formulas },
+    Statement { field: items, formula, item_formulas },
   ]
 }
 

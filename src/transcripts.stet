@@ -35,23 +35,21 @@ spec fn comes_next(
   step: Step,
   sources: Map<Echo, Source>,
 ) -> Bool {
-  (step.hex is none or step.hex == example.wire) and any echoed: Map<Echo, Value> {
+  (step.hex is none or step.hex == example.wire) and any echoed: Map<Echo, List<Value>> {
     are_echoes(echoed, sources, earlier)
       and meanings.is_right(example.pieces, example.shape, Context { step, echoed })
   }
 }
 
 spec fn are_echoes(
-  echoed: Map<Echo, Value>,
+  echoed: Map<Echo, List<Value>>,
   sources: Map<Echo, Source>,
   earlier: [Example],
 ) -> Bool {
-  every echo, value in echoed {
+  every echo, values in echoed {
     sources.get(echo) is some(source)
       and earlier.get(source.step) is some(example)
-      and example.shape.find(source.field, 0) is some(at)
-      and example.pieces.get(at) is some(piece)
-      and piece.value == value
+      and example.has_values(source.field, values)
   }
 }
 
@@ -82,14 +80,11 @@ pub fn Transcript.context(self, at: Size) -> Context {
   Context { step: @conversation.steps[at], echoed }
 }
 
-fn echoed_values(sources: Map<Echo, Source>, earlier: [Example]) -> Map<Echo, Value> {
+fn echoed_values(sources: Map<Echo, Source>, earlier: [Example]) -> Map<Echo, List<Value>> {
   claim are_echoes(result, sources, earlier)
 
-  var echoed = Map<Echo, Value>()
-  for echo, source in sources {
-    example = earlier[source.step]
-    echoed[echo] = example.pieces[example.shape.position(source.field, 0)].value
-  }
+  var echoed = Map<Echo, List<Value>>()
+  for echo, source in sources { echoed[echo] = earlier[source.step].values_of(source.field) }
 
   echoed
 }
