@@ -16,6 +16,7 @@ pub type Flaw =
 
 pub fn compare(decoder: Decoder, take reading: Reading) -> Comparison {
   proved require decoder.made(reading)
+  claim identical(result.reading, reading)
   claim result.wire == decoder.wire and decoder.context.can_trust(result.attempt)
   claim every finished: List<Piece> {
     if meanings.is_right(finished, reading.shape, decoder.context)

@@ -7,7 +7,11 @@ import ./layouts { Field }
 import ./pieces { Partial, Piece }
 import ./shapes { Shape, Slot }
 
-pub data Decoder { context: read Context, wire: [u8] }
+pub data Decoder {
+  context: read Context,
+  wire: [u8],
+  knows_stated_counts: Bool = false,  // A receiver doesn't, but a check of damaged hex needs to.
+}
 
 pub type Reading {
   pub readonly shape: Shape,
@@ -70,6 +74,24 @@ pub fn Decoder.with_end(self, take reading: Reading, at: Size, end: Size) -> Rea
 
   @forget_from(edit reading, at)
   @read_field(edit reading, end)
+  slot = reading.shape.slots[at]
+  if slot.is_in_list()
+      and @fields()[slot.owner].extent is :rest
+      and @known_count(slot.owner) is none {
+    @read_bare_list(edit reading, slot.owner, fewest: slot.item + 1)
+  }
+
+  @read_on(edit reading)
+  reading
+}
+
+// Reads the message again, as if the list at a position had another number of items.
+pub fn Decoder.with_count(self, take reading: Reading, at: Size, count: Size) -> Reading {
+  claim if @made(reading) { @made(result) }
+
+  @forget_from(edit reading, at)
+  reading.set_count(reading.shape.slots[at].field, count)
+  reading.ends.push(reading.offset())
   @read_on(edit reading)
   reading
 }
@@ -128,7 +150,8 @@ fn Decoder.forget_from(self, edit reading: Reading, first: Size) {
 }
 
 // Returns a list's number of items, if that's known before any bytes are read.
-fn Decoder.known_count(self, list: Size) -> Size? {
+pub fn Decoder.known_count(self, list: Size) -> Size? {
+  if @knows_stated_counts and @context.stated_count(list) is some(count) { return count }
   @believe(list, try @fields()[list].constant_count())
 }
 
@@ -136,19 +159,22 @@ fn Decoder.known_count(self, list: Size) -> Size? {
 fn Decoder.begin_list(self, edit reading: Reading, list: Size) -> Bool {
   claim if @made(old reading) { @made(reading) }
 
-  :counted(formula, _) = @fields()[list].extent else {
+  if @fields()[list].extent is :rest and @known_count(list) is none {
     reading.ends.push(reading.offset())
     @read_bare_list(edit reading, list, fewest: 0)
     return true
   }
 
-  count = @find_count(reading, list, formula) else return false
+  count = @find_count(reading, list) else return false
   reading.set_count(list, count)
   reading.ends.push(reading.offset())
   true
 }
 
-fn Decoder.find_count(self, reading: Reading, list: Size, formula: Formula) -> Size? {
+fn Decoder.find_count(self, reading: Reading, list: Size) -> Size? {
+  if @known_count(list) is some(known) { return known }
+
+  :counted(formula, _) = @fields()[list].extent else return none
   count = @context.evaluate_size(formula, 0, reading.shape, reading.pieces) catch BadValue(_) {
     return none
   }

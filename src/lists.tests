@@ -329,3 +329,50 @@ test "an echo of the wrong kind, or of what isn't there, is refused" {
   expect outcome_of(reply("x list of u8", "x = \{1, late.ids[0]}\n late: M ids = \{}, r = \{}"))
     == "R.x[1] refers to late.ids, but that's in a later message, on line 3"
 }
+
+test "a stated list has the stated items, whatever the hex has" {
+  hex = each("03 04 09 01", "01 04", "FF 04 09")
+  expect outcome(counted, "ids = \{4, 9} is [{hex}]") == "M.n, at offset 0, is wrong"
+  expect outcome("x list of u8", `x = {4, 9} is [04]`)
+    == "M.x[1], at offset 1, is missing or cut short"
+  expect outcome("x list of u8", `x = {4} is [04 09]`)
+    == "the message should end after M.x[0], but goes on at offset 1"
+  expect outcome("x list(2) of u8", `x = {4} is [04 09]`)
+    == "M.x, at offset 0, is wrong: it has 1 item, but its count is 2, which is 2"
+}
+
+test "a wrong count is blamed, and not the fields that it displaces" {
+  fields = counted + ", m u8 = count(y), y list(m) of u16be, sum u8 = sum8(n..y)"
+  expect outcome(fields, "is [{each("00", "01", "03", "FF")} 10 20 01 00 30 63]")
+    == "M.n, at offset 0, is wrong"
+  expect outcome(fields, "is [02 10 20 {each("00", "02")} 00 30 63]")
+    == "M.m, at offset 3, is wrong"
+}
+
+test "a count of billions is reported" {
+  items = each("of u8", "of bytes(0)", `{ y bytes(k) }`)
+  expect outcome(
+    "k u8, n u64be, x list(n) {items}",
+    "is [00 {each("00000000", "FFFFFFFF")} FFFFFFFF 01]",
+  ).starts_with("M.x, at offset 9, is ")
+  expect outcome("n u32be = count(x), x list(n) of u8", "is [FFFFFFFF 01]")
+    == "M.n, at offset 0, is wrong"
+  expect outcome("x list(4000000000) of u8", "is [01]")
+    .starts_with("M.x, at offset 0, is wrong: it has 1 item")
+}
+
+test "a wrong length in a record is blamed on that item" {
+  size = each("00", "01", "03", "04", "FF")
+  expect outcome(tagged, "is [01 00 01 02 {size} 10 20 34 03 01 05 09]")
+    == "M.params[1].size, at offset 4, is wrong"
+}
+
+test "wrong items aren't explained away as fewer items" {
+  stale = "01 00 FF 02 02 10 20 FF 03 01 05 FF 04 00 FF"
+  expect outcome(tagged, "is [{stale} {each("", "05", "05 01")}]")
+    == "M.params[0].check, at offset 2, is wrong"
+  expect outcome(tagged, "is [01 00 01 02 02 10 20 34 03]")
+    == "M.params[2].size, at offset 9, is missing or cut short"
+  expect outcome(`x list { n u8 = length(y), y bytes(n) }`, "is [01 41 01 42 03 43 44]")
+    == "M.x[2].n, at offset 4, is wrong"
+}

@@ -22,20 +22,52 @@ pub fn likeliest_comparison(decoder: Decoder) -> Comparison {
     }
   }
 
-  received = decoder.decode()
-  var best = compare(decoder, received)
-  if best.first_wrong() is none { return best }
+  received = compare(decoder, decoder.decode())
+  if received.first_wrong() is none { return received }
 
-  best = realigned(decoder, best)
+  informed = Decoder { ..decoder, knows_stated_counts: true }
+  if has_known_counts(informed, received.reading) { return likeliest_from(informed, received) }
+  likeliest_from(informed, compare(informed, informed.decode()))
+}
+
+fn has_known_counts(decoder: Decoder, reading: Reading) -> Bool {
+  for at, field in decoder.fields() {
+    if field.kind is :list
+        and decoder.known_count(at) is some(count)
+        and count != reading.shape.counts[at] {
+      return false
+    }
+  }
+
+  true
+}
+
+fn likeliest_from(decoder: Decoder, take first: Comparison) -> Comparison {
+  proved require first.wire == decoder.wire and decoder.context.can_trust(first.attempt)
+  proved require decoder.made(first.reading)
+  claim result.wire == decoder.wire and decoder.context.can_trust(result.attempt)
+
+  received = copy first.reading
+  suspects = suspects_in(first, decoder)
+  var best = realigned(decoder, first)
   var best_rank = rank_of(best, decoder)
 
   // The search is slow, and would find nothing likelier than a single mistake.
-  if best_rank <= (Rank { mistakes: 1 }) { return best }
+  if best_rank.is_one_plain_mistake() { return best }
 
-  for (at, end) in other_ends(decoder, received) {
-    other = realigned(decoder, compare(decoder, decoder.with_end(received, at, end)))
+  for (at, guess) in guesses(decoder, received, suspects) {
+    reading = match guess {
+      :end(end) => decoder.with_end(received, at, end)
+      :count(count) => decoder.with_count(received, at, count)
+    }
+
+    // Fewer items can always hide some mistakes, so another number of them has to earn its place.
+    is_recounted = reading.shape.counts != received.shape.counts
+    if is_recounted and (decoder.is_exact(received) or not decoder.is_exact(reading)) { continue }
+
+    other = realigned(decoder, compare(decoder, reading))
     rank = rank_of(other, decoder)
-    if rank < best_rank {
+    if rank < best_rank and (not is_recounted or rank.mistakes <= 1) {
       best = other
       best_rank = rank
     }
@@ -58,24 +90,86 @@ fn realigned(decoder: Decoder, take comparison: Comparison) -> Comparison {
 const search_bytes = 1_000_000
 const min_reach = 4
 
-// Returns the fields and ends to try. Each try reads the whole message, so in a long one these are
-// only the ends near the field's start, the receiver's end for it, or the end of the message.
-fn other_ends(decoder: Decoder, received: Reading) -> List<(Size, Size)> {
-  size = decoder.wire.size
-  variable_count = decoder.fields().count(field => field.extent is not :fixed(_))
-  var ends = List<(Size, Size)>()
-  for at, field in decoder.fields().first_items(received.ends.size + 1) {
-    if field.extent is :fixed(_) { continue }
+// Working out a piece takes about as long as reading this many bytes, and in a list any byte may be
+// one.
+const bytes_per_piece = 16
 
-    reach = max(min_reach, search_bytes / variable_count / (size + decoder.fields().size))
+fn cost_of_a_try(decoder: Decoder, received: Reading) -> Int {
+  size = decoder.wire.size + received.pieces.size
+  if decoder.fields().any(field => field.kind is :list) { size * bytes_per_piece } else { size }
+}
+
+// Returns the positions whose ends may have been mistaken. Of a long list's, these are only the
+// last few up to its first wrong item.
+fn suspects_in(first: Comparison, decoder: Decoder) -> List<Size> {
+  shape = first.reading.shape
+  is_exact = decoder.is_exact(first.reading)
+  var own = List<Size>(), in_lists = List<Size>(), items_end = shape.slots.size
+  for at, slot in shape.slots.first_items(first.reading.ends.size + 1) {
+    if slot.is_in_list() and at < items_end and not first.is_right(at) {
+      items_end = shape.start_of_item(slot.owner, slot.item + 1)
+    }
+
+    field = shape.field_at(at)
+    if field.extent is :fixed(_) { continue }
+    if field.kind is :list and (is_exact or decoder.known_count(slot.field) is not none) {
+      continue
+    }
+
+    if not slot.is_in_list() { own.push(at) } else if at < items_end { in_lists.push(at) }
+  }
+
+  affordable = search_bytes / min_reach / cost_of_a_try(decoder, first.reading)
+  own.extend(in_lists.last_items(if is_exact { affordable } else { max(affordable, 1) }))
+  own
+}
+
+type Guess = end(Size) | count(Size)
+
+// Returns what to try at each position. Each try reads the whole message, so in a long one these
+// are only the ends near the field's start, the receiver's end for it, or the end of the message.
+fn guesses(decoder: Decoder, received: Reading, suspects: [Size]) -> List<(Size, Guess)> {
+  size = decoder.wire.size
+  cost = cost_of_a_try(decoder, received)
+  var all = List<(Size, Guess)>()
+  for at in suspects {
+    reach = max(min_reach, search_bytes / suspects.size / cost)
     start = received.start(at)
-    landmarks = [start, received.ends.get(at) else size, size]
-    for end in start..=size {
-      if landmarks.any(landmark => (end - landmark).abs() <= reach) { ends.push((at, end)) }
+    if received.shape.field_at(at).kind is :list {
+      most = items_that_fit(decoder, received, at)
+      counted = received.shape.counts[received.shape.slots[at].field]
+      for count in near(0, counted, most, reach) { all.push((at, :count(count))) }
+    } else {
+      for end in near(start, received.ends.get(at) else size, size, reach) {
+        all.push((at, :end(end)))
+      }
     }
   }
 
-  ends
+  all
+}
+
+// Returns the numbers from `low` to `high` that are within reach of either, or of `likely`.
+fn near(low: Size, likely: Size, high: Size, reach: Int) -> List<Size> {
+  var numbers = List<Size>()
+  for number in low..=high {
+    if [low, likely, high].any(landmark => (number - landmark).abs() <= reach) {
+      numbers.push(number)
+    }
+  }
+
+  numbers
+}
+
+fn items_that_fit(decoder: Decoder, received: Reading, at: Size) -> Size {
+  bytes_left = decoder.wire.size - received.start(at)
+  reading = decoder.with_count(received, at, bytes_left)
+  slots = reading.shape.slots
+  if slots.get(reading.ends.size) is some(unread) and unread.owner == slots[at].owner {
+    unread.item
+  } else {
+    bytes_left
+  }
 }
 
 // A lower rank is likelier, and an earlier field of it counts for more than all the later ones.
@@ -84,18 +178,27 @@ data Rank {
   mistakes: Int,
   is_inexact: Bool = false,
   blames_intact_field: Bool = false,
+  minus_piece_count: Int = 0,
 }
 
 Rank is Ordered
 
-fn rank_of(comparison: Comparison, decoder: Decoder) -> Rank {
-  // The receiver's reading was wrong, so a flawless one has a field whose end it would mistake.
-  if comparison.first_wrong() is none {
-    return Rank { mistakes: 1, is_inexact: true, blames_intact_field: true }
-  }
+fn Rank.is_one_plain_mistake(self) -> Bool { self <= Rank { mistakes: 1 } }
 
+fn rank_of(comparison: Comparison, decoder: Decoder) -> Rank {
   reading = comparison.reading
   count = reading.pieces.size
+
+  // The receiver's reading was wrong, so a flawless one has a field whose end it would mistake.
+  if comparison.first_wrong() is none {
+    return Rank {
+      mistakes: 1,
+      is_inexact: true,
+      blames_intact_field: true,
+      minus_piece_count: -count,
+    }
+  }
+
   has_extra_bytes = reading.ends.size == count and reading.offset() < decoder.wire.size
   var mistakes = if has_extra_bytes { 1 } else { 0 }
   for at in 0..count {
@@ -109,6 +212,7 @@ fn rank_of(comparison: Comparison, decoder: Decoder) -> Rank {
     mistakes,
     is_inexact: not decoder.is_exact(reading),
     blames_intact_field: blames_intact_field(comparison),
+    minus_piece_count: -count,
   }
 }
 
@@ -139,7 +243,7 @@ fn follows_from_others(comparison: Comparison, at: Size, context: Context) -> Bo
   reading = comparison.reading
   found = reading.pieces[at] else return false
   item = reading.shape.slots[at].item
-  formula = found.field.formula else return false
+  formula = reading.shape.formula_at(at) else return false
   computed = context.evaluate(formula, item, reading.shape, reading.pieces) catch BadValue(_) {
     return false
   }
