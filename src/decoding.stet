@@ -232,7 +232,7 @@ fn Decoder.read_field(self, edit reading: Reading, end: Size) {
   at = reading.ends.size
   field = reading.shape.field_at(at)
   reading.pieces[at] = if field.kind is :list {
-    Piece.of_list(field, reading.shape.counts[reading.shape.slots[at].field])
+    Piece.of_list(field, reading.shape.count_at(at))
   } else {
     read_piece(field, @wire[reading.offset()..end])
   }
@@ -332,7 +332,7 @@ fn Decoder.read_bare_list(self, edit reading: Reading, list: Size, fewest: Size)
   claim if @made(old reading) { @made(reading) }
 
   most_left = @most_after(list)
-  var first_exact: Size? = none, enough = fewest, last_end: Size? = none
+  var best: Size? = none, best_fit = Fit.bytes_left, enough = fewest, last_end: Size? = none
   for count in fewest..=@most_items(list) {
     reading.set_count(list, count)
     if not @read_items(edit reading, list) { break }
@@ -345,12 +345,16 @@ fn Decoder.read_bare_list(self, edit reading: Reading, list: Size, fewest: Size)
     }
 
     if fit == :right { return }
-    if fit == :exact and first_exact is none { first_exact = count }
+    if Int(fit) < Int(best_fit) {
+      best = count
+      best_fit = fit
+    }
+
     if fit == :bytes_left and last_end != end { enough = count + 1 }
     last_end = end
   }
 
-  count = first_exact else enough
+  count = best else enough
   @forget_from(edit reading, reading.shape.start_of_item(list, count))
   reading.set_count(list, count)
 }
@@ -367,8 +371,8 @@ fn Decoder.read_items(self, edit reading: Reading, list: Size) -> Bool {
   true
 }
 
-// An exact fit has a wrong constant or length.
-type Fit = right | exact | bytes_left | cut_short
+// How the fields after a bare list take the rest of the bytes, from the best way to the worst.
+type Fit = right | wrong_constant | wrong_length | bytes_left | cut_short
 
 // Leaves the reading as it was.
 fn Decoder.try_later_fields(self, edit reading: Reading) -> Fit {
@@ -376,12 +380,16 @@ fn Decoder.try_later_fields(self, edit reading: Reading) -> Fit {
 
   first = reading.ends.size
   @read_on(edit reading, heeds_constants: true)
-  is_right = @is_exact(reading) and @has_right_lengths(reading)
+  has_its_constants = @is_exact(reading)
   @read_on(edit reading)
-  fit: Fit = if is_right {
-    :right
-  } else if @is_exact(reading) {
-    :exact
+  fit: Fit = if @is_exact(reading) {
+    if not @has_right_lengths(reading) {
+      :wrong_length
+    } else if has_its_constants {
+      :right
+    } else {
+      :wrong_constant
+    }
   } else if reading.ends.size == reading.pieces.size {
     :bytes_left
   } else {

@@ -209,7 +209,7 @@ fn Context.check_size(self, at: Size, shape: Shape, partial: Partial) {
 
   piece = partial[at] else return
   is_list = piece.field.kind is :list
-  count = shape.counts[shape.slots[at].field]
+  count = shape.count_at(at)
   if is_list and piece.value is :number(stated) and stated != count {
     fail BadValue { reason: "it has {count.with_noun("item", "items")}, but should have {stated}" }
   }

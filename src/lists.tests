@@ -376,3 +376,11 @@ test "wrong items aren't explained away as fewer items" {
   expect outcome(`x list { n u8 = length(y), y bytes(n) }`, "is [01 41 01 42 03 43 44]")
     == "M.x[2].n, at offset 4, is wrong"
 }
+
+test "a damaged trailer is blamed, and not the count of the bare list before it" {
+  head = "n u8 = count(x), x list of u16be"
+  expect outcome("{head}, sum u8 = sum8(x), end u8 raw = 0x7E", "is [01 01 02 03 7E 7E]")
+    == "the message should end after M.end, but goes on at offset 5"
+  expect outcome("{head}, y text until nul, nul u8 = 0, end u8 = 3", "is [01 01 02 41 00 04]")
+    == "M.end, at offset 5, is wrong"
+}

@@ -63,7 +63,8 @@ fn likeliest_from(decoder: Decoder, take first: Comparison) -> Comparison {
 
     // Fewer items can always hide some mistakes, so another number of them has to earn its place.
     is_recounted = reading.shape.counts != received.shape.counts
-    if is_recounted and (decoder.is_exact(received) or not decoder.is_exact(reading)) { continue }
+    ends_well = decoder.is_exact(reading) or guess.takes_last_item_for_trailer(received.shape, at)
+    if is_recounted and (decoder.is_exact(received) or not ends_well) { continue }
 
     other = realigned(decoder, compare(decoder, reading))
     rank = rank_of(other, decoder)
@@ -126,6 +127,12 @@ fn suspects_in(first: Comparison, decoder: Decoder) -> List<Size> {
 
 type Guess = end(Size) | count(Size)
 
+// A stray byte at the end makes a trailer look like one more item.
+fn Guess.takes_last_item_for_trailer(self, shape: Shape, at: Size) -> Bool {
+  has_trailer = shape.end_of(shape.slots[at].owner) < shape.slots.size
+  has_trailer and self is :count(count) and count + 1 == shape.count_at(at)
+}
+
 // Returns what to try at each position. Each try reads the whole message, so in a long one these
 // are only the ends near the field's start, the receiver's end for it, or the end of the message.
 fn guesses(decoder: Decoder, received: Reading, suspects: [Size]) -> List<(Size, Guess)> {
@@ -137,7 +144,7 @@ fn guesses(decoder: Decoder, received: Reading, suspects: [Size]) -> List<(Size,
     start = received.start(at)
     if received.shape.field_at(at).kind is :list {
       most = items_that_fit(decoder, received, at)
-      counted = received.shape.counts[received.shape.slots[at].field]
+      counted = received.shape.count_at(at)
       for count in near(0, counted, most, reach) { all.push((at, :count(count))) }
     } else {
       for end in near(start, received.ends.get(at) else size, size, reach) {

@@ -55,6 +55,9 @@ pub fn Shape.formula_at(self, at: Size) -> read Formula? {
 
 pub fn Shape.name_at(self, at: Size) -> Text { names.in_item(@field_at(at).name, @slots[at].item) }
 
+// Returns how many items the list at a position has.
+pub fn Shape.count_at(self, at: Size) -> Size { @counts[@slots[at].field] }
+
 // Returns how many pieces a field has.
 pub fn Shape.count(self, field: Size) -> Size {
   if @fields[field].list is some(list) { @counts[list] } else { 1 }
