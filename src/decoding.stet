@@ -300,7 +300,7 @@ fn Decoder.find_end_of_rest(self, edit reading: Reading, is_strict: Bool) -> Siz
 
   at = reading.ends.size
   rest = reading.shape.slots[at].field
-  most_left = @most_after(rest)
+  room = @room_after(rest, reading, @most_escapes())
 
   // Reading the field at every try is slow, so that's only done if a later size needs its value.
   is_needed = @fields()[rest + 1..].any(
@@ -309,7 +309,7 @@ fn Decoder.find_end_of_rest(self, edit reading: Reading, is_strict: Bool) -> Siz
 
   var end = reading.offset()
   loop {
-    if @wire.size - end <= most_left {
+    if room.least <= @wire.size - end <= room.most {
       if is_needed { @read_field(edit reading, end) } else { reading.ends.push(end) }
       @read_on(edit reading, heeds_constants: is_strict)
       var fits = @is_exact(reading)
@@ -331,15 +331,18 @@ fn Decoder.find_end_of_rest(self, edit reading: Reading, is_strict: Bool) -> Siz
 fn Decoder.read_bare_list(self, edit reading: Reading, list: Size, fewest: Size) {
   claim if @made(old reading) { @made(reading) }
 
-  most_left = @most_after(list)
+  most_escapes = @most_escapes()
   var best: Size? = none, best_fit = Fit.bytes_left, enough = fewest, last_end: Size? = none
   for count in fewest..=@most_items(list) {
     reading.set_count(list, count)
     if not @read_items(edit reading, list) { break }
 
     end = reading.offset()
-    fit: Fit = if @wire.size - end > most_left {
+    room = @room_after(list, reading, most_escapes)
+    fit: Fit = if @wire.size - end > room.most {
       :bytes_left
+    } else if @wire.size - end < room.least {
+      :cut_short
     } else {
       @try_later_fields(edit reading)
     }
@@ -400,8 +403,27 @@ fn Decoder.try_later_fields(self, edit reading: Reading) -> Fit {
   fit
 }
 
-// Returns the most bytes that can follow one of the message's own fields.
-fn Decoder.most_after(self, owner: Size) -> i128 {
-  later = @fields()[owner + 1..].filter(field => field.list is none)
-  later.sum(field => 2 * i128(field.constant_size(:before) else @wire.size))
+// The fewest and the most bytes that some fields can take.
+data Room { least: i128, most: i128 }
+
+// Returns the room for what follows one of the message's own fields, as far as that's known.
+fn Decoder.room_after(self, owner: Size, reading: Reading, most_escapes: Size) -> Room {
+  var least: i128 = 0, is_known = true
+  for at, field in @fields() {
+    if (field.list else at) <= owner or field.kind is :list { continue }
+
+    count: Size? = if field.list is some(list) { @find_count(reading, list) } else { 1 }
+    if count is some(times) and field.constant_size(:before) is some(size) {
+      least += i128(times) * size
+    } else {
+      is_known = false
+    }
+  }
+
+  Room { least, most: if is_known { least + min(least, most_escapes) } else { @wire.size } }
+}
+
+fn Decoder.most_escapes(self) -> Size {
+  field = @fields().first_where(it => not it.escapes.is_empty()) else return 0
+  @wire.count(byte => field.escapes.rules.any(rule => rule.lead == byte))
 }

@@ -115,66 +115,70 @@ fn Context.work_out_values(self, shape: Shape, found: [Piece?]) -> Attempt {
     }
   }
 
-  order = shape.working_order(@step.layout)
-  var partial: Partial = List.filled(shape.slots.size, none), faults = Map<Size, Text>()
-  for turn, at in order {
-    spec has_no_gap = faults.is_empty()
-      and every done in 0..turn { partial[order[done]] is not none }
-
-    invariant partial.size == shape.slots.size
-    invariant if pieces.suits(found, shape) { pieces.suits(partial, shape) }
-    invariant every later in turn..order.size { partial[order[later]] is none }
-    invariant every finished: List<Piece> {
-      if has_no_gap and can_finish(partial, shape, finished) {
-        every done in 0..turn { meanings.has_its_value(order[done], finished, shape, self) }
-      }
-    }
-
-    invariant every finished: List<Piece> {
-      if meanings.is_right(finished, shape, self) and supplies(found, finished, shape) {
-        has_no_gap and pieces.finishes(finished, partial)
-      }
-    }
-
-    piece = @work_out(at, shape, partial) catch bad {
-      faults[at] = bad.reason
-      none
-    }
-
-    partial[at] = piece else (found.get(at) else none)
+  order = @step.layout.order
+  var attempt = Attempt { shape, pieces: List.filled(shape.slots.size, none), faults: Map() }
+  for field in order {
+    attempt.record(field, @work_out_field(field, shape, attempt.pieces), found)
   }
 
-  Attempt { shape, pieces: partial, faults }
+  attempt
 }
 
-// Returns none if the piece has no formula, or needs one that isn't there.
-fn Context.work_out(self, at: Size, shape: Shape, partial: Partial) -> Piece? {
-  require at < shape.slots.size
-  claim if succeeds and result is some(piece) {
-    identical(piece.field, shape.field_at(at))
-      and shape.formula_at(at) is not none
-      and every finished: List<Piece> {
-        if can_finish(partial, shape, finished) {
-          meanings.has_its_value(at, finished, shape, self) == identical(piece, finished[at])
-        }
-      }
+// A piece is unknown if it has no formula, or needs another that isn't there.
+pub type Outcome = known(Piece) | unknown | fault(reason: Text)
+
+fn Attempt.record(edit self, field: Size, take outcomes: List<Outcome>, found: [Piece?]) {
+  for item, outcome in take outcomes {
+    at = @shape.position(field, item)
+    if outcome is :fault(reason) { @faults[at] = reason }
+    @pieces[at] = if take outcome is :known(piece) { piece } else { found.get(at) else none }
+  }
+}
+
+// Returns an outcome for each of a field's pieces.
+pub fn Context.work_out_field(self, field: Size, shape: Shape, partial: Partial) -> List<Outcome> {
+  shared = @shared_values(field, shape, partial)
+  var outcomes = List<Outcome>()
+  for item in 0..shape.count(field) {
+    outcomes.push(@work_out(field, item, shape, partial, shared))
   }
 
-  claim if succeeds and result is none and shape.formula_at(at) is not none {
-    any other, slot in shape.slots {
-      partial.get(other) is some(none)
-        and layouts.depends_on(shape.field_at(at), slot.field, shape.fields)
+  outcomes
+}
+
+fn Context.work_out(
+  self,
+  field: Size,
+  item: Size,
+  shape: Shape,
+  partial: Partial,
+  shared: Shared,
+) -> Outcome {
+  formula = shape.fields[field].formula_for(item) else return :unknown
+  {
+    value = @evaluate(formula, item, shape, partial, shared) else return :unknown
+    Outcome.known(Piece(shape.fields[field], value))
+  } catch bad {
+    :fault(bad.reason)
+  }
+}
+
+// The lengths and checksums that are the same for every item. One may cover a whole list, so
+// working it out for each item would take quadratic time.
+pub type Shared = Map<Input, Value?>
+
+fn Context.shared_values(self, field: Size, shape: Shape, partial: Partial) -> Shared {
+  var shared: Shared = Map()
+  if shape.count(field) < 2 { return shared }
+
+  for input in shape.fields[field].inputs() {
+    :length(coverage) | :checksum(_, _, coverage) = input else continue
+    if not shared.has(input) and coverage.fields.all(at => shape.fields[at].list is none) {
+      shared[input] = @value_of(input, 0, shape, partial)
     }
   }
 
-  claim every finished: List<Piece> {
-    if can_finish(partial, shape, finished) and meanings.has_its_value(at, finished, shape, self) {
-      succeeds
-    }
-  }
-
-  formula = try shape.formula_at(at)
-  Piece(shape.field_at(at), try @evaluate(formula, shape.slots[at].item, shape, partial))
+  shared
 }
 
 fn Context.check_sizes(self, shape: Shape, partial: Partial, edit faults: Map<Size, Text>) {
@@ -232,6 +236,7 @@ pub fn Context.evaluate(
   item: Size,
   shape: Shape,
   partial: Partial,
+  shared: Shared = Map(),
 ) -> Value? {
   claim every finished: List<Piece> {
     if can_finish(partial, shape, finished) and succeeds and result is some(value) {
@@ -255,14 +260,14 @@ pub fn Context.evaluate(
     if can_finish(partial, shape, finished) {
       formula.agrees(
         meanings.of_operands(formula, item, finished, shape, self),
-        input => @value_of(input, item, shape, partial),
+        input => @look_up(input, item, shape, partial, shared),
         (input, index) => @pick(input, index, shape, partial),
       )
     }
   }
 
   formula.evaluate(
-    input => @value_of(input, item, shape, partial),
+    input => @look_up(input, item, shape, partial, shared),
     (input, index) => @pick(input, index, shape, partial),
   )
 }
@@ -278,6 +283,17 @@ pub fn Context.evaluate_size(
     else fail BadValue { reason: "its size, {formula.source}, isn't a number" }
 
   size
+}
+
+fn Context.look_up(
+  self,
+  input: Input,
+  item: Size,
+  shape: Shape,
+  partial: Partial,
+  shared: Shared,
+) -> Value? {
+  if shared.get(input) is some(value) { value } else { @value_of(input, item, shape, partial) }
 }
 
 fn Context.value_of(self, input: Input, item: Size, shape: Shape, partial: Partial) -> Value? {

@@ -1,7 +1,7 @@
 // Chooses how to split a wrong message into fields. The choice only affects which field is blamed.
 import ./comparisons { Comparison, compare }
 import ./decoding { Decoder, Reading }
-import ./encoding { Context }
+import ./encoding { Context, Outcome }
 import ./expressions { BadValue }
 import ./meanings
 import ./pieces { Piece }
@@ -207,13 +207,7 @@ fn rank_of(comparison: Comparison, decoder: Decoder) -> Rank {
   }
 
   has_extra_bytes = reading.ends.size == count and reading.offset() < decoder.wire.size
-  var mistakes = if has_extra_bytes { 1 } else { 0 }
-  for at in 0..count {
-    if not comparison.is_right(at) and not follows_from_others(comparison, at, decoder.context) {
-      mistakes += 1
-    }
-  }
-
+  mistakes = count_mistakes(comparison, decoder.context) + if has_extra_bytes { 1 } else { 0 }
   Rank {
     blames_only_right_bytes: blames_only_right_bytes(comparison),
     mistakes,
@@ -246,14 +240,21 @@ fn blames_intact_field(comparison: Comparison) -> Bool {
 }
 
 // A checksum that was rightly worked out from a wrong length isn't a second mistake.
-fn follows_from_others(comparison: Comparison, at: Size, context: Context) -> Bool {
+fn count_mistakes(comparison: Comparison, context: Context) -> Int {
   reading = comparison.reading
-  found = reading.pieces[at] else return false
-  item = reading.shape.slots[at].item
-  formula = reading.shape.formula_at(at) else return false
-  computed = context.evaluate(formula, item, reading.shape, reading.pieces) catch BadValue(_) {
-    return false
+  var mistakes = 0, from_found = Map<Size, List<Outcome>>()
+  for at, slot in reading.shape.slots {
+    if comparison.is_right(at) { continue }
+    if reading.pieces[at] is some(found) and comparison.found_bytes(at) == found.wire {
+      outcomes = from_found.get_or_insert_by(
+        slot.field,
+        () => context.work_out_field(slot.field, reading.shape, reading.pieces),
+      )
+      if outcomes[slot.item] is :known(piece) and piece.value == found.value { continue }
+    }
+
+    mistakes += 1
   }
 
-  computed == found.value and comparison.found_bytes(at) == found.wire
+  mistakes
 }

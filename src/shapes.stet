@@ -118,13 +118,3 @@ pub spec fn Shape.declared(self, fields: [Size], item: Size) -> [Int] {
     )
   )
 }
-
-// Returns every position, each after those that its value needs.
-pub fn Shape.working_order(self, layout: Layout) -> List<Size> {
-  var order = List<Size>()
-  for field in layout.order {
-    for item in 0..@count(field) { order.push(@position(field, item)) }
-  }
-
-  order
-}
