@@ -384,3 +384,37 @@ test "a damaged trailer is blamed, and not the count of the bare list before it"
   expect outcome("{head}, y text until nul, nul u8 = 0, end u8 = 3", "is [01 01 02 41 00 04]")
     == "M.end, at offset 5, is wrong"
 }
+
+data Parameter { id: u8, data: Short }
+type Short = List<u8> where it.size <= 3
+type Parameters = List<Parameter> where it.size <= 4
+
+// Returns the bytes of a reply that echoes each id, and has a length and a sum for each item.
+fn modeled_reply(parameters: [Parameter]) -> List<u8> {
+  plain = parameters.flat_map(parameter => {
+    summed = concat([[parameter.id, u8(parameter.data.size)], parameter.data])
+    summed + [u8(summed.sum(byte => Int(byte)) % 256)]
+  })
+
+  plain.replace([0x7D], [0x7D, 0x5D]).replace([0x7E], [0x7D, 0x5E])
+}
+
+test "each item echoes its own id, and no byte of one can change unnoticed" (
+  parameters: Parameters,
+  flipped: u8,
+) {
+  fields = "x {each("list", "list(M.n)")} "
+    + `{ id u8 = M.ids[index], size u8 = length(data), data bytes(size), sum u8 = sum8(id..data) }`
+  ids = parameters.map(parameter => "{parameter.id}").join(", ")
+  items = parameters.map(parameter => "\{data = [{spaced_hex(parameter.data)}]}").join(", ")
+  right = modeled_reply(parameters)
+  for line in ["x = \{{items}}", "is [{spaced_hex(right)}]"] {
+    expect outcome_of(reply(fields, line, ids)) == spaced_hex(right)
+  }
+
+  for at in 0..right.size {
+    var wire = copy right
+    wire[at] ^= max(flipped, 1)
+    expect outcome_of(reply(fields, "is [{spaced_hex(wire)}]", ids)).contains("at offset")
+  }
+}

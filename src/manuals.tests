@@ -131,9 +131,10 @@ test "both formats print each field's offset, bytes, name and number" (
     var offset = 0
     for field in message.fields {
       number = field.number.map(it => "{it} ") else ""
+      name = field.name.replace("[", `\[`).replace("]", `\]`)
       markdown = after(
         markdown,
-        "| {offset} | {if field.wire.is_empty() { "" } else { "`{models.hex(field.wire)}`" }} | {field.name} | {number}",
+        "| {offset} | {if field.wire.is_empty() { "" } else { "`{models.hex(field.wire)}`" }} | {name} | {number}",
       )
       text = after(
         text,
@@ -206,7 +207,11 @@ test "when bytes are dropped or added, the blame reaches the first byte that dif
     manual = manual_of(dialect.source(["{message.head} {message.values} is [{models.hex(wire)}]"]))
     mistake = transcripts.play(manual.conversations[0]).mistake else panic("the slip was missed")
     right_size = match mistake.flaw {
-      :differs(at, _, _) | :invalid(at, _) | :cut_short(at) => message.fields[at].wire.size
+      :differs(at, _, _) | :invalid(at, _) | :cut_short(at) => {
+        name = mistake.attempt.shape.name_at(at)
+        (message.fields.first_where(field => field.name == name)
+          else panic("{name} has no bytes")).wire.size
+      }
       :extra_bytes => 0
     }
 

@@ -95,7 +95,45 @@ fn reflected_crc(bytes: [u8], poly: Int, init: Int) -> Int {
 }
 
 // How a receiver finds the end of the data. The marker is a raw copy of the message's last field.
-pub type Ending = rest | counted | comma | marker
+pub type Ending = rest | counted | comma | marker | list(Listing)
+
+// As a list, the data has an item for each byte, or a record for each run that a comma ends.
+pub data Listing { is_counted: Bool, has_records: Bool }
+
+fn runs_of(data: [u8]) -> List<List<u8>> {
+  var runs = List<List<u8>>()
+  for at, byte in data {
+    if at == 0 or data[at - 1] == ',' { runs.push([]) }
+    if byte != ',' { runs[runs.size - 1].push(byte) }
+  }
+
+  runs
+}
+
+fn Listing.declare(self, shape: Shape) -> Text {
+  head = if @is_counted { "n u8 = count(data), data list(n)" } else { "data list" }
+  if not @has_records { return "{head} of u8" }
+
+  """
+    {head} \{
+      id u8 = seq + index
+      size u8 = length(run {stage(shape.is_length_after)})
+      run bytes(size {stage(shape.is_length_after)})
+      check {shape.header.name} = {shape.check.name}(id..run {stage(shape.is_check_after)})
+    }
+    """
+}
+
+fn Ending.value(self, data: [u8]) -> Text {
+  :list(listing) = self else return "[{hex(data)}]"
+  items = if listing.has_records {
+    runs_of(data).map(run => "\{run = [{hex(run)}]}")
+  } else {
+    data.map(byte => "{byte}")
+  }
+
+  "\{{items.join(", ")}}"
+}
 
 // How one side's messages are laid out.
 pub data Shape {
@@ -136,11 +174,12 @@ pub fn Dialect.source(self, lines: [Text]) -> Text {
 fn Dialect.declare(self, side: Side) -> Text {
   shape = @shapes[Int(side)]
   marker = "bytes raw = [{hex(@stuffing.end)}]"
-  body = "amount {shape.amount.name}, data bytes" + match shape.ending {
-    :rest => ""
-    :counted => "(size {stage(shape.is_length_after)})"
-    :comma => " until stop, stop text = \",\""
-    :marker => " until stop, stop {marker}"
+  body = "amount {shape.amount.name}, " + match shape.ending {
+    :list(listing) => listing.declare(shape)
+    :rest => "data bytes"
+    :counted => "data bytes(size {stage(shape.is_length_after)})"
+    :comma => "data bytes until stop, stop text = \",\""
+    :marker => "data bytes until stop, stop {marker}"
   }
 
   last = if shape.is_framed {
@@ -198,7 +237,7 @@ pub fn Dialect.play(self, lines: [Line]) -> List<Message> {
     said.push(Message {
       side,
       head: "m{turn}: {side.message}",
-      values: "amount = {formula}, data = [{hex(data)}]",
+      values: "amount = {formula}, data = {ending.value(data)}",
       amount,
       fields: @fields(@shapes[Int(side)], 0x7C + (asks - 1) % 4, amount, data),
     })
@@ -230,15 +269,22 @@ fn Dialect.amount(self, amount: Amount, said: [Message]) -> (Text, Int) {
 }
 
 fn Dialect.fields(self, shape: Shape, seq: Int, amount: Int, data: [u8]) -> List<Field> {
-  size = if shape.is_length_after { @stuffing.stuffed(data).size } else { data.size }
+  parts = @data_parts(shape, seq, data)
+  plain = parts.flat_map(part => part.wire)
+  size = if shape.is_length_after { @stuffing.stuffed(plain).size } else { plain.size }
+  count: List<u8> = match shape.ending {
+    :list(it) if it.is_counted => [u8(if it.has_records { runs_of(data).size } else { data.size })]
+    else => []
+  }
+
   stop: [u8] = match shape.ending {
-    :rest | :counted => []
+    :rest | :counted | :list(_) => []
     :comma => [',']
     :marker => @stuffing.end
   }
 
   at_check: Stuffing = if shape.is_check_after { @stuffing } else { :unescaped }
-  payload = concat([shape.header.bytes(size), shape.amount.bytes(amount), data])
+  payload = concat([shape.header.bytes(size), shape.amount.bytes(amount), count, plain])
   check = shape.check.of(concat([
     at_check.stuffed(payload),
     stop,
@@ -250,8 +296,15 @@ fn Dialect.fields(self, shape: Shape, seq: Int, amount: Int, data: [u8]) -> List
     @number("seq", shape.header, seq),
     @number("size", shape.header, size),
     @number("amount", shape.amount, amount),
-    Field { name: "data", number: none, wire: @stuffing.stuffed(data) },
   ]
+
+  if count is [n] {
+    fields.push(Field { name: "n", number: Int(n), wire: @stuffing.stuffed(count) })
+  }
+
+  for part in parts {
+    fields.push(Field { ..part, wire: @stuffing.stuffed(part.wire) })
+  }
 
   if not stop.is_empty() {
     fields.push(Field { name: "stop", number: none, wire: stop })
@@ -263,6 +316,33 @@ fn Dialect.fields(self, shape: Shape, seq: Int, amount: Int, data: [u8]) -> List
   )
   fields + [Field { name: "end", number: none, wire: @stuffing.end }]
 }
+
+// Returns the data's fields, before escaping.
+fn Dialect.data_parts(self, shape: Shape, seq: Int, data: [u8]) -> List<Field> {
+  :list(listing) = shape.ending else return [Field { name: "data", number: none, wire: data }]
+  if not listing.has_records {
+    return List.filled_by(data.size, at => byte_field("data[{at}]", data[at]))
+  }
+
+  at_length: Stuffing = if shape.is_length_after { @stuffing } else { :unescaped }
+  at_check: Stuffing = if shape.is_check_after { @stuffing } else { :unescaped }
+  var parts = List<Field>()
+  for at, run in runs_of(data) {
+    id = byte_field("data[{at}].id", seq + at)
+    size = byte_field("data[{at}].size", at_length.stuffed(run).size)
+    check = shape.check.of(at_check.stuffed(concat([id.wire, size.wire, run])))
+    parts.append([
+      id,
+      size,
+      Field { name: "data[{at}].run", number: none, wire: run },
+      Field { name: "data[{at}].check", number: check, wire: shape.header.bytes(check) },
+    ])
+  }
+
+  parts
+}
+
+fn byte_field(name: Str, number: Int) -> Field { Field { name, number, wire: [u8(number)] } }
 
 fn Dialect.number(self, name: Str, numeral: Numeral, number: Int) -> Field {
   Field { name, number, wire: @stuffing.stuffed(numeral.bytes(number)) }
