@@ -105,6 +105,10 @@ fn parse_step(edit input: Tokens, protocol: Protocol, edit counters: Map<Text, C
 }
 
 fn missing_values(fields: [Frozen<Field>]) -> List<Text> {
+  claim if result.is_empty() {
+    every field in fields { field.formula is not none or field.list is not none }
+  }
+
   var missing = List<Text>()
   for field in fields {
     if field.formula is not none { continue }
@@ -139,6 +143,8 @@ fn parse_values(
     if not fields[at].is_open { fail place.problem("{field.name} is given two values") }
     input.skip("=")
     for stated in statements.parse(edit input, at, message.layout.fields, scope) {
+      invariant only_fills_in(fields, message.layout.fields)
+
       declared = message.layout.fields[stated.field]
       fields[stated.field] = Frozen.of(Field {
         ..declared,

@@ -2,7 +2,6 @@
 import ./encoding { Attempt, Context }
 import ./escaping { Escapes }
 import ./expressions { BadValue }
-import ./formulas { Formula }
 import ./layouts { Field }
 import ./pieces { Partial, Piece }
 import ./shapes { Shape, Slot }
@@ -42,11 +41,13 @@ pub spec fn Reading.gives(self, finished: [Piece], shape: Shape) -> Bool {
 
 // A list whose count isn't known has no items, and no piece of its own.
 fn Reading.set_count(edit self, list: Size, count: Size?) {
-  later = @pieces.split_off(@shape.end_of(list))
-  @shape.resize(list, count else 0)
-  end = @shape.end_of(list)
-  @pieces.truncate(end)
-  @pieces.grow_to(end, none)
+  claim identical(@shape.fields, old @shape.fields)
+  claim if pieces.suits(old @pieces, old @shape) { pieces.suits(@pieces, @shape) }
+
+  splice = @shape.resize(list, count else 0)
+  later = @pieces.split_off(splice.end)
+  @pieces.truncate(splice.start)
+  @pieces.grow_by(splice.added, none)
   @pieces.append(later)
   @pieces[@shape.position(list, 0)] = count.map(known => Piece.of_list(@shape.fields[list], known))
 }
@@ -314,7 +315,7 @@ fn Decoder.find_end_of_rest(self, edit reading: Reading, is_strict: Bool) -> Siz
       @read_on(edit reading, heeds_constants: is_strict)
       var fits = @is_exact(reading)
       if fits and is_strict {
-        reading.pieces[at] = read_piece(@fields()[rest], @wire[reading.start(at)..end])
+        reading.pieces[at] = read_piece(reading.shape.field_at(at), @wire[reading.start(at)..end])
         fits = @has_right_lengths(reading)
       }
 

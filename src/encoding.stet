@@ -47,13 +47,25 @@ pub fn Context.stated_count(self, list: Size) -> Size? {
 // A list that isn't stated is left empty.
 pub fn Context.stated_shape(self) -> Shape {
   claim identical(result.fields, @step.layout.fields)
+  claim every at in 0..result.fields.size { @has_stated_count(result, at) }
 
   var shape = Shape(@step.layout.fields)
   for at, field in @step.layout.fields {
-    if field.kind is :list and @stated_count(at) is some(count) { shape.resize(at, count) }
+    invariant identical(shape.fields, @step.layout.fields)
+    invariant every done in 0..at { @has_stated_count(shape, done) }
+
+    if field.kind is :list and @stated_count(at) is some(count) { _ = shape.resize(at, count) }
   }
 
   shape
+}
+
+pub spec fn Context.has_stated_count(self, shape: Shape, at: Size) -> Bool {
+  if shape.fields.get(at) is some(field)
+      and field.kind is :list
+      and @stated_count(at) returns some(count) {
+    shape.counts[at] == count
+  }
 }
 
 // A field that can't be worked out takes its piece from `found`, if it has one there.
@@ -117,8 +129,40 @@ fn Context.work_out_values(self, shape: Shape, found: [Piece?]) -> Attempt {
 
   order = @step.layout.order
   var attempt = Attempt { shape, pieces: List.filled(shape.slots.size, none), faults: Map() }
-  for field in order {
-    attempt.record(field, @work_out_field(field, shape, attempt.pieces), found)
+  for turn, field in order {
+    spec done = order[..turn]
+    spec has_no_gap = attempt.faults.is_empty() and every at, slot in shape.slots {
+      if done.has(slot.field) { attempt.pieces.get(at) is some(some(_)) }
+    }
+
+    invariant identical(attempt.shape, shape) and attempt.pieces.size == shape.slots.size
+    invariant every at, _ in attempt.faults { at < shape.slots.size }
+    invariant if pieces.suits(found, shape) { pieces.suits(attempt.pieces, shape) }
+    invariant every at, slot in shape.slots { done.has(slot.field) or attempt.pieces[at] is none }
+    invariant every finished: List<Piece> {
+      if identical(shape.fields, @step.layout.fields)
+          and has_no_gap
+          and can_finish(attempt.pieces, shape, finished) {
+        every at, slot in shape.slots {
+          if done.has(slot.field) { meanings.has_its_value(at, finished, shape, self) }
+        }
+      }
+    }
+
+    invariant every finished: List<Piece> {
+      if meanings.is_right(finished, shape, self) and supplies(found, finished, shape) {
+        has_no_gap and pieces.finishes(finished, attempt.pieces)
+      }
+    }
+
+    outcomes = @work_out_field(field, shape, attempt.pieces)
+    prove every item in 0..outcomes.size {
+      any slot in shape.slots { slot.field == field and slot.item == item }
+    } by {
+      shapes.has_every_item(shape, field, item)
+    }
+
+    attempt.record(field, outcomes, found)
   }
 
   attempt
@@ -127,37 +171,104 @@ fn Context.work_out_values(self, shape: Shape, found: [Piece?]) -> Attempt {
 // A piece is unknown if it has no formula, or needs another that isn't there.
 pub type Outcome = known(Piece) | unknown | fault(reason: Text)
 
-fn Attempt.record(edit self, field: Size, take outcomes: List<Outcome>, found: [Piece?]) {
-  for item, outcome in take outcomes {
+fn Attempt.record(edit self, field: Size, outcomes: [Outcome], found: [Piece?]) {
+  require field < @shape.fields.size
+    and outcomes.size == @shape.count(field)
+    and @pieces.size == @shape.slots.size
+  claim @records(old self, field, outcomes, found)
+
+  for item, outcome in outcomes {
+    invariant @records(old self, field, outcomes[..item], found)
+
     at = @shape.position(field, item)
     if outcome is :fault(reason) { @faults[at] = reason }
-    @pieces[at] = if take outcome is :known(piece) { piece } else { found.get(at) else none }
+    @pieces[at] = if outcome is :known(piece) { piece } else { found.get(at) else none }
+  }
+}
+
+// It's `before`, with these outcomes for the first of a field's pieces.
+spec fn Attempt.records(
+  self,
+  before: Attempt,
+  field: Size,
+  outcomes: [Outcome],
+  found: [Piece?],
+) -> Bool {
+  identical(@shape, before.shape)
+    and @pieces.size == before.pieces.size
+    and @pieces.size == @shape.slots.size
+    and (every at, _ in @faults { at < @pieces.size or before.faults.has(at) })
+    and @faults.is_empty()
+      == (before.faults.is_empty() and every outcome in outcomes { outcome is not :fault(_) })
+    and every at, slot in @shape.slots {
+      if slot.field != field or slot.item >= outcomes.size {
+        identical(@pieces[at], before.pieces[at])
+      } else if outcomes[slot.item] is :known(piece) {
+        @pieces[at] is some(kept) and identical(kept, piece)
+      } else {
+        identical(@pieces[at], found.get(at) else none)
+      }
+    }
+}
+
+// An outcome is the one piece that can have its formula's value there, or else there's no such
+// piece, or else it can't be known yet.
+pub spec fn Context.is_outcome(
+  self,
+  outcome: Outcome,
+  at: Size,
+  shape: Shape,
+  partial: [Piece?],
+) -> Bool {
+  at < shape.slots.size and match outcome {
+    :known(piece) => identical(piece.field, shape.field_at(at)) and every finished: List<Piece> {
+      if can_finish(partial, shape, finished) {
+        meanings.has_its_value(at, finished, shape, self) == identical(piece, finished[at])
+      }
+    }
+    :fault(_) => every finished: List<Piece> {
+      if can_finish(partial, shape, finished) {
+        not meanings.has_its_value(at, finished, shape, self)
+      }
+    }
+    :unknown => shape.formula_at(at) is none or any other, slot in shape.slots {
+      partial.get(other) is some(none)
+        and layouts.depends_on(shape.field_at(at), slot.field, shape.fields)
+    }
   }
 }
 
 // Returns an outcome for each of a field's pieces.
 pub fn Context.work_out_field(self, field: Size, shape: Shape, partial: Partial) -> List<Outcome> {
+  claim result.size == shape.count(field) and every at, slot in shape.slots {
+    if slot.field == field {
+      slot.item < result.size and @is_outcome(result[slot.item], at, shape, partial)
+    }
+  }
+
   shared = @shared_values(field, shape, partial)
   var outcomes = List<Outcome>()
   for item in 0..shape.count(field) {
-    outcomes.push(@work_out(field, item, shape, partial, shared))
+    invariant outcomes.size == item and every at, slot in shape.slots {
+      if slot.field == field and slot.item < item {
+        @is_outcome(outcomes[slot.item], at, shape, partial)
+      }
+    }
+
+    outcomes.push(@work_out(shape.position(field, item), shape, partial, shared))
   }
 
   outcomes
 }
 
-fn Context.work_out(
-  self,
-  field: Size,
-  item: Size,
-  shape: Shape,
-  partial: Partial,
-  shared: Shared,
-) -> Outcome {
-  formula = shape.fields[field].formula_for(item) else return :unknown
+fn Context.work_out(self, at: Size, shape: Shape, partial: Partial, shared: Shared) -> Outcome {
+  proved require @can_share(shared, shape, partial)
+  claim @is_outcome(result, at, shape, partial)
+
+  formula = shape.formula_at(at) else return :unknown
   {
-    value = @evaluate(formula, item, shape, partial, shared) else return :unknown
-    Outcome.known(Piece(shape.fields[field], value))
+    value = @evaluate(formula, shape.slots[at].item, shape, partial, shared) else return :unknown
+    Outcome.known(Piece(shape.field_at(at), value))
   } catch bad {
     :fault(bad.reason)
   }
@@ -167,13 +278,49 @@ fn Context.work_out(
 // working it out for each item would take quadratic time.
 pub type Shared = Map<Input, Value?>
 
+pub spec fn Context.can_share(self, shared: Shared, shape: Shape, partial: [Piece?]) -> Bool {
+  every input, value in shared {
+    every item: Size { @is_value(value, input, item, shape, partial) }
+  }
+}
+
+// It's the input's value however the message is finished, or else the input needs a missing piece.
+pub spec fn Context.is_value(
+  self,
+  value: Value?,
+  input: Input,
+  item: Size,
+  shape: Shape,
+  partial: [Piece?],
+) -> Bool {
+  known = value else return any at, slot in shape.slots {
+    partial.get(at) is some(none) and layouts.input_reads(input, slot.field, shape.fields)
+  }
+
+  every finished: List<Piece> {
+    if can_finish(partial, shape, finished) {
+      meanings.of_input(input, item, finished, shape, self) == worth(known)
+    }
+  }
+}
+
 fn Context.shared_values(self, field: Size, shape: Shape, partial: Partial) -> Shared {
+  claim @can_share(result, shape, partial)
+
   var shared: Shared = Map()
   if shape.count(field) < 2 { return shared }
 
   for input in shape.fields[field].inputs() {
+    invariant @can_share(shared, shape, partial)
+
     :length(coverage) | :checksum(_, _, coverage) = input else continue
     if not shared.has(input) and coverage.fields.all(at => shape.fields[at].list is none) {
+      prove every item: Size {
+        shape.declared(coverage.fields, item) == shape.declared(coverage.fields, 0)
+      } by {
+        shapes.same_for_every_item(shape, coverage.fields, item)
+      }
+
       shared[input] = @value_of(input, 0, shape, partial)
     }
   }
@@ -238,6 +385,7 @@ pub fn Context.evaluate(
   partial: Partial,
   shared: Shared = Map(),
 ) -> Value? {
+  proved require @can_share(shared, shape, partial)
   claim every finished: List<Piece> {
     if can_finish(partial, shape, finished) and succeeds and result is some(value) {
       meanings.of_formula(formula, item, finished, shape, self) == worth(value)
@@ -253,16 +401,6 @@ pub fn Context.evaluate(
   claim if succeeds and result is none {
     any at, slot in shape.slots {
       partial.get(at) is some(none) and layouts.formula_reads(formula, slot.field, shape.fields)
-    }
-  }
-
-  prove every finished: List<Piece> {
-    if can_finish(partial, shape, finished) {
-      formula.agrees(
-        meanings.of_operands(formula, item, finished, shape, self),
-        input => @look_up(input, item, shape, partial, shared),
-        (input, index) => @pick(input, index, shape, partial),
-      )
     }
   }
 
@@ -293,21 +431,13 @@ fn Context.look_up(
   partial: Partial,
   shared: Shared,
 ) -> Value? {
+  claim if @can_share(shared, shape, partial) { @is_value(result, input, item, shape, partial) }
+
   if shared.get(input) is some(value) { value } else { @value_of(input, item, shape, partial) }
 }
 
 fn Context.value_of(self, input: Input, item: Size, shape: Shape, partial: Partial) -> Value? {
-  claim every finished: List<Piece> {
-    if can_finish(partial, shape, finished) and result is some(value) {
-      meanings.of_input(input, item, finished, shape, self) == worth(value)
-    }
-  }
-
-  claim if result is none {
-    any at, slot in shape.slots {
-      partial.get(at) is some(none) and layouts.input_reads(input, slot.field, shape.fields)
-    }
-  }
+  claim @is_value(result, input, item, shape, partial)
 
   match input {
     :field(field) | :count(field) => (try partial[shape.position(field, item)]).value

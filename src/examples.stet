@@ -35,6 +35,15 @@ pub spec fn Example.has_values(self, field: Size, values: [Value]) -> Bool {
     and every item, value in values { meanings.of_field(field, item, @pieces, @shape) == value }
 }
 
+pub spec fn Example.has_stated_items(self, context: Context) -> Bool {
+  (every at, field in @shape.fields {
+    if field.kind is :list { context.stated_count(at) == @shape.counts[at] }
+  })
+    and every at, slot in @shape.slots {
+      if slot.is_in_list() { @shape.formula_at(at) is not none }
+    }
+}
+
 // Builds a message whose values are all stated.
 pub fn Example.build(context: Context) -> Example {
   claim if succeeds { meanings.is_right(result.pieces, result.shape, context) }
@@ -42,10 +51,11 @@ pub fn Example.build(context: Context) -> Example {
     Decoder { context, wire: result.wire }.decode().gives(result.pieces, result.shape)
   }
 
-  // A right message that decodes isn't refused.
+  // A right message that decodes isn't refused, if it has the stated items and each has its values.
   claim every example: Example {
     if meanings.is_right(example.pieces, example.shape, context)
         and context.step.hex is none
+        and example.has_stated_items(context)
         and Decoder { context, wire: example.wire }.decode() returns reading
         and reading.gives(example.pieces, example.shape) {
       succeeds and identical(result, example)
@@ -53,6 +63,28 @@ pub fn Example.build(context: Context) -> Example {
   }
 
   shape = context.stated_shape()
+  prove every example: Example {
+    if identical(example.shape.fields, shape.fields) and example.has_stated_items(context) {
+      identical(example.shape, shape)
+    }
+  } by {
+    shapes.counts_decide(example.shape, shape)
+  }
+
+  prove every slot in shape.slots {
+    slot.field < shape.fields.size
+      and slot.is_in_list() == (shape.fields[slot.field].list is not none)
+  }
+
+  prove every example: Example {
+    if meanings.is_right(example.pieces, example.shape, context)
+        and context.step.hex is none
+        and example.has_stated_items(context) {
+      meanings.is_right(example.pieces, shape, context)
+        and encoding.supplies([], example.pieces, shape)
+    }
+  }
+
   Example(context, context.encode(shape)) catch Misread(misread) {
     name = context.step.piece_name(shape, misread.field)
     fail context.step.place.problem(
@@ -109,19 +141,34 @@ fn assemble(shape: Shape, partial: Partial) -> Example {
 
 // Returns the first field that the reading doesn't give back.
 fn first_misread(reading: Reading, example: Example) -> Size? {
-  proved require every at, piece in example.pieces {
-    if reading.pieces.get(at) is some(some(found)) { identical(found.field, piece.field) }
-  }
-
+  proved require identical(reading.shape.fields, example.shape.fields)
+  proved require pieces.suits(reading.pieces, reading.shape)
+    and pieces.fills(example.pieces, example.shape)
   claim (result is none) == reading.gives(example.pieces, example.shape)
 
   var end = 0
   for at, piece in example.pieces {
     invariant end == pieces.sent(example.pieces[..at]).size
+    invariant every done in 0..at {
+      reading.ends.get(done) == pieces.sent(example.pieces[..done + 1]).size
+        and reading.pieces.get(done) is some(some(found))
+        and found.value == example.pieces[done].value
+        and reading.shape.counts[example.shape.slots[done].field] == example.shape.count_at(done)
+    }
 
     end += piece.wire.size
     if reading.ends.get(at) != end or reading.pieces[at]?.value != piece.value { return at }
+    if reading.shape.counts[example.shape.slots[at].field] != example.shape.count_at(at) {
+      return at
+    }
   }
 
+  prove every at, field in example.shape.fields {
+    if field.kind is :list {
+      example.shape.slots.has(shapes.Slot { owner: at, item: 0, field: at })
+    }
+  }
+
+  proof shapes.counts_decide(example.shape, reading.shape)
   none
 }

@@ -193,6 +193,13 @@ pub fn Expression.evaluate<Operand>(
       :literal(value) => stack.push(value)
       :operand(operand) => stack.push(try value_of(operand))
       :pick(operand) => {
+        prove every operands: List<Worth?> {
+          if @agrees(operands, value_of, item_of) {
+            worths.stack_after(done + 1, @terms, operands)
+              == worths.picked(operands[done], stack.map(value => worth(value)))
+          }
+        }
+
         :number(index) = pop_value(edit stack)
           else fail BadValue { reason: "an index has to be a number" }
         match take item_of(operand, index) {

@@ -138,10 +138,17 @@ fn with_members(covered: [Size], fields: [Frozen<Field>]) -> List<Size> {
   claim every other: Size { result.has(other) == is_covered(other, covered, fields) }
 
   var all = List<Size>()
-  for owner in covered {
+  for done, owner in covered {
+    invariant every other: Size { all.has(other) == is_covered(other, covered[..done], fields) }
+
     all.push(owner)
     if fields[owner].kind is not :list { continue }
+    spec before = all
     for at, field in fields {
+      invariant every other: Size {
+        all.has(other) == (before.has(other) or (other < at and fields[other].list == owner))
+      }
+
       if field.list == owner { all.push(at) }
     }
   }

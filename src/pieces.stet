@@ -67,7 +67,7 @@ spec fn spells(plain: [u8], value: Value, kind: Kind) -> Bool {
     :number(_) if kind is :list => plain.size == 0
     :number(number) =>
       kind is :number(format) and format.holds(number) and plain == format.spelling(number)
-    :bytes(bytes) => kind is not :number(_) and plain == bytes
+    :bytes(bytes) => kind is :bytes | :text and plain == bytes
   }
 }
 

@@ -80,6 +80,8 @@ fn likeliest_from(decoder: Decoder, take first: Comparison) -> Comparison {
 // A mistyped escape changes how many bytes even a fixed field seems to have, and so displaces the
 // later ones. Returns the split at the correct message's offsets, if that's likelier.
 fn realigned(decoder: Decoder, take comparison: Comparison) -> Comparison {
+  proved require decoder.context.can_trust(comparison.attempt)
+
   reading = decoder.split_like(comparison.attempt)
   if reading.ends == comparison.reading.ends { return comparison }
 

@@ -9,6 +9,10 @@ import ./tokens { Tokens }
 // The formulas that take the place of an open field's own.
 pub data Statement { field: Size, formula: Formula?, item_formulas: List<Formula?> = [] }
 
+pub spec fn are_of_open_fields(statements: [Statement], fields: [Frozen<Field>]) -> Bool {
+  every stated in statements { fields.get(stated.field) is some(field) and field.is_open }
+}
+
 pub fn check_open(field: Field, name: Str, place: Place) {
   claim succeeds == field.is_open
 
@@ -24,6 +28,8 @@ pub fn parse(
   fields: [Frozen<Field>],
   scope: Scope,
 ) -> List<Statement> {
+  claim if succeeds and fields[at].is_open { are_of_open_fields(result, fields) }
+
   place = input.place()
   field = fields[at]
   if field.kind is not :list {
@@ -34,7 +40,9 @@ pub fn parse(
   items = scope.positions.get(names.of_items(field.name))
     else return parse_records(edit input, at, fields, scope)
 
-  given = formulas.parse_list(edit input, "{scope.message}.{field.name}")
+  name = "{scope.message}.{field.name}"
+  check_open(fields[items], name, place)
+  given = formulas.parse_list(edit input, name)
   formula = given.any_item.map(draft => scope.bind(draft, place))
   var item_formulas = List<Formula?>()
   for item, draft in given.items {
@@ -54,6 +62,8 @@ fn parse_records(
   fields: [Frozen<Field>],
   scope: Scope,
 ) -> List<Statement> {
+  claim if succeeds and fields[list].is_open { are_of_open_fields(result, fields) }
+
   inside = Scope { ..scope, record: fields[list].name }
   var records = List<Map<Size, Formula>>()
   input.block(

@@ -13,7 +13,7 @@ pub spec fn worth(value: Value) -> Worth {
   }
 }
 
-// `operands` has an item for each term, which is only read if that term is an operand.
+// `operands` has an item for each term, which is only read if that term is an operand or a pick.
 pub spec fn of_terms<Operand>(terms: [Term<Operand>], operands: [Worth?]) -> Worth? {
   (try stack_after(terms.size, terms, operands)).last()
 }
@@ -29,12 +29,14 @@ pub spec fn stack_after<Operand>(
   match try terms.get(count - 1) {
     :literal(value) => stack + [worth(value)]
     :operand(_) => stack + [try try operands.get(count - 1)]
-    :pick(_) => {
-      :number(index) = try stack.last() else return none
-      stack[..stack.size - 1] + [try item(try operands.get(count - 1), index)]
-    }
+    :pick(_) => picked(try operands.get(count - 1), stack)
     :apply(operator) => applied(operator, stack)
   }
+}
+
+pub spec fn picked(list: Worth?, stack: [Worth]) -> [Worth]? {
+  :number(index) = try stack.last() else return none
+  stack[..stack.size - 1] + [try item(list, index)]
 }
 
 pub spec fn item(list: Worth?, index: Int) -> Worth? {
