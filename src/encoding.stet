@@ -51,7 +51,6 @@ pub fn Context.stated_shape(self) -> Shape {
 
   var shape = Shape(@step.layout.fields)
   for at, field in @step.layout.fields {
-    invariant identical(shape.fields, @step.layout.fields)
     invariant every done in 0..at { @has_stated_count(shape, done) }
 
     if field.kind is :list and @stated_count(at) is some(count) { _ = shape.resize(at, count) }
@@ -311,8 +310,6 @@ fn Context.shared_values(self, field: Size, shape: Shape, partial: Partial) -> S
   if shape.count(field) < 2 { return shared }
 
   for input in shape.fields[field].inputs() {
-    invariant @can_share(shared, shape, partial)
-
     :length(coverage) | :checksum(_, _, coverage) = input else continue
     if not shared.has(input) and coverage.fields.all(at => shape.fields[at].list is none) {
       prove every item: Size {

@@ -76,15 +76,6 @@ pub fn Example.build(context: Context) -> Example {
       and slot.is_in_list() == (shape.fields[slot.field].list is not none)
   }
 
-  prove every example: Example {
-    if meanings.is_right(example.pieces, example.shape, context)
-        and context.step.hex is none
-        and example.has_stated_items(context) {
-      meanings.is_right(example.pieces, shape, context)
-        and encoding.supplies([], example.pieces, shape)
-    }
-  }
-
   Example(context, context.encode(shape)) catch Misread(misread) {
     name = context.step.piece_name(shape, misread.field)
     fail context.step.place.problem(

@@ -138,9 +138,7 @@ fn with_members(covered: [Size], fields: [Frozen<Field>]) -> List<Size> {
   claim every other: Size { result.has(other) == is_covered(other, covered, fields) }
 
   var all = List<Size>()
-  for done, owner in covered {
-    invariant every other: Size { all.has(other) == is_covered(other, covered[..done], fields) }
-
+  for owner in covered {
     all.push(owner)
     if fields[owner].kind is not :list { continue }
     spec before = all

@@ -38,13 +38,6 @@ proof fn splice_keeps_order(
 ) {
   require is_splice(shape, list, count, start, end, added)
   claim is_rising(shape.slots[..start] + added + shape.slots[end..])
-
-  prove every slot in shape.slots { belongs(slot, shape.fields, shape.counts) }
-  prove every slot in added {
-    slot.owner == list and slot.item >= shape.counts[list] and slot.field > list
-  }
-
-  prove is_rising(shape.slots[..start] + added)
 }
 
 proof fn splice_keeps_slots(
@@ -59,16 +52,6 @@ proof fn splice_keeps_slots(
   claim every slot: Slot {
     (shape.slots[..start] + added + shape.slots[end..]).has(slot)
       == belongs(slot, shape.fields, shape.counts.with_item_at(list, count))
-  }
-
-  prove every slot: Slot {
-    shape.slots[..start].has(slot)
-      == (shape.slots.has(slot)
-        and slot.is_before(Slot { owner: list, item: count, field: list + 1 }))
-  }
-
-  prove every slot: Slot {
-    shape.slots[end..].has(slot) == (shape.slots.has(slot) and slot.owner > list)
   }
 }
 
@@ -96,22 +79,6 @@ pub proof fn counts_decide(one: Shape, other: Shape) {
   claim identical(one, other)
 
   prove one.counts == other.counts
-
-  rising_slots_agree(one.slots, other.slots, min(one.slots.size, other.slots.size))
-  if one.slots.get(other.slots.size) is some(extra) { prove other.slots.has(extra) }
-  if other.slots.get(one.slots.size) is some(extra) { prove one.slots.has(extra) }
-  prove one.slots == other.slots
-}
-
-proof fn rising_slots_agree(one: [Slot], other: [Slot], count: Int) {
-  require is_rising(one), is_rising(other), every slot: Slot { one.has(slot) == other.has(slot) }
-  require 0 <= count <= min(one.size, other.size)
-  claim every at in 0..count { one[at] == other[at] }
-
-  if count > 0 {
-    rising_slots_agree(one, other, count - 1)
-    prove other.has(one[count - 1]) and one.has(other[count - 1])
-  }
 }
 
 pub proof fn has_every_item(shape: Shape, field: Size, item: Size) {

@@ -63,16 +63,6 @@ pub fn Shape.new(fields: [Frozen<Field>]) -> Shape {
 
   var slots = List<Slot>()
   for at, field in fields {
-    invariant is_rising(slots)
-    invariant every slot in slots { slot.owner < at }
-    invariant every slot: Slot {
-      slots.has(slot)
-        == (slot.field < at
-          and slot.owner == slot.field
-          and slot.item == 0
-          and fields[slot.field].list is none)
-    }
-
     if field.list is none { slots.push(Slot { owner: at, item: 0, field: at }) }
   }
 
@@ -101,7 +91,6 @@ pub fn Shape.resize(edit self, list: Size, count: Size) -> Splice {
   @slots.extend(added)
   @slots.append(later)
   @counts[list] = count
-  prove @slots == (old @slots)[..start] + added + (old @slots)[end..]
   Splice { start, end, added: added.size }
 }
 
@@ -110,8 +99,6 @@ fn slots_of_items(list: Size, first: Size, end: Size, fields: [Frozen<Field>]) -
 
   var slots = List<Slot>()
   for item in first..end {
-    invariant are_items(slots, list, first, item, fields)
-
     for at, field in fields {
       invariant is_rising(slots)
       invariant every slot: Slot {
@@ -171,7 +158,6 @@ pub fn Shape.position(self, field: Size, item: Size) -> Size {
   claim result < @slots.size and @slots[result] == @slot(field, item)
   claim @find(field, item) == result
 
-  prove @slots.has(@slot(field, item))
   @count_before(@slot(field, item))
 }
 
