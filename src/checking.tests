@@ -101,8 +101,25 @@ test "a length tells where text with no size ends" {
 
 // The claims only cover calls that return, so these odd layouts look for a panic.
 type Name = a | b | c
-type Use = given | constant | same(Name) | length(Name, Name, Bool) | sum(Name, Name, Bool)
-type Shape = number(Use) | digits(Use) | counted(Use) | until(Name) | rest
+
+type Use =
+  | given
+  | constant
+  | same(Name)
+  | length(Name, Name, Bool)
+  | sum(Name, Name, Bool)
+  | count(Name)
+  | pick(Name, Name)
+
+type Shape =
+  | number(Use)
+  | digits(Use)
+  | counted(Use)
+  | until(Name)
+  | rest
+  | values(Use)
+  | records(Use, Use)
+
 data Sketch { shape: Shape, is_raw: Bool }
 type Letter = Int where 0 <= it < 6
 
@@ -110,9 +127,15 @@ fn Use.formula(self) -> Text {
   match self {
     :given | :constant => "1"
     :same(name) => name.name
+    :count(list) => "count({list.name})"
+    :pick(list, index) => "{list.name}[{if list == index { "1" } else { index.name }}]"
     :length(first, last, is_after) => "length({covered(first, last, is_after)})"
     :sum(first, last, is_after) => "sum8({covered(first, last, is_after)})"
   }
+}
+
+fn Use.list(self) -> Text {
+  if self is :given { "list" } else { "list({@formula()})" }
 }
 
 fn covered(one: Name, other: Name, is_after: Bool) -> Text {
@@ -130,6 +153,9 @@ fn Sketch.declaration(self) -> Text {
     :counted(use) => "bytes({use.formula()}){raw}"
     :until(name) => "bytes until {name.name}{raw}"
     :rest => "bytes{raw}"
+    :values(count) => "{count.list()} of bcd2{raw}"
+    :records(count, :given) => "{count.list()} \{ n u8 = length(x), x bytes(n){raw} }"
+    :records(count, size) => "{count.list()} \{ x bytes({size.formula()}){raw} }"
   }
 }
 

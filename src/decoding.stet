@@ -327,18 +327,26 @@ fn Decoder.find_end_of_rest(self, edit reading: Reading, is_strict: Bool) -> Siz
   }
 }
 
+// Items with no bytes bring a bare list no nearer to its end.
+const longest_empty_run = 255
+
 // Gives a bare list the first number of items that suits the later fields, as for any field with no
 // size. If none fits, it has just enough items to leave no bytes over.
 fn Decoder.read_bare_list(self, edit reading: Reading, list: Size, fewest: Size) {
   claim if @made(old reading) { @made(reading) }
 
   most_escapes = @most_escapes()
-  var best: Size? = none, best_fit = Fit.bytes_left, enough = fewest, last_end: Size? = none
+  var best: Size? = none, best_fit = Fit.bytes_left, enough = fewest
+  var last_end: Size? = none, empty_run = 0
   for count in fewest..=@most_items(list) {
     reading.set_count(list, count)
     if not @read_items(edit reading, list) { break }
 
     end = reading.offset()
+    empty_run = if last_end == end { empty_run + 1 } else { 0 }
+    last_end = end
+    if empty_run > longest_empty_run and count > (@context.stated_count(list) else 0) { break }
+
     room = @room_after(list, reading, most_escapes)
     fit: Fit = if @wire.size - end > room.most {
       :bytes_left
@@ -354,8 +362,7 @@ fn Decoder.read_bare_list(self, edit reading: Reading, list: Size, fewest: Size)
       best_fit = fit
     }
 
-    if fit == :bytes_left and last_end != end { enough = count + 1 }
-    last_end = end
+    if fit == :bytes_left and empty_run == 0 { enough = count + 1 }
   }
 
   count = best else enough

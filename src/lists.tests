@@ -418,3 +418,8 @@ test "each item echoes its own id, and no byte of one can change unnoticed" (
     expect outcome_of(reply(fields, "is [{spaced_hex(wire)}]", ids)).contains("at offset")
   }
 }
+
+test "a bare list of items with no bytes doesn't keep a check busy" {
+  fields = `n u8 = length(x), x list { y bytes(n) }, z u8 = count(x) + 1000`
+  expect outcome(fields, "is [00 07]") == "M.z, at offset 1, is wrong: 1000 isn't from 0 to 255"
+}
