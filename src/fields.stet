@@ -133,7 +133,7 @@ pub fn Declaration.parse_assignment(edit self, edit input: Tokens) {
   is_default = input.eat("default")
   if not is_default and not input.eat("=") { return }
   if @kind is not :list {
-    @assignment = Assignment { draft: formulas.parse(edit input), is_default, place }
+    @assignment = Assignment { draft: formulas.parse_value(edit input, @name), is_default, place }
     return
   }
 

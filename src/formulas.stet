@@ -53,6 +53,14 @@ pub fn parse(edit input: Tokens) -> Draft {
   expressions.parse(edit input, parse_reference, parse_picked)
 }
 
+pub fn parse_value(edit input: Tokens, name: Str) -> Draft {
+  if input.peek().spelling == "\{" {
+    fail input.place().problem("{name} takes one value, with no braces")
+  }
+
+  parse(edit input)
+}
+
 // What a list of plain values is given: a formula for each item, or one for them all.
 pub data ListDraft { count: Draft, items: List<Draft> = [], any_item: Draft? = none }
 
@@ -61,7 +69,7 @@ pub fn parse_list(edit input: Tokens, name: Str) -> ListDraft {
   if input.peek().spelling != "\{" { return parse_whole_list(edit input, name) }
 
   var items = List<Draft>()
-  input.block(line => items.push(parse(edit line)))
+  input.block(line => items.push(parse_value(edit line, "{name}[{items.size}]")))
   ListDraft { count: Expression.number(items.size), items }
 }
 

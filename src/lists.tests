@@ -423,3 +423,10 @@ test "a bare list of items with no bytes doesn't keep a check busy" {
   fields = `n u8 = length(x), x list { y bytes(n) }, z u8 = count(x) + 1000`
   expect outcome(fields, "is [00 07]") == "M.z, at offset 1, is wrong: 1000 isn't from 0 to 255"
 }
+
+test "braces in the wrong place are refused by name" {
+  expect outcome("x u8", `x = {1}`) == "M.x takes one value, with no braces"
+  expect outcome(counted, `ids = {1, {a = 2}}`) == "M.ids[1] takes one value, with no braces"
+  expect outcome(tagged, `params = {{id = {}}}`) == "M.params[0].id takes one value, with no braces"
+  expect outcome(tagged, "params = M.params") == "M.params takes records in braces"
+}

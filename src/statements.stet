@@ -32,15 +32,15 @@ pub fn parse(
 
   place = input.place()
   field = fields[at]
+  name = "{scope.message}.{field.name}"
   if field.kind is not :list {
-    draft = field.named_values.substitute(formulas.parse(edit input))
+    draft = field.named_values.substitute(formulas.parse_value(edit input, name))
     return [Statement { field: at, formula: scope.bind(draft, place) }]
   }
 
   items = scope.positions.get(names.of_items(field.name))
     else return parse_records(edit input, at, fields, scope)
 
-  name = "{scope.message}.{field.name}"
   check_open(fields[items], name, place)
   given = formulas.parse_list(edit input, name)
   formula = given.any_item.map(draft => scope.bind(draft, place))
@@ -63,6 +63,10 @@ fn parse_records(
   scope: Scope,
 ) -> List<Statement> {
   claim if succeeds and fields[list].is_open { are_of_open_fields(result, fields) }
+
+  if input.peek().spelling != "\{" {
+    fail input.place().problem("{scope.message}.{fields[list].name} takes records in braces")
+  }
 
   inside = Scope { ..scope, record: fields[list].name }
   var records = List<Map<Size, Formula>>()
@@ -104,7 +108,8 @@ fn parse_record(
     check_open(fields[at], "{name}.{member}", place)
     if record.has(at) { fail place.problem("{name}.{member} is given two values") }
     line.skip("=")
-    record[at] = bind_item(formulas.parse(edit line), fields[at], item, scope, place)
+    record[at] =
+      bind_item(formulas.parse_value(edit line, "{name}.{member}"), fields[at], item, scope, place)
   })
 
   record
