@@ -1,7 +1,8 @@
 # Notes
 
 ## Open questions
-None.
+- How should the list formulas that the ticket gives no words for be explained? I chose `same as ids[1]` for an item of the same message, `computed as count(Query.ids)` for an echo's count, and `echoes ids of message 1` for a whole echo with no items.
+- May a list have any number of items that take no bytes? A count of billions has to be reported at once, so unless the items are stated, a check believes a count of at most 65,535 more than the hex has bytes, and reads at most 255 empty items in a row into a bare list.
 
 ## Rules that must always hold
 1. Every example that's printed decodes to the values that I wrote. Nothing is cut or wrapped to make it fit.
@@ -26,6 +27,11 @@ None.
 - A circular layout is refused even if no conversation uses it, or if it runs through defaults that a conversation would replace.
 - A receiver is assumed to know where a message ends. A field is only kept from holding its terminator if it's declared with `until`, or the terminator is escaped.
 - A field with no size, or a bare `list`, is read as the shortest that lets the later fields fit, with their constants in place and the computed lengths and counts right, those inside records aside. If that isn't the value that was meant, a build refuses the message, and a check can fail it.
+- If a count of items that take bytes is more than 255 above the size of the hex, a check blames the count or the whole list, and not the first item that's missing.
+- A size or a count may use a later list only by its count or its length, and only if that's constant. A size inside a bare list can't use that list's count.
+- A list's count doesn't depend on its items' values, so an item may use it without making a circle. A record's default that every item replaces refers to nothing.
+- If a file declares a CRC named `count`, then `count` of one list counts its items, and any other call is the CRC.
+- A bracket after the keywords `is`, `default` and `as` begins hex. So to pick from a list with such a name just after `default`, write `default (is[0])`.
 - A value's name, such as `busy`, stands for its number only if it's the whole formula, and then it wins over a field with that name.
 - A divisor has to be above 0, and `%` is never negative. A calculation has to fit in 128 bits, and may nest 999 deep.
 - If two names have the same number, the first is the one that's shown.

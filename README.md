@@ -39,6 +39,8 @@ To build it, run `stet build`, which writes tmp/main.
             9  49 AD              crc       44361 (0xAD49)  crc16_modbus of unit to data
 
 [REFERENCE.md](REFERENCE.md) has the whole language, and [examples/sensor.wire](examples/sensor.wire) uses most of it.
+Repeated values and records are [lists](REFERENCE.md#lists), whose items each get their own rows,
+lengths, echoes and checksums.
 
 ## Checking a manual
 
@@ -56,6 +58,12 @@ Paste its hex into a conversation, as in `Read is [01 03 00 00 00 01 84 0A]`. Th
 
     Checked 4 examples: 3 right, 1 wrong.
 
+A list that you state has the items that you state. In any other, **a check counts the items as a
+receiver would, unless the message then doesn't end with the hex, and another number leaves just one
+mistake.** A receiver goes by the list's count. It gives a bare list the items that leave room for the
+later fields, or if no number does, just enough to use up the hex. Whole items are never written off
+as extra bytes to leave just one mistake.
+
 Both commands exit with 1 for a wrong example, 2 for a file that's refused or can't be read, and 3 if output was lost.
 A closed pipe ends them quietly with 141.
 
@@ -66,10 +74,14 @@ in an HDLC frame, and text with no size may hold the CR LF that ends its message
 
 A check searches for the likeliest way to split damaged hex, and gives up early in a long message.
 Unless you state its values, a wrong length may be blamed on a later field once a message with two
-counted fields passes about 1 KB, or one with a single counted field about 150 KB.
+counted fields passes about 1 KB, or one with a single counted field about 150 KB. In a list of more
+than some 40 records, it only doubts the lengths in and just before the first item that's wrong.
 
 It gets slow when a field with no size is followed by another whose size varies, since that takes
 quadratic time. If the last delimiter of such a message is missing, 4 KB takes some 3 seconds.
+A bare list is such a field too. And if a field with no size comes before 10,000 records whose sizes
+vary, a long value there, or a wrong length or constant anywhere, can take many minutes. Otherwise 10,000
+records build and check in about a second.
 
 ## How sure you can be
 
@@ -78,18 +90,19 @@ fields and bytes, just before they become text. They don't rule out a crash or a
 
 Proved:
 - Each field of an example holds what its formula gives on the finished message, and a value that you wrote counts as a formula. A conversation can't replace a computed field. [src/meanings.stet](src/meanings.stet) defines such a right message.
-- In the finished message, a length counts and a checksum is given exactly the declared bytes, before or after escaping. `a..b` is those two fields and all between. The checksums' own arithmetic is only tested.
+- A message has each field of each of its lists' items, once and in order, and as many items as the list's count and its value say. An item's formula is worked out from that item's own fields and number, and a pick gives the item at its index or is refused. Which field a name in a record means, and which item a value in braces belongs to, are part of reading the files.
+- In the finished message, a length counts and a checksum is given exactly the declared bytes, before or after escaping. `a..b` is those two fields and all between, and a list is all of its items. The checksums' own arithmetic is only tested.
 - A calculation is exact, or it's refused.
 - A field's bytes, once unescaped, read back as its value. A number can be encoded exactly when it's in its type's range, and has that type's digits and byte order. Which type a name such as `i24le` means is only tested.
 - Escapes that a receiver couldn't undo are refused. An escaped field never holds a reserved byte, unless the escape sequences themselves use it.
 - A layout is refused as circular exactly when it has a circle, and the refusal is made from just one circle's fields. Its wording is only tested.
-- An echo has the value of the named field, in the latest earlier message that goes by its name. The refusal of one that refers to a later message is only tested.
+- An echo has the value of the named field, in the latest earlier message that goes by its name, and an echo of a list has all of its items in order. The refusal of one that refers to a later message is only tested.
 - A counter stays in its range, and moves by one, or wraps, when a message takes its number. Which messages take one, `set`, and starting afresh in each conversation are only tested.
-- Hex passes a check only if it's, byte for byte, a right message. A right message that decodes is never refused by a build or failed by a check, so a built message's bytes pass a check with the same values stated. Which right messages decode is only tested. Pasting the printed hex into a file, with or without those values, is only tested.
-- If a check offers a correction, that's a right message, and your hex matches it up to the field that's blamed. Bytes that are shown as expected are that field's, and differ from those found. That the blame isn't too early is only tested, as are the guess at how a damaged message splits into fields, when a correction is offered, that it keeps the values that you didn't state, and the blame when there's none.
+- Hex passes a check only if it's, byte for byte, a right message. A right message that decodes is never failed by a check, nor refused by a build that states its items and their values, so a built message's bytes pass a check with the same values stated. Which right messages decode is only tested. Pasting the printed hex into a file, with or without those values, is only tested.
+- If a check offers a correction, that's a right message, and your hex matches it up to the field that's blamed. Bytes that are shown as expected are that field's, and differ from those found. That the blame isn't too early is only tested, as are the guess at how a damaged message splits into fields and items, when a correction is offered, that it keeps the values that you didn't state, and the blame when there's none.
 - A check or a build exits with 0 only if every example in every conversation passed, and with 1 only if one didn't. A check that found a wrong one never says that there was nothing to check.
 - A build that's refused prints no examples.
 
-Checked on every run: each whole message is decoded again before it's printed, and is refused unless every field gives back its value. How the decoder finds the end of a field is only tested.
+Checked on every run: each whole message is decoded again before it's printed, and is refused unless every field gives back its value, and every list has the same items. How the decoder finds the end of a field or a list is only tested.
 
-Also only tested: reading the files, and the printed text. Tests compare both commands with [a plain model](src/models.tests) of generated protocols. It has five sets of escapes (one empty, one that doubles a byte), eight checksums, binary, ASCII and BCD numbers, counted and delimited fields, up to two frames, and every way to name an echo. The built-in checksums are also compared with published values.
+Also only tested: reading the files, and the printed text. Tests compare both commands with [a plain model](src/models.tests) of generated protocols. It has five sets of escapes (one empty, one that doubles a byte), eight checksums, binary, ASCII and BCD numbers, counted and delimited fields, counted and bare lists of bytes and of records, up to two frames, and every way to name an echo. The built-in checksums are also compared with published values.

@@ -25,6 +25,7 @@ it a value. Any other field needs a value from the conversation. A `raw` field i
 | `bytes until end` | Bytes up to the next field, which has to be a constant |
 | `bytes` | All that the other fields leave. A message may have one of these, not counting constants |
 | `text`, with any of those sizes | The same as `bytes`, but shown in quotes |
+| `list(n) of u8`, `list { … }` | Repeated values or records, as under [Lists](#lists) |
 
 ## Formulas
 
@@ -36,6 +37,9 @@ it a value. Any other field needs a value from the conversation. A `raw` field i
 | `count` | Another field of this message |
 | `Read.count` | A field of the latest earlier message with that type, frame, sender or label |
 | `previous.count` | A field of the message just before this one |
+| `count(ids)`, `count(Query.ids)` | How many items a list has |
+| `ids[0]`, `Report.params[n - 1].size` | An item of a list, or a field of one |
+| `index` | In a record, the item's number |
 | `next(requests)` | A counter's next number |
 | `length(FIELDS)` | How many bytes those fields have |
 | `crc16_modbus(FIELDS)` | A checksum of those fields' bytes |
@@ -53,6 +57,44 @@ The built-in checksums are `sum8`, `sum16`, `lrc8` (which brings the sum to zero
 
 A length may cover itself and a checksum of it, since their sizes are known. After escaping those
 sizes depend on the values, so that's a circle, and is refused unless those fields are `raw`.
+
+## Lists
+
+    message Query from host { n u8 = count(ids), ids list(n) of u8 }
+    message Report from device {
+      params list(Query.n) {
+        id   u8 = Query.ids[index]
+        size u8 = length(data)
+        data bytes(size)
+      } "One for each id"
+    }
+    conversation "Parameters" {
+      Query ids = {4, 9}
+      Report params = {{data = [0102]}, {data = []}}
+    }
+
+**Layouts.** A message or a frame may have lists. `list(FORMULA)` has that many items, and its
+formula may use what `bytes(FORMULA)` may. A bare `list` takes what the other fields leave, as the
+message's one field with no size, unless its layout writes out its items, as in `= {1, 0}`.
+
+After `of` comes a type of fixed size, with any `raw` or `as`. Braces hold a record, whose fields are
+declared like a message's. A record can't hold a list, `next`, or a field with no size, constants aside.
+
+**Values.** Items go in braces, `{}` is empty, and each value is a formula. A wrong number of items
+is refused. A record's `=` and `default` work in each item as in a message. A list of plain values
+may itself have `=` or `default`, and may take all of another, as in `= Query.ids` or `= ids`.
+
+**Formulas.** Items are numbered from 0, and picking one that isn't there is refused. Inside a
+record, a name means the item's own field, else the message's, else, for `index`, the item's number.
+A range can't cross a record's edge, though `sum8(unit, id..data)` may have one on each side. A
+length or a checksum over a list covers all its items, each field escaped or raw as declared.
+
+In judging circles, a record's field is one field whatever the item, and so are a list's plain
+values. So one item's `id` can't be worked out from another's.
+
+**Output.** Each plain item and each record's field has a row, named like `ids[0]` or
+`params[1].size`. The list's description is on its first row. An empty list has one row, which
+says `no items`.
 
 ## Other declarations
 
@@ -95,6 +137,7 @@ always leads to another value, which may be on the next line. Every conversation
 counters, and `set` chooses a counter's next number.
 
 With `is [01 03]`, the message is checked against that hex, and any value that neither the line
-nor the layout gives is read from it. State the values that the manual's prose mentions: a typo in
+nor the layout gives is read from it, be it a whole list or a value that a stated item leaves out.
+State the values that the manual's prose mentions: a typo in
 one that you leave out can only show up as a wrong checksum or echo. `build` checks such messages
 too, and annotates them if they're right.

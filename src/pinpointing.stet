@@ -2,14 +2,14 @@
 import ./comparisons { Comparison, compare }
 import ./decoding { Decoder, Reading }
 import ./encoding { Context, Outcome }
-import ./expressions { BadValue }
 import ./meanings
 import ./pieces { Piece }
 import ./shapes { Shape }
 
 // A wrong length or a missing trailer makes a receiver split a message in the wrong places, and
 // then an innocent field would be blamed. So if the receiver's reading isn't right, this tries
-// other ends for each field of variable size, and keeps the reading with the fewest mistakes.
+// other ends for each field of variable size, and other counts for each list, and keeps the reading
+// with the fewest mistakes.
 pub fn likeliest_comparison(decoder: Decoder) -> Comparison {
   claim result.wire == decoder.wire and decoder.context.can_trust(result.attempt)
 
@@ -187,7 +187,7 @@ data Rank {
   mistakes: Int,
   is_inexact: Bool = false,
   blames_intact_field: Bool = false,
-  minus_piece_count: Int = 0,
+  minus_piece_count: Int = 0,  // An item that swallows the later ones is the less likely mistake.
 }
 
 Rank is Ordered
