@@ -81,7 +81,7 @@ It gets slow when a field with no size is followed by another whose size varies,
 quadratic time. If the last delimiter of such a message is missing, 4 KB takes some 3 seconds.
 A bare list is such a field too. And if a field with no size comes before 10,000 records whose sizes
 vary, a long value there, or a wrong length or constant anywhere, can take many minutes. Otherwise 10,000
-records build and check in about a second.
+records build and check within seconds.
 
 ## How sure you can be
 
