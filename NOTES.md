@@ -1,8 +1,7 @@
 # Notes
 
 ## Open questions
-- How should the list formulas that the ticket gives no words for be explained? I chose `same as ids[1]` for an item of the same message, `computed as count(Query.ids)` for an echo's count, and `echoes ids of message 1` for a whole echo with no items.
-- May a list have any number of items that take no bytes? A count of billions has to be reported at once, so unless the items are stated, a check believes a count of at most 65,535 more than the hex has bytes, and reads at most 255 empty items in a row into a bare list.
+- May a padded value end with its own pad byte, as `"PUMP "` does with `[20]`, or `[01 00]` with `[00]`? The ticket would fill it out, but it would then decode to a shorter value, against rule 1. So it's refused, even if it fills the field.
 
 ## Rules that must always hold
 1. Every example that's printed decodes to the values that I wrote. Nothing is cut or wrapped to make it fit.
@@ -14,6 +13,8 @@
 7. Every list that's printed decodes to exactly the items that I wrote: as many, and in order.
 8. An item's lengths, checksums and echoes are worked out for that item, never for its neighbor.
 9. Hex passes only if every byte of every item is right.
+10. A padded field always has exactly its declared size before escaping, and holds my value followed by nothing but its pad byte.
+11. Hex whose value is stated or echoed passes only if its padding is right too.
 
 ## Other rules
 - A check stops at the first wrong message of each conversation, and counts the later ones as skipped.
@@ -22,18 +23,22 @@
 - A check holds a `default` field to its default, unless the line states another value.
 - A check's "corrected" bytes trust the values that it read from the hex. They're left out if no valid message has those values.
 - A mistake in the files themselves ends the run, and only the first is reported.
-- A value that can't be worked out, such as 256 in a `u8`, is a wrong example on a line with hex. On a line without, it's a refused file, even if it was echoed from earlier hex. The same goes for a wrong number of items, and for picking one that isn't there.
+- A value that can't be worked out, such as 256 in a `u8`, is a wrong example on a line with hex. On a line without, it's a refused file, even if it was echoed from earlier hex. The same goes for a wrong number of items, for picking one that isn't there, and for a padded value that's too long or ends with its pad byte.
 - The first wrong field is the first on the wire whose bytes differ from the correct message's, so if one of two equal bytes is missing, it's the second. A field whose right bytes are all in place is only named if it runs on into wrong ones, or breaks its size.
 - A circular layout is refused even if no conversation uses it, or if it runs through defaults that a conversation would replace.
 - A receiver is assumed to know where a message ends. A field is only kept from holding its terminator if it's declared with `until`, or the terminator is escaped.
 - A field with no size, or a bare `list`, is read as the shortest that lets the later fields fit, with their constants in place and the computed lengths and counts right, those inside records aside. If that isn't the value that was meant, a build refuses the message, and a check can fail it.
 - If a count of items that take bytes is more than 255 above the size of the hex, a check blames the count or the whole list, and not the first item that's missing.
+- Unless the items are stated, a check believes a count of items that take no bytes up to 65,535 more than the hex has bytes, and reads at most 255 empty items in a row into a bare list.
+- An item of the same message is explained as `same as ids[1]`, an echo's count as `computed as count(Query.ids)`, and a whole echo with no items as `echoes ids of message 1`.
 - A size or a count may use a later list only by its count or its length, and only if that's constant. A size inside a bare list can't use that list's count.
 - A list's count doesn't depend on its items' values, so an item may use it without making a circle. A record's default that every item replaces refers to nothing.
 - If a file declares a CRC named `count`, then `count` of one list counts its items, and any other call is the CRC.
 - A bracket after the keywords `is`, `default` and `as` begins hex. So to pick from a list with such a name just after `default`, write `default (is[0])`.
+- Padding is among a field's bytes, but is no part of its value. Only the pad bytes at the very end are padding, so if nothing states the value, `[41 20 00 20]` padded with `[20]` is right, and reads as `"A \x00"`.
+- A size that's counted `after escaping` isn't fixed, so that field can't be padded.
 - A value's name, such as `busy`, stands for its number only if it's the whole formula, and then it wins over a field with that name.
 - A divisor has to be above 0, and `%` is never negative. A calculation has to fit in 128 bits, and may nest 999 deep.
 - If two names have the same number, the first is the one that's shown.
 - A description's last full stop is dropped. A title, a note or a description can't hold a tab, or a mark that sets the direction of text.
-- In Markdown, a space that begins some text or follows another is printed as `&nbsp;`, so that padding shows.
+- In Markdown, a space that begins some text or follows another is printed as `&nbsp;`, so that every space in a value shows.
