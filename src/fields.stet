@@ -1,6 +1,6 @@
 // Reads the lines that declare a message's fields:
 //
-//     NAME TYPE [raw] [as VALUES] [= FORMULA | default FORMULA] ["description"]
+//     NAME TYPE [padded with BYTE] [raw] [as VALUES] [= FORMULA | default FORMULA] ["description"]
 import ./escaping { Escapes }
 import ./formulas { Draft, Formula, Scope, Stage }
 import ./layouts { Extent, Field, Kind, Layout }
@@ -17,6 +17,7 @@ pub data Declaration {
   place: Place,
   kind: Kind,
   ending: Ending,
+  pad: u8? = none,
   is_raw: Bool,
   named_values: Text? = none,
   assignment: Assignment? = none,
@@ -30,22 +31,25 @@ pub data Assignment { draft: Draft?, item_drafts: List<Draft> = [], is_default: 
 
 pub fn Declaration.is_open(self) -> Bool { @assignment?.is_default else true }
 
-pub fn parse(edit input: Tokens) -> Declaration fails Problem {
+// `record` names the list, if the field is in its record.
+pub fn parse(edit input: Tokens, record: Str? = none) -> Declaration fails Problem {
   place = input.place()
   name = input.word("a field's name")
+  label = if record is some(list) { "{list}.{name}" } else { name }
   var field = if input.eat("list") {
     parse_list(edit input, name, place)
   } else {
-    parse_type(edit input, name, place)
+    parse_type(edit input, name, label, place)
   }
 
+  if input.peek().spelling == "padded" { fail misplaced_padding(label, place) }
   field.parse_assignment(edit input)
   field.description = input.prose()
   field
 }
 
-// TYPE [raw] [as VALUES]
-fn parse_type(edit input: Tokens, name: Str, place: Place) -> Declaration {
+// TYPE [padded with BYTE] [raw] [as VALUES]
+fn parse_type(edit input: Tokens, name: Str, label: Str, place: Place) -> Declaration {
   kind = parse_kind(edit input)
   ending: Ending = if kind is :number(format) {
     :fixed(format.width)
@@ -53,12 +57,32 @@ fn parse_type(edit input: Tokens, name: Str, place: Place) -> Declaration {
     parse_ending(edit input)
   }
 
+  var pad: u8? = none
+  if input.eat("padded") {
+    if kind is :number(_) or ending is not :fixed(_) { fail misplaced_padding(label, place) }
+    pad = parse_pad(edit input) else fail place.problem(
+      "{label} has to be padded with one byte, as in padded with [20] or padded with \" \""
+    )
+  }
+
   is_raw = input.eat("raw")
   named_values: Text? = if input.eat("as") { input.word("the name of some values") } else { none }
-  Declaration { name, place, kind, ending, is_raw, named_values }
+  Declaration { name, place, kind, ending, pad, is_raw, named_values }
 }
 
-// list [(FORMULA)] (of TYPE [raw] [as VALUES] | { FIELD... })
+// with BYTE
+fn parse_pad(edit input: Tokens) -> u8? {
+  if not input.eat("with") { return none }
+  :hex([byte]) | :string([byte]) = input.peek().kind else return none
+  input.advance()
+  byte
+}
+
+fn misplaced_padding(label: Str, place: Place) -> Problem {
+  place.problem("{label} can only be padded just after text(N) or bytes(N) of fixed size")
+}
+
+// list [(FORMULA)] (of TYPE [padded with BYTE] [raw] [as VALUES] | { FIELD... })
 fn parse_list(edit input: Tokens, name: Str, place: Place) -> Declaration {
   var ending = Ending.rest
   if input.eat("(") {
@@ -71,6 +95,8 @@ fn parse_list(edit input: Tokens, name: Str, place: Place) -> Declaration {
     members.push(parse_plain_item(edit input, name, place))
   } else if input.peek().spelling == "\{" {
     input.block(line => members.push(parse_member(edit line, name)))
+  } else if input.peek().spelling == "padded" {
+    fail misplaced_padding(name, place)
   } else {
     fail input.expected("'of' and a type, or a record's fields in braces")
   }
@@ -80,7 +106,7 @@ fn parse_list(edit input: Tokens, name: Str, place: Place) -> Declaration {
 }
 
 fn parse_plain_item(edit input: Tokens, list: Str, place: Place) -> Declaration {
-  item = parse_type(edit input, names.of_items(list), place)
+  item = parse_type(edit input, names.of_items(list), list, place)
   if item.ending is not :fixed(_) {
     fail place.problem("the items of {list} need a type of fixed size")
   }
@@ -94,7 +120,7 @@ fn parse_member(edit input: Tokens, list: Str) -> Declaration {
       .problem("{list}.{input.peek().spelling} is a list, which a record can't hold")
   }
 
-  var member = parse(edit input)
+  var member = parse(edit input, record: list)
   if member.ending is :rest and member.size_of_constant() is none {
     fail member.place.problem("{list}.{member.name} has no size, which a record's field needs")
   }
@@ -226,6 +252,7 @@ fn Declaration.bind(self, scope: Scope, escapes: Escapes, next: Frozen<Field>?) 
     kind: @kind,
     list: @list,
     extent,
+    pad: @pad,
     escapes: if @is_raw { Escapes.empty() } else { escapes },
     named_values,
     formula: given.draft.map(draft => scope.bind(named_values.substitute(draft), given.place)),

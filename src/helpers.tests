@@ -1,6 +1,8 @@
 // Helpers for the tests of several modules.
+import ./annotations
 import ./conversations { Step }
 import ./manuals { Manual }
+import ./reports
 import ./transcripts
 import ./values { spaced_hex }
 
@@ -30,4 +32,23 @@ pub fn built(source: Str) -> Text {
   manual = manual_of(source)
   transcript = transcripts.play(manual.conversations[0]) catch problem { return problem.message }
   transcript.examples.map(example => spaced_hex(example.wire)).join(", ")
+}
+
+// Returns the last message's hex, the headline of its mistake, or why the file is refused.
+pub fn outcome_of(file: Str) -> Text {
+  manual = manual_of(file) catch problem { return problem.message }
+  transcript = transcripts.play(manual.conversations[0]) catch problem { return problem.message }
+  if reports.describe(transcript) is some(report) {
+    return report.lines()[0].cut(' ').1 else panic("a report begins with its place")
+  }
+
+  spaced_hex(transcript.examples[transcript.examples.size - 1].wire)
+}
+
+// Returns the rows of the last message.
+pub fn rows_of(file: Str) -> List<Text> {
+  manual = manual_of(file)
+  transcript = transcripts.play(manual.conversations[0])
+  annotations.rows(transcript, transcript.examples.size - 1)
+    .map(row => "{row.offset} {row.name} {annotations.show(row.piece)}: {row.explanation}")
 }

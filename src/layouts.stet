@@ -15,6 +15,7 @@ pub data Field {
   kind: Kind,
   list: Size?,  // the position of the list that it's in
   extent: Extent,
+  pad: u8?,          // fills out bytes or text to a fixed size
   escapes: Escapes,  // A raw field has none.
   named_values: Frozen<NamedValues>,
   formula: Formula?,

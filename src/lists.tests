@@ -1,8 +1,5 @@
 // Tries lists from the file to the printed rows and reports.
-import ./annotations
-import ./helpers { hdlc, manual_of }
-import ./reports
-import ./transcripts
+import ./helpers { hdlc, manual_of, outcome_of, rows_of }
 import ./values { spaced_hex }
 
 fn source(fields: Str, steps: Str) -> Text {
@@ -10,26 +7,7 @@ fn source(fields: Str, steps: Str) -> Text {
     + " message M from a \{ {fields} } conversation \"T\" \{ {steps} }"
 }
 
-// Returns the last message's hex, the headline of its mistake, or why the file is refused.
-fn outcome_of(file: Str) -> Text {
-  manual = manual_of(file) catch problem { return problem.message }
-  transcript = transcripts.play(manual.conversations[0]) catch problem { return problem.message }
-  if reports.describe(transcript) is some(report) {
-    return report.lines()[0].cut(' ').1 else panic("a report begins with its place")
-  }
-
-  spaced_hex(transcript.examples[transcript.examples.size - 1].wire)
-}
-
 fn outcome(fields: Str, line: Str) -> Text { outcome_of(source(fields, "M {line}")) }
-
-// Returns the rows of the last message.
-fn rows_of(file: Str) -> List<Text> {
-  manual = manual_of(file)
-  transcript = transcripts.play(manual.conversations[0])
-  annotations.rows(transcript, transcript.examples.size - 1)
-    .map(row => "{row.offset} {row.name} {annotations.show(row.piece)}: {row.explanation}")
-}
 
 const counted = "n u8 = count(ids), ids list(n) of u8"
 

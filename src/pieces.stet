@@ -4,7 +4,7 @@ import ./expressions { BadValue }
 import ./formulas { Stage }
 import ./layouts { Field, Kind }
 import ./shapes { Shape }
-import ./values { Value }
+import ./values { Value, spaced_hex }
 
 pub type Piece {
   pub readonly field: Frozen<Field>,
@@ -12,7 +12,7 @@ pub type Piece {
   pub readonly plain: List<u8>,
   pub readonly wire: List<u8>,
 }
-  claim spells(@plain, @value, @field.kind)
+  claim spells(@plain, @value, @field)
   claim @wire == escaping.escaped(@field.escapes, @plain)
   claim if @field.constant_size(:before) is some(size) { @plain.size == size }
   claim if @field.constant_size(:after) is some(size) { @wire.size == size }
@@ -43,7 +43,7 @@ fn plain_bytes(field: Field, value: Value) -> List<u8> {
   bytes = match (field.kind, value) {
     (:number(format), :number(number)) => format.encode(number)
       else fail BadValue { reason: "{number} isn't from {format.lowest()} to {format.highest()}" }
-    (:bytes | :text, :bytes(given)) => given
+    (:bytes | :text, :bytes(given)) => with_padding(field, given)
     (:list, :number(_)) => List<u8>()
     (:number(_) | :list, :bytes(_)) => fail BadValue {
       reason: "it takes a number, and not bytes or text",
@@ -62,19 +62,50 @@ fn plain_bytes(field: Field, value: Value) -> List<u8> {
   bytes
 }
 
-spec fn spells(plain: [u8], value: Value, kind: Kind) -> Bool {
+fn with_padding(field: Field, take bytes: List<u8>) -> List<u8> {
+  pad = field.pad else return bytes
+  :fixed(size) = field.extent else panic("only a field of fixed size is padded")
+  if bytes.size > size { return bytes }  // It's refused for its size.
+  if bytes.last() == pad {
+    fail BadValue {
+      reason: "it ends with its pad byte, {spaced_hex([pad])}, so it wouldn't decode to its value",
+    }
+  }
+
+  bytes.grow_to(size, pad)
+  bytes
+}
+
+fn without_padding(field: Field, take plain: List<u8>) -> List<u8> {
+  pad = field.pad else return plain
+  while plain.last() == pad { _ = plain.pop() }
+  plain
+}
+
+spec fn spells(plain: [u8], value: Value, field: Field) -> Bool {
+  kind = field.kind
   match value {
     :number(_) if kind is :list => plain.size == 0
     :number(number) =>
       kind is :number(format) and format.holds(number) and plain == format.spelling(number)
-    :bytes(bytes) => kind is :bytes | :text and plain == bytes
+    :bytes(bytes) => kind is :bytes | :text
+      and if field.pad is some(pad) { is_padded(plain, bytes, pad) } else { plain == bytes }
   }
+}
+
+// It's the value and then nothing but the pad byte, and a receiver can tell where they meet.
+spec fn is_padded(plain: [u8], value: [u8], pad: u8) -> Bool {
+  value.size <= plain.size
+    and plain[..value.size] == value
+    and (every at in value.size..plain.size { plain[at] == pad })
+    and value.last() != pad
 }
 
 // Returns none if the bytes aren't a number in the field's notation.
 pub fn read_value(field: Field, wire: [u8]) -> Value? {
   plain = field.escapes.unescape(wire)
-  if field.kind is :number(format) { :number(try format.decode(plain)) } else { :bytes(plain) }
+  if field.kind is :number(format) { return :number(try format.decode(plain)) }
+  :bytes(without_padding(field, plain))
 }
 
 pub fn Piece.bytes(self, stage: Stage) -> [u8] {

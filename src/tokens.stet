@@ -38,9 +38,11 @@ pub fn Tokens.new(file: Str, source: Str) -> Tokens {
   }
 }
 
-// A bracket after a name picks an item. Hex follows three keywords, which may be names too.
+// A bracket after a name picks an item. Hex follows `padded with` and three keywords, though all of
+// those words may be names too.
 fn ends_with_name(tokens: [Token]) -> Bool {
   last = tokens.last() else return false
+  if last.spelling == "with" { return tokens.get(tokens.size - 2)?.spelling != "padded" }
   if last.spelling is not "default" | "is" | "as" { return last.kind is :word }
 
   before = tokens.get(tokens.size - 2) else return false
