@@ -45,8 +45,8 @@ pub fn show(piece: Piece) -> Text {
       "{number} ({name})"
     (:number(format), :number(number)) => show_number(number, format)
     (:list, _) => "no items"
-    (:text, _) => quoted(piece.plain)
-    else => piece.plain.size.with_noun("byte", "bytes")
+    (:text, _) => quoted(piece.unpadded())
+    else => piece.unpadded().size.with_noun("byte", "bytes")
   }
 }
 
@@ -79,7 +79,7 @@ pub fn Explainer.new(
   }
 }
 
-// Says what a field is for, where its value came from, and which of its bytes were escaped.
+// Says what a field is for, where its value came from, and how it was padded and escaped.
 pub fn Explainer.explain(self, piece: Piece, at: Size) -> Text {
   var clauses = List<Text>()
   slot = @shape.slots[at]
@@ -91,6 +91,10 @@ pub fn Explainer.explain(self, piece: Piece, at: Size) -> Text {
   if piece.field.description is some(description) { clauses.push(description.trim_suffix(".")) }
   if @shape.formula_at(at) is some(formula) and not formula.operands().is_empty() {
     clauses.push(@explain_formula(formula, slot))
+  }
+
+  if piece.field.pad is some(pad) and piece.unpadded().size < piece.plain.size {
+    clauses.push("padded with {spaced_hex([pad])}")
   }
 
   for rule in piece.field.escapes.rules {

@@ -1,5 +1,7 @@
 // Tries padding from the file to the printed rows and reports.
-import ./helpers { hdlc, outcome_of }
+import ./helpers { hdlc, manual_of, outcome_of, rows_of }
+import ./plain_text
+import ./transcripts
 
 fn source(fields: Str, steps: Str) -> Text {
   "{hdlc} message M from a \{ {fields} } conversation \"T\" \{ {steps} }"
@@ -116,4 +118,39 @@ test "padding that's miscounted or left unescaped is wrong" {
   expect outcome(name, `x = "A" is [41 20 20 20 20]`)
     == "the message should end after M.x, but goes on at offset 4"
   expect outcome("x bytes(2) padded with [7E]", "is [01 7E]") == "M.x, at offset 0, is wrong"
+}
+
+test "a row shows the value alone, and explains the padding if there is any" {
+  expect rows_of(source(name, each(`M x = "A"`, "M is [41 20 20 20]")))
+    == [`0 x "A": padded with 20`]
+  expect rows_of(source(name, `M x = "A BC"`)) == [`0 x "A BC": `]
+  expect rows_of(source("x list of text(4) padded with [20]", `M x = {}`)) == ["0 x no items: "]
+}
+
+test "padding is explained after the formula and before the escapes" {
+  fields = `y bytes(1), x bytes(3) padded with [7e] = y "A copy."`
+  expect rows_of(source(fields, "M y = [01]"))[1]
+    == "1 x 1 byte: A copy; same as y; padded with 7E; 7E is sent as 7D 5E"
+}
+
+fn table_of(text: Str) -> List<Text> {
+  manual = manual_of(source("x text(26) padded with [00]", "M x = \"{text}\""))
+  printed = plain_text.render(transcripts.play(manual.conversations[0]))
+  printed.lines().last_items(4).map(line => line.words().list().join(" "))
+}
+
+test "only a long value runs down beside its bytes, and its padding doesn't" {
+  expect table_of("AAAAAAAAB") == [
+    `0 41 41 41 41 41 41 41 41 x "AAAAAAAAB" padded with 00`,
+    "42 00 00 00 00 00 00 00",
+    "00 00 00 00 00 00 00 00",
+    "00 00",
+  ]
+
+  expect table_of("AAAAAAAABBBBBBBBC") == [
+    `0 41 41 41 41 41 41 41 41 x "AAAAAAAA" padded with 00`,
+    `42 42 42 42 42 42 42 42 "BBBBBBBB"`,
+    `43 00 00 00 00 00 00 00 "C"`,
+    "00 00",
+  ]
 }

@@ -115,6 +115,11 @@ pub fn Piece.bytes(self, stage: Stage) -> [u8] {
   }
 }
 
+// Returns the bytes that spell the value, before padding and escaping.
+pub fn Piece.unpadded(self) -> [u8] {
+  if @value is :bytes(bytes) { bytes } else { @plain }
+}
+
 // A message that's being worked out, in which some fields have no piece yet.
 pub type Partial = List<Piece?>
 

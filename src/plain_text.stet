@@ -43,12 +43,12 @@ fn format_table(rows: [Row]) -> Text {
 
 // Long text runs down beside its bytes, so that it doesn't widen the whole table.
 fn value_lines(piece: Piece) -> List<Text> {
-  if piece.field.kind is not :text or piece.plain.size <= 2 * bytes_per_row {
+  if piece.field.kind is not :text or piece.unpadded().size <= 2 * bytes_per_row {
     return [annotations.show(piece)]
   }
 
   var lines = List<List<u8>>(), offset = 0
-  for byte in piece.plain {
+  for byte in piece.unpadded() {
     row = offset / bytes_per_row
     if row == lines.size { lines.push([]) }
     lines[row].push(byte)
