@@ -117,6 +117,7 @@ type Shape =
   | counted(Use)
   | until(Name)
   | rest
+  | padded
   | values(Use)
   | records(Use, Use)
 
@@ -153,6 +154,7 @@ fn Sketch.declaration(self) -> Text {
     :counted(use) => "bytes({use.formula()}){raw}"
     :until(name) => "bytes until {name.name}{raw}"
     :rest => "bytes{raw}"
+    :padded => "bytes(2) padded with [7D]{raw}"
     :values(count) => "{count.list()} of bcd2{raw}"
     :records(count, :given) => "{count.list()} \{ n u8 = length(x), x bytes(n){raw} }"
     :records(count, size) => "{count.list()} \{ x bytes({size.formula()}){raw} }"

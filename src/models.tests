@@ -95,7 +95,17 @@ fn reflected_crc(bytes: [u8], poly: Int, init: Int) -> Int {
 }
 
 // How a receiver finds the end of the data. The marker is a raw copy of the message's last field.
-pub type Ending = rest | counted | comma | marker | list(Listing)
+pub type Ending = rest | counted | comma | marker | padded(Padding) | list(Listing)
+
+pub data Padding { pad: Letter, size: Width }
+pub type Width = Int where 0 <= it <= 20
+
+// Returns as much of the data as a padded field can give back.
+fn Padding.fit(self, data: [u8], stuffing: Stuffing) -> List<u8> {
+  kept = data.first_items(@size)
+  last = kept.find_last_where(byte => byte != stuffing.byte(@pad)) else return []
+  kept[..last + 1]
+}
 
 // As a list, the data has an item for each byte, or a record for each run that a comma ends.
 pub data Listing { is_counted: Bool, has_records: Bool }
@@ -177,6 +187,7 @@ fn Dialect.declare(self, side: Side) -> Text {
   body = "amount {shape.amount.name}, " + match shape.ending {
     :list(listing) => listing.declare(shape)
     :rest => "data bytes"
+    :padded(it) => "data bytes({it.size}) padded with [{hex([@stuffing.byte(it.pad)])}]"
     :counted => "data bytes(size {stage(shape.is_length_after)})"
     :comma => "data bytes until stop, stop text = \",\""
     :marker => "data bytes until stop, stop {marker}"
@@ -232,6 +243,7 @@ pub fn Dialect.play(self, lines: [Line]) -> List<Message> {
     var data = line.data.map(letter => @stuffing.byte(letter))
     if ending == :comma { data.retain(byte => byte != ',') }
     if ending == :marker { data = data.replace("\r\n", "\r,") }
+    if ending is :padded(padding) { data = padding.fit(data, @stuffing) }
 
     (formula, amount) = @amount(line.amount, said)
     said.push(Message {
@@ -278,7 +290,7 @@ fn Dialect.fields(self, shape: Shape, seq: Int, amount: Int, data: [u8]) -> List
   }
 
   stop: [u8] = match shape.ending {
-    :rest | :counted | :list(_) => []
+    :rest | :counted | :padded(_) | :list(_) => []
     :comma => [',']
     :marker => @stuffing.end
   }
@@ -319,6 +331,11 @@ fn Dialect.fields(self, shape: Shape, seq: Int, amount: Int, data: [u8]) -> List
 
 // Returns the data's fields, before escaping.
 fn Dialect.data_parts(self, shape: Shape, seq: Int, data: [u8]) -> List<Field> {
+  if shape.ending is :padded(it) {
+    padding = List.filled(it.size - data.size, @stuffing.byte(it.pad))
+    return [Field { name: "data", number: none, wire: concat([data, padding]) }]
+  }
+
   :list(listing) = shape.ending else return [Field { name: "data", number: none, wire: data }]
   if not listing.has_records {
     return List.filled_by(data.size, at => byte_field("data[{at}]", data[at]))

@@ -35,6 +35,16 @@ code=0
 test "$code" = 1
 grep -q 'Block.sum, at offset 2000004, is wrong' out
 
+# Nearly all of this message is padding, which is escaped.
+echo 'message Name from host { name text(1000001) padded with [7E], sum u8 = xor8(name) }' > name.wire
+echo 'conversation "Short" { Name name = "A" }' > short.wire
+"$PROGRAM" build protocol.wire name.wire short.wire > out
+grep -q '2000001  41  .* xor8 of name' out
+
+{ echo 'conversation "Padded" { Name is [41'; yes 7D5E | head -n 1000000; echo '41] }'; } > padded.wire
+"$PROGRAM" check protocol.wire name.wire padded.wire > out
+grep -q '1 right, 0 wrong' out
+
 # Checks $3 copies of the hex $2 against the fields $1. It should take a few seconds.
 expect_wrong_sums() {
   echo "message M from a { $1 }" > sum.wire
