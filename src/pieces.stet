@@ -30,6 +30,15 @@ pub fn Piece.new(field: Frozen<Field>, value: Value) -> Piece {
     }
   }
 
+  // A padded field takes any bytes that fit and don't end with its pad byte, and keeps its size.
+  claim if field.pad is some(pad)
+      and field.extent is :fixed(size)
+      and field.kind is :bytes | :text
+      and value is :bytes(bytes) {
+    succeeds == (bytes.size <= size and bytes.last() != pad)
+      and if succeeds { result.plain.size == size }
+  }
+
   plain = plain_bytes(field, value)
   proof escaping.escaping_is_undone(field.escapes, plain)
   Piece { field, value, plain, wire: field.escapes.escape(plain) }
@@ -77,6 +86,8 @@ fn with_padding(field: Field, take bytes: List<u8>) -> List<u8> {
 }
 
 fn without_padding(field: Field, take plain: List<u8>) -> List<u8> {
+  claim if field.pad is some(pad) { is_padded(old plain, result, pad) } else { result == old plain }
+
   pad = field.pad else return plain
   while plain.last() == pad { _ = plain.pop() }
   plain
@@ -89,7 +100,11 @@ spec fn spells(plain: [u8], value: Value, field: Field) -> Bool {
     :number(number) =>
       kind is :number(format) and format.holds(number) and plain == format.spelling(number)
     :bytes(bytes) => kind is :bytes | :text
-      and if field.pad is some(pad) { is_padded(plain, bytes, pad) } else { plain == bytes }
+      and if field.pad is some(pad) {
+        field.extent is :fixed(_) and is_padded(plain, bytes, pad)
+      } else {
+        plain == bytes
+      }
   }
 }
 
