@@ -40,7 +40,8 @@ To build it, run `stet build`, which writes tmp/main.
 
 [REFERENCE.md](REFERENCE.md) has the whole language, and [examples/sensor.wire](examples/sensor.wire) uses most of it.
 Repeated values and records are [lists](REFERENCE.md#lists), whose items each get their own rows,
-lengths, echoes and checksums.
+lengths, echoes and checksums. A short name is [padded](REFERENCE.md#padding) to its field's size if
+the layout says so, as in `name text(8) padded with [20]`.
 
 ## Checking a manual
 
@@ -72,6 +73,10 @@ A closed pipe ends them quietly with 141.
 Only `until` or escaping keeps a frame's marker out of a field. A `raw` length of 126 prints `7E 7E …`
 in an HDLC frame, and text with no size may hold the CR LF that ends its message.
 
+A padded value can't end with its pad byte, since a receiver would drop that byte, so `[01 00]` is
+refused in a field that's `padded with [00]`. And if you don't state a padded value, a check reads a
+wrong pad byte as part of it.
+
 A check searches for the likeliest way to split damaged hex, and gives up early in a long message.
 Unless you state its values, a wrong length may be blamed on a later field once a message with two
 counted fields passes about 1 KB, or one with a single counted field about 150 KB. In a list of more
@@ -93,7 +98,8 @@ Proved:
 - A message has each field of each of its lists' items, once and in order, and as many items as the list's count and its value say. An item's formula is worked out from that item's own fields and number, and a pick gives the item at its index or is refused. Which field a name in a record means, and which item a value in braces belongs to, are part of reading the files.
 - In the finished message, a length counts and a checksum is given exactly the declared bytes, before or after escaping. `a..b` is those two fields and all between, and a list is all of its items. The checksums' own arithmetic is only tested.
 - A calculation is exact, or it's refused.
-- A field's bytes, once unescaped, read back as its value. A number can be encoded exactly when it's in its type's range, and has that type's digits and byte order. Which type a name such as `i24le` means is only tested.
+- A field's bytes, once unescaped and rid of any padding, read back as its value. A number can be encoded exactly when it's in its type's range, and has that type's digits and byte order. Which type a name such as `i24le` means is only tested.
+- A padded field has exactly its declared size before escaping, and holds its value followed by nothing but its pad byte. The field takes exactly the values that fit and don't end with that byte. Padding is among the bytes that a length, a checksum or a check covers, and is no part of what a formula or an echo gets. Reading `padded with`, and leaving the padding out of the printed value, are only tested.
 - Escapes that a receiver couldn't undo are refused. An escaped field never holds a reserved byte, unless the escape sequences themselves use it.
 - A layout is refused as circular exactly when it has a circle, and the refusal is made from just one circle's fields. Its wording is only tested.
 - An echo has the value of the named field, in the latest earlier message that goes by its name, and an echo of a list has all of its items in order. The refusal of one that refers to a later message is only tested.
@@ -105,4 +111,4 @@ Proved:
 
 Checked on every run: each whole message is decoded again before it's printed, and is refused unless every field gives back its value, and every list has the same items. How the decoder finds the end of a field or a list is only tested.
 
-Also only tested: reading the files, and the printed text. Tests compare both commands with [a plain model](src/models.tests) of generated protocols. It has five sets of escapes (one empty, one that doubles a byte), eight checksums, binary, ASCII and BCD numbers, counted and delimited fields, counted and bare lists of bytes and of records, up to two frames, and every way to name an echo. The built-in checksums are also compared with published values.
+Also only tested: reading the files, and the printed text. Tests compare both commands with [a plain model](src/models.tests) of generated protocols. It has five sets of escapes (one empty, one that doubles a byte), eight checksums, binary, ASCII and BCD numbers, counted, delimited and padded fields, counted and bare lists of bytes and of records, up to two frames, and every way to name an echo. The built-in checksums are also compared with published values.

@@ -7,7 +7,7 @@ separate them with commas.
 ## Messages
 
     message NAME from SENDER [in FRAME] {
-      FIELD TYPE [raw] [as VALUES] [= FORMULA | default FORMULA] ["description"]
+      FIELD TYPE [padded with BYTE] [raw] [as VALUES] [= FORMULA | default FORMULA] ["description"]
     }
 
 A field with `=` is always computed. One with `default` is computed unless the conversation gives
@@ -21,11 +21,28 @@ it a value. Any other field needs a value from the conversation. A `raw` field i
 | `dec1` … `dec20` | So many ASCII decimal digits |
 | `bcd2`, `bcd4`, … `bcd20` | So many decimal digits, two to a byte |
 | `bytes(4)` | A fixed number of bytes, counted before escaping |
+| `bytes(4) padded with [00]` | Up to so many bytes, filled out as under [Padding](#padding) |
 | `bytes(count * 2)`, `bytes(size after escaping)` | As many bytes as earlier fields or messages say |
 | `bytes until end` | Bytes up to the next field, which has to be a constant |
 | `bytes` | All that the other fields leave. A message may have one of these, not counting constants |
 | `text`, with any of those sizes | The same as `bytes`, but shown in quotes |
 | `list(n) of u8`, `list { … }` | Repeated values or records, as under [Lists](#lists) |
+
+## Padding
+
+    message Rename from host { name text(8) padded with [20] }
+
+`padded with` and one byte, in brackets or quotes, may follow `text(N)` or `bytes(N)` of fixed size,
+before any `raw`. That goes for frames, records and a list's plain items too.
+
+A shorter value is filled out on the right, and a longer one is refused. So is a value that ends
+with the pad byte, such as `"PUMP "` here, since it would decode to `"PUMP"`. If your data can end
+with any byte, leave its field unpadded.
+
+The padding is among the field's bytes: it's escaped like the others, and lengths and checksums
+cover it. It's no part of the value, so the Value column, a check's report, formulas and echoes all
+give `"PUMP"`, and a check that reads the value from hex drops the pad bytes at its end. Where there
+is padding, the explanation says `padded with 20`, after any formula and before any escapes.
 
 ## Formulas
 
@@ -77,8 +94,9 @@ sizes depend on the values, so that's a circle, and is refused unless those fiel
 formula may use what `bytes(FORMULA)` may. A bare `list` takes what the other fields leave, as the
 message's one field with no size, unless its layout writes out its items, as in `= {1, 0}`.
 
-After `of` comes a type of fixed size, with any `raw` or `as`. Braces hold a record, whose fields are
-declared like a message's. A record can't hold a list, `next`, or a field with no size, constants aside.
+After `of` comes a type of fixed size, with any padding, `raw` or `as`. Braces hold a record, whose
+fields are declared like a message's. A record can't hold a list, `next`, or a field with no size,
+constants aside.
 
 **Values.** Items go in braces, `{}` is empty, and each value is a formula. A wrong number of items
 is refused. A record's `=` and `default` work in each item as in a message. A list of plain values
