@@ -75,7 +75,8 @@ in an HDLC frame, and text with no size may hold the CR LF that ends its message
 
 A padded value can't end with its pad byte, since a receiver would drop that byte, so `[01 00]` is
 refused in a field that's `padded with [00]`. And if you don't state a padded value, a check reads a
-wrong pad byte as part of it.
+wrong pad byte as part of it. A padded field's size has no limit of its own, so filling one that's
+too large for memory ends the run with 102.
 
 A check searches for the likeliest way to split damaged hex, and gives up early in a long message.
 Unless you state its values, a wrong length may be blamed on a later field once a message with two
