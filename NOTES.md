@@ -2,6 +2,7 @@
 
 ## Open questions
 - May a padded value end with its own pad byte, as `"PUMP "` does with `[20]`, or `[01 00]` with `[00]`? The ticket would fill it out, but it would then decode to a shorter value, against rule 1. So it's refused, even if it fills the field.
+- Should a padded field have a largest size? The ticket gives none, so a mistyped `text(2147483647) padded with [00]` is filled out as declared, and may use up the memory.
 
 ## Rules that must always hold
 1. Every example that's printed decodes to the values that I wrote. Nothing is cut or wrapped to make it fit.
