@@ -91,25 +91,34 @@ records build and check within seconds.
 
 ## How sure you can be
 
-The proofs begin once your files have been read into layouts and formulas, and end at each example's
-fields and bytes, just before they become text. They don't rule out a crash or an endless run.
+The proofs begin once your files have been read, and end at each example's fields and bytes. So
+reading the files is only tested, including what a name or a type such as `i24le` means, how
+operators bind, and which item a value in braces belongs to. So is all printed text, including the
+Value column and the wording of refusals. The proofs don't rule out a crash or an endless run.
 
-Proved:
-- Each field of an example holds what its formula gives on the finished message, and a value that you wrote counts as a formula. A conversation can't replace a computed field. [src/meanings.stet](src/meanings.stet) defines such a right message.
-- A message has each field of each of its lists' items, once and in order, and as many items as the list's count and its value say. An item's formula is worked out from that item's own fields and number, and a pick gives the item at its index or is refused. Which field a name in a record means, and which item a value in braces belongs to, are part of reading the files.
-- In the finished message, a length counts and a checksum is given exactly the declared bytes, before or after escaping. `a..b` is those two fields and all between, and a list is all of its items. The checksums' own arithmetic is only tested.
+Proved about each example:
+- Each field has its declared size, and holds the value that you wrote, or what its formula gives on the finished message. That's what a [right message](src/meanings.stet) means below. A conversation can't replace a computed field.
+- A list has as many items as you wrote and as its count says. Each item has all of its fields, once and in order, and its formulas use its own fields and number. `ids[i]` gives that item, or is refused.
+- A length or a checksum covers exactly the declared bytes, before or after escaping. `a..b` is those two fields and all between, and a list is all of its items. The checksums' own arithmetic is only tested.
 - A calculation is exact, or it's refused.
-- A field's bytes, once unescaped and rid of any padding, read back as its value. A number can be encoded exactly when it's in its type's range, and has that type's digits and byte order. Which type a name such as `i24le` means is only tested.
-- A padded field has exactly its declared size before escaping, and holds its value followed by nothing but its pad byte. The field takes exactly the values that fit and don't end with that byte. Padding is among the bytes that a length, a checksum or a check covers, and is no part of what a formula or an echo gets. Reading `padded with`, and leaving the padding out of the printed value, are only tested.
+- A field's bytes, once unescaped and rid of any padding, read back as its value. A number is accepted exactly when it's in its type's range, and has that type's digits and byte order.
+- A padded field has exactly its declared size before escaping, and holds its value followed by nothing but its pad byte. It takes exactly the values that fit and don't end with that byte. Lengths, checksums and checks cover the padding, while formulas and echoes get the value without it.
 - Escapes that a receiver couldn't undo are refused. An escaped field never holds a reserved byte, unless the escape sequences themselves use it.
-- A layout is refused as circular exactly when it has a circle, and the refusal is made from just one circle's fields. Its wording is only tested.
-- An echo has the value of the named field, in the latest earlier message that goes by its name, and an echo of a list has all of its items in order. The refusal of one that refers to a later message is only tested.
-- A counter stays in its range, and moves by one, or wraps, when a message takes its number. Which messages take one, `set`, and starting afresh in each conversation are only tested.
-- Hex passes a check only if it's, byte for byte, a right message. A right message that decodes is never failed by a check, nor refused by a build that states its items and their values, so a built message's bytes pass a check with the same values stated. Which right messages decode is only tested. Pasting the printed hex into a file, with or without those values, is only tested.
-- If a check offers a correction, that's a right message, and your hex matches it up to the field that's blamed. Bytes that are shown as expected are that field's, and differ from those found. That the blame isn't too early is only tested, as are the guess at how a damaged message splits into fields and items, when a correction is offered, that it keeps the values that you didn't state, and the blame when there's none.
-- A check or a build exits with 0 only if every example in every conversation passed, and with 1 only if one didn't. A check that found a wrong one never says that there was nothing to check.
+- A message is refused as circular exactly when its fields' formulas make a circle, and the refusal is about just one circle's fields. A list's field counts as one field whatever the item, so `ids = {1, ids[0] + 1}` is a circle.
+- An echo has the value of the named field, item or count, in the latest earlier message that goes by its name. That echoing a whole list takes every item in order is only tested, as is refusing an echo of a later message.
+- A counter stays in its range, and taking a number moves it on by one, or wraps it. Which number each message gets is only tested: that covers which messages take one, carrying on from the last, `set`, and starting afresh in each conversation.
+
+Proved about checks and exit codes:
+- Hex passes a check only if it's, byte for byte, a right message. A value that nothing states may be anything that its field can hold.
+- If wirebook's decoder reads a right message back, a check never fails it, and a build that states all of its items and values never refuses it. So a built message's bytes pass a check with the same values stated. Pasting the printed hex into a file, with or without those values, is only tested.
+- If a check offers a correction, that's a right message, and your hex matches it up to the field that's blamed. The bytes shown as expected are that field's in the correction, and differ from those found.
+- A check or a build exits with 0 only if every example in every conversation passed. One that runs to its end exits with 1 only if an example didn't. That a bad file or command line exits with 2 isn't proved.
 - A build that's refused prints no examples.
 
-Checked on every run: each whole message is decoded again before it's printed, and is refused unless every field gives back its value, and every list has the same items. How the decoder finds the end of a field or a list is only tested.
+Checked on every run: each whole message is decoded again before it's printed, and is refused unless every field gives back its value, and every list has the same items.
 
-Also only tested: reading the files, and the printed text. Tests compare both commands with [a plain model](src/models.tests) of generated protocols. It has five sets of escapes (one empty, one that doubles a byte), eight checksums, binary, ASCII and BCD numbers, counted, delimited and padded fields, counted and bare lists of bytes and of records, up to two frames, and every way to name an echo. The built-in checksums are also compared with published values.
+Only tested, and sometimes wrong, as [REVIEWS.md](REVIEWS.md) shows:
+- Where the decoder ends a field or a list. It misreads some right messages, and those are then refused or called wrong.
+- Which field a check blames, and which correction it offers, if any. It has to guess how damaged hex splits into fields, so it may blame one before or after the real mistake. A correction may change values that you didn't state, so read it before you paste it.
+
+Tests compare both commands with [a plain model](src/models.tests) of generated protocols. It has five sets of escapes (one empty, one that doubles a byte), eight checksums, binary, ASCII and BCD numbers, counted, delimited and padded fields, counted and bare lists of bytes and of records, up to two frames, and every way to name an echo. The built-in checksums are also compared with published values.
