@@ -95,3 +95,89 @@ README.md or NOTES.md admits each of these but the last. I tried them, and each 
   echoed from earlier hex, a check exits with 2, and doesn't show other conversations' wrong examples.
 - **A frame's circle isn't refused until a message is declared in that frame.**
   `frame F { a u8 = b, body, b u8 = a }` alone is accepted.
+
+## 2027-01-08, of d7b9369
+
+A second review of the same code, which looked where the first didn't:
+
+- Text protocols and writers' slips. I checked 89,000 messages in 14 layouts, most modeled on real
+  protocols such as NMEA, AT commands, PPP and M-Bus. Up to two fields were left out, swapped, stale,
+  unescaped or off by one. With every value stated, the blame was always right.
+- Parts that are only tested, against models of my own: 3,000 files of counters, `set`, labels and
+  echoes, 2,000 declared CRCs of every width, and 3,000 formulas for how operators bind. All agreed.
+- Files and output: 30,000 mistyped files (most are refused), encodings, line endings, links, pipes, a
+  file given twice, a full disk, 40,000 messages and 5,000 fields. Nothing panicked or took over 10 s.
+
+I found five bugs. The first three need the values to be left unstated, as when hex is just pasted.
+
+### Bugs
+
+**1. If a text line's ending is short, right text is blamed, and the correction deletes some of it.**
+
+    message Set from host { line text until end, end text = "\r\n" }
+    conversation "c" { Set is [42 41 55 44 3D 39 36 30 30 0D] }  # BAUD=9600\r
+
+- Right: `Set.end, at offset 9, is missing or cut short`, corrected by adding `0A`. That's what it says
+  when `line` is stated. Every byte that's there is right.
+- Got: `Set.end, at offset 8, is wrong`, found `"0\r"`. The correction is `BAUD=960\r\n`.
+- With no line ending, as manuals often print a command, the correction is `BAUD=96\r\n`.
+- With examples/nmea.wire, `$GPHDT,274.07,T*3\r\n` only lacks its checksum's leading zero, so `checksum`,
+  at offset 16, is the first wrong field (rule 5 of NOTES.md). Got: `Sentence.star, at offset 14, is wrong`,
+  found `"T"`, though the `*` is there. The correction drops the `T`, and has a valid new checksum. The line is
+  `Sentence is [24 47 50 48 44 54 2C 32 37 34 2E 30 37 2C 54 2A 33 0D 0A]`.
+
+**2. A wrong or missing second comma is blamed on the first, at the start of a right value.**
+
+    message Uart from host {
+      baud text until c1, c1 text = ",", bits text until c2, c2 text = ","
+      stop text until end, end text = "\r\n"
+    }
+    conversation "c" { Uart is [39 36 30 30 2C 38 3B 31 0D 0A] }  # 9600,8;1\r\n
+
+- Right: `Uart.c2`, by rule 5. A receiver finds `c1` at offset 4, and nothing is wrong up to there.
+- Got: `Uart.c1, at offset 0, is wrong`, found `"9"`. The correction is `,600,8;1\r\n`, which keeps the typo.
+- It blamed `c1` in all 360 tries with a wrong or missing `c2`.
+
+**3. A missing checksum is blamed on a right length, even one that's sent twice.**
+
+    message Long from meter {
+      s u8 = 0x68, n u8 = length(data), n2 u8 = n, s2 u8 = 0x68
+      data bytes(n), sum u8 = sum8(data), stop u8 = 0x16
+    }
+    conversation "c" { Long is [68 03 03 68 53 FE 50 16] }
+
+- Right: `Long.sum`, at offset 7, by rule 5. With `A1` put in there, this M-Bus frame passes.
+- Got: `Long.n, at offset 1, is wrong`. The correction, `68 02 02 68 53 FE 51 16`, changes three fields
+  where one would do, and loses a byte of data. It blamed the length in 108 of 120 such frames.
+
+**4. A right message is refused if its length's formula also uses a field.**
+
+    message Dump from device {
+      width u8, n u8 = length(data) / width, data bytes, unit text until nul, nul u8 = 0
+    }
+    conversation "c" { Dump width = 2, data = [01 02 03 04], unit = "V" }
+
+- Right: it builds `02 02 01 02 03 04 56 00`, as it does with `/ 2` for `/ width`. NOTES.md says that a
+  field with no size is read with the computed lengths right, and only four bytes make `n` right.
+- Got: exit 2, `Dump.data wouldn't decode to its value, since a receiver would mistake its end`. A check
+  of that hex fails too, and if the values aren't stated, it "corrects" `n` to `00`.
+
+**5. A file with only CR between its lines is skipped without a word, if it begins with a comment.**
+Such files are rare, but here a wrong example gets exit 0.
+
+    tr '\n' '\r' < examples/old_manual.wire > cr.wire
+    echo 'conversation "ok" { Read is [01 03 00 00 00 01 84 0A] }' > ok.wire
+    tmp/main check examples/modbus.wire ok.wire cr.wire
+
+- Right: exit 1 for the wrong `Registers.size`, or a refusal of the file, as it gets without its comment.
+- Got: exit 0, `Checked 1 example: 1 right, 0 wrong.` A build exits with 0 too, and leaves out that file's conversations.
+
+### For the owner to decide
+
+These follow from REFERENCE.md, but each gives a writer the wrong bytes or verdict with no warning.
+
+- **A forgotten `=` or `+` turns text into prose.** `magic text(2) "OK"` passes the hex for `NO`, and
+  `M s = "AT" "+RST"` builds only `41 54`, with `+RST` as its note.
+- **A frame's field named `index` replaces the item's number in every message's records.** With
+  `index u8 = 7` in the frame, `r list(2) { i u8 = index }` builds `07 07`, and not `00 01`.
+- **Two uses of a counter in one message get the same number.** `{next(c), next(c)}` builds `01 01`.
