@@ -691,3 +691,28 @@ test "padding on a field with no fixed size is refused" with scenarios {
     refused("p.wire:1: nickname can only be padded just after text(N) or bytes(N) of fixed size"),
   )
 }
+
+test "a short line ending is filled out, and the text is kept" with scenarios {
+  source = `
+    message Set from host { line text until end, end text = "\r\n" }
+    conversation "Right" { Set is [42 41 55 44 3D 39 36 30 30 0D 0A] }
+    conversation "No LF" { Set is [42 41 55 44 3D 39 36 30 30 0D] }
+    conversation "No ending" { Set is [42 41 55 44 3D 39 36 30 30] }
+    `
+  printed = `
+    p.wire:3: Set.end, at offset 9, is missing or cut short
+      in         message 1 of "No LF"
+      written    42 41 55 44 3D 39 36 30 30 0D
+                                            ^^
+      corrected  42 41 55 44 3D 39 36 30 30 0D 0A
+
+    p.wire:4: Set.end, at offset 9, is missing or cut short
+      in         message 1 of "No ending"
+      written    42 41 55 44 3D 39 36 30 30
+                                            ^^
+      corrected  42 41 55 44 3D 39 36 30 30 0D 0A
+
+    Checked 3 examples: 1 right, 2 wrong.
+    `
+  expect_run("check p.wire", source, CommandResult { exit_code: 1, stdout: "{printed}\n" })
+}
