@@ -1,0 +1,53 @@
+// Tries the rules that settle the blame where the hex alone can't.
+import ./checking { Mistake }
+import ./helpers { step_of }
+import ./values { spaced_hex }
+
+fn mistake_in(fields: Str, wire: [u8], stated: Str = "") -> Mistake? {
+  step = step_of(fields, "{stated} is [{spaced_hex(wire)}]")
+  :wrong(mistake) = checking.check(Context { step, echoed: Map() }, wire) else return none
+  mistake
+}
+
+// The alphabet is small, so that text often holds a part of its ending.
+type Letter = Int where 0 <= it < 5
+type Letters = List<Letter> where it.size <= 6
+
+fn spelled(letters: Letters) -> List<u8> {
+  alphabet: [u8] = ['A', '\r', '\n', 0x7D, 0x5E]
+  letters.map(letter => alphabet[letter])
+}
+
+table Ending | declaration: Str                  | wire: [u8] {
+  number     | `u8 = 13`                         | [0x0D]
+  line       | `text = "\r\n"`                   | [0x0D, 0x0A]
+  repeating  | `text = "\r\n\r\n"`               | [0x0D, 0x0A, 0x0D, 0x0A]
+  escaped    | `u16be = 0x7E0A`                  | [0x7D, 0x5E, 0x0A]
+  padded     | `text(3) padded with [0A] = "\r"` | [0x0D, 0x0A, 0x0A]
+}
+
+test "if more of its ending makes hex right, the correction adds the least that does" (
+  letters: Letters,
+  ending: Ending,
+) {
+  text = spelled(letters)
+  last = "end {ending.declaration}"
+  layouts: List<(Text, List<u8>)> = [
+    ("x text until end, {last}", []),
+    ("x bytes, {last}", []),
+    ("n u8 = length(x), x bytes raw, {last}", [u8(text.size)]),
+    ("a text until comma, comma u8 = 0x2C, x bytes until end raw, {last}", ['A', ',']),
+    ("lines list \{ id u8, x text until end, {last} }", concat(["1A", ending.wire, "2"])),
+  ]
+
+  for (fields, head) in layouts {
+    written = head + text
+    size = ending.wire.size
+    longer = List.filled_by(size + 1, added => concat([written, ending.wire.last_items(added)]))
+    right = longer.first_where(wire => mistake_in(fields, wire) is none) else continue
+    mistake = mistake_in(fields, written) else continue
+    expect mistake.flaw is :cut_short(at) and mistake.attempt.shape.name_at(at).ends_with("end")
+    expect mistake.start == right.size - size
+    expect mistake.corrected?.wire == right
+  }
+}
