@@ -16,6 +16,7 @@
 9. Hex passes only if every byte of every item is right.
 10. A padded field always has exactly its declared size before escaping, and holds my value followed by nothing but its pad byte.
 11. Hex whose value is stated or echoed passes only if its padding is right too.
+12. Say a message ends with a constant, just after text or bytes with `until` or no size. If adding some or all of that constant makes my hex right, I'm told that it's missing or cut short. The correction keeps every byte that I wrote, and adds the fewest.
 
 ## Other rules
 - A check stops at the first wrong message of each conversation, and counts the later ones as skipped.
@@ -26,6 +27,7 @@
 - A mistake in the files themselves ends the run, and only the first is reported.
 - A value that can't be worked out, such as 256 in a `u8`, is a wrong example on a line with hex. On a line without, it's a refused file, even if it was echoed from earlier hex. The same goes for a wrong number of items, for picking one that isn't there, and for a padded value that's too long or ends with its pad byte.
 - The first wrong field is the first on the wire whose bytes differ from the correct message's, so if one of two equal bytes is missing, it's the second. A field whose right bytes are all in place is only named if it runs on into wrong ones, or breaks its size.
+- Rule 12 only adds bytes after the hex, so `A\n` becomes `A\n\r\n`. A `default` isn't a constant. The constant may end the last record of a list, if the hex has at least a byte of that record.
 - A circular layout is refused even if no conversation uses it, or if it runs through defaults that a conversation would replace.
 - A receiver is assumed to know where a message ends. A field is only kept from holding its terminator if it's declared with `until`, or the terminator is escaped.
 - A field with no size, or a bare `list`, is read as the shortest that lets the later fields fit, with their constants in place and the computed lengths and counts right, those inside records aside. If that isn't the value that was meant, a build refuses the message, and a check can fail it.

@@ -1,7 +1,9 @@
 // Chooses how to split a wrong message into fields. The choice only affects which field is blamed.
 import ./comparisons { Comparison, compare }
 import ./decoding { Decoder, Reading }
-import ./encoding { Context, Outcome }
+import ./encoding { Attempt, Context, Outcome }
+import ./expressions { BadValue }
+import ./layouts { Field }
 import ./meanings
 import ./pieces { Piece }
 import ./shapes { Shape }
@@ -24,10 +26,59 @@ pub fn likeliest_comparison(decoder: Decoder) -> Comparison {
 
   received = compare(decoder, decoder.decode())
   if received.first_wrong() is none { return received }
+  if with_whole_ending(decoder) is some(completed) { return completed }
 
   informed = Decoder { ..decoder, knows_stated_counts: true }
   if has_known_counts(informed, received.reading) { return likeliest_from(informed, received) }
   likeliest_from(informed, compare(informed, informed.decode()))
+}
+
+// If more of the constant that ends the message would make the hex right, compares it with the
+// shortest such message. A search would take the last of the text for a mistyped constant.
+fn with_whole_ending(decoder: Decoder) -> Comparison? {
+  ending = try ending_after_text(decoder.context.step.message.layout.fields)
+  for written in reverse 0..ending.size {
+    if not decoder.wire.ends_with(ending[..written]) { continue }
+    right =
+      as_right_message(decoder.context, concat([decoder.wire, ending[written..]])) else continue
+    completed = compare_with(decoder, right)
+    if not lacks_last_item(completed) { return completed }
+  }
+
+  none
+}
+
+// Returns the bytes of the constant that's sent last, if it follows text or bytes that have
+// `until` or no size.
+fn ending_after_text(fields: [Frozen<Field>]) -> List<u8>? {
+  owner = try fields.find_last_where(field => field.list is none)
+  last = fields.find_last_where(field => field.list == owner) else owner
+  text = try fields.get(last - 1)
+  ending = fields[last]
+  if text.kind is :list or text.extent is not :until(_) | :rest { return none }
+  if ending.is_open or ending.list != text.list { return none }
+
+  piece = Piece(ending, try ending.formula?.constant()) catch BadValue(_) { return none }
+  piece.wire
+}
+
+// If no byte of a list's last item was written, it may well be the count that's wrong.
+fn lacks_last_item(comparison: Comparison) -> Bool {
+  reading = comparison.reading
+  reading.shape.slots.last() is some(slot)
+    and slot.is_in_list()
+    and reading.start(reading.shape.start_of_item(slot.owner, slot.item)) == comparison.wire.size
+}
+
+// Returns none if these bytes wouldn't pass a check.
+fn as_right_message(context: Context, wire: [u8]) -> Attempt? {
+  receiver = Decoder { context, wire }
+  received = compare(receiver, receiver.decode())
+  if received.first_wrong() is none { received.attempt } else { none }
+}
+
+fn compare_with(decoder: Decoder, take right: Attempt) -> Comparison {
+  Comparison { wire: decoder.wire, reading: decoder.split_like(right), attempt: right }
 }
 
 fn has_known_counts(decoder: Decoder, reading: Reading) -> Bool {

@@ -1,7 +1,7 @@
 // Tries the rules that settle the blame where the hex alone can't.
 import ./checking { Mistake }
 import ./helpers { step_of }
-import ./values { spaced_hex }
+import ./values { quoted, spaced_hex }
 
 fn mistake_in(fields: Str, wire: [u8], stated: Str = "") -> Mistake? {
   step = step_of(fields, "{stated} is [{spaced_hex(wire)}]")
@@ -50,4 +50,32 @@ test "if more of its ending makes hex right, the correction adds the least that 
     expect mistake.start == right.size - size
     expect mistake.corrected?.wire == right
   }
+}
+
+// Returns what's blamed and where, and the correction.
+fn blame(fields: Str, wire: [u8], stated: Str = "") -> Text {
+  mistake = mistake_in(fields, wire, stated) else return "right"
+  name: Text = match mistake.flaw {
+    :differs(at, _, _) | :invalid(at, _) | :cut_short(at) => mistake.attempt.shape.name_at(at)
+    :extra_bytes => "extra bytes"
+  }
+
+  "{name} at {mistake.start}: {mistake.corrected.map(it => quoted(it.wire)) else "no correction"}"
+}
+
+test "an ending is only missing if the stated values agree" {
+  line = `x text until end, end text = "\r\n"`
+  expect blame(line, "A\r", `x = "A\r"`) == `end at 2: "A\r\r\n"`
+  expect blame(line, "A\r", `x = "B"`) == `x at 0: "B\r\n"`
+}
+
+test "a mistyped ending is kept as text, unless that would make another field wrong" {
+  expect blame(`x text until end, end text = "\r\n"`, "A\n") == `end at 2: "A\n\r\n"`
+  expect blame(`n dec1 = length(x), x text, end text = "\r\n"`, "1A\n\r") == `end at 2: "1A\r\n"`
+}
+
+test "a count that's one too high isn't taken for a missing ending" {
+  fields = `n dec1 = count(x), x list(n) { name text until end, end text = ";" }`
+  expect blame(fields, "2;") == `n at 0: "1;"`
+  expect blame(fields, "2A;B") == `x[1].end at 4: "2A;B;"`
 }
