@@ -716,3 +716,62 @@ test "a short line ending is filled out, and the text is kept" with scenarios {
     `
   expect_run("check p.wire", source, CommandResult { exit_code: 1, stdout: "{printed}\n" })
 }
+
+test "a short checksum is blamed, and not the star before it" with scenarios {
+  source = `
+    message Sentence from receiver {
+      start text = "$", type text(5), fields text until star, star text = "*"
+      checksum hex2 = xor8(type..fields), end text = "\r\n"
+    }
+    conversation "One digit" { Sentence is [24 47 50 48 44 54 2C 32 37 34 2E 30 37 2C 54 2A 33 0D 0A] }
+    conversation "No star" { Sentence is [24 47 50 48 44 54 2C 32 37 34 2E 30 37 2C 54 2B 30 33 0D 0A] }
+    `
+  printed = `
+    p.wire:5: Sentence.checksum, at offset 16, is wrong
+      in         message 1 of "One digit"
+      written    24 47 50 48 44 54 2C 32 37 34 2E 30 37 2C 54 2A
+                 33 0D 0A
+                 ^^ ^^
+      found      [33 0D]
+      expected   [30 33] = 3
+                 xor8 of type to fields
+      corrected  24 47 50 48 44 54 2C 32 37 34 2E 30 37 2C 54 2A
+                 30 33 0D 0A
+
+    p.wire:6: Sentence.star, at offset 15, is wrong
+      in         message 1 of "No star"
+      written    24 47 50 48 44 54 2C 32 37 34 2E 30 37 2C 54 2B
+                                                              ^^
+                 30 33 0D 0A
+      found      [2B] = "+"
+      expected   [2A] = "*"
+      corrected  24 47 50 48 44 54 2C 32 37 34 2E 30 37 2C 54 2A
+                 30 33 0D 0A
+
+    Checked 2 examples: 0 right, 2 wrong.
+    `
+  expect_run("check p.wire", source, CommandResult { exit_code: 1, stdout: "{printed}\n" })
+}
+
+test "a wrong second comma is blamed, and not the first" with scenarios {
+  source = `
+    message Uart from host {
+      baud text until c1, c1 text = ",", bits text until c2, c2 text = ","
+      stop text until end, end text = "\r\n"
+    }
+    conversation "Right" { Uart is [39 36 30 30 2C 38 2C 31 0D 0A] }
+    conversation "A semicolon" { Uart is [39 36 30 30 2C 3B 0D 0A] }
+    `
+  printed = `
+    p.wire:6: Uart.c2, at offset 5, is wrong
+      in         message 1 of "A semicolon"
+      written    39 36 30 30 2C 3B 0D 0A
+                                ^^
+      found      [3B] = ";"
+      expected   [2C] = ","
+      corrected  39 36 30 30 2C 2C 0D 0A
+
+    Checked 2 examples: 1 right, 1 wrong.
+    `
+  expect_run("check p.wire", source, CommandResult { exit_code: 1, stdout: "{printed}\n" })
+}

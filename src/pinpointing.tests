@@ -79,3 +79,13 @@ test "a count that's one too high isn't taken for a missing ending" {
   expect blame(fields, "2;") == `n at 0: "1;"`
   expect blame(fields, "2A;B") == `x[1].end at 4: "2A;B;"`
 }
+
+const uart = `baud text until c1, c1 text = ",", bits text until c2, c2 text = ","`
+  + `, stop text until end, end text = "\r\n"`
+
+test "a delimiter that a receiver finds isn't blamed for a mistake elsewhere" {
+  expect blame(uart, "9600,8;1\r\n").starts_with("c2 ")
+  expect blame(`x text until end, end text = ";"`, "A;B") == `extra bytes at 2: "A;"`
+  expect blame(`n dec1 = count(x), x list(n) { name text until end, end text = ";" }`, "2A;")
+    == `n at 0: "1A;"`
+}
