@@ -89,3 +89,34 @@ test "a delimiter that a receiver finds isn't blamed for a mistake elsewhere" {
   expect blame(`n dec1 = count(x), x list(n) { name text until end, end text = ";" }`, "2A;")
     == `n at 0: "1A;"`
 }
+
+type Width = Int where 0 <= it <= 4
+type Widths = List<Width> where 1 <= it.size <= 4
+
+// What follows some right columns, and what should be blamed for it.
+table Slip     | fields: Str                     | written: Str | blamed: Str {
+  wrong_comma  | `y text until c, c text = ",", z text until end, end text = "\r\n"` | "8;1\r\n" | "c"
+  no_comma     | `y text until c, c text = ",", z text until end, end text = "\r\n"` | "81\r\n" | "c"
+  short_number | `n hex2 = 3, end text = "\r\n"` | "3\r\n"      | "n"
+  no_number    | `n hex2 = 3, end text = "\r\n"` | "\r\n"       | "n"
+  short_value  | `v bytes(2)`                    | "1"          | "v"
+  stray_byte   | `v bytes(2)`                    | "123"        | "extra bytes"
+}
+
+test "right columns are never blamed for a slip after them, and a correction keeps them" (
+  widths: Widths,
+  is_comma_long: Bool,
+) {
+  comma = if is_comma_long { ", " } else { "," }
+  var columns = "", right = ""
+  for at, width in widths {
+    columns.add("x{at} text until c{at}, c{at} text = \"{comma}\", ")
+    right.add("9".repeat(width) + comma)
+  }
+
+  for slip in Slip.all {
+    verdict = blame(columns + slip.fields, right + slip.written)
+    expect verdict.starts_with("{slip.blamed} at ")
+    expect verdict.ends_with("no correction") or verdict.contains(": \"{right}")
+  }
+}
