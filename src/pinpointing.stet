@@ -100,8 +100,8 @@ fn likeliest_from(decoder: Decoder, take first: Comparison) -> Comparison {
 
   received = copy first.reading
   suspects = suspects_in(first, decoder)
-  var best = realigned(decoder, first)
-  var best_rank = rank_of(best, decoder)
+  var best = realigned(decoder, first, received)
+  var best_rank = rank_of(best, decoder, received)
 
   // The search is slow, and would find nothing likelier than a single mistake.
   if best_rank.is_one_plain_mistake() { return best }
@@ -117,8 +117,8 @@ fn likeliest_from(decoder: Decoder, take first: Comparison) -> Comparison {
     ends_well = decoder.is_exact(reading) or guess.takes_last_item_for_trailer(received.shape, at)
     if is_recounted and (decoder.is_exact(received) or not ends_well) { continue }
 
-    other = realigned(decoder, compare(decoder, reading))
-    rank = rank_of(other, decoder)
+    other = realigned(decoder, compare(decoder, reading), received)
+    rank = rank_of(other, decoder, received)
     if rank < best_rank and (not is_recounted or rank.mistakes <= 1) {
       best = other
       best_rank = rank
@@ -130,14 +130,19 @@ fn likeliest_from(decoder: Decoder, take first: Comparison) -> Comparison {
 
 // A mistyped escape changes how many bytes even a fixed field seems to have, and so displaces the
 // later ones. Returns the split at the correct message's offsets, if that's likelier.
-fn realigned(decoder: Decoder, take comparison: Comparison) -> Comparison {
+fn realigned(decoder: Decoder, take comparison: Comparison, received: Reading) -> Comparison {
+  from decoder, comparison
   proved require decoder.context.can_trust(comparison.attempt)
 
   reading = decoder.split_like(comparison.attempt)
   if reading.ends == comparison.reading.ends { return comparison }
 
   other = compare(decoder, reading)
-  if rank_of(other, decoder) < rank_of(comparison, decoder) { other } else { comparison }
+  if rank_of(other, decoder, received) < rank_of(comparison, decoder, received) {
+    other
+  } else {
+    comparison
+  }
 }
 
 // About how many bytes may be read again in search of a likelier reading.
@@ -236,6 +241,7 @@ fn items_that_fit(decoder: Decoder, received: Reading, at: Size) -> Size {
 data Rank {
   blames_only_right_bytes: Bool = false,
   mistakes: Int,
+  blames_found_delimiter: Bool = false,
   is_inexact: Bool = false,
   blames_intact_field: Bool = false,
   minus_piece_count: Int = 0,  // An item that swallows the later ones is the less likely mistake.
@@ -245,7 +251,7 @@ Rank is Ordered
 
 fn Rank.is_one_plain_mistake(self) -> Bool { self <= Rank { mistakes: 1 } }
 
-fn rank_of(comparison: Comparison, decoder: Decoder) -> Rank {
+fn rank_of(comparison: Comparison, decoder: Decoder, received: Reading) -> Rank {
   reading = comparison.reading
   count = reading.pieces.size
 
@@ -264,10 +270,22 @@ fn rank_of(comparison: Comparison, decoder: Decoder) -> Rank {
   Rank {
     blames_only_right_bytes: blames_only_right_bytes(comparison),
     mistakes,
+    blames_found_delimiter: blames_found_delimiter(comparison, received),
     is_inexact: not decoder.is_exact(reading),
     blames_intact_field: blames_intact_field(comparison),
     minus_piece_count: -count,
   }
+}
+
+// Whether it blames an `until` delimiter that the receiver found. After a stated value that's no
+// guess, since the value says where its delimiter belongs.
+fn blames_found_delimiter(comparison: Comparison, received: Reading) -> Bool {
+  at = comparison.first_wrong() else return false
+  shape = comparison.reading.shape
+  at > 0
+    and shape.field_at(at - 1).extent is :until(_)
+    and shape.formula_at(at - 1) is none
+    and received.shape.slots[..received.ends.size].has(shape.slots[at - 1])
 }
 
 // An intact field is only wrong if it runs on into bytes that shouldn't come next.

@@ -120,3 +120,14 @@ test "right columns are never blamed for a slip after them, and a correction kee
     expect verdict.ends_with("no correction") or verdict.contains(": \"{right}")
   }
 }
+
+test "a delimiter that a receiver finds is blamed only if that leaves fewer mistakes" {
+  head = `x text until c, c text = ","`
+  expect blame("{head}, y text(2), z text(1)", "A;B,C") == `c at 1: "A,B,C"`
+  expect blame("{head}, y text(3)", "A;B,C") == "y at 4: no correction"
+}
+
+test "a stated value's missing delimiter is blamed, though a receiver finds one later" {
+  fields = "name text until nul, nul u8 = 0, id u16be"
+  expect blame(fields, [0x41, 5, 0], `name = "A", id = 0x0500`) == `nul at 1: "A\x00\x05\x00"`
+}
