@@ -775,3 +775,38 @@ test "a wrong second comma is blamed, and not the first" with scenarios {
     `
   expect_run("check p.wire", source, CommandResult { exit_code: 1, stdout: "{printed}\n" })
 }
+
+test "files are checked whether their lines end with LF, CR or CR LF" with scenarios {
+  printed = `
+    cr.wire:3: Ping.kind, at offset 0, is wrong
+      in         message 1 of "Old"
+      written    02
+                 ^^
+      found      [02] = 2
+      expected   [01] = 1
+      corrected  01
+
+    crlf.wire:3: Ping.kind, at offset 0, is wrong
+      in         message 1 of "Older"
+      written    03
+                 ^^
+      found      [03] = 3
+      expected   [01] = 1
+      corrected  01
+
+    Checked 3 examples: 1 right, 2 wrong.
+    `
+  with_tool(() => {
+    write_file(
+      "p.wire",
+      "message Ping from host \{ kind u8 = 1 }\nconversation \"New\" \{ Ping is [01] }\n",
+    )
+    write_file("cr.wire", "# From the old manual\rconversation \"Old\" \{\r  Ping is [02]\r}\r")
+    write_file(
+      "crlf.wire",
+      "# From the old manual\r\nconversation \"Older\" \{\r\n  Ping is [03]\r\n}\r\n",
+    )
+    expect run_command("check p.wire cr.wire crlf.wire")
+      == CommandResult { exit_code: 1, stdout: "{printed}\n" }
+  })
+}
