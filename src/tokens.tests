@@ -46,3 +46,40 @@ test "a bracket begins hex after a keyword, and an index after a name" {
   expect kinds(each("ids", "ids ", "x = is", "M.default", "1 + as") + "[10]").has(:number(10))
   expect kinds("Read [01 0A]").has(:hex([1, 10]))
 }
+
+table Scrap | source: Str {
+  line_end  | "\n"
+  space     | " "
+  word      | "is"
+  name      | "a"
+  comment   | "# ]"
+  quote     | "\""
+  backslash | "\\x"
+  open      | "["
+  digits    | "01"
+  close     | "]"
+}
+
+// Returns all that a parser can learn from a file.
+fn meaning(source: Str) -> Text {
+  var input = Tokens("a", source) catch problem { return "{problem}" }
+  var seen = ""
+  while input.peek().kind is not :file_end {
+    seen.add("{input.place()} {input.peek().kind} ")
+    if input.eat("\n") { seen.add("\n") } else { input.advance() }
+  }
+
+  "{seen} {input.place()} {input.source_since(0)}"
+}
+
+test "a file means the same, whether its lines end with LF, CR LF or CR" (scraps: List<Scrap>) {
+  source = scraps.map(scrap => scrap.source).join("")
+  for ending in ["\r\n", "\r"] {
+    expect meaning(source.replace("\n", ending)) == meaning(source)
+  }
+}
+
+test "a file may mix its line endings, and quoted text can't hold one" {
+  expect refusal("# a\r\r\n\n\r[01 # b\r02\r\n]\r?") == "a:8: unexpected character '?' (U+003F)"
+  expect refusal("\"a\rb\"") == "a:1: this text has no closing quote"
+}
