@@ -18,6 +18,7 @@
 10. A padded field always has exactly its declared size before escaping, and holds my value followed by nothing but its pad byte.
 11. Hex whose value is stated or echoed passes only if its padding is right too.
 12. Say a message ends with a constant, just after text or bytes with `until` or no size. If adding some or all of that constant makes my hex right, I'm told that it's missing or cut short. The correction keeps every byte that I wrote, and adds the fewest.
+13. A file means the same, whether its lines end with LF, CR LF or CR.
 
 ## Other rules
 - A check stops at the first wrong message of each conversation, and counts the later ones as skipped.

@@ -2,7 +2,7 @@
 
 A run's files are read in order, as one protocol. Declare each thing before it's used, though an
 echo may name any message. `#` begins a comment. Inside braces, put each item on its own line or
-separate them with commas.
+separate them with commas. A line ends with LF, CR LF or CR, so in quoted text, write `\r` for a CR.
 
 ## Messages
 

@@ -56,7 +56,7 @@ type Letter = Int where 0 <= it < 7
 type Gap = Int where 0 <= it < 5
 
 fn Part.source(self) -> Text {
-  letters: List<Text> = [" ", "\t", "\r", "\u{1B}", "#", "é", `\"`]
+  letters: List<Text> = [" ", "\t", `\r`, "\u{1B}", "#", "é", `\"`]
   gaps: List<Text> = ["", "  ", "\t", "\r\n", " # secret\n"]
   match self {
     :text(chosen) => "\"{chosen.map(at => letters[at]).join("")}\""

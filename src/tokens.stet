@@ -13,12 +13,13 @@ pub type Kind =
   | line_end
   | file_end
 
+// A line's end is spelled "\n", whether the file has LF, CR LF or CR.
 pub data Token { kind: Kind, spelling: Str, offset: Size, line: Int }
 
 pub type Tokens { file: Str, all: List<Token>, at: Size = 0 }
 
-const blanks = ascii_set(" \t\r")
-const hex_separators = ascii_set(" \t\r,")
+const blanks = ascii_set(" \t")
+const hex_separators = ascii_set(" \t,")
 const word_bytes = ascii_set_where(c => c is 'a'..='z' | 'A'..='Z' | '0'..='9' | '_')
 const symbols = `.. << >> { } ( ) ] , : . = + - * / % & | ^ ~`
 
@@ -31,10 +32,10 @@ pub fn Tokens.new(file: Str, source: Str) -> Tokens {
     offset = input.offset()
     is_index = ends_with_name(all) and not begins_spaced_hex(input.rest) and input.eat("[")
     kind: Kind = if is_index { :symbol } else { scan_token(edit input, place) }
-    spelling = input.text_since(offset)
+    spelling = if kind is :line_end { "\n" } else { input.text_since(offset) }
     all.push(Token { kind, spelling, offset, line: place.line })
     if spelling.is_empty() { return Tokens { file, all } }
-    place.line += spelling.count("\n")
+    place.line += spelling.count("\n") + spelling.count("\r") - spelling.count("\r\n")
   }
 }
 
@@ -55,12 +56,16 @@ fn begins_spaced_hex(rest: [u8]) -> Bool {
 }
 
 fn skip_comment(edit input: scan.Scanner) {
-  if input.eat("#") { _ = input.eat_until('\n') }
+  if input.eat("#") { _ = input.eat_chars_while(c => c is not '\n' | '\r') }
+}
+
+fn eat_line_end(edit input: scan.Scanner) -> Bool {
+  input.eat("\r\n") or input.eat("\n") or input.eat("\r")
 }
 
 fn scan_token(edit input: scan.Scanner, place: Place) -> Kind {
   first = input.peek() else return :file_end
-  if input.eat("\n") { return :line_end }
+  if eat_line_end(edit input) { return :line_end }
   if input.eat("\"") { return :string(scan_string(edit input, place)) }
   if input.eat("[") { return :hex(scan_hex(edit input, place)) }
   if first.is_digit() { return :number(scan_number(edit input, place)) }
@@ -101,7 +106,7 @@ fn parse_i128(digits: [u8], radix: Int) -> i128? {
 fn scan_string(edit input: scan.Scanner, place: Place) -> List<u8> {
   var bytes = List<u8>()
   loop {
-    bytes.extend(input.eat_chars_while(c => c is not '"' | '\\' | '\n'))
+    bytes.extend(input.eat_chars_while(c => c is not '"' | '\\' | '\n' | '\r'))
     if input.eat("\"") { return bytes }
     if not input.eat("\\") { fail place.problem("this text has no closing quote") }
     bytes.push(
@@ -129,7 +134,7 @@ fn scan_backslashed(edit input: scan.Scanner) -> u8? {
 fn scan_hex(edit input: scan.Scanner, start: Place) -> List<u8> {
   var bytes = List<u8>(), line = start.line
   loop {
-    row = input.eat_chars_while(c => c is not ']' | '#' | '\n')
+    row = input.eat_chars_while(c => c is not ']' | '#' | '\n' | '\r')
     for group in row.split_in(hex_separators) {
       digits = if group.bytes is ['0', 'x' | 'X', _, ..] { group[2..] } else { group }
       bytes.append(
@@ -141,7 +146,7 @@ fn scan_hex(edit input: scan.Scanner, start: Place) -> List<u8> {
 
     skip_comment(edit input)
     if input.eat("]") { return bytes }
-    if not input.eat("\n") { fail start.problem("these bytes have no closing ]") }
+    if not eat_line_end(edit input) { fail start.problem("these bytes have no closing ]") }
     line += 1
   }
 }
