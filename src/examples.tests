@@ -1,4 +1,5 @@
 import ./helpers { built, hdlc }
+import ./values { spaced_hex }
 
 test "a message that a receiver would read differently is refused" {
   protocol = hdlc + `message M from a { x bytes, y u8 raw, z u8 } `
@@ -27,4 +28,50 @@ test "a receiver finds a separator that the layout gives, but not one that the c
   expect built(protocol + `conversation "T" { Known x = "A", y = "B" }`) == "41 2A 42 00"
   expect built(protocol + `conversation "T" { Open x = "A", star = "*", y = "B" }`)
     == "Open.x wouldn't decode to its value, since a receiver would mistake its end"
+}
+
+table Quoting | rules: Str                         | quote: Str | backslash: Str {
+  doubled     | "[22] as [22 22]"                  | `""`       | `\`
+  backslashed | "[22] as [5C 22], [5C] as [5C 5C]" | `\"`       | `\\`
+  quote_led   | "[22] as [22 22], [5C] as [22 61]" | `""`       | `"a`
+}
+
+type Letter = plain | quote | backslash
+type Letters = List<Letter> where it.size <= 5
+
+fn Letter.byte(self) -> u8 { `a"\`[Int(self)] }
+
+fn Quoting.sent(self, letter: Letter) -> Str {
+  match letter {
+    :plain => "a"
+    :quote => @quote
+    :backslash => @backslash
+  }
+}
+
+test "delimited text builds and passes exactly if a receiver that undoes the escapes reads it" (
+  letters: Letters,
+  quoting: Quoting,
+  is_raw: Bool,
+) {
+  close = each(Letter.all)
+  next = each(Letter.all)
+  protocol = "escapes \{ {quoting.rules} } message M from a \{ x text until close,"
+    + " close u8 {if is_raw { "raw" } else { "" }} = {close.byte()}, y u8 raw = {next.byte()} }"
+  stated = "x = [{spaced_hex(letters.map(letter => letter.byte()))}]"
+  printed = built("{protocol} conversation \"T\" \{ M {stated} }")
+
+  delimiter: List<u8> = if is_raw { [close.byte()] } else { quoting.sent(close).bytes }
+  ends_early = letters.any(letter => quoting.sent(letter).bytes == delimiter)
+  runs_on = Letter.all.any(letter => quoting.sent(letter).bytes == delimiter + [next.byte()])
+  if ends_early or runs_on {
+    expect printed == "M.x wouldn't decode to its value, since a receiver would mistake its end"
+    return
+  }
+
+  text = letters.map(letter => quoting.sent(letter)).join("")
+  hex = spaced_hex(concat([text, delimiter, [next.byte()]]))
+  expect printed == hex
+  expect built("{protocol} conversation \"T\" \{ M is [{hex}], M {stated} is [{hex}] }")
+    == "{hex}, {hex}"
 }
