@@ -28,6 +28,10 @@ it a value. Any other field needs a value from the conversation. A `raw` field i
 | `text`, with any of those sizes | The same as `bytes`, but shown in quotes |
 | `list(n) of u8`, `list { … }` | Repeated values or records, as under [Lists](#lists) |
 
+A `raw` delimiter of one byte doesn't end a field where it begins one of that field's escape
+sequences. So with `[22] as [22 22]`, text that runs `until` a raw quote may hold doubled quotes, and
+a message whose closing quote is followed by another quote is refused.
+
 ## Padding
 
     message Rename from host { name text(8) padded with [20] }

@@ -287,10 +287,14 @@ fn Decoder.skip(self, start: Size, count: Size, escapes: Escapes) -> Size? {
   end
 }
 
-// The second byte of an escape sequence never begins a delimiter.
+// Half of an escape sequence is never a delimiter, and its second byte never begins one.
 fn Decoder.find_delimiter(self, start: Size, delimiter: [u8], escapes: Escapes) -> Size? {
   var end = start
-  while not @wire[end..].starts_with(delimiter) { end = try @skip(end, 1, escapes) }
+  while not @wire[end..].starts_with(delimiter)
+      or escapes.first_width(@wire[end..]) > delimiter.size {
+    end = try @skip(end, 1, escapes)
+  }
+
   end
 }
 
