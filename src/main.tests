@@ -862,3 +862,40 @@ test "a doubled quote passes a check, stated or not" with scenarios {
     stdout: "Checked 4 examples: 4 right, 0 wrong.\n",
   })
 }
+
+test "a length that also uses a field says where the data ends" with scenarios {
+  source = `
+    message Dump from device { width u8, n u8 = length(data) / width, data bytes, unit text until nul, nul u8 = 0 }
+    conversation "Samples" {
+      Dump width = 2, data = [01 02 03 04], unit = "V"
+      Dump is [02 02 01 02 03 04 56 00]
+    }
+    `
+  printed = `
+    Samples
+    =======
+
+    1. Dump, from device
+
+       02 02 01 02 03 04 56 00
+
+       Offset  Bytes        Field  Value    Explanation
+            0  02           width  2
+            1  02           n      2        computed as length(data) / width
+            2  01 02 03 04  data   4 bytes
+            6  56           unit   "V"
+            7  00           nul    0
+
+    2. Dump, from device
+
+       02 02 01 02 03 04 56 00
+
+       Offset  Bytes        Field  Value    Explanation
+            0  02           width  2
+            1  02           n      2        computed as length(data) / width
+            2  01 02 03 04  data   4 bytes
+            6  56           unit   "V"
+            7  00           nul    0
+    `
+  expect_run("build p.wire", source, CommandResult { stdout: "{printed}\n" })
+}
