@@ -1,5 +1,5 @@
 import codec
-import ./helpers { hdlc, step_of }
+import ./helpers { built, hdlc, step_of }
 import ./values { spaced_hex }
 import ./examples
 
@@ -83,4 +83,46 @@ test "a field with no size is found whenever its length is sent" (x: List<Bool>,
   count = if tail == :counted { ", n = 2" } else { "" }
   step = step_of(fields, "x = [{x_hex}], y = [{y_hex}]{count}")
   expect examples.Example.build(Context { step, echoed: Map() }) succeeds
+}
+
+type Pairs = List<[Bool; 2]> where it.size <= 4
+
+test "a length or a count finds its field's end, wherever its other numbers come from" (
+  pairs: Pairs,
+) {
+  two = each(
+    "2",
+    "early",
+    "late",
+    "half * 2",
+    "widths[1]",
+    "Setup.width",
+    "count(Setup.ids)",
+    "next(c)",
+  )
+  bytes = pairs.flat_map(pair => pair.map(is_set => u8(if is_set { 0x56 } else { 0 })))
+  items = "\{{bytes.map(byte => "{byte}").join(", ")}}"
+  hex = spaced_hex(concat([[2, 1, 9, 2, u8(pairs.size)], bytes, [0x56, 0, 2]]))
+  forms: List<(Text, Text, Text)> = [
+    ("length", "bytes", "[{spaced_hex(bytes)}]"),
+    ("length", "list of u8", items),
+    ("count", "list of u8", items),
+  ]
+
+  for (measure, kind, value) in forms {
+    file = """
+      counter c from 2 to 2
+      message Setup from a \{ width u8 = 2, ids list of u8 = \{0, 0} }
+      message M from b \{
+        early u8, half u8 = 1, widths list(2) of u8, n u8 = {measure}(x) / ({two})
+        x {kind}, unit text until nul, nul u8 = 0, late u8
+      }
+      conversation "T" \{
+        Setup
+        M early = 2, widths = \{9, 2}, x = {value}, unit = "V", late = 2
+        M is [{hex}]
+      }
+      """
+    expect built(file) == "02 00 00, {hex}, {hex}"
+  }
 }
