@@ -32,7 +32,7 @@
 - Rule 12 only adds bytes after the hex, so `A\n` becomes `A\n\r\n`. A `default` isn't a constant. The constant may end the last record of a list, if the hex has at least a byte of that record.
 - A circular layout is refused even if no conversation uses it, or if it runs through defaults that a conversation would replace.
 - A receiver is assumed to know where a message ends. A field is only kept from holding its terminator if it's declared with `until`, or the terminator is escaped.
-- A field with no size, or a bare `list`, is read as the shortest that lets the later fields fit, with their constants in place and the computed lengths and counts right, those inside records aside. If that isn't the value that was meant, a build refuses the message, and a check can fail it.
+- A field with no size, or a bare `list`, is read as the shortest that lets the later fields fit, with their constants in place and the computed lengths and counts right, those inside records aside. Such a length may also use fields, echoes and counters, but not a checksum. If that isn't the value that was meant, a build refuses the message, and a check can fail it.
 - If a count of items that take bytes is more than 255 above the size of the hex, a check blames the count or the whole list, and not the first item that's missing.
 - Unless the items are stated, a check believes a count of items that take no bytes up to 65,535 more than the hex has bytes, and reads at most 255 empty items in a row into a bare list.
 - An item of the same message is explained as `same as ids[1]`, an echo's count as `computed as count(Query.ids)`, and a whole echo with no items as `echoes ids of message 1`.

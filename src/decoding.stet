@@ -2,6 +2,7 @@
 import ./encoding { Attempt, Context }
 import ./escaping { Escapes }
 import ./expressions { BadValue }
+import ./formulas { Formula }
 import ./layouts { Field }
 import ./pieces { Partial, Piece }
 import ./shapes { Shape, Slot }
@@ -208,25 +209,33 @@ fn Decoder.is_wrong_constant(self, slot: Slot, found: [u8]) -> Bool {
     and pieces.read_value(field, found) != value
 }
 
-fn Decoder.has_right_lengths(self, reading: Reading) -> Bool {
+// Judges the computed lengths and counts. A mixed one also uses another value, as in
+// `length(data) / width`. That value may be what's wrong, so it counts for less than a constant.
+fn Decoder.fit_of_lengths(self, reading: Reading) -> Fit {
+  var fit = Fit.right
   for at, field in @context.step.message.layout.fields {
     if field.list is not none { continue }
     formula = field.formula else continue
     inputs = formula.operands()
-    if field.is_open
-        or inputs.is_empty()
-        or inputs.any(input => input is not :length(_) | :count(_)) {
+    lengths = inputs.count(input => input is :length(_) | :count(_))
+    if field.is_open or lengths == 0 or inputs.any(input => input is :checksum(_, _, _)) {
       continue
     }
 
-    length = @context.evaluate(formula, 0, reading.shape, reading.pieces) catch BadValue(_) {
-      return false
-    }
-
-    if length != reading.pieces[reading.shape.position(at, 0)]?.value { return false }
+    if @has_value_of(formula, at, reading) { continue }
+    if lengths == inputs.size { return :wrong_length }
+    fit = :wrong_mixed_length
   }
 
-  true
+  fit
+}
+
+fn Decoder.has_value_of(self, formula: Formula, field: Size, reading: Reading) -> Bool {
+  value = @context.evaluate(formula, 0, reading.shape, reading.pieces) catch BadValue(_) {
+    return false
+  }
+
+  value == reading.pieces[reading.shape.position(field, 0)]?.value
 }
 
 fn Decoder.read_field(self, edit reading: Reading, end: Size) {
@@ -299,7 +308,8 @@ fn Decoder.find_delimiter(self, start: Size, delimiter: [u8], escapes: Escapes) 
 }
 
 // Returns the first end from which the later fields take exactly the bytes that are left.
-// If it's strict, the constants after it and the message's lengths have to be right too.
+// If it's strict, the constants after it and the message's lengths have to be right too, though
+// it settles for a wrong mixed length if no end does better.
 fn Decoder.find_end_of_rest(self, edit reading: Reading, is_strict: Bool) -> Size? {
   claim if @made(old reading) { @made(reading) }
 
@@ -312,7 +322,7 @@ fn Decoder.find_end_of_rest(self, edit reading: Reading, is_strict: Bool) -> Siz
     field => field.extent is :counted(size, _) and layouts.fields_read_by(size, @fields()).has(rest)
   )
 
-  var end = reading.offset()
+  var end = reading.offset(), second_best: Size? = none
   loop {
     if room.least <= @wire.size - end <= room.most {
       if is_needed { @read_field(edit reading, end) } else { reading.ends.push(end) }
@@ -320,14 +330,16 @@ fn Decoder.find_end_of_rest(self, edit reading: Reading, is_strict: Bool) -> Siz
       var fits = @is_exact(reading)
       if fits and is_strict {
         reading.pieces[at] = read_piece(reading.shape.field_at(at), @wire[reading.start(at)..end])
-        fits = @has_right_lengths(reading)
+        fit = @fit_of_lengths(reading)
+        if fit == :wrong_mixed_length and second_best is none { second_best = end }
+        fits = fit == :right
       }
 
       @forget_from(edit reading, at)
       if fits { return end }
     }
 
-    end = try @skip(end, 1, @fields()[rest].escapes)
+    end = @skip(end, 1, @fields()[rest].escapes) else return second_best
   }
 }
 
@@ -386,8 +398,8 @@ fn Decoder.read_items(self, edit reading: Reading, list: Size) -> Bool {
   true
 }
 
-// How the fields after a bare list take the rest of the bytes, from the best way to the worst.
-type Fit = right | wrong_constant | wrong_length | bytes_left | cut_short
+// How the fields after one with no size take the rest of the bytes, from the best way to the worst.
+type Fit = right | wrong_mixed_length | wrong_constant | wrong_length | bytes_left | cut_short
 
 // Leaves the reading as it was.
 fn Decoder.try_later_fields(self, edit reading: Reading) -> Fit {
@@ -398,12 +410,13 @@ fn Decoder.try_later_fields(self, edit reading: Reading) -> Fit {
   has_its_constants = @is_exact(reading)
   @read_on(edit reading)
   fit: Fit = if @is_exact(reading) {
-    if not @has_right_lengths(reading) {
-      :wrong_length
-    } else if has_its_constants {
-      :right
-    } else {
+    lengths = @fit_of_lengths(reading)
+    if has_its_constants {
+      lengths
+    } else if lengths == :right {
       :wrong_constant
+    } else {
+      :wrong_length
     }
   } else if reading.ends.size == reading.pieces.size {
     :bytes_left

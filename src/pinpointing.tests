@@ -131,3 +131,9 @@ test "a stated value's missing delimiter is blamed, though a receiver finds one 
   fields = "name text until nul, nul u8 = 0, id u16be"
   expect blame(fields, [0x41, 5, 0], `name = "A", id = 0x0500`) == `nul at 1: "A\x00\x05\x00"`
 }
+
+test "a constant still says where a field ends if a length that uses a field is wrong" {
+  fields = "w dec1, n dec1 = length(x) / w, x {each("bytes", "list of u8")}"
+    + `, star text = "*", unit text until end, end text = ";"`
+  expect blame(fields, "2{each("0", "1", "9")}ABCD*V;") == `n at 1: "22ABCD*V;"`
+}
