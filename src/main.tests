@@ -899,3 +899,20 @@ test "a length that also uses a field says where the data ends" with scenarios {
     `
   expect_run("build p.wire", source, CommandResult { stdout: "{printed}\n" })
 }
+
+test "an odd byte is all that a correction drops" with scenarios {
+  source = `
+    message Twin from host { x bytes, y bytes(length(x)) }
+    conversation "An odd byte" { Twin is [01 02 03 04 05] }
+    `
+  printed = `
+    p.wire:2: the message should end after Twin.y, but goes on at offset 4
+      in         message 1 of "An odd byte"
+      written    01 02 03 04 05
+                             ^^
+      corrected  01 02 03 04
+
+    Checked 1 example: 0 right, 1 wrong.
+    `
+  expect_run("check p.wire", source, CommandResult { exit_code: 1, stdout: "{printed}\n" })
+}
