@@ -137,3 +137,26 @@ test "a constant still says where a field ends if a length that uses a field is 
     + `, star text = "*", unit text until end, end text = ";"`
   expect blame(fields, "2{each("0", "1", "9")}ABCD*V;") == `n at 1: "22ABCD*V;"`
 }
+
+type Crumb = u8 where it <= 2
+type Crumbs = List<Crumb> where it.size <= 8
+
+test "if bytes are left over, the correction is the longest right message that the hex begins with" (
+  crumbs: Crumbs,
+) {
+  fields = each(
+    "x bytes, y bytes(length(x))",
+    "x bytes, y bytes(length(x) * 2), z u8",
+    "x bytes, n u8, y bytes(n)",
+    "x bytes, y bytes until nul, nul u8 = 0, z u8",
+    "x bytes until nul, nul u8 = 0",
+    "x bytes until nul, nul u8 = 0, z u8",
+  )
+  wire = crumbs.map(crumb => u8(crumb))
+  mistake = mistake_in(fields, wire) else return
+  if mistake.flaw is not :extra_bytes { return }
+
+  beginnings = List.filled_by(wire.size, size => copy wire[..size])
+  longest = beginnings.last_where(beginning => mistake_in(fields, beginning) is none)
+  expect mistake.corrected?.wire == longest and mistake.start == longest?.size
+}
