@@ -30,6 +30,7 @@
 - A value that can't be worked out, such as 256 in a `u8`, is a wrong example on a line with hex. On a line without, it's a refused file, even if it was echoed from earlier hex. The same goes for a wrong number of items, for picking one that isn't there, and for a padded value that's too long or ends with its pad byte.
 - The first wrong field is the first on the wire whose bytes differ from the correct message's, so if one of two equal bytes is missing, it's the second. A field whose right bytes are all in place is only named if it runs on into wrong ones, or breaks its size.
 - Rule 12 only adds bytes after the hex, so `A\n` becomes `A\n\r\n`. A `default` isn't a constant. The constant may end the last record of a list, if the hex has at least a byte of that record.
+- A guess only leaves bytes over if the bytes before them would pass a check. So two lines that were pasted as one message go on after the first line's `until` delimiter.
 - A circular layout is refused even if no conversation uses it, or if it runs through defaults that a conversation would replace.
 - A receiver is assumed to know where a message ends. A field is only kept from holding its terminator if it's declared with `until`, or the terminator is escaped.
 - A field with no size, or a bare `list`, is read as the shortest that lets the later fields fit, with their constants in place and the computed lengths and counts right, those inside records aside. Such a length may also use fields, echoes and counters, but not a checksum. If that isn't the value that was meant, a build refuses the message, and a check can fail it.

@@ -106,6 +106,7 @@ fn likeliest_from(decoder: Decoder, take first: Comparison) -> Comparison {
   // The search is slow, and would find nothing likelier than a single mistake.
   if best_rank.is_one_plain_mistake() { return best }
 
+  var early_ends = Set<Size>()
   for (at, guess) in guesses(decoder, received, suspects) {
     reading = match guess {
       :end(end) => decoder.with_end(received, at, end)
@@ -118,6 +119,8 @@ fn likeliest_from(decoder: Decoder, take first: Comparison) -> Comparison {
     if is_recounted and (decoder.is_exact(received) or not ends_well) { continue }
 
     other = realigned(decoder, compare(decoder, reading), received)
+    if only_leaves_bytes_over(other) { early_ends.add(other.reading.offset()) }
+
     rank = rank_of(other, decoder, received)
     if rank < best_rank and (not is_recounted or rank.mistakes <= 1) {
       best = other
@@ -125,7 +128,27 @@ fn likeliest_from(decoder: Decoder, take first: Comparison) -> Comparison {
     }
   }
 
-  best
+  if not only_leaves_bytes_over(best) { return best }
+
+  later_ends = early_ends.keys().filter(end => end > best.reading.offset())
+  with_fewest_bytes_over(decoder, later_ends) else best
+}
+
+fn only_leaves_bytes_over(comparison: Comparison) -> Bool {
+  comparison.first_wrong() == comparison.attempt.pieces.size
+}
+
+// Ends the message at the last of these offsets where it's right. That has to be checked, since a
+// guess can always get further by letting a field hold its own delimiter.
+fn with_fewest_bytes_over(decoder: Decoder, ends: [Size]) -> Comparison? {
+  from decoder
+
+  for end in reverse ends.sorted() {
+    right = as_right_message(decoder.context, decoder.wire[..end]) else continue
+    return compare_with(decoder, right)
+  }
+
+  none
 }
 
 // A mistyped escape changes how many bytes even a fixed field seems to have, and so displaces the
