@@ -45,6 +45,17 @@ grep -q '2000001  41  .* xor8 of name' out
 "$PROGRAM" check protocol.wire name.wire padded.wire > out
 grep -q '1 right, 0 wrong' out
 
+# A million doubled quotes lack their closing one, in a file whose lines end with CR.
+{
+  echo 'escapes { [22] as [22 22] }  # As in SCPI'
+  echo 'message Say from host { s text until close, close u8 raw = 0x22 }'
+  echo 'conversation "Quotes" { Say is ['; yes 2222 | head -n 1000000; echo '] }'
+} | tr '\n' '\r' > quotes.wire
+code=0
+"$PROGRAM" check quotes.wire > out || code=$?
+test "$code" = 1
+grep -q 'quotes.wire:3: Say.close, at offset 2000000, is missing or cut short' out
+
 # Checks $3 copies of the hex $2 against the fields $1. It should take a few seconds.
 expect_wrong_sums() {
   echo "message M from a { $1 }" > sum.wire
