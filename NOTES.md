@@ -2,8 +2,6 @@
 
 ## Open questions
 - Does the rule about an `until` delimiter that a receiver finds also apply after a stated value? Given `name text until nul, nul u8 = 0, id u16be` and `name = "A", id = 0x0500`, the hex `[41 05 00]` lacks its `nul`, but a receiver takes the last byte for it, and the rule would blame `name`. Rule 5 says `nul`. So the rule only applies if the value before the delimiter is read from the hex.
-- May a padded value end with its own pad byte, as `"PUMP "` does with `[20]`, or `[01 00]` with `[00]`? The ticket would fill it out, but it would then decode to a shorter value, against rule 1. So it's refused, even if it fills the field.
-- Should a padded field have a largest size? The ticket gives none, so a mistyped `text(2147483647) padded with [00]` is filled out as declared, and may use up the memory.
 
 ## Rules that must always hold
 1. Every example that's printed decodes to the values that I wrote. Nothing is cut or wrapped to make it fit.
