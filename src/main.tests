@@ -916,3 +916,215 @@ test "an odd byte is all that a correction drops" with scenarios {
     `
   expect_run("check p.wire", source, CommandResult { exit_code: 1, stdout: "{printed}\n" })
 }
+
+test "a stated value's missing delimiter is reported where it belongs" with scenarios {
+  source = `
+    message Tag from host { name text until nul, nul u8 = 0, id u16be }
+    conversation "No nul" { Tag name = "A", id = 0x0500 is [41 05 00] }
+    `
+  printed = `
+    p.wire:2: Tag.nul, at offset 1, is wrong
+      in         message 1 of "No nul"
+      written    41 05 00
+                    ^^
+      found      [05] = 5
+      expected   [00] = 0
+      corrected  41 00 05 00
+
+    Checked 1 example: 0 right, 1 wrong.
+    `
+  expect_run("check p.wire", source, CommandResult { exit_code: 1, stdout: "{printed}\n" })
+}
+
+test "in damaged hex, bytes with no size and a bare list settle for different ends" with scenarios {
+  source = `
+    message Block from device { n u8 = length(x), x bytes, star text = "*", unit text until end, end text = ";" }
+    message Items from device { n u8 = length(x), x list of u8, star text = "*", unit text until end, end text = ";" }
+    conversation "As bytes" { Block is [01 2A 41 3B] }
+    conversation "As a list" { Items is [01 2A 41 3B] }
+    `
+  printed = `
+    p.wire:3: Block.n, at offset 0, is wrong
+      in         message 1 of "As bytes"
+      written    01 2A 41 3B
+                 ^^
+      found      [01] = 1
+      expected   [00] = 0
+                 length of x
+      corrected  00 2A 41 3B
+
+    p.wire:4: Items.star, at offset 2, is wrong
+      in         message 1 of "As a list"
+      written    01 2A 41 3B
+                       ^^
+      found      [41] = "A"
+      expected   [2A] = "*"
+      corrected  01 2A 2A 3B
+
+    Checked 2 examples: 0 right, 2 wrong.
+    `
+  expect_run("check p.wire", source, CommandResult { exit_code: 1, stdout: "{printed}\n" })
+}
+
+test "a list's last ending is only missing if its record was begun" with scenarios {
+  source = `
+    message Names from device { n u8 = count(names), names list(n) { name text until end, end text = ";" } }
+    conversation "One too many" { Names is [02 41 3B] }
+    conversation "No last ending" { Names is [02 41 3B 42] }
+    `
+  printed = `
+    p.wire:2: Names.n, at offset 0, is wrong
+      in         message 1 of "One too many"
+      written    02 41 3B
+                 ^^
+      found      [02] = 2
+      expected   [01] = 1
+                 count of names
+      corrected  01 41 3B
+
+    p.wire:3: Names.names[1].end, at offset 4, is missing or cut short
+      in         message 1 of "No last ending"
+      written    02 41 3B 42
+                             ^^
+      corrected  02 41 3B 42 3B
+
+    Checked 2 examples: 0 right, 2 wrong.
+    `
+  expect_run("check p.wire", source, CommandResult { exit_code: 1, stdout: "{printed}\n" })
+}
+
+test "a second line is extra, and a lone LF is kept as text" with scenarios {
+  source = `
+    message Reply from modem { line text until end, end text = "\r\n" }
+    conversation "Two lines" { Reply is [4F 4B 0D 0A 4F 4B 0D 0A] }
+    conversation "Only LF" { Reply is [4F 4B 0A] }
+    `
+  printed = `
+    p.wire:2: the message should end after Reply.end, but goes on at offset 4
+      in         message 1 of "Two lines"
+      written    4F 4B 0D 0A 4F 4B 0D 0A
+                             ^^ ^^ ^^ ^^
+      corrected  4F 4B 0D 0A
+
+    p.wire:3: Reply.end, at offset 3, is missing or cut short
+      in         message 1 of "Only LF"
+      written    4F 4B 0A
+                          ^^
+      corrected  4F 4B 0A 0D 0A
+
+    Checked 2 examples: 0 right, 2 wrong.
+    `
+  expect_run("check p.wire", source, CommandResult { exit_code: 1, stdout: "{printed}\n" })
+}
+
+test "a closing quote can't be followed by another" with scenarios {
+  source = `
+    escapes { [22] as [22 22] }
+    message Say from host { s text until close, close u8 raw = 0x22, mark u8 raw }
+    conversation "Fine" { Say s = "a", mark = 0x21 }
+    conversation "Two quotes" { Say s = "a", mark = 0x22 }
+    `
+  expect_run(
+    "build p.wire",
+    source,
+    refused("p.wire:4: Say.s wouldn't decode to its value, since a receiver would mistake its end"),
+  )
+}
+
+test "a file may mix its line endings, in comments and in hex" with scenarios {
+  source = "# Pasted\rmessage Pick from host \{ with list(2) of u8, tag text(2) padded with[20],"
+    + " last u8 = with[01] }\r\n\rconversation \"Mixed\" \{\n"
+    + "  Pick with = \{4, 9} is[04 09  # with\r    41 20  # tag ]\r\n    09]\r"
+    + "  Pick is [04 09 41 20 04]\n}\r"
+  printed = `
+    p.wire:8: Pick.last, at offset 4, is wrong
+      in         message 2 of "Mixed"
+      written    04 09 41 20 04
+                             ^^
+      found      [04] = 4
+      expected   [09] = 9
+                 same as with[1]
+      corrected  04 09 41 20 09
+
+    Checked 2 examples: 1 right, 1 wrong.
+    `
+  expect_run("check p.wire", source, CommandResult { exit_code: 1, stdout: "{printed}\n" })
+}
+
+test "a retry keeps its number, and the counter wraps" with scenarios {
+  source = `
+    counter turn from 1 to 3
+    crc own { width = 8, poly = 0x31, init = 0xFF }
+    values Status { ok = 0, busy = 1 }
+    frame Packet { seq u8 default next(turn), body, check u8 = own(seq..body) }
+    message Poll from host in Packet { channel u8 }
+    message Answer from device in Packet { seq = host.seq, status u8 as Status }
+    conversation "Retry" {
+      set turn = 3
+      first: Poll channel = 2
+      Answer status = busy
+      Poll seq = first.seq, channel = first.channel  "A retry keeps its number."
+      Poll channel = 5
+    }
+    `
+  printed = `
+    Retry
+    =====
+
+    1. Poll (first), from host
+
+       03 02 CE
+
+       Offset  Bytes  Field    Value       Explanation
+            0  03     seq      3           next from counter turn
+            1  02     channel  2
+            2  CE     check    206 (0xCE)  own of seq to channel
+
+    2. Answer, from device
+
+       03 01 9D
+
+       Offset  Bytes  Field   Value       Explanation
+            0  03     seq     3           echoes seq of message 1
+            1  01     status  1 (busy)
+            2  9D     check   157 (0x9D)  own of seq to status
+
+    3. Poll, from host
+       A retry keeps its number.
+
+       03 02 CE
+
+       Offset  Bytes  Field    Value       Explanation
+            0  03     seq      3           echoes seq of message 1
+            1  02     channel  2           echoes channel of message 1
+            2  CE     check    206 (0xCE)  own of seq to channel
+
+    4. Poll, from host
+
+       01 05 80
+
+       Offset  Bytes  Field    Value       Explanation
+            0  01     seq      1           next from counter turn
+            1  05     channel  5
+            2  80     check    128 (0x80)  own of seq to channel
+    `
+  expect_run("build p.wire", source, CommandResult { stdout: "{printed}\n" })
+}
+
+test "an echo of a later message is refused" with scenarios {
+  source = `
+    message Read from host { token u16be = Welcome.token }
+    message Welcome from device { token u16be }
+    conversation "Too early" {
+      Read
+      Welcome token = 7
+    }
+    `
+  expect_run(
+    "build p.wire",
+    source,
+    refused(
+      "p.wire:4: Read.token refers to Welcome.token, but that's in a later message, on line 5"
+    ),
+  )
+}
