@@ -1,0 +1,83 @@
+// The three rules that settle the blame where the hex alone can't.
+import ./comparisons { Comparison, compare }
+import ./decoding { Decoder, Reading }
+import ./encoding { Attempt, Context }
+import ./expressions { BadValue }
+import ./layouts { Field }
+import ./pieces { Piece }
+
+// If more of the constant that ends the message would make the hex right, compares it with the
+// shortest such message. A search would take the last of the text for a mistyped constant.
+pub fn with_whole_ending(decoder: Decoder) -> Comparison? {
+  ending = try ending_after_text(decoder.context.step.message.layout.fields)
+  for written in reverse 0..ending.size {
+    if not decoder.wire.ends_with(ending[..written]) { continue }
+    right =
+      as_right_message(decoder.context, concat([decoder.wire, ending[written..]])) else continue
+    completed = compare_with(decoder, right)
+    if not lacks_last_item(completed) { return completed }
+  }
+
+  none
+}
+
+// Returns the bytes of the constant that's sent last, if it follows text or bytes that have
+// `until` or no size.
+fn ending_after_text(fields: [Frozen<Field>]) -> List<u8>? {
+  owner = try fields.find_last_where(field => field.list is none)
+  last = fields.find_last_where(field => field.list == owner) else owner
+  text = try fields.get(last - 1)
+  ending = fields[last]
+  if text.kind is :list or text.extent is not :until(_) | :rest { return none }
+  if ending.is_open or ending.list != text.list { return none }
+
+  piece = Piece(ending, try ending.formula?.constant()) catch BadValue(_) { return none }
+  piece.wire
+}
+
+// If no byte of a list's last item was written, it may well be the count that's wrong.
+fn lacks_last_item(comparison: Comparison) -> Bool {
+  reading = comparison.reading
+  reading.shape.slots.last() is some(slot)
+    and slot.is_in_list()
+    and reading.start(reading.shape.start_of_item(slot.owner, slot.item)) == comparison.wire.size
+}
+
+// Whether it blames an `until` delimiter that the receiver found. After a stated value that's no
+// guess, since the value says where its delimiter belongs.
+pub fn blames_found_delimiter(comparison: Comparison, received: Reading) -> Bool {
+  at = comparison.first_wrong() else return false
+  shape = comparison.reading.shape
+  at > 0
+    and shape.field_at(at - 1).extent is :until(_)
+    and shape.formula_at(at - 1) is none
+    and received.shape.slots[..received.ends.size].has(shape.slots[at - 1])
+}
+
+pub fn only_leaves_bytes_over(comparison: Comparison) -> Bool {
+  comparison.first_wrong() == comparison.attempt.pieces.size
+}
+
+// Ends the message at the last of these offsets where it's right. That has to be checked, since a
+// guess can always get further by letting a field hold its own delimiter.
+pub fn with_fewest_bytes_over(decoder: Decoder, ends: [Size]) -> Comparison? {
+  from decoder
+
+  for end in reverse ends.sorted() {
+    right = as_right_message(decoder.context, decoder.wire[..end]) else continue
+    return compare_with(decoder, right)
+  }
+
+  none
+}
+
+// Returns none if these bytes wouldn't pass a check.
+fn as_right_message(context: Context, wire: [u8]) -> Attempt? {
+  receiver = Decoder { context, wire }
+  received = compare(receiver, receiver.decode())
+  if received.first_wrong() is none { received.attempt } else { none }
+}
+
+fn compare_with(decoder: Decoder, take right: Attempt) -> Comparison {
+  Comparison { wire: decoder.wire, reading: decoder.split_like(right), attempt: right }
+}
