@@ -1,5 +1,6 @@
-// The three rules that settle the blame where the hex alone can't.
-import ./comparisons { Comparison, compare }
+// The three rules that settle the blame where the hex alone can't: with_whole_ending,
+// blames_found_delimiter and with_fewest_bytes_over. pinpointing.stet says when each applies.
+import ./comparisons { Comparison, compare_as_received }
 import ./decoding { Decoder, Reading }
 import ./encoding { Attempt, Context }
 import ./expressions { BadValue }
@@ -54,16 +55,14 @@ pub fn blames_found_delimiter(comparison: Comparison, received: Reading) -> Bool
     and received.shape.slots[..received.ends.size].has(shape.slots[at - 1])
 }
 
-pub fn only_leaves_bytes_over(comparison: Comparison) -> Bool {
-  comparison.first_wrong() == comparison.attempt.pieces.size
-}
-
-// Ends the message at the last of these offsets where it's right. That has to be checked, since a
-// guess can always get further by letting a field hold its own delimiter.
-pub fn with_fewest_bytes_over(decoder: Decoder, ends: [Size]) -> Comparison? {
+// If `best` only leaves bytes over, ends the message at the last of these later offsets where it's
+// right. That has to be checked, since a guess can always get further by letting a field hold its
+// own delimiter.
+pub fn with_fewest_bytes_over(decoder: Decoder, best: Comparison, ends: Set<Size>) -> Comparison? {
   from decoder
 
-  for end in reverse ends.sorted() {
+  best_end = try best.early_end()
+  for end in reverse ends.keys().filter(it => it > best_end).sorted() {
     right = as_right_message(decoder.context, decoder.wire[..end]) else continue
     return compare_with(decoder, right)
   }
@@ -73,9 +72,8 @@ pub fn with_fewest_bytes_over(decoder: Decoder, ends: [Size]) -> Comparison? {
 
 // Returns none if these bytes wouldn't pass a check.
 fn as_right_message(context: Context, wire: [u8]) -> Attempt? {
-  receiver = Decoder { context, wire }
-  received = compare(receiver, receiver.decode())
-  if received.first_wrong() is none { received.attempt } else { none }
+  comparison = compare_as_received(Decoder { context, wire })
+  if comparison.is_flawless() { comparison.attempt } else { none }
 }
 
 fn compare_with(decoder: Decoder, take right: Attempt) -> Comparison {

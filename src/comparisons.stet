@@ -29,6 +29,9 @@ pub fn compare(decoder: Decoder, take reading: Reading) -> Comparison {
   Comparison { wire: decoder.wire, reading, attempt }
 }
 
+// Compares the decoder's own reading, with no guessing.
+pub fn compare_as_received(decoder: Decoder) -> Comparison { compare(decoder, decoder.decode()) }
+
 pub spec fn Comparison.agrees_on(self, finished: [Piece], shape: Shape) -> Bool {
   @reading.gives(finished, shape) and identical(@attempt.shape, shape) and @attempt.gives(finished)
 }
@@ -76,6 +79,13 @@ pub fn Comparison.first_wrong(self) -> Size? {
   }
 
   if @reading.start(count) == @wire.size { none } else { count }
+}
+
+pub fn Comparison.is_flawless(self) -> Bool { @first_wrong() is none }
+
+// Returns where the message should end, if all that's wrong is that bytes are left over.
+pub fn Comparison.early_end(self) -> Size? {
+  if @first_wrong() == @attempt.pieces.size { @reading.offset() } else { none }
 }
 
 pub fn Comparison.is_right(self, at: Size) -> Bool {

@@ -1,10 +1,8 @@
 // Chooses how to split a wrong message into fields. The choice only affects which field is blamed.
 part guesses, ranks
 
-import ./blame_rules {
-  blames_found_delimiter, only_leaves_bytes_over, with_fewest_bytes_over, with_whole_ending,
-}
-import ./comparisons { Comparison, compare }
+import ./blame_rules
+import ./comparisons { Comparison, compare, compare_as_received }
 import ./decoding { Decoder, Reading }
 import ./encoding { Context, Outcome }
 import ./meanings
@@ -12,9 +10,12 @@ import ./pieces { Piece }
 import ./shapes { Shape }
 
 // A wrong length or a missing trailer makes a receiver split a message in the wrong places, and
-// then an innocent field would be blamed. So if the receiver's reading isn't right, this tries
-// other ends for each field of variable size, and other counts for each list, and keeps the reading
-// with the fewest mistakes.
+// then an innocent field would be blamed. So if the receiver's reading isn't right:
+// 1. Hex that only lacks some of its ending is completed, and there's no search.
+// 2. Otherwise a search tries other ends for each field of variable size, and other counts for each
+//    list. It keeps the reading with the lowest Rank, which mostly means the fewest mistakes. A tie
+//    goes against one that blames a delimiter that the receiver found.
+// 3. If that reading only leaves bytes over, it gives way to any other that leaves fewer.
 pub fn likeliest_comparison(decoder: Decoder) -> Comparison {
   claim result.wire == decoder.wire and decoder.context.can_trust(result.attempt)
 
@@ -27,13 +28,20 @@ pub fn likeliest_comparison(decoder: Decoder) -> Comparison {
     }
   }
 
-  received = compare(decoder, decoder.decode())
-  if received.first_wrong() is none { return received }
-  if with_whole_ending(decoder) is some(completed) { return completed }
+  first = compare_as_received(decoder)
+  if first.is_flawless() { return first }
+  if blame_rules.with_whole_ending(decoder) is some(completed) { return completed }
 
+  // Unlike a receiver, the search knows how many items each stated list has.
   informed = Decoder { ..decoder, knows_stated_counts: true }
-  if has_known_counts(informed, received.reading) { return likeliest_from(informed, received) }
-  likeliest_from(informed, compare(informed, informed.decode()))
+  start = if has_known_counts(informed, first.reading) {
+    first
+  } else {
+    compare_as_received(informed)
+  }
+
+  findings = search_from(start, informed)
+  blame_rules.with_fewest_bytes_over(decoder, findings.best, findings.early_ends) else findings.best
 }
 
 fn has_known_counts(decoder: Decoder, reading: Reading) -> Bool {
@@ -48,60 +56,80 @@ fn has_known_counts(decoder: Decoder, reading: Reading) -> Bool {
   true
 }
 
-fn likeliest_from(decoder: Decoder, take first: Comparison) -> Comparison {
-  proved require first.wire == decoder.wire and decoder.context.can_trust(first.attempt)
-  proved require decoder.made(first.reading)
-  claim result.wire == decoder.wire and decoder.context.can_trust(result.attempt)
+// `received` is the decoder's own reading, in which each guess changes one thing.
+data Search { decoder: Decoder, received: Reading }
 
-  received = copy first.reading
-  suspects = suspects_in(first, decoder)
-  var best = realigned(decoder, first, received)
-  var best_rank = rank_of(best, decoder, received)
+data Candidate { comparison: Comparison, rank: Rank }
 
-  // The search is slow, and would find nothing likelier than a single mistake.
-  if best_rank.is_one_plain_mistake() { return best }
+data Findings {
+  best: Comparison,
+  early_ends: Set<Size> = Set(),  // where the guesses that only leave bytes over end the message
+}
+
+fn search_from(take start: Comparison, decoder: Decoder) -> Findings {
+  proved require start.wire == decoder.wire and decoder.context.can_trust(start.attempt)
+  proved require decoder.made(start.reading)
+  claim result.best.wire == decoder.wire and decoder.context.can_trust(result.best.attempt)
+
+  search = Search { decoder, received: start.reading }
+  suspects = search.suspects_in(start)
+  var best = search.likelier_of(splits_of(decoder, start))
+
+  // Guessing is slow, and would find nothing likelier than a single mistake.
+  if best.rank.is_one_plain_mistake() { return Findings { best: best.comparison } }
 
   var early_ends = Set<Size>()
-  for (at, guess) in guesses(decoder, received, suspects) {
-    reading = match guess {
-      :end(end) => decoder.with_end(received, at, end)
-      :count(count) => decoder.with_count(received, at, count)
-    }
+  for guess in search.guesses(suspects) {
+    reading = search.read_with(guess)
+    if not search.is_worth_comparing(reading, guess) { continue }
 
-    // Fewer items can always hide some mistakes, so another number of them has to earn its place.
-    is_recounted = reading.shape.counts != received.shape.counts
-    ends_well = decoder.is_exact(reading) or guess.takes_last_item_for_trailer(received.shape, at)
-    if is_recounted and (decoder.is_exact(received) or not ends_well) { continue }
-
-    other = realigned(decoder, compare(decoder, reading), received)
-    if only_leaves_bytes_over(other) { early_ends.add(other.reading.offset()) }
-
-    rank = rank_of(other, decoder, received)
-    if rank < best_rank and (not is_recounted or rank.mistakes <= 1) {
-      best = other
-      best_rank = rank
-    }
+    other = search.likelier_of(splits_of(decoder, compare(decoder, reading)))
+    if other.comparison.early_end() is some(end) { early_ends.add(end) }
+    if search.prefers(other, best) { best = other }
   }
 
-  if not only_leaves_bytes_over(best) { return best }
+  Findings { best: best.comparison, early_ends }
+}
 
-  later_ends = early_ends.keys().filter(end => end > best.reading.offset())
-  with_fewest_bytes_over(decoder, later_ends) else best
+// Fewer items can always hide some mistakes, so another number of them has to earn its place. It
+// has to end the message better than the received reading does, and leave one mistake at most.
+fn Search.is_recounted(self, reading: Reading) -> Bool {
+  reading.shape.counts != @received.shape.counts
+}
+
+fn Search.is_worth_comparing(self, reading: Reading, guess: Guess) -> Bool {
+  if not @is_recounted(reading) { return true }
+
+  ends_well = @decoder.is_exact(reading) or guess.takes_last_item_for_trailer(@received.shape)
+  ends_well and not @decoder.is_exact(@received)
+}
+
+fn Search.prefers(self, other: Candidate, best: Candidate) -> Bool {
+  other.rank < best.rank
+    and (other.rank.mistakes <= 1 or not @is_recounted(other.comparison.reading))
 }
 
 // A mistyped escape changes how many bytes even a fixed field seems to have, and so displaces the
-// later ones. Returns the split at the correct message's offsets, if that's likelier.
-fn realigned(decoder: Decoder, take comparison: Comparison, received: Reading) -> Comparison {
-  from decoder, comparison
-  proved require decoder.context.can_trust(comparison.attempt)
+// later ones. So the hex is also split at the correct message's offsets, if those are different.
+data Splits { as_read: Comparison, realigned: Comparison? }
 
-  reading = decoder.split_like(comparison.attempt)
-  if reading.ends == comparison.reading.ends { return comparison }
+fn splits_of(decoder: Decoder, take as_read: Comparison) -> Splits {
+  proved require decoder.context.can_trust(as_read.attempt)
 
-  other = compare(decoder, reading)
-  if rank_of(other, decoder, received) < rank_of(comparison, decoder, received) {
-    other
-  } else {
-    comparison
+  reading = decoder.split_like(as_read.attempt)
+  if reading.ends == as_read.reading.ends { return Splits { as_read, realigned: none } }
+  Splits { as_read, realigned: compare(decoder, reading) }
+}
+
+fn Search.likelier_of(self, take splits: Splits) -> Candidate {
+  from splits
+
+  Splits { as_read, realigned } = take splits
+  rank = @rank_of(as_read)
+  if take realigned is some(other) {
+    other_rank = @rank_of(other)
+    if other_rank < rank { return Candidate { comparison: other, rank: other_rank } }
   }
+
+  Candidate { comparison: as_read, rank }
 }

@@ -15,7 +15,7 @@ Rank is Ordered
 
 fn Rank.is_one_plain_mistake(self) -> Bool { self <= Rank { mistakes: 1 } }
 
-fn rank_of(comparison: Comparison, decoder: Decoder, received: Reading) -> Rank {
+fn Search.rank_of(self, comparison: Comparison) -> Rank {
   reading = comparison.reading
   count = reading.pieces.size
 
@@ -29,13 +29,13 @@ fn rank_of(comparison: Comparison, decoder: Decoder, received: Reading) -> Rank 
     }
   }
 
-  has_extra_bytes = reading.ends.size == count and reading.offset() < decoder.wire.size
-  mistakes = count_mistakes(comparison, decoder.context) + if has_extra_bytes { 1 } else { 0 }
+  has_extra_bytes = reading.ends.size == count and reading.offset() < @decoder.wire.size
+  mistakes = count_mistakes(comparison, @decoder.context) + if has_extra_bytes { 1 } else { 0 }
   Rank {
     blames_only_right_bytes: blames_only_right_bytes(comparison),
     mistakes,
-    blames_found_delimiter: blames_found_delimiter(comparison, received),
-    is_inexact: not decoder.is_exact(reading),
+    blames_found_delimiter: blame_rules.blames_found_delimiter(comparison, @received),
+    is_inexact: not @decoder.is_exact(reading),
     blames_intact_field: blames_intact_field(comparison),
     minus_piece_count: -count,
   }
