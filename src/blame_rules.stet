@@ -1,11 +1,12 @@
 // The three rules that settle the blame where the hex alone can't: with_whole_ending,
-// blames_found_delimiter and with_fewest_bytes_over. pinpointing.stet says when each applies.
+// is_found_delimiter and with_fewest_bytes_over. pinpointing.stet says when each applies.
 import ./comparisons { Comparison, compare_as_received }
 import ./decoding { Decoder, Reading }
 import ./encoding { Attempt, Context }
 import ./expressions { BadValue }
 import ./layouts { Field }
 import ./pieces { Piece }
+import ./shapes { Shape }
 
 // If more of the constant that ends the message would make the hex right, compares it with the
 // shortest such message. A search would take the last of the text for a mistyped constant.
@@ -44,11 +45,9 @@ fn lacks_last_item(comparison: Comparison) -> Bool {
     and reading.start(reading.shape.start_of_item(slot.owner, slot.item)) == comparison.wire.size
 }
 
-// Whether it blames an `until` delimiter that the receiver found. After a stated value that's no
-// guess, since the value says where its delimiter belongs.
-pub fn blames_found_delimiter(comparison: Comparison, received: Reading) -> Bool {
-  at = comparison.first_wrong() else return false
-  shape = comparison.reading.shape
+// Whether a position has an `until` delimiter that the receiver found, which a guess only blames
+// for fewer mistakes. One after a stated value doesn't count, since that says where it belongs.
+pub fn is_found_delimiter(shape: Shape, at: Size, received: Reading) -> Bool {
   at > 0
     and shape.field_at(at - 1).extent is :until(_)
     and shape.formula_at(at - 1) is none

@@ -6,8 +6,7 @@ data Rank {
   blames_only_right_bytes: Bool = false,
   mistakes: Int,
   blames_found_delimiter: Bool = false,
-  is_inexact: Bool = false,
-  blames_intact_field: Bool = false,
+  oddness: Int = 0,
   minus_piece_count: Int = 0,  // An item that swallows the later ones is the less likely mistake.
 }
 
@@ -15,36 +14,51 @@ Rank is Ordered
 
 fn Rank.is_one_plain_mistake(self) -> Bool { self <= Rank { mistakes: 1 } }
 
+type Culprit =
+  | wrong_bytes   // a field whose bytes are wrong or missing, or bytes that are left over
+  | intact_field  // a field whose correct bytes are all in their place
+  | mistaken_end  // Every byte is right, but a receiver would split them differently.
+
+// A mistake is plainer if the fields take exactly the hex, and then if it shows in the bytes.
+table oddness_of(culprit: Culprit, is_exact: Bool) -> Int {
+  :wrong_bytes  | true  => 0
+  :intact_field | true  => 1
+  :wrong_bytes  | false => 2
+  :intact_field | false => 3
+  :mistaken_end | _     => 3
+}
+
 fn Search.rank_of(self, comparison: Comparison) -> Rank {
   reading = comparison.reading
   count = reading.pieces.size
+  is_exact = @decoder.is_exact(reading)
 
-  // The receiver's reading was wrong, so a flawless one has a field whose end it would mistake.
-  if comparison.first_wrong() is none {
-    return Rank {
-      mistakes: 1,
-      is_inexact: true,
-      blames_intact_field: true,
-      minus_piece_count: -count,
-    }
+  // The received reading was wrong, so a flawless one has a field whose end a receiver mistakes.
+  at = comparison.first_wrong() else return Rank {
+    mistakes: 1,
+    oddness: oddness_of(:mistaken_end, is_exact),
+    minus_piece_count: -count,
   }
 
+  culprit: Culprit = if is_intact(comparison, at) { :intact_field } else { :wrong_bytes }
   has_extra_bytes = reading.ends.size == count and reading.offset() < @decoder.wire.size
-  mistakes = count_mistakes(comparison, @decoder.context) + if has_extra_bytes { 1 } else { 0 }
   Rank {
-    blames_only_right_bytes: blames_only_right_bytes(comparison),
-    mistakes,
-    blames_found_delimiter: blame_rules.blames_found_delimiter(comparison, @received),
-    is_inexact: not @decoder.is_exact(reading),
-    blames_intact_field: blames_intact_field(comparison),
+    blames_only_right_bytes: culprit == :intact_field and has_only_right_bytes(comparison, at),
+    mistakes: count_mistakes(comparison, @decoder.context) + if has_extra_bytes { 1 } else { 0 },
+    blames_found_delimiter: blame_rules.is_found_delimiter(reading.shape, at, @received),
+    oddness: oddness_of(culprit, is_exact),
     minus_piece_count: -count,
   }
 }
 
+fn is_intact(comparison: Comparison, at: Size) -> Bool {
+  comparison.attempt.pieces.get(at) is some(some(expected))
+    and comparison.wire[comparison.reading.start(at)..].starts_with(expected.wire)
+}
+
 // An intact field is only wrong if it runs on into bytes that shouldn't come next.
-fn blames_only_right_bytes(comparison: Comparison) -> Bool {
-  at = comparison.first_wrong() else return false
-  if comparison.attempt.faults.has(at) or not blames_intact_field(comparison) { return false }
+fn has_only_right_bytes(comparison: Comparison, at: Size) -> Bool {
+  if comparison.attempt.faults.has(at) { return false }
 
   found = comparison.found_bytes(at) else return true
   var expected = List<u8>()
@@ -54,13 +68,6 @@ fn blames_only_right_bytes(comparison: Comparison) -> Bool {
   }
 
   expected.starts_with(found)
-}
-
-// Whether all of the blamed field's correct bytes are in their place.
-fn blames_intact_field(comparison: Comparison) -> Bool {
-  at = comparison.first_wrong() else return false
-  comparison.attempt.pieces.get(at) is some(some(expected))
-    and comparison.wire[comparison.reading.start(at)..].starts_with(expected.wire)
 }
 
 // A checksum that was rightly worked out from a wrong length isn't a second mistake.
