@@ -252,9 +252,7 @@ fn Decoder.find_end(self, edit reading: Reading) -> Size? {
       )
     }
     :until(delimiter) => @find_delimiter(start, delimiter, field.escapes)
-    // A check needs the fields even if a constant or a length is wrong.
-    :rest => @find_end_of_rest(edit reading, is_strict: true)
-      else @find_end_of_rest(edit reading, is_strict: false)
+    :rest => @find_end_of_rest(edit reading)
   }
 }
 
