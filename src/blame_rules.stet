@@ -5,7 +5,7 @@ import ./decoding { Decoder, Reading }
 import ./encoding { Attempt, Context }
 import ./expressions { BadValue }
 import ./layouts { Field }
-import ./pieces { Piece }
+import ./pieces
 import ./shapes { Shape }
 
 // If more of the constant that ends the message would make the hex right, compares it with the
@@ -31,10 +31,8 @@ fn ending_after_text(fields: [Frozen<Field>]) -> List<u8>? {
   text = try fields.get(last - 1)
   ending = fields[last]
   if text.kind is :list or text.extent is not :until(_) | :rest { return none }
-  if ending.is_open or ending.list != text.list { return none }
-
-  piece = Piece(ending, try ending.formula?.constant()) catch BadValue(_) { return none }
-  piece.wire
+  if ending.list != text.list { return none }
+  pieces.constant_wire(ending) catch BadValue(_) { none }
 }
 
 // If no byte of a list's last item was written, it may well be the count that's wrong.

@@ -206,9 +206,8 @@ fn Decoder.most_items(self, list: Size) -> Size {
 // A receiver knows the layout's constants, but not the values that a conversation gives.
 fn Decoder.is_wrong_constant(self, slot: Slot, found: [u8]) -> Bool {
   field = @context.step.message.layout.fields[slot.field]
-  not field.is_open
-    and field.formula_for(slot.item)?.constant() is some(value)
-    and pieces.read_value(field, found) != value
+  constant = field.constant(slot.item) catch BadValue(_) { return false }
+  constant is some(value) and pieces.read_value(field, found) != value
 }
 
 fn Decoder.read_field(self, edit reading: Reading, end: Size) {

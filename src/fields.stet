@@ -2,14 +2,16 @@
 //
 //     NAME TYPE [padded with BYTE] [raw] [as VALUES] [= FORMULA | default FORMULA] ["description"]
 import ./escaping { Escapes }
+import ./expressions { BadValue }
 import ./formulas { Draft, Formula, Scope, Stage }
 import ./layouts { Extent, Field, Kind, Layout }
 import ./named_values { NamedValues }
 import ./names
 import ./numbers { Format }
-import ./pieces { Piece }
+import ./pieces
 import ./problems { Place, Problem }
 import ./tokens { Tokens }
+import ./values { Value }
 
 // A field as it was written, before the names in it are bound.
 pub data Declaration {
@@ -270,28 +272,28 @@ fn Declaration.find_named_values(self, scope: Scope) -> Frozen<NamedValues> {
   scope.named_values.get(name) else fail @place.problem("no values named {name} have been declared")
 }
 
+// One with no answer isn't refused until it's used.
+fn Declaration.constant(self) -> Value? {
+  layouts.constant_of((try @assignment).draft, @is_open()) catch BadValue(_) { none }
+}
+
 // A field such as `end text = "\r\n"` needn't state its size.
 fn Declaration.size_of_constant(self) -> Size? {
-  some(:bytes(bytes)) = (try @assignment).draft?.constant() else return none
-  if @is_open() { none } else { bytes.size }
+  if @constant() is some(:bytes(bytes)) { bytes.size } else { none }
 }
 
 // Nor need a list such as `version list of u8 = {1, 0}` state its count.
 fn Declaration.written_count(self) -> Draft? {
-  count = try (try @assignment).draft
-  if @kind is :list and not @is_open() and count.constant() is not none { count } else { none }
+  if @kind is :list and @constant() is not none { @assignment?.draft } else { none }
 }
 
 // Returns the bytes that are sent for a field at which another ends.
 fn delimiter(field: Frozen<Field>) -> List<u8> {
-  {
-    if not field.is_open and field.formula?.evaluate_alone() is some(value) {
-      wire = Piece(field, value).wire
-      if not wire.is_empty() { return wire }
-    }
-  } catch bad {
+  constant = pieces.constant_wire(field) catch bad {
     fail field.place.problem("{field.label()}: {bad.reason}")
   }
+
+  if constant is some(wire) and not wire.is_empty() { return wire }
 
   fail field.place.problem(
     "{field.label()} ends another field, so it has to be a constant of one byte or more"

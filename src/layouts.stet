@@ -1,11 +1,13 @@
 // A message's fields, and an order in which their values can be worked out.
 import ./escaping { Escapes }
+import ./expressions { Expression }
 import ./formulas { Formula, Input, Stage }
 import ./named_values { NamedValues }
 import ./names
 import ./numbers { Format }
 import ./ordering
 import ./problems { Place, Problem }
+import ./values { Value }
 
 // A list is a field with no bytes, whose value is its number of items. The fields of its items come
 // after all of the message's own, and each stands for that field in every item.
@@ -54,6 +56,14 @@ pub fn Field.formula_for(self, item: Size) -> read Formula? {
   if @item_formulas.get(item) is some(some(formula)) { return formula }
   if @formula is some(formula) { formula } else { none }
 }
+
+// A field is a constant if a conversation can't give it a value, and its formula has no operand.
+// Fails if such a formula has no answer. The formula's names needn't be bound yet.
+pub fn constant_of<Operand>(formula: read Expression<Operand>?, is_open: Bool) -> Value? {
+  if is_open { none } else { formula?.evaluate_alone() }
+}
+
+pub fn Field.constant(self, item: Size = 0) -> Value? { constant_of(@formula_for(item), @is_open) }
 
 // Returns all that the field's value and size refer to.
 pub fn Field.inputs(self) -> List<Input> {

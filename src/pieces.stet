@@ -48,6 +48,9 @@ pub fn Piece.of_list(field: Frozen<Field>, count: Size) -> Piece {
   Piece(field, :number(count)) catch BadValue(_) { panic("a list can have any number of items") }
 }
 
+// Returns the bytes that are sent for a field, if it's a constant. Fails if it can't be sent.
+pub fn constant_wire(field: Frozen<Field>) -> List<u8>? { Piece(field, try field.constant()).wire }
+
 fn plain_bytes(field: Field, value: Value) -> List<u8> {
   bytes = match (field.kind, value) {
     (:number(format), :number(number)) => format.encode(number)
