@@ -4,14 +4,14 @@ import ./comparisons { Comparison, compare_as_received }
 import ./decoding { Decoder, Reading }
 import ./encoding { Attempt, Context }
 import ./expressions { BadValue }
-import ./layouts { Field }
+import ./layouts { Field, fields_in }
 import ./pieces
 import ./shapes { Shape }
 
 // If more of the constant that ends the message would make the hex right, compares it with the
 // shortest such message. A search would take the last of the text for a mistyped constant.
 pub fn with_whole_ending(decoder: Decoder) -> Comparison? {
-  ending = try ending_after_text(decoder.context.step.message.layout.fields)
+  ending = try ending_after_text(decoder.fields())
   for written in reverse 0..ending.size {
     if not decoder.wire.ends_with(ending[..written]) { continue }
     right =
@@ -26,12 +26,11 @@ pub fn with_whole_ending(decoder: Decoder) -> Comparison? {
 // Returns the bytes of the constant that's sent last, if it follows text or bytes that have
 // `until` or no size.
 fn ending_after_text(fields: [Frozen<Field>]) -> List<u8>? {
-  owner = try fields.find_last_where(field => field.list is none)
-  last = fields.find_last_where(field => field.list == owner) else owner
-  text = try fields.get(last - 1)
-  ending = fields[last]
+  own = fields_in(none, fields)
+  last = own.size - 1
+  neighbors = if own[last].kind is :list { fields_in(last, fields) } else { own }
+  [text, ending] = neighbors.last_items(2) else return none
   if text.kind is :list or text.extent is not :until(_) | :rest { return none }
-  if ending.list != text.list { return none }
   pieces.constant_wire(ending) catch BadValue(_) { none }
 }
 

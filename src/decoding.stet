@@ -5,7 +5,7 @@ import ./encoding { Attempt, Context }
 import ./escaping { Escapes }
 import ./expressions { BadValue }
 import ./formulas { Formula }
-import ./layouts { Field }
+import ./layouts { Field, fields_in, owner_of }
 import ./pieces { Partial, Piece }
 import ./shapes { Shape, Slot }
 
@@ -63,7 +63,8 @@ pub spec fn Decoder.made(self, reading: Reading) -> Bool {
 pub fn Decoder.decode(self) -> Reading {
   claim @made(result)
 
-  var reading = Reading.empty(Shape(@fields()))
+  // A reading is compared with the step's own message, so its shape has the stated values.
+  var reading = Reading.empty(Shape(@context.step.layout.fields))
   for at, field in @fields() {
     if field.kind is :list { reading.set_count(at, @known_count(at)) }
   }
@@ -120,7 +121,8 @@ pub fn Decoder.is_exact(self, reading: Reading) -> Bool {
   reading.ends.size == reading.pieces.size and reading.offset() == @wire.size
 }
 
-pub fn Decoder.fields(self) -> [Frozen<Field>] { @context.step.layout.fields }
+// A receiver knows the fields as the message declares them, without a conversation's values.
+pub fn Decoder.fields(self) -> [Frozen<Field>] { @context.step.message.layout.fields }
 
 // With `heeds_constants`, it stops before a constant whose bytes aren't there.
 fn Decoder.read_on(self, edit reading: Reading, heeds_constants: Bool = false) {
@@ -196,16 +198,14 @@ const most_missing_items = 255
 const most_empty_items = 65_535
 
 fn Decoder.most_items(self, list: Size) -> Size {
-  takes_bytes =
-    @fields().any(field => field.list == list and field.extent is :fixed(size) and size > 0)
+  takes_bytes = fields_in(list, @fields()).any(field => field.extent is :fixed(size) and size > 0)
 
   spare = if takes_bytes { most_missing_items } else { most_empty_items }
   max(@wire.size + spare, @context.stated_count(list) else 0)
 }
 
-// A receiver knows the layout's constants, but not the values that a conversation gives.
 fn Decoder.is_wrong_constant(self, slot: Slot, found: [u8]) -> Bool {
-  field = @context.step.message.layout.fields[slot.field]
+  field = @fields()[slot.field]
   constant = field.constant(slot.item) catch BadValue(_) { return false }
   constant is some(value) and pieces.read_value(field, found) != value
 }

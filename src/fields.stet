@@ -4,7 +4,7 @@
 import ./escaping { Escapes }
 import ./expressions { BadValue }
 import ./formulas { Draft, Formula, Scope, Stage }
-import ./layouts { Extent, Field, Kind, Layout }
+import ./layouts { Extent, Field, Kind, Layout, owner_of }
 import ./named_values { NamedValues }
 import ./names
 import ./numbers { Format }
@@ -325,6 +325,6 @@ fn is_known_before(needed: Size, at: Size, size: Formula, fields: [Frozen<Field>
     return not size.operands().has(:count(needed))
   }
 
-  (fields[needed].list else needed, needed) < (fields[at].list else at, at)
+  (owner_of(needed, fields), needed) < (owner_of(at, fields), at)
     or fields[needed].constant_count() is not none
 }

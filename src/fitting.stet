@@ -193,8 +193,7 @@ inline fn Decoder.read_later_fields(self, edit reading: Reading, choice: Choice)
 // Judges the computed lengths and counts.
 fn Decoder.fit_of_lengths(self, reading: Reading) -> Fit {
   var fit = Fit.right
-  for at, field in @context.step.message.layout.fields {
-    if field.list is not none { continue }
+  for at, field in fields_in(none, @fields()) {
     formula = field.formula else continue
     inputs = formula.operands()
     lengths = inputs.count(input => input is :length(_) | :count(_))
@@ -225,7 +224,7 @@ data Room { least: i128, most: i128 }
 fn Decoder.room_after(self, owner: Size, reading: Reading, most_escapes: Size) -> Room {
   var least: i128 = 0, is_known = true
   for at, field in @fields() {
-    if (field.list else at) <= owner or field.kind is :list { continue }
+    if owner_of(at, @fields()) <= owner or field.kind is :list { continue }
 
     count: Size? = if field.list is some(list) { @find_count(reading, list) } else { 1 }
     if count is some(times) and field.constant_size(:before) is some(size) {

@@ -77,6 +77,17 @@ pub fn Field.inputs(self) -> List<Input> {
   inputs
 }
 
+// Returns the fields of a list's items, or for none, the message's own. Either kind are neighbors.
+pub fn fields_in(list: Size?, fields: [Frozen<Field>]) -> [Frozen<Field>] {
+  first = fields.find_where(field => field.list == list) else return []
+  count = fields[first..].find_where(field => field.list != list) else fields.size - first
+  fields[first..first + count]
+}
+
+// Returns the position of the list that a field is in, or else the field's own. The owners are sent
+// in order, and so are the fields of each.
+pub fn owner_of(at: Size, fields: [Frozen<Field>]) -> Size { fields[at].list else at }
+
 // The fields are shared, since each message of a conversation has a layout of its own, in which
 // the writer's values have become formulas.
 pub type Layout { pub readonly fields: List<Frozen<Field>>, pub readonly order: List<Size> }
