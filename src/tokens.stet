@@ -30,24 +30,34 @@ pub fn Tokens.new(file: Str, source: Str) -> Tokens {
     input.skip_while(blanks)
     skip_comment(edit input)
     offset = input.offset()
+    line = place.line
     is_index = ends_with_name(all) and not begins_spaced_hex(input.rest) and input.eat("[")
-    kind: Kind = if is_index { :symbol } else { scan_token(edit input, place) }
+    kind: Kind = if is_index { :symbol } else { scan_token(edit input, edit place) }
     spelling = if kind is :line_end { "\n" } else { input.text_since(offset) }
-    all.push(Token { kind, spelling, offset, line: place.line })
+    all.push(Token { kind, spelling, offset, line })
     if spelling.is_empty() { return Tokens { file, all } }
-    place.line += spelling.count("\n") + spelling.count("\r") - spelling.count("\r\n")
   }
 }
 
-// A bracket after a name picks an item. Hex follows `padded with` and three keywords, though all of
-// those words may be names too.
+// A bracket after a name picks an item, and any other begins hex.
 fn ends_with_name(tokens: [Token]) -> Bool {
   last = tokens.last() else return false
-  if last.spelling == "with" { return tokens.get(tokens.size - 2)?.spelling != "padded" }
-  if last.spelling is not "default" | "is" | "as" { return last.kind is :word }
+  last.kind is :word and not is_keyword_before_hex(last.spelling, tokens.get(tokens.size - 2))
+}
 
-  before = tokens.get(tokens.size - 2) else return false
-  before.kind is :symbol | :line_end and before.spelling is not ")" | "]" | "}"
+// Hex may follow four keywords. Each may be a name too, so the token before it has to decide.
+fn is_keyword_before_hex(word: Str, before: read Token?) -> Bool {
+  match word {
+    "with" => before?.spelling == "padded"
+    "default" | "is" | "as" => not (before is some(token) and token.leads_to_value())
+    else => false
+  }
+}
+
+// A value begins a line, or follows an operator, a comma or the like. Those keywords never do,
+// since they come after a whole name, type or value, which may end with a closing bracket.
+fn Token.leads_to_value(self) -> Bool {
+  @kind is :symbol | :line_end and @spelling is not ")" | "]" | "}"
 }
 
 // No index begins like `[01 03`, so that's hex whose `is` or `=` was forgotten.
@@ -55,19 +65,30 @@ fn begins_spaced_hex(rest: [u8]) -> Bool {
   rest is ['[', a, b, ' ', c, ..] and [a, b, c].all(digit => digit.to_digit(16) is not none)
 }
 
+// A line ends with LF, CR LF or CR. Only these two functions know that.
+fn begins_line_end(c: Char) -> Bool { c is '\r' | '\n' }
+
+// Moves `place` to the next line, if this one ends here.
+fn eat_line_end(edit input: scan.Scanner, edit place: Place) -> Bool {
+  has_ended = input.eat("\r\n") or input.eat("\n") or input.eat("\r")
+  if has_ended { place.line += 1 }
+  has_ended
+}
+
+// Consumes up to the end of the line, or the first character at which it `stops`.
+fn eat_in_line(edit input: scan.Scanner, stops: fn(Char) -> Bool) -> Str {
+  input.eat_chars_while(c => not begins_line_end(c) and not stops(c))
+}
+
 fn skip_comment(edit input: scan.Scanner) {
-  if input.eat("#") { _ = input.eat_chars_while(c => c is not '\n' | '\r') }
+  if input.eat("#") { _ = eat_in_line(edit input, _ => false) }
 }
 
-fn eat_line_end(edit input: scan.Scanner) -> Bool {
-  input.eat("\r\n") or input.eat("\n") or input.eat("\r")
-}
-
-fn scan_token(edit input: scan.Scanner, place: Place) -> Kind {
+fn scan_token(edit input: scan.Scanner, edit place: Place) -> Kind {
   first = input.peek() else return :file_end
-  if eat_line_end(edit input) { return :line_end }
+  if eat_line_end(edit input, edit place) { return :line_end }
   if input.eat("\"") { return :string(scan_string(edit input, place)) }
-  if input.eat("[") { return :hex(scan_hex(edit input, place)) }
+  if input.eat("[") { return :hex(scan_hex(edit input, edit place)) }
   if first.is_digit() { return :number(scan_number(edit input, place)) }
   if not input.eat_while(word_bytes).is_empty() { return :word }
   for symbol in symbols.words() {
@@ -106,7 +127,7 @@ fn parse_i128(digits: [u8], radix: Int) -> i128? {
 fn scan_string(edit input: scan.Scanner, place: Place) -> List<u8> {
   var bytes = List<u8>()
   loop {
-    bytes.extend(input.eat_chars_while(c => c is not '"' | '\\' | '\n' | '\r'))
+    bytes.extend(eat_in_line(edit input, c => c is '"' | '\\'))
     if input.eat("\"") { return bytes }
     if not input.eat("\\") { fail place.problem("this text has no closing quote") }
     bytes.push(
@@ -131,23 +152,24 @@ fn scan_backslashed(edit input: scan.Scanner) -> u8? {
 }
 
 // Takes bytes as manuals print them: in pairs or runs of digits, with or without 0x and commas.
-fn scan_hex(edit input: scan.Scanner, start: Place) -> List<u8> {
-  var bytes = List<u8>(), line = start.line
+fn scan_hex(edit input: scan.Scanner, edit place: Place) -> List<u8> {
+  first_line = place.line
+  var bytes = List<u8>()
   loop {
-    row = input.eat_chars_while(c => c is not ']' | '#' | '\n' | '\r')
+    row = eat_in_line(edit input, c => c is ']' | '#')
     for group in row.split_in(hex_separators) {
       digits = if group.bytes is ['0', 'x' | 'X', _, ..] { group[2..] } else { group }
       bytes.append(
-        codec.from_hex(digits) else fail Place { ..start, line }.problem(
-          "expected pairs of hex digits or ], but found {group}"
-        )
+        codec.from_hex(digits)
+          else fail place.problem("expected pairs of hex digits or ], but found {group}")
       )
     }
 
     skip_comment(edit input)
     if input.eat("]") { return bytes }
-    if not eat_line_end(edit input) { fail start.problem("these bytes have no closing ]") }
-    line += 1
+    if not eat_line_end(edit input, edit place) {
+      fail Place { ..place, line: first_line }.problem("these bytes have no closing ]")
+    }
   }
 }
 
