@@ -1,4 +1,4 @@
-import ./helpers { hdlc, manual_of }
+import ./helpers { file_of, hdlc, manual_of }
 import ./tokens { Tokens }
 
 test "each kind of value is shown and explained" {
@@ -40,7 +40,7 @@ test "each kind of value is shown and explained" {
 
 fn explained(kind: Str, formula: Str) -> Text {
   fields = "a text = \"a\", b u8 = 1, x {kind} = {formula}"
-  manual = manual_of("message M from host \{ {fields} } conversation \"T\" \{ M }")
+  manual = manual_of(file_of(fields, "M", declarations: ""))
   transcript = transcripts.play(manual.conversations[0])
   rows(transcript, 0)[2].explanation
 }

@@ -1,5 +1,5 @@
 import crc as library_crc
-import ./helpers { built, refusal }
+import ./helpers { last_outcome_of, refusal }
 
 test "each checksum of 123456789 is its published check value" {
   all = built_in()
@@ -49,7 +49,7 @@ test "a writer can declare a CRC from a catalog" {
     message M from a { a u16be = dnp(x), b u16be = genibus(x), c u16be = umts(x), x text }
     conversation "T" { M x = "123456789" }
     `
-  expect built(source).starts_with("EA 82 D6 4E 0D AF")
+  expect last_outcome_of(source).starts_with("EA 82 D6 4E 0D AF")
 }
 
 test "a CRC's parameters are checked" {

@@ -1,5 +1,5 @@
 import codec
-import ./helpers { built, hdlc, step_of }
+import ./helpers { hdlc, outcomes_of, step_of }
 import ./values { spaced_hex }
 import ./examples
 
@@ -123,6 +123,6 @@ test "a length or a count finds its field's end, wherever its other numbers come
         M is [{hex}]
       }
       """
-    expect built(file) == "02 00 00, {hex}, {hex}"
+    expect outcomes_of(file) == ["02 00 00", hex, hex]
   }
 }

@@ -1,23 +1,23 @@
-import ./helpers { built, hdlc }
+import ./helpers { file_of, last_outcome_of, outcome, outcomes_of }
 import ./values { spaced_hex }
 
 test "a message that a receiver would read differently is refused" {
-  protocol = hdlc + `message M from a { x bytes, y u8 raw, z u8 } `
-  expect built(protocol + `conversation "T" { M x = [01], y = 0x7D, z = 0x5F }`) == "01 7D 5F"
-  expect built(protocol + `conversation "T" { M x = [01], y = 0x7D, z = 0x5E }`)
+  fields = "x bytes, y u8 raw, z u8"
+  expect outcome(fields, "x = [01], y = 0x7D, z = 0x5F") == "01 7D 5F"
+  expect outcome(fields, "x = [01], y = 0x7D, z = 0x5E")
     == "M.x wouldn't decode to its value, since a receiver would mistake its end"
 }
 
 test "text can't hold its own delimiter" {
-  protocol = `message M from a { x text until end, end u8 = 0 } `
-  expect built(protocol + `conversation "T" { M x = "ab" }`) == "61 62 00"
-  expect built(protocol + `conversation "T" { M x = "a\x00b" }`)
+  fields = "x text until end, end u8 = 0"
+  expect outcome(fields, `x = "ab"`, declarations: "") == "61 62 00"
+  expect outcome(fields, `x = "a\x00b"`, declarations: "")
     == "M.x wouldn't decode to its value, since a receiver would mistake its end"
 }
 
 test "a size may be worked out from a field that has none" {
-  protocol = `message M from a { x bytes, mask bytes(length(x)) } `
-  expect built(protocol + `conversation "T" { M x = [01 02], mask = [FF 0F] }`) == "01 02 FF 0F"
+  fields = "x bytes, mask bytes(length(x))"
+  expect outcome(fields, `x = [01 02], mask = [FF 0F]`, declarations: "") == "01 02 FF 0F"
 }
 
 test "a receiver finds a separator that the layout gives, but not one that the conversation does" {
@@ -25,8 +25,8 @@ test "a receiver finds a separator that the layout gives, but not one that the c
     message Known from a { x text, star text = "*", y text until nul, nul u8 = 0 }
     message Open from a { x text, star text(1) default "*", y text until nul, nul u8 = 0 }
     `
-  expect built(protocol + `conversation "T" { Known x = "A", y = "B" }`) == "41 2A 42 00"
-  expect built(protocol + `conversation "T" { Open x = "A", star = "*", y = "B" }`)
+  expect last_outcome_of(protocol + `conversation "T" { Known x = "A", y = "B" }`) == "41 2A 42 00"
+  expect last_outcome_of(protocol + `conversation "T" { Open x = "A", star = "*", y = "B" }`)
     == "Open.x wouldn't decode to its value, since a receiver would mistake its end"
 }
 
@@ -56,10 +56,11 @@ test "delimited text builds and passes exactly if a receiver that undoes the esc
 ) {
   close = each(Letter.all)
   next = each(Letter.all)
-  protocol = "escapes \{ {quoting.rules} } message M from a \{ x text until close,"
-    + " close u8 {if is_raw { "raw" } else { "" }} = {close.byte()}, y u8 raw = {next.byte()} }"
+  escapes = "escapes \{ {quoting.rules} }"
+  fields = "x text until close, close u8 {if is_raw { "raw" } else { "" }} = {close.byte()},"
+    + " y u8 raw = {next.byte()}"
   stated = "x = [{spaced_hex(letters.map(letter => letter.byte()))}]"
-  printed = built("{protocol} conversation \"T\" \{ M {stated} }")
+  printed = outcome(fields, stated, escapes)
 
   delimiter: List<u8> = if is_raw { [close.byte()] } else { quoting.sent(close).bytes }
   ends_early = letters.any(letter => quoting.sent(letter).bytes == delimiter)
@@ -72,6 +73,5 @@ test "delimited text builds and passes exactly if a receiver that undoes the esc
   text = letters.map(letter => quoting.sent(letter)).join("")
   hex = spaced_hex(concat([text, delimiter, [next.byte()]]))
   expect printed == hex
-  expect built("{protocol} conversation \"T\" \{ M is [{hex}], M {stated} is [{hex}] }")
-    == "{hex}, {hex}"
+  expect outcomes_of(file_of(fields, "M is [{hex}], M {stated} is [{hex}]", escapes)) == [hex, hex]
 }

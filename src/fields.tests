@@ -1,7 +1,7 @@
-import ./helpers { manual_of, refusal }
+import ./helpers { file_of, manual_of, refusal }
 import ./values { quoted }
 
-fn fields_refusal(fields: Str) -> Text? { refusal("message M from a \{ {fields} }") }
+fn fields_refusal(fields: Str) -> Text? { refusal(file_of(fields, declarations: "")) }
 
 test "a badly declared field is refused" {
   expect fields_refusal("") == "M has no fields"
@@ -38,7 +38,7 @@ test "a constant may be calculated" {
 
 fn extents(constant: Str, size: Str) -> List<Text> {
   fields = "x bytes, y text until z, z text = {constant}, pad bytes({size})"
-  manual = manual_of("message M from a \{ {fields} }")
+  manual = manual_of(file_of(fields, declarations: ""))
   manual.protocol.messages["M"].layout.fields.map(field => match field.extent {
     :fixed(count) => "{count}"
     :until(delimiter) => quoted(delimiter)

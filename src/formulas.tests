@@ -9,7 +9,7 @@ fn inputs(source: Str) -> List<Input> {
   scope.bind(parse(edit input), input.place()).operands()
 }
 
-fn refusal(source: Str) -> Text {
+fn binding_error(source: Str) -> Text {
   _ = inputs(source) catch problem { return problem.message }
   "accepted"
 }
@@ -27,9 +27,9 @@ test "a range includes both ends, and ranges keep their order" {
 }
 
 test "a name or a range that makes no sense is refused" {
-  expect refusal(each("e", "length(a..e)")) == "M has no field named e"
-  expect refusal("length(c..b)") == "c..b runs backward"
-  expect refusal("sum8(a..c, b)") == "b is covered twice"
-  expect refusal("next(id)") == "no counter named id has been declared"
-  expect refusal("crc(a)").starts_with("crc isn't length, next or a known checksum (sum8, ")
+  expect binding_error(each("e", "length(a..e)")) == "M has no field named e"
+  expect binding_error("length(c..b)") == "c..b runs backward"
+  expect binding_error("sum8(a..c, b)") == "b is covered twice"
+  expect binding_error("next(id)") == "no counter named id has been declared"
+  expect binding_error("crc(a)").starts_with("crc isn't length, next or a known checksum (sum8, ")
 }

@@ -1,4 +1,4 @@
-import ./helpers { built, refusal }
+import ./helpers { outcomes_of, refusal }
 
 const frame = `
   frame F { size u8 = length(body), code u8 default 9, body, sum u8 = sum8(code..body) }
@@ -14,7 +14,7 @@ test "a message is sent inside its frame, even if its body is empty" {
       Empty code = 7
     }
     `
-  expect built(frame + messages) == "02 01 02 03 06, 00 02 02, 00 07 07"
+  expect outcomes_of(frame + messages) == ["02 01 02 03 06", "00 02 02", "00 07 07"]
 }
 
 test "a frame that's misused is refused" {

@@ -9,6 +9,11 @@ import ./values { spaced_hex }
 // On one line, so that it doesn't change the line numbers of what follows.
 pub const hdlc = `escapes { [7E] as [7D 5E], [7D] as [7D 5D] } `
 
+// Returns a file with one message, M, and one conversation.
+pub fn file_of(fields: Str, steps: Str = "", declarations: Str = hdlc) -> Text {
+  "{declarations} message M from a \{ {fields} } conversation \"T\" \{ {steps} }"
+}
+
 pub fn manual_of(source: Str) -> Manual {
   var manual = Manual {}
   manual.add_file("a", source)
@@ -23,26 +28,30 @@ pub fn refusal(source: Str) -> Text? {
 
 // Returns the only step of a conversation, which gives values to a message with these fields.
 pub fn step_of(fields: Str, values: Str, escapes: Str = hdlc) -> Step {
-  manual = manual_of("{escapes} message M from a \{ {fields} } conversation \"T\" \{ M {values} }")
+  manual = manual_of(file_of(fields, "M {values}", escapes))
   manual.conversations[0].steps[0]
 }
 
-// Returns the hex of each message in a file's first conversation, or why it's refused.
-pub fn built(source: Str) -> Text {
-  manual = manual_of(source)
-  transcript = transcripts.play(manual.conversations[0]) catch problem { return problem.message }
-  transcript.examples.map(example => spaced_hex(example.wire)).join(", ")
-}
-
-// Returns the last message's hex, the headline of its mistake, or why the file is refused.
-pub fn outcome_of(file: Str) -> Text {
-  manual = manual_of(file) catch problem { return problem.message }
-  transcript = transcripts.play(manual.conversations[0]) catch problem { return problem.message }
+// Returns the hex of each message in a file's first conversation, and then the headline of any
+// mistake. If the file is refused, it returns just the reason.
+pub fn outcomes_of(file: Str) -> List<Text> {
+  manual = manual_of(file) catch problem { return [problem.message] }
+  transcript = transcripts.play(manual.conversations[0]) catch problem { return [problem.message] }
+  var outcomes = transcript.examples.map(example => spaced_hex(example.wire))
   if reports.describe(transcript) is some(report) {
-    return report.lines()[0].cut(' ').1 else panic("a report begins with its place")
+    outcomes.push(report.lines()[0].cut(' ').1 else panic("a report begins with its place"))
   }
 
-  spaced_hex(transcript.examples[transcript.examples.size - 1].wire)
+  outcomes
+}
+
+pub fn last_outcome_of(file: Str) -> Text {
+  outcomes_of(file).last() else panic("the conversation is empty")
+}
+
+// Returns the last outcome of a line that gives values or hex to a message with these fields.
+pub fn outcome(fields: Str, line: Str, declarations: Str = hdlc) -> Text {
+  last_outcome_of(file_of(fields, "M {line}", declarations))
 }
 
 // Returns the rows of the last message.

@@ -1,28 +1,24 @@
 // Tries lists from the file to the printed rows and reports.
-import ./helpers { hdlc, manual_of, outcome_of, rows_of }
+import ./helpers { file_of, hdlc, last_outcome_of, outcome, rows_of }
 import ./values { spaced_hex }
 
-fn source(fields: Str, steps: Str) -> Text {
-  "{hdlc} values V \{ heat = 1, flow = 2 } counter seq from 1 to 9"
-    + " message M from a \{ {fields} } conversation \"T\" \{ {steps} }"
-}
-
-fn outcome(fields: Str, line: Str) -> Text { outcome_of(source(fields, "M {line}")) }
-
+const channels = hdlc + `values V { heat = 1, flow = 2 }`
+const counter = hdlc + "counter seq from 1 to 9"
 const counted = "n u8 = count(ids), ids list(n) of u8"
 
 test "each item is a formula, and they may be on separate lines" {
   expect outcome(counted, "ids = \{4, n * 2\n 0x7E,\n }") == "03 04 06 7D 5E"
   expect outcome(counted, `ids = {}`) == "00"
   expect outcome("x list(2) of text(2)", `x = {"A" + "B", [0001]}`) == "41 42 00 01"
-  expect outcome("x list(2) of u8, y u8 = next(seq)", `x = {next(seq), next(seq)}`) == "01 01 01"
+  expect outcome("x list(2) of u8, y u8 = next(seq)", `x = {next(seq), next(seq)}`, counter)
+    == "01 01 01"
 }
 
 test "a list may be computed, or have a default" {
   fields = `x list(2) of u8 as V default {flow, heat}, y list(1) of u8 = {count(x)}`
-  expect outcome(fields, "") == "02 01 02"
-  expect outcome(fields, `x = {heat, 7}`) == "01 07 02"
-  expect outcome(fields, `y = {2}`)
+  expect outcome(fields, "", channels) == "02 01 02"
+  expect outcome(fields, `x = {heat, 7}`, channels) == "01 07 02"
+  expect outcome(fields, `y = {2}`, channels)
     == "M.y is computed, so it can't be given a value (a default can)"
 }
 
@@ -32,7 +28,7 @@ test "a frame may hold a list, which a message may set" {
     message M from a in F { x list(2) of u16be, path = {5, 6} }
     conversation "T" { M x = {1, 2} }
     `
-  expect outcome_of(file) == "02 05 06 00 01 00 02 04"
+  expect last_outcome_of(file) == "02 05 06 00 01 00 02 04"
 }
 
 test "a length or a checksum covers every item, escaped or raw" {
@@ -76,19 +72,19 @@ test "the new words can still be names" {
     message M from a { x u8, list list(1) of u8, crc u8 = count(x), n u8 = count(list) }
     conversation "T" { M x = 1, list = {2} }
     `
-  expect outcome_of(file) == "01 02 07 01"
+  expect last_outcome_of(file) == "01 02 07 01"
 }
 
 test "each item has a row, and only the first has the list's description" {
   fields = `n u8 = count(ids), ids list(n) of u8 as V "Wanted.", size u8 = length(ids)`
-  expect rows_of(source(fields, `M ids = {flow, 0x7D}`)) == [
+  expect rows_of(file_of(fields, `M ids = {flow, 0x7D}`, channels)) == [
     "0 n 2: count of ids",
     "1 ids[0] 2 (flow): Wanted",
     "2 ids[1] 125 (0x7D): 7D is sent as 7D 5D",
     "4 size 2: length of ids, before escaping",
   ]
 
-  expect rows_of(source(fields, `M ids = {}`))[1] == "1 ids no items: Wanted"
+  expect rows_of(file_of(fields, `M ids = {}`, channels))[1] == "1 ids no items: Wanted"
 }
 
 test "a check reads an unstated list, and names a wrong item" {
@@ -167,8 +163,8 @@ test "a record may cover the message's fields, but not by a range across its edg
 test "a record can't hold a list, a counter or a field with no size" {
   expect outcome(`x list { y list(1) of u8 }`, "") == "x.y is a list, which a record can't hold"
   expect outcome(`x list(1) { y bytes }`, "") == "x.y has no size, which a record's field needs"
-  expect outcome(`x list { y u8 = next(seq) }`, "") == "the record in x can't use next"
-  expect outcome(`x list { y u8 }`, `x = {{y = next(seq)}}`)
+  expect outcome(`x list { y u8 = next(seq) }`, "", counter) == "the record in x can't use next"
+  expect outcome(`x list { y u8 }`, `x = {{y = next(seq)}}`, counter)
     == "M.x[0].y: the record in x can't use next"
   expect outcome(`x list {}`, "") == "the record in x has no fields"
   expect outcome(`x list { y u8, y u8 }`, "") == "two fields are named x.y"
@@ -221,7 +217,7 @@ test "in a circle, a record's field is one field" {
 test "a record's rows name its own fields briefly" {
   fields =
     `x list { a u8 raw = index "First", b u8 raw = a, c u8 = sum8(z, a..b) } "All", z u8 raw = 1`
-  expect rows_of(source(fields, `M x = {{}, {}}`)) == [
+  expect rows_of(file_of(fields, `M x = {{}, {}}`)) == [
     "0 x[0].a 0: All; First; computed as index",
     "1 x[0].b 0: same as a",
     "2 x[0].c 1: sum8 of z and a to b",
@@ -234,7 +230,7 @@ test "a record's rows name its own fields briefly" {
 
 test "an item is picked by a formula, and named with its index worked out" {
   fields = `last u8 = x[count(x) - 1].b, ids list(2) of u8, x list { b u8 = ids[1 - index] }`
-  expect rows_of(source(fields, `M ids = {4, 9}, x = {{}, {}}`)) == [
+  expect rows_of(file_of(fields, `M ids = {4, 9}, x = {{}, {}}`)) == [
     "0 last 4: same as x[1].b",
     "1 ids[0] 4: ",
     "2 ids[1] 9: ",
@@ -270,7 +266,7 @@ test "picking what isn't there is refused" {
 // Returns a file in which R answers M.
 fn reply(fields: Str, line: Str, ids: Str = "4, 9") -> Text {
   asked = counted + `, r list(1) { a text(1) }`
-  source(asked, "M ids = \{{ids}}, r = \{\{a = [41]}}\n R {line}")
+  file_of(asked, "M ids = \{{ids}}, r = \{\{a = [41]}}\n R {line}")
     .replace("conversation", "message R from b \{ {fields} } conversation")
 }
 
@@ -288,24 +284,25 @@ test "an echo may count or pick items, or take them all" {
 
 test "a list may take all of another, in the layout or the conversation" {
   fields = "index u8 = 7, z list(2) of u8 = y, y list(count(M.ids)) of u8 default x, x list of u8"
-  expect outcome_of(reply(fields, each("x = M.ids", "is [07 04 09 04 09 04 09]")))
+  expect last_outcome_of(reply(fields, each("x = M.ids", "is [07 04 09 04 09 04 09]")))
     == "07 04 09 04 09 04 09"
-  expect outcome_of(reply(fields, `y = {1, M.ids[1]}, x = {}`)) == "07 01 09 01 09"
+  expect last_outcome_of(reply(fields, `y = {1, M.ids[1]}, x = {}`)) == "07 01 09 01 09"
   expect outcome("x list(1) of u8 = y, y list(1) of u8", "y = x")
     == "circular calculation in M: x depends on y, which depends on x"
 }
 
 test "an echo of the wrong kind, or of what isn't there, is refused" {
-  expect outcome_of(reply("x u8 = M.ids", ""))
+  expect last_outcome_of(reply("x u8 = M.ids", ""))
     == "R.x refers to M.ids, but that's a list, and not one value"
-  expect outcome_of(reply(each("x u8 = count(M.n)", "x list of u8 = M.n"), ""))
+  expect last_outcome_of(reply(each("x u8 = count(M.n)", "x list of u8 = M.n"), ""))
     == "R.x refers to M.n, but that isn't a list"
-  expect outcome_of(reply("x list of u8 = M.r", ""))
+  expect last_outcome_of(reply("x list of u8 = M.r", ""))
     == "R.x refers to M.r, but M has no list of plain values named r"
-  expect outcome_of(reply(`x list { id u8 = M.ids[index] }`, `x = {{}, {}, {}}`))
+  expect last_outcome_of(reply(`x list { id u8 = M.ids[index] }`, `x = {{}, {}, {}}`))
     == "R.x[2].id: there's no M.ids[2], since M.ids has 2 items"
-  expect outcome_of(reply("x list of u8", "x = \{1, late.ids[0]}\n late: M ids = \{}, r = \{}"))
-    == "R.x[1] refers to late.ids, but that's in a later message, on line 3"
+  expect last_outcome_of(
+    reply("x list of u8", "x = \{1, late.ids[0]}\n late: M ids = \{}, r = \{}")
+  ) == "R.x[1] refers to late.ids, but that's in a later message, on line 3"
 }
 
 test "a stated list has the stated items, whatever the hex has" {
@@ -387,13 +384,13 @@ test "each item echoes its own id, and no byte of one can change unnoticed" (
   items = parameters.map(parameter => "\{data = [{spaced_hex(parameter.data)}]}").join(", ")
   right = modeled_reply(parameters)
   for line in ["x = \{{items}}", "is [{spaced_hex(right)}]"] {
-    expect outcome_of(reply(fields, line, ids)) == spaced_hex(right)
+    expect last_outcome_of(reply(fields, line, ids)) == spaced_hex(right)
   }
 
   for at in 0..right.size {
     var wire = copy right
     wire[at] ^= max(flipped, 1)
-    expect outcome_of(reply(fields, "is [{spaced_hex(wire)}]", ids)).contains("at offset")
+    expect last_outcome_of(reply(fields, "is [{spaced_hex(wire)}]", ids)).contains("at offset")
   }
 }
 

@@ -1,11 +1,11 @@
 import scan
-import ./helpers { manual_of }
+import ./helpers { file_of, manual_of }
 import ./values { quoted }
 
 // Returns the Markdown for a message's note, and for the value of its text.
 fn note_and_value(note: Str, value: Str) -> (Text, Text) {
   step = "M x = {quoted(value)} {quoted(note)}"
-  manual = manual_of("message M from a \{ x text } conversation \"T\" \{ {step} }")
+  manual = manual_of(file_of("x text", step, declarations: ""))
   page = render(transcripts.play(manual.conversations[0]))
   lines = page.lines()
   (_, some(cells)) = lines[lines.size - 1].cut_text("| x | ") else panic("there's no row")

@@ -1,5 +1,5 @@
 import codec
-import ./helpers { built }
+import ./helpers { file_of, outcome, outcomes_of }
 import ./values
 
 fn encoded(name: Str, number: i128) -> Text? {
@@ -54,7 +54,7 @@ test "every other type has as many digits as its name says" {
 }
 
 test "a SIM card's number of 20 digits can be written" {
-  expect built(`message M from a { x bcd20 } conversation "T" { M x = 89014103211118510720 }`)
+  expect outcome("x bcd20", "x = 89014103211118510720", declarations: "")
     == "89 01 41 03 21 11 18 51 07 20"
 }
 
@@ -62,9 +62,9 @@ test "both ends of every type's range can be written, as a value or under a name
   for name, format in formats {
     for number in [format.lowest(), format.highest()] {
       hex = values.spaced_hex(format.encode(number) else panic("{number} is in range"))
-      protocol = "values V \{ edge = {number} } message M from a \{ x {name} as V }"
-      expect built("{protocol} conversation \"T\" \{ M x = {number}\n M x = edge }")
-        == "{hex}, {hex}"
+      file =
+        file_of("x {name} as V", "M x = {number}\n M x = edge", "values V \{ edge = {number} }")
+      expect outcomes_of(file) == [hex, hex]
     }
   }
 }

@@ -1,13 +1,7 @@
 // Tries padding from the file to the printed rows and reports.
-import ./helpers { hdlc, manual_of, outcome_of, rows_of }
+import ./helpers { file_of, last_outcome_of, manual_of, outcome, rows_of }
 import ./plain_text
 import ./transcripts
-
-fn source(fields: Str, steps: Str) -> Text {
-  "{hdlc} message M from a \{ {fields} } conversation \"T\" \{ {steps} }"
-}
-
-fn outcome(fields: Str, line: Str) -> Text { outcome_of(source(fields, "M {line}")) }
 
 const name = "x text(4) padded with [20]"
 
@@ -78,8 +72,8 @@ test "the second byte of an escape isn't padding" {
 
 test "formulas and echoes get the value without its padding, whether it's stated or read" {
   first = each(`x = "A"`, "is [41 20 20 20 41 21]")
-  file = source(name + `, y text = x + "!"`, "M {first}\n M x = previous.x + \"B\"")
-  expect outcome_of(file) == "41 42 20 20 41 42 21"
+  file = file_of(name + `, y text = x + "!"`, "M {first}\n M x = previous.x + \"B\"")
+  expect last_outcome_of(file) == "41 42 20 20 41 42 21"
 }
 
 test "a frame's field keeps its padding when a message sets it" {
@@ -88,7 +82,7 @@ test "a frame's field keeps its padding when a message sets it" {
     message M from a in F { verb = "GO", x u8 }
     conversation "T" { M x = 1 }
     `
-  expect outcome_of(file) == "47 4F 5F 01"
+  expect last_outcome_of(file) == "47 4F 5F 01"
 }
 
 test "each item is padded to its own list's size" {
@@ -121,20 +115,20 @@ test "padding that's miscounted or left unescaped is wrong" {
 }
 
 test "a row shows the value alone, and explains the padding if there is any" {
-  expect rows_of(source(name, each(`M x = "A"`, "M is [41 20 20 20]")))
+  expect rows_of(file_of(name, each(`M x = "A"`, "M is [41 20 20 20]")))
     == [`0 x "A": padded with 20`]
-  expect rows_of(source(name, `M x = "A BC"`)) == [`0 x "A BC": `]
-  expect rows_of(source("x list of text(4) padded with [20]", `M x = {}`)) == ["0 x no items: "]
+  expect rows_of(file_of(name, `M x = "A BC"`)) == [`0 x "A BC": `]
+  expect rows_of(file_of("x list of text(4) padded with [20]", `M x = {}`)) == ["0 x no items: "]
 }
 
 test "padding is explained after the formula and before the escapes" {
   fields = `y bytes(1), x bytes(3) padded with [7e] = y "A copy."`
-  expect rows_of(source(fields, "M y = [01]"))[1]
+  expect rows_of(file_of(fields, "M y = [01]"))[1]
     == "1 x 1 byte: A copy; same as y; padded with 7E; 7E is sent as 7D 5E"
 }
 
 fn table_of(text: Str) -> List<Text> {
-  manual = manual_of(source("x text(26) padded with [00]", "M x = \"{text}\""))
+  manual = manual_of(file_of("x text(26) padded with [00]", "M x = \"{text}\""))
   printed = plain_text.render(transcripts.play(manual.conversations[0]))
   printed.lines().last_items(4).map(line => line.words().list().join(" "))
 }

@@ -1,4 +1,4 @@
-import ./helpers { hdlc, manual_of }
+import ./helpers { file_of, manual_of }
 
 test "long text is wrapped beside its bytes, and an empty field keeps its row" {
   manual = manual_of(`
@@ -15,15 +15,15 @@ test "long text is wrapped beside its bytes, and an empty field keeps its row" {
 }
 
 // Returns the table's rows for a message that's just this text.
-fn rows_of(text: Str) -> List<Text> {
-  manual = manual_of("{hdlc} message M from a \{ x text } conversation \"T\" \{ M x = \"{text}\" }")
+fn printed_rows(text: Str) -> List<Text> {
+  manual = manual_of(file_of("x text", "M x = \"{text}\""))
   page = render(transcripts.play(manual.conversations[0]))
   (_, some(rows)) = page.cut_text("Explanation\n") else panic("there's no table")
   rows.lines().map(row => copy row)
 }
 
 test "escapes don't put long text beside the wrong bytes" {
-  expect rows_of("~~~~abcdefghijklm") == [
+  expect printed_rows("~~~~abcdefghijklm") == [
     `        0  7D 5E 7D 5E 7D 5E 7D 5E  x      "~~~~"      7E is sent as 7D 5E`,
     `           61 62 63 64 65 66 67 68         "abcdefgh"`,
     `           69 6A 6B 6C 6D                  "ijklm"`,
@@ -34,7 +34,7 @@ type LongText = List<Bool> where 17 <= it.size <= 40
 
 test "each row shows the characters that begin in its bytes" (are_escaped: LongText) {
   text = are_escaped.map(is_escaped => if is_escaped { "~" } else { "a" }).join("")
-  for row in rows_of(text) {
+  for row in printed_rows(text) {
     parts = row.split('"').list()
     sent = parts[0].words().map(word => match word {
       "7D" => "~"

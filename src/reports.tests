@@ -1,8 +1,7 @@
-import ./helpers { manual_of }
+import ./helpers { file_of, manual_of }
 
 fn report(hex: Str) -> List<Text> {
-  manual =
-    manual_of("message M from a \{ x bytes(15), y bcd4 } conversation \"T\" \{ M is [{hex}] }")
+  manual = manual_of(file_of("x bytes(15), y bcd4", "M is [{hex}]", declarations: ""))
   text = describe(transcripts.play(manual.conversations[0])) else ""
   text.lines().map(line => copy line)
 }

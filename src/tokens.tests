@@ -2,7 +2,7 @@ import ./values { quoted, spaced_hex }
 
 fn kinds(source: Str) -> List<Kind> { Tokens("a", source).all.map(token => token.kind) }
 
-fn refusal(source: Str) -> Text {
+fn scanning_error(source: Str) -> Text {
   _ = kinds(source) catch problem { return "{problem}" }
   "accepted"
 }
@@ -23,13 +23,14 @@ test "printed values can be read back" (bytes: List<u8>) {
 }
 
 test "a bad token is refused at its line" {
-  expect refusal("[01\n02]\n?") == "a:3: unexpected character '?' (U+003F)"
-  expect refusal("[01\n2]") == "a:2: expected pairs of hex digits or ], but found 2"
-  expect refusal("[0x]") == "a:1: expected pairs of hex digits or ], but found 0x"
-  expect refusal("[01\n") == "a:1: these bytes have no closing ]"
-  expect refusal("\"a\nb\"") == "a:1: this text has no closing quote"
-  expect refusal(each(`"\q"`, `"\x1"`, `"\x`)).starts_with("a:1: a backslash has to begin")
-  expect refusal(each("7E", "0x", "0x8" + "0".repeat(31))).contains("isn't a number of at most")
+  expect scanning_error("[01\n02]\n?") == "a:3: unexpected character '?' (U+003F)"
+  expect scanning_error("[01\n2]") == "a:2: expected pairs of hex digits or ], but found 2"
+  expect scanning_error("[0x]") == "a:1: expected pairs of hex digits or ], but found 0x"
+  expect scanning_error("[01\n") == "a:1: these bytes have no closing ]"
+  expect scanning_error("\"a\nb\"") == "a:1: this text has no closing quote"
+  expect scanning_error(each(`"\q"`, `"\x1"`, `"\x`)).starts_with("a:1: a backslash has to begin")
+  expect scanning_error(each("7E", "0x", "0x8" + "0".repeat(31)))
+    .contains("isn't a number of at most")
 }
 
 test "a bracket begins hex after a keyword, and an index after a name" {
@@ -80,6 +81,7 @@ test "a file means the same, whether its lines end with LF, CR LF or CR" (scraps
 }
 
 test "a file may mix its line endings, and quoted text can't hold one" {
-  expect refusal("# a\r\r\n\n\r[01 # b\r02\r\n]\r?") == "a:8: unexpected character '?' (U+003F)"
-  expect refusal("\"a\rb\"") == "a:1: this text has no closing quote"
+  expect scanning_error("# a\r\r\n\n\r[01 # b\r02\r\n]\r?")
+    == "a:8: unexpected character '?' (U+003F)"
+  expect scanning_error("\"a\rb\"") == "a:1: this text has no closing quote"
 }
