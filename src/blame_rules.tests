@@ -1,13 +1,5 @@
 // Tries the rules that settle the blame where the hex alone can't.
-import ./checking { Mistake }
-import ./helpers { step_of }
-import ./values { quoted, spaced_hex }
-
-fn mistake_in(fields: Str, wire: [u8], stated: Str = "") -> Mistake? {
-  step = step_of(fields, "{stated} is [{spaced_hex(wire)}]")
-  :wrong(mistake) = checking.check(Context { step, echoed: Map() }, wire) else return none
-  mistake
-}
+import ./helpers { blamed_for, correction, mistake_in, pasted, verdict }
 
 // The alphabet is small, so that text often holds a part of its ending.
 type Letter = Int where 0 <= it < 5
@@ -44,50 +36,55 @@ test "if more of its ending makes hex right, the correction adds the least that 
     written = head + text
     size = ending.wire.size
     longer = List.filled_by(size + 1, added => concat([written, ending.wire.last_items(added)]))
-    right = longer.first_where(wire => mistake_in(fields, wire) is none) else continue
-    mistake = mistake_in(fields, written) else continue
+    right = longer.first_where(wire => mistake_in(fields, pasted(wire)) is none) else continue
+    mistake = mistake_in(fields, pasted(written)) else continue
     expect mistake.flaw is :cut_short(at) and mistake.attempt.shape.name_at(at).ends_with("end")
     expect mistake.start == right.size - size
     expect mistake.corrected?.wire == right
   }
 }
 
-// Returns what's blamed and where, and the correction.
-fn blame(fields: Str, wire: [u8], stated: Str = "") -> Text {
-  mistake = mistake_in(fields, wire, stated) else return "right"
-  name: Text = match mistake.flaw {
-    :differs(at, _, _) | :invalid(at, _) | :cut_short(at) => mistake.attempt.shape.name_at(at)
-    :extra_bytes => "extra bytes"
-  }
-
-  "{name} at {mistake.start}: {mistake.corrected.map(it => quoted(it.wire)) else "no correction"}"
-}
-
 test "an ending is only missing if the stated values agree" {
-  line = `x text until end, end text = "\r\n"`
-  expect blame(line, "A\r", `x = "A\r"`) == `end at 2: "A\r\r\n"`
-  expect blame(line, "A\r", `x = "B"`) == `x at 0: "B\r\n"`
+  fields = `x text until end, end text = "\r\n"`
+  agrees = pasted("A\r", `x = "A\r"`)
+  expect verdict(fields, agrees) == "2..2 M.end is cut short"
+  expect correction(fields, agrees) == `"A\r\r\n"`
+
+  differs = pasted("A\r", `x = "B"`)
+  expect verdict(fields, differs) == "0..0 M.x should be 42"
+  expect correction(fields, differs) == `"B\r\n"`
 }
 
 test "a mistyped ending is kept as text, unless that would make another field wrong" {
-  expect blame(`x text until end, end text = "\r\n"`, "A\n") == `end at 2: "A\n\r\n"`
-  expect blame(`n dec1 = length(x), x text, end text = "\r\n"`, "1A\n\r") == `end at 2: "1A\r\n"`
+  plain = `x text until end, end text = "\r\n"`
+  expect verdict(plain, pasted("A\n")) == "2..2 M.end is cut short"
+  expect correction(plain, pasted("A\n")) == `"A\n\r\n"`
+
+  measured = `n dec1 = length(x), x text, end text = "\r\n"`
+  expect verdict(measured, pasted("1A\n\r")) == "2..4 M.end should be 0D 0A"
+  expect correction(measured, pasted("1A\n\r")) == `"1A\r\n"`
 }
 
+const names = `n dec1 = count(x), x list(n) { name text until end, end text = ";" }`
+
 test "a count that's one too high isn't taken for a missing ending" {
-  fields = `n dec1 = count(x), x list(n) { name text until end, end text = ";" }`
-  expect blame(fields, "2;") == `n at 0: "1;"`
-  expect blame(fields, "2A;B") == `x[1].end at 4: "2A;B;"`
+  expect verdict(names, pasted("2;")) == "0..1 M.n should be 31"
+  expect correction(names, pasted("2;")) == `"1;"`
+  expect verdict(names, pasted("2A;B")) == "4..4 M.x[1].end is cut short"
+  expect correction(names, pasted("2A;B")) == `"2A;B;"`
 }
 
 const uart = `baud text until c1, c1 text = ",", bits text until c2, c2 text = ","`
   + `, stop text until end, end text = "\r\n"`
 
 test "a delimiter that a receiver finds isn't blamed for a mistake elsewhere" {
-  expect blame(uart, "9600,8;1\r\n").starts_with("c2 ")
-  expect blame(`x text until end, end text = ";"`, "A;B") == `extra bytes at 2: "A;"`
-  expect blame(`n dec1 = count(x), x list(n) { name text until end, end text = ";" }`, "2A;")
-    == `n at 0: "1A;"`
+  expect mistake_in(uart, pasted("9600,8;1\r\n")).map(blamed_for) == "M.c2"
+
+  one_name = `x text until end, end text = ";"`
+  expect verdict(one_name, pasted("A;B")) == "2..3 extra bytes"
+  expect correction(one_name, pasted("A;B")) == `"A;"`
+  expect verdict(names, pasted("2A;")) == "0..1 M.n should be 31"
+  expect correction(names, pasted("2A;")) == `"1A;"`
 }
 
 type Width = Int where 0 <= it <= 4
@@ -95,11 +92,11 @@ type Widths = List<Width> where 1 <= it.size <= 4
 
 // What follows some right columns, and what should be blamed for it.
 table Slip     | fields: Str                     | written: Str | blamed: Str {
-  wrong_comma  | `y text until c, c text = ",", z text until end, end text = "\r\n"` | "8;1\r\n" | "c"
-  no_comma     | `y text until c, c text = ",", z text until end, end text = "\r\n"` | "81\r\n" | "c"
-  short_number | `n hex2 = 3, end text = "\r\n"` | "3\r\n"      | "n"
-  no_number    | `n hex2 = 3, end text = "\r\n"` | "\r\n"       | "n"
-  short_value  | `v bytes(2)`                    | "1"          | "v"
+  wrong_comma  | `y text until c, c text = ",", z text until end, end text = "\r\n"` | "8;1\r\n" | "M.c"
+  no_comma     | `y text until c, c text = ",", z text until end, end text = "\r\n"` | "81\r\n" | "M.c"
+  short_number | `n hex2 = 3, end text = "\r\n"` | "3\r\n"      | "M.n"
+  no_number    | `n hex2 = 3, end text = "\r\n"` | "\r\n"       | "M.n"
+  short_value  | `v bytes(2)`                    | "1"          | "M.v"
   stray_byte   | `v bytes(2)`                    | "123"        | "extra bytes"
 }
 
@@ -115,27 +112,35 @@ test "right columns are never blamed for a slip after them, and a correction kee
   }
 
   for slip in Slip.all {
-    verdict = blame(columns + slip.fields, right + slip.written)
-    expect verdict.starts_with("{slip.blamed} at ")
-    expect verdict.ends_with("no correction") or verdict.contains(": \"{right}")
+    mistake = mistake_in(columns + slip.fields, pasted(right + slip.written))
+      else panic("the slip was missed")
+    expect blamed_for(mistake) == slip.blamed
+    if mistake.corrected is some(example) { expect example.wire.starts_with(right) }
   }
 }
 
 test "a delimiter that a receiver finds is blamed only if that leaves fewer mistakes" {
   head = `x text until c, c text = ","`
-  expect blame("{head}, y text(2), z text(1)", "A;B,C") == `c at 1: "A,B,C"`
-  expect blame("{head}, y text(3)", "A;B,C") == "y at 4: no correction"
+  line = pasted("A;B,C")
+  expect verdict("{head}, y text(2), z text(1)", line) == "1..2 M.c should be 2C"
+  expect correction("{head}, y text(2), z text(1)", line) == `"A,B,C"`
+  expect verdict("{head}, y text(3)", line) == "4..5 M.y is cut short"
+  expect correction("{head}, y text(3)", line) is none
 }
 
 test "a stated value's missing delimiter is blamed, though a receiver finds one later" {
   fields = "name text until nul, nul u8 = 0, id u16be"
-  expect blame(fields, [0x41, 5, 0], `name = "A", id = 0x0500`) == `nul at 1: "A\x00\x05\x00"`
+  line = `name = "A", id = 0x0500 is [41 05 00]`
+  expect verdict(fields, line) == "1..2 M.nul should be 00"
+  expect correction(fields, line) == `"A\x00\x05\x00"`
 }
 
 test "a constant still says where a field ends if a length that uses a field is wrong" {
   fields = "w dec1, n dec1 = length(x) / w, x {each("bytes", "list of u8")}"
     + `, star text = "*", unit text until end, end text = ";"`
-  expect blame(fields, "2{each("0", "1", "9")}ABCD*V;") == `n at 1: "22ABCD*V;"`
+  line = pasted("2{each("0", "1", "9")}ABCD*V;")
+  expect verdict(fields, line) == "1..2 M.n should be 32"
+  expect correction(fields, line) == `"22ABCD*V;"`
 }
 
 type Crumb = u8 where it <= 2
@@ -153,10 +158,10 @@ test "if bytes are left over, the correction is the longest right message that t
     "x bytes until nul, nul u8 = 0, z u8",
   )
   wire = crumbs.map(crumb => u8(crumb))
-  mistake = mistake_in(fields, wire) else return
+  mistake = mistake_in(fields, pasted(wire)) else return
   if mistake.flaw is not :extra_bytes { return }
 
   beginnings = List.filled_by(wire.size, size => copy wire[..size])
-  longest = beginnings.last_where(beginning => mistake_in(fields, beginning) is none)
+  longest = beginnings.last_where(beginning => mistake_in(fields, pasted(beginning)) is none)
   expect mistake.corrected?.wire == longest and mistake.start == longest?.size
 }

@@ -1,23 +1,6 @@
-import ./helpers { hdlc, step_of }
-import ./values { spaced_hex }
+import ./helpers { hdlc, step_of, verdict }
 
 const framed = "size u8 = length(data), data bytes, sum u8 = sum8(size..data), end u8 raw = 0x7E"
-
-fn verdict(fields: Str, line: Str) -> Text {
-  step = step_of(fields, line)
-  wire = step.hex else panic("the step has no hex")
-  :wrong(mistake) = check(Context { step, echoed: Map() }, wire) else return "right"
-  shape = mistake.attempt.shape
-  what = match mistake.flaw {
-    :differs(at, _, expected) =>
-      "{step.piece_name(shape, at)} should be {spaced_hex(expected.wire)}"
-    :invalid(at, reason) => "{step.piece_name(shape, at)}: {reason}"
-    :cut_short(at) => "{step.piece_name(shape, at)} is cut short"
-    :extra_bytes => "extra bytes"
-  }
-
-  "{mistake.start}..{mistake.end} {what}"
-}
 
 test "values that aren't stated are read from the hex" {
   expect verdict(framed, each("", "data = [01 7E] ") + "is [02 01 7D 5E 81 7E]") == "right"

@@ -1,10 +1,12 @@
 // Helpers for the tests of several modules.
 import ./annotations
+import ./checking { Mistake }
 import ./conversations { Step }
+import ./encoding { Context }
 import ./manuals { Manual }
 import ./reports
 import ./transcripts
-import ./values { spaced_hex }
+import ./values { quoted, spaced_hex }
 
 // On one line, so that it doesn't change the line numbers of what follows.
 pub const hdlc = `escapes { [7E] as [7D 5E], [7D] as [7D 5D] } `
@@ -60,4 +62,40 @@ pub fn rows_of(file: Str) -> List<Text> {
   transcript = transcripts.play(manual.conversations[0])
   annotations.rows(transcript, transcript.examples.size - 1)
     .map(row => "{row.offset} {row.name} {annotations.show(row.piece)}: {row.explanation}")
+}
+
+// Returns the rest of a line that has these bytes as its hex.
+pub fn pasted(wire: [u8], stated: Str = "") -> Text { "{stated} is [{spaced_hex(wire)}]" }
+
+// Checks a line with hex against a message with these fields.
+pub fn mistake_in(fields: Str, line: Str) -> Mistake? {
+  step = step_of(fields, line)
+  wire = step.hex else panic("the step has no hex")
+  :wrong(mistake) = checking.check(Context { step, echoed: Map() }, wire) else return none
+  mistake
+}
+
+pub fn blamed_for(mistake: Mistake) -> Text {
+  match mistake.flaw {
+    :differs(at, _, _) | :invalid(at, _) | :cut_short(at) => "M.{mistake.attempt.shape.name_at(at)}"
+    :extra_bytes => "extra bytes"
+  }
+}
+
+// Returns which bytes are wrong, what's blamed, and why.
+pub fn verdict(fields: Str, line: Str) -> Text {
+  mistake = mistake_in(fields, line) else return "right"
+  why: Text = match mistake.flaw {
+    :differs(_, _, expected) => " should be {spaced_hex(expected.wire)}"
+    :invalid(_, reason) => ": {reason}"
+    :cut_short(_) => " is cut short"
+    :extra_bytes => ""
+  }
+
+  "{mistake.start}..{mistake.end} {blamed_for(mistake)}{why}"
+}
+
+// Returns the corrected bytes in quotes, since most of them are text.
+pub fn correction(fields: Str, line: Str) -> Text? {
+  quoted((try (try mistake_in(fields, line)).corrected).wire)
 }
