@@ -1,5 +1,7 @@
 // Tries padding from the file to the printed rows and reports.
+import server/scenarios { CommandResult }
 import ./helpers { file_of, last_outcome_of, manual_of, outcome, rows_of }
+import ./main { expect_run, refused }
 import ./plain_text
 import ./transcripts
 
@@ -147,4 +149,209 @@ test "only a long value runs down beside its bytes, and its padding doesn't" {
     `43 00 00 00 00 00 00 00 "C"`,
     "00 00",
   ]
+}
+
+// The rest run the whole command.
+
+test "a length and a checksum cover a name's padding" with scenarios {
+  source = `
+    message Rename from host {
+      size u8 = length(name)
+      name text(8) padded with [20] "The new name"
+      crc  u16le = crc16_modbus(size..name)
+    }
+    conversation "Names" {
+      Rename name = "PUMP"
+      Rename name = "VALVE-12"
+      Rename name = ""
+    }
+    `
+  printed = `
+    Names
+    =====
+
+    1. Rename, from host
+
+       08 50 55 4D 50 20 20 20 20 B0 CA
+
+       Offset  Bytes                    Field  Value           Explanation
+            0  08                       size   8               length of name
+            1  50 55 4D 50 20 20 20 20  name   "PUMP"          The new name; padded with 20
+            9  B0 CA                    crc    51888 (0xCAB0)  crc16_modbus of size to name
+
+    2. Rename, from host
+
+       08 56 41 4C 56 45 2D 31 32 EE 62
+
+       Offset  Bytes                    Field  Value           Explanation
+            0  08                       size   8               length of name
+            1  56 41 4C 56 45 2D 31 32  name   "VALVE-12"      The new name
+            9  EE 62                    crc    25326 (0x62EE)  crc16_modbus of size to name
+
+    3. Rename, from host
+
+       08 20 20 20 20 20 20 20 20 DA 5F
+
+       Offset  Bytes                    Field  Value           Explanation
+            0  08                       size   8               length of name
+            1  20 20 20 20 20 20 20 20  name   ""              The new name; padded with 20
+            9  DA 5F                    crc    24538 (0x5FDA)  crc16_modbus of size to name
+    `
+  expect_run("build p.wire", source, CommandResult { stdout: "{printed}\n" })
+}
+
+test "an echo leaves its source's padding behind" with scenarios {
+  source = `
+    message Rename from host { name text(6) padded with " " }
+    message Renamed from device {
+      stored text(8) padded with [00] = Rename.name
+      size   u8 = length(label)
+      label  text(size) = Rename.name + "!"
+    }
+    conversation "Echoes" {
+      Rename name = "PUMP"
+      Renamed
+    }
+    `
+  printed = `
+    Echoes
+    ======
+
+    1. Rename, from host
+
+       50 55 4D 50 20 20
+
+       Offset  Bytes              Field  Value   Explanation
+            0  50 55 4D 50 20 20  name   "PUMP"  padded with 20
+
+    2. Renamed, from device
+
+       50 55 4D 50 00 00 00 00 05 50 55 4D 50 21
+
+       Offset  Bytes                    Field   Value    Explanation
+            0  50 55 4D 50 00 00 00 00  stored  "PUMP"   echoes name of message 1; padded with 00
+            8  05                       size    5        length of label
+            9  50 55 4D 50 21           label   "PUMP!"  computed as Rename.name + "!"
+    `
+  expect_run("build p.wire", source, CommandResult { stdout: "{printed}\n" })
+}
+
+test "padding in a frame is escaped, unless it's raw" with scenarios {
+  source = `
+    escapes { [10] as [10 10] }
+    frame Packet {
+      key  bytes(3) padded with [10]
+      body
+      size u8 = length(key..body after escaping)
+    }
+    message Store from host in Packet { data bytes(4) padded with [10] raw }
+    conversation "Escapes" { Store key = [01], data = [0203] }
+    `
+  printed = """
+    ## Escapes
+
+    ### 1. Store, from host
+
+    ```
+    01 10 10 10 10 02 03 10 10 09
+    ```
+
+    | Offset | Bytes | Field | Value | Explanation |
+    |-:|-|-|-|-|
+    | 0 | `01 10 10 10 10` | key | 1 byte | padded with 10; 10 is sent as 10 10 |
+    | 5 | `02 03 10 10` | data | 2 bytes | padded with 10 |
+    | 9 | `09` | size | 9 | length of key to data, after escaping |
+    """
+  expect_run("build p.wire --format markdown", source, CommandResult { stdout: "{printed}\n" })
+}
+
+test "plain items and a record's fields are padded" with scenarios {
+  source = `
+    message Table from device {
+      units list(2) of text(3) padded with [20]
+      tags  list { with text(4) padded with [FF], padded u8 = sum8(with) }
+    }
+    conversation "Lists" {
+      Table units = {"V", "kWh"}, tags = {{with = "T1"}, {with = "FAN"}}
+    }
+    `
+  printed = `
+    Lists
+    =====
+
+    1. Table, from device
+
+       56 20 20 6B 57 68 54 31 FF FF 83 46 41 4E FF D4
+
+       Offset  Bytes        Field           Value       Explanation
+            0  56 20 20     units[0]        "V"         padded with 20
+            3  6B 57 68     units[1]        "kWh"
+            6  54 31 FF FF  tags[0].with    "T1"        padded with FF
+           10  83           tags[0].padded  131 (0x83)  sum8 of with
+           11  46 41 4E FF  tags[1].with    "FAN"       padded with FF
+           15  D4           tags[1].padded  212 (0xD4)  sum8 of with
+    `
+  expect_run("build p.wire", source, CommandResult { stdout: "{printed}\n" })
+}
+
+test "a check drops the padding from a value that it reads" with scenarios {
+  source = `
+    message Rename from host { name text(6) padded with " " }
+    message Renamed from device {
+      stored text(8) padded with [00] = Rename.name
+      size   u8 = length(label)
+      label  text(size) = Rename.name + "!"
+    }
+    conversation "Echoes" {
+      Rename is [50 55 4D 50 20 20]
+      Renamed is [50 55 4D 50 00 00 00 00 05 50 55 4D 50 21]
+    }
+    `
+  expect_run("check p.wire", source, CommandResult {
+    stdout: "Checked 2 examples: 2 right, 0 wrong.\n",
+  })
+}
+
+test "a check reports wrong padding" with scenarios {
+  source = `
+    message Rename from host { unit u8, name text(6) padded with [20] }
+    conversation "Wrong padding" { Rename name = "PUMP" is [01 50 55 4D 50 00 20] }
+    `
+  printed = `
+    p.wire:2: Rename.name, at offset 1, is wrong
+      in         message 1 of "Wrong padding"
+      written    01 50 55 4D 50 00 20
+                    ^^ ^^ ^^ ^^ ^^ ^^
+      found      [50 55 4D 50 00 20] = "PUMP\x00"
+      expected   [50 55 4D 50 20 20] = "PUMP"
+                 padded with 20
+      corrected  01 50 55 4D 50 20 20
+
+    Checked 1 example: 0 right, 1 wrong.
+    `
+  expect_run("check p.wire", source, CommandResult { exit_code: 1, stdout: "{printed}\n" })
+}
+
+test "a value that's too long for its padded field is refused" with scenarios {
+  source = `
+    message Rename from host { name text(8) padded with [20] }
+    conversation "Too long" { Rename name = "COMPRESSOR" }
+    `
+  expect_run(
+    "build p.wire",
+    source,
+    refused("p.wire:2: Rename.name: it has 10 bytes, but its size is 8"),
+  )
+}
+
+test "padding on a field with no fixed size is refused" with scenarios {
+  source = `
+    message Rename from host { size u8, nickname text(size) padded with [20] }
+    conversation "No fixed size" { Rename size = 8, nickname = "PUMP" }
+    `
+  expect_run(
+    "build p.wire",
+    source,
+    refused("p.wire:1: nickname can only be padded just after text(N) or bytes(N) of fixed size"),
+  )
 }
