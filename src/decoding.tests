@@ -1,7 +1,9 @@
 import codec
-import ./helpers { hdlc, outcomes_of, step_of }
-import ./values { spaced_hex }
+import server/scenarios { CommandResult }
 import ./examples
+import ./helpers { hdlc, outcomes_of, step_of }
+import ./main { expect_run }
+import ./values { spaced_hex }
 
 const doubling = `escapes { [10] as [10 10] }`
 
@@ -125,4 +127,71 @@ test "a length or a count finds its field's end, wherever its other numbers come
       """
     expect outcomes_of(file) == ["02 00 00", hex, hex]
   }
+}
+
+test "a length that also uses a field says where the data ends" with scenarios {
+  source = `
+    message Dump from device { width u8, n u8 = length(data) / width, data bytes, unit text until nul, nul u8 = 0 }
+    conversation "Samples" {
+      Dump width = 2, data = [01 02 03 04], unit = "V"
+      Dump is [02 02 01 02 03 04 56 00]
+    }
+    `
+  printed = `
+    Samples
+    =======
+
+    1. Dump, from device
+
+       02 02 01 02 03 04 56 00
+
+       Offset  Bytes        Field  Value    Explanation
+            0  02           width  2
+            1  02           n      2        computed as length(data) / width
+            2  01 02 03 04  data   4 bytes
+            6  56           unit   "V"
+            7  00           nul    0
+
+    2. Dump, from device
+
+       02 02 01 02 03 04 56 00
+
+       Offset  Bytes        Field  Value    Explanation
+            0  02           width  2
+            1  02           n      2        computed as length(data) / width
+            2  01 02 03 04  data   4 bytes
+            6  56           unit   "V"
+            7  00           nul    0
+    `
+  expect_run("build p.wire", source, CommandResult { stdout: "{printed}\n" })
+}
+
+test "in damaged hex, bytes with no size and a bare list settle for different ends" with scenarios {
+  source = `
+    message Block from device { n u8 = length(x), x bytes, star text = "*", unit text until end, end text = ";" }
+    message Items from device { n u8 = length(x), x list of u8, star text = "*", unit text until end, end text = ";" }
+    conversation "As bytes" { Block is [01 2A 41 3B] }
+    conversation "As a list" { Items is [01 2A 41 3B] }
+    `
+  printed = `
+    p.wire:3: Block.n, at offset 0, is wrong
+      in         message 1 of "As bytes"
+      written    01 2A 41 3B
+                 ^^
+      found      [01] = 1
+      expected   [00] = 0
+                 length of x
+      corrected  00 2A 41 3B
+
+    p.wire:4: Items.star, at offset 2, is wrong
+      in         message 1 of "As a list"
+      written    01 2A 41 3B
+                       ^^
+      found      [41] = "A"
+      expected   [2A] = "*"
+      corrected  01 2A 2A 3B
+
+    Checked 2 examples: 0 right, 2 wrong.
+    `
+  expect_run("check p.wire", source, CommandResult { exit_code: 1, stdout: "{printed}\n" })
 }

@@ -1,4 +1,6 @@
+import server/scenarios
 import ./helpers { manual_of, refusal }
+import ./main { expect_run, refused }
 
 const protocol = `
   message Ask from host { tag u8 = 0, id u8 }
@@ -45,4 +47,22 @@ test "a size can't refer to a later message either" {
   sized = `message Data from meter { data bytes(1 + Ask.id) } `
   expect refusal(sized + story([each("Data data = [00]", "Data is [00]"), "Ask id = 0"]))
     == "Data.data refers to Ask.id, but that's in a later message, on line 3"
+}
+
+test "an echo of a later message is refused" with scenarios {
+  source = `
+    message Read from host { token u16be = Welcome.token }
+    message Welcome from device { token u16be }
+    conversation "Too early" {
+      Read
+      Welcome token = 7
+    }
+    `
+  expect_run(
+    "build p.wire",
+    source,
+    refused(
+      "p.wire:4: Read.token refers to Welcome.token, but that's in a later message, on line 5"
+    ),
+  )
 }

@@ -1,4 +1,6 @@
+import server/scenarios { CommandResult }
 import ./helpers { file_of, last_outcome_of, outcome, outcomes_of }
+import ./main { expect_run, refused }
 import ./values { spaced_hex }
 
 test "a message that a receiver would read differently is refused" {
@@ -74,4 +76,70 @@ test "delimited text builds and passes exactly if a receiver that undoes the esc
   hex = spaced_hex(concat([text, delimiter, [next.byte()]]))
   expect printed == hex
   expect outcomes_of(file_of(fields, "M is [{hex}], M {stated} is [{hex}]", escapes)) == [hex, hex]
+}
+
+test "quoted text is built with its quotes doubled" with scenarios {
+  source = `
+    escapes { [22] as [22 22] }
+    message Say from host { open u8 raw = 0x22, s text until close, close u8 raw = 0x22, end text = "\n" }
+    conversation "Quotes" {
+      Say s = "a\"b"
+      Say is [22 35 22 22 22 0A]
+    }
+    `
+  printed = `
+    Quotes
+    ======
+
+    1. Say, from host
+
+       22 61 22 22 62 22 0A
+
+       Offset  Bytes        Field  Value      Explanation
+            0  22           open   34 (0x22)
+            1  61 22 22 62  s      "a\"b"     22 is sent as 22 22
+            5  22           close  34 (0x22)
+            6  0A           end    "\n"
+
+    2. Say, from host
+
+       22 35 22 22 22 0A
+
+       Offset  Bytes     Field  Value      Explanation
+            0  22        open   34 (0x22)
+            1  35 22 22  s      "5\""      22 is sent as 22 22
+            4  22        close  34 (0x22)
+            5  0A        end    "\n"
+    `
+  expect_run("build p.wire", source, CommandResult { stdout: "{printed}\n" })
+}
+
+test "a doubled quote passes a check, stated or not" with scenarios {
+  source = `
+    escapes { [22] as [22 22] }
+    message Say from host { open u8 raw = 0x22, s text until close, close u8 raw = 0x22, end text = "\n" }
+    conversation "Quotes" {
+      Say s = "a\"b" is [22 61 22 22 62 22 0A]
+      Say is [22 61 22 22 62 22 0A]
+      Say s = "\"" is [22 22 22 22 0A]
+      Say s = "" is [22 22 0A]
+    }
+    `
+  expect_run("check p.wire", source, CommandResult {
+    stdout: "Checked 4 examples: 4 right, 0 wrong.\n",
+  })
+}
+
+test "a closing quote can't be followed by another" with scenarios {
+  source = `
+    escapes { [22] as [22 22] }
+    message Say from host { s text until close, close u8 raw = 0x22, mark u8 raw }
+    conversation "Fine" { Say s = "a", mark = 0x21 }
+    conversation "Two quotes" { Say s = "a", mark = 0x22 }
+    `
+  expect_run(
+    "build p.wire",
+    source,
+    refused("p.wire:4: Say.s wouldn't decode to its value, since a receiver would mistake its end"),
+  )
 }

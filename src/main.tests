@@ -577,130 +577,6 @@ test "a wrong second comma is blamed, and not the first" with scenarios {
   expect_run("check p.wire", source, CommandResult { exit_code: 1, stdout: "{printed}\n" })
 }
 
-test "files are checked whether their lines end with LF, CR or CR LF" with scenarios {
-  printed = `
-    cr.wire:3: Ping.kind, at offset 0, is wrong
-      in         message 1 of "Old"
-      written    02
-                 ^^
-      found      [02] = 2
-      expected   [01] = 1
-      corrected  01
-
-    crlf.wire:3: Ping.kind, at offset 0, is wrong
-      in         message 1 of "Older"
-      written    03
-                 ^^
-      found      [03] = 3
-      expected   [01] = 1
-      corrected  01
-
-    Checked 3 examples: 1 right, 2 wrong.
-    `
-  with_tool(() => {
-    write_file(
-      "p.wire",
-      "message Ping from host \{ kind u8 = 1 }\nconversation \"New\" \{ Ping is [01] }\n",
-    )
-    write_file("cr.wire", "# From the old manual\rconversation \"Old\" \{\r  Ping is [02]\r}\r")
-    write_file(
-      "crlf.wire",
-      "# From the old manual\r\nconversation \"Older\" \{\r\n  Ping is [03]\r\n}\r\n",
-    )
-    expect run_command("check p.wire cr.wire crlf.wire")
-      == CommandResult { exit_code: 1, stdout: "{printed}\n" }
-  })
-}
-
-test "quoted text is built with its quotes doubled" with scenarios {
-  source = `
-    escapes { [22] as [22 22] }
-    message Say from host { open u8 raw = 0x22, s text until close, close u8 raw = 0x22, end text = "\n" }
-    conversation "Quotes" {
-      Say s = "a\"b"
-      Say is [22 35 22 22 22 0A]
-    }
-    `
-  printed = `
-    Quotes
-    ======
-
-    1. Say, from host
-
-       22 61 22 22 62 22 0A
-
-       Offset  Bytes        Field  Value      Explanation
-            0  22           open   34 (0x22)
-            1  61 22 22 62  s      "a\"b"     22 is sent as 22 22
-            5  22           close  34 (0x22)
-            6  0A           end    "\n"
-
-    2. Say, from host
-
-       22 35 22 22 22 0A
-
-       Offset  Bytes     Field  Value      Explanation
-            0  22        open   34 (0x22)
-            1  35 22 22  s      "5\""      22 is sent as 22 22
-            4  22        close  34 (0x22)
-            5  0A        end    "\n"
-    `
-  expect_run("build p.wire", source, CommandResult { stdout: "{printed}\n" })
-}
-
-test "a doubled quote passes a check, stated or not" with scenarios {
-  source = `
-    escapes { [22] as [22 22] }
-    message Say from host { open u8 raw = 0x22, s text until close, close u8 raw = 0x22, end text = "\n" }
-    conversation "Quotes" {
-      Say s = "a\"b" is [22 61 22 22 62 22 0A]
-      Say is [22 61 22 22 62 22 0A]
-      Say s = "\"" is [22 22 22 22 0A]
-      Say s = "" is [22 22 0A]
-    }
-    `
-  expect_run("check p.wire", source, CommandResult {
-    stdout: "Checked 4 examples: 4 right, 0 wrong.\n",
-  })
-}
-
-test "a length that also uses a field says where the data ends" with scenarios {
-  source = `
-    message Dump from device { width u8, n u8 = length(data) / width, data bytes, unit text until nul, nul u8 = 0 }
-    conversation "Samples" {
-      Dump width = 2, data = [01 02 03 04], unit = "V"
-      Dump is [02 02 01 02 03 04 56 00]
-    }
-    `
-  printed = `
-    Samples
-    =======
-
-    1. Dump, from device
-
-       02 02 01 02 03 04 56 00
-
-       Offset  Bytes        Field  Value    Explanation
-            0  02           width  2
-            1  02           n      2        computed as length(data) / width
-            2  01 02 03 04  data   4 bytes
-            6  56           unit   "V"
-            7  00           nul    0
-
-    2. Dump, from device
-
-       02 02 01 02 03 04 56 00
-
-       Offset  Bytes        Field  Value    Explanation
-            0  02           width  2
-            1  02           n      2        computed as length(data) / width
-            2  01 02 03 04  data   4 bytes
-            6  56           unit   "V"
-            7  00           nul    0
-    `
-  expect_run("build p.wire", source, CommandResult { stdout: "{printed}\n" })
-}
-
 test "an odd byte is all that a correction drops" with scenarios {
   source = `
     message Twin from host { x bytes, y bytes(length(x)) }
@@ -733,36 +609,6 @@ test "a stated value's missing delimiter is reported where it belongs" with scen
       corrected  41 00 05 00
 
     Checked 1 example: 0 right, 1 wrong.
-    `
-  expect_run("check p.wire", source, CommandResult { exit_code: 1, stdout: "{printed}\n" })
-}
-
-test "in damaged hex, bytes with no size and a bare list settle for different ends" with scenarios {
-  source = `
-    message Block from device { n u8 = length(x), x bytes, star text = "*", unit text until end, end text = ";" }
-    message Items from device { n u8 = length(x), x list of u8, star text = "*", unit text until end, end text = ";" }
-    conversation "As bytes" { Block is [01 2A 41 3B] }
-    conversation "As a list" { Items is [01 2A 41 3B] }
-    `
-  printed = `
-    p.wire:3: Block.n, at offset 0, is wrong
-      in         message 1 of "As bytes"
-      written    01 2A 41 3B
-                 ^^
-      found      [01] = 1
-      expected   [00] = 0
-                 length of x
-      corrected  00 2A 41 3B
-
-    p.wire:4: Items.star, at offset 2, is wrong
-      in         message 1 of "As a list"
-      written    01 2A 41 3B
-                       ^^
-      found      [41] = "A"
-      expected   [2A] = "*"
-      corrected  01 2A 2A 3B
-
-    Checked 2 examples: 0 right, 2 wrong.
     `
   expect_run("check p.wire", source, CommandResult { exit_code: 1, stdout: "{printed}\n" })
 }
@@ -816,116 +662,4 @@ test "a second line is extra, and a lone LF is kept as text" with scenarios {
     Checked 2 examples: 0 right, 2 wrong.
     `
   expect_run("check p.wire", source, CommandResult { exit_code: 1, stdout: "{printed}\n" })
-}
-
-test "a closing quote can't be followed by another" with scenarios {
-  source = `
-    escapes { [22] as [22 22] }
-    message Say from host { s text until close, close u8 raw = 0x22, mark u8 raw }
-    conversation "Fine" { Say s = "a", mark = 0x21 }
-    conversation "Two quotes" { Say s = "a", mark = 0x22 }
-    `
-  expect_run(
-    "build p.wire",
-    source,
-    refused("p.wire:4: Say.s wouldn't decode to its value, since a receiver would mistake its end"),
-  )
-}
-
-test "a file may mix its line endings, in comments and in hex" with scenarios {
-  source = "# Pasted\rmessage Pick from host \{ with list(2) of u8, tag text(2) padded with[20],"
-    + " last u8 = with[01] }\r\n\rconversation \"Mixed\" \{\n"
-    + "  Pick with = \{4, 9} is[04 09  # with\r    41 20  # tag ]\r\n    09]\r"
-    + "  Pick is [04 09 41 20 04]\n}\r"
-  printed = `
-    p.wire:8: Pick.last, at offset 4, is wrong
-      in         message 2 of "Mixed"
-      written    04 09 41 20 04
-                             ^^
-      found      [04] = 4
-      expected   [09] = 9
-                 same as with[1]
-      corrected  04 09 41 20 09
-
-    Checked 2 examples: 1 right, 1 wrong.
-    `
-  expect_run("check p.wire", source, CommandResult { exit_code: 1, stdout: "{printed}\n" })
-}
-
-test "a retry keeps its number, and the counter wraps" with scenarios {
-  source = `
-    counter turn from 1 to 3
-    crc own { width = 8, poly = 0x31, init = 0xFF }
-    values Status { ok = 0, busy = 1 }
-    frame Packet { seq u8 default next(turn), body, check u8 = own(seq..body) }
-    message Poll from host in Packet { channel u8 }
-    message Answer from device in Packet { seq = host.seq, status u8 as Status }
-    conversation "Retry" {
-      set turn = 3
-      first: Poll channel = 2
-      Answer status = busy
-      Poll seq = first.seq, channel = first.channel  "A retry keeps its number."
-      Poll channel = 5
-    }
-    `
-  printed = `
-    Retry
-    =====
-
-    1. Poll (first), from host
-
-       03 02 CE
-
-       Offset  Bytes  Field    Value       Explanation
-            0  03     seq      3           next from counter turn
-            1  02     channel  2
-            2  CE     check    206 (0xCE)  own of seq to channel
-
-    2. Answer, from device
-
-       03 01 9D
-
-       Offset  Bytes  Field   Value       Explanation
-            0  03     seq     3           echoes seq of message 1
-            1  01     status  1 (busy)
-            2  9D     check   157 (0x9D)  own of seq to status
-
-    3. Poll, from host
-       A retry keeps its number.
-
-       03 02 CE
-
-       Offset  Bytes  Field    Value       Explanation
-            0  03     seq      3           echoes seq of message 1
-            1  02     channel  2           echoes channel of message 1
-            2  CE     check    206 (0xCE)  own of seq to channel
-
-    4. Poll, from host
-
-       01 05 80
-
-       Offset  Bytes  Field    Value       Explanation
-            0  01     seq      1           next from counter turn
-            1  05     channel  5
-            2  80     check    128 (0x80)  own of seq to channel
-    `
-  expect_run("build p.wire", source, CommandResult { stdout: "{printed}\n" })
-}
-
-test "an echo of a later message is refused" with scenarios {
-  source = `
-    message Read from host { token u16be = Welcome.token }
-    message Welcome from device { token u16be }
-    conversation "Too early" {
-      Read
-      Welcome token = 7
-    }
-    `
-  expect_run(
-    "build p.wire",
-    source,
-    refused(
-      "p.wire:4: Read.token refers to Welcome.token, but that's in a later message, on line 5"
-    ),
-  )
 }

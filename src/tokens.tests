@@ -1,3 +1,5 @@
+import server/scenarios { CommandResult, run_command, write_file }
+import ./main { expect_run, with_tool }
 import ./values { quoted, spaced_hex }
 
 fn kinds(source: Str) -> List<Kind> { Tokens("a", source).all.map(token => token.kind) }
@@ -84,4 +86,59 @@ test "a file may mix its line endings, and quoted text can't hold one" {
   expect scanning_error("# a\r\r\n\n\r[01 # b\r02\r\n]\r?")
     == "a:8: unexpected character '?' (U+003F)"
   expect scanning_error("\"a\rb\"") == "a:1: this text has no closing quote"
+}
+
+test "files are checked whether their lines end with LF, CR or CR LF" with scenarios {
+  printed = `
+    cr.wire:3: Ping.kind, at offset 0, is wrong
+      in         message 1 of "Old"
+      written    02
+                 ^^
+      found      [02] = 2
+      expected   [01] = 1
+      corrected  01
+
+    crlf.wire:3: Ping.kind, at offset 0, is wrong
+      in         message 1 of "Older"
+      written    03
+                 ^^
+      found      [03] = 3
+      expected   [01] = 1
+      corrected  01
+
+    Checked 3 examples: 1 right, 2 wrong.
+    `
+  with_tool(() => {
+    write_file(
+      "p.wire",
+      "message Ping from host \{ kind u8 = 1 }\nconversation \"New\" \{ Ping is [01] }\n",
+    )
+    write_file("cr.wire", "# From the old manual\rconversation \"Old\" \{\r  Ping is [02]\r}\r")
+    write_file(
+      "crlf.wire",
+      "# From the old manual\r\nconversation \"Older\" \{\r\n  Ping is [03]\r\n}\r\n",
+    )
+    expect run_command("check p.wire cr.wire crlf.wire")
+      == CommandResult { exit_code: 1, stdout: "{printed}\n" }
+  })
+}
+
+test "a file may mix its line endings, in comments and in hex" with scenarios {
+  source = "# Pasted\rmessage Pick from host \{ with list(2) of u8, tag text(2) padded with[20],"
+    + " last u8 = with[01] }\r\n\rconversation \"Mixed\" \{\n"
+    + "  Pick with = \{4, 9} is[04 09  # with\r    41 20  # tag ]\r\n    09]\r"
+    + "  Pick is [04 09 41 20 04]\n}\r"
+  printed = `
+    p.wire:8: Pick.last, at offset 4, is wrong
+      in         message 2 of "Mixed"
+      written    04 09 41 20 04
+                             ^^
+      found      [04] = 4
+      expected   [09] = 9
+                 same as with[1]
+      corrected  04 09 41 20 09
+
+    Checked 2 examples: 1 right, 1 wrong.
+    `
+  expect_run("check p.wire", source, CommandResult { exit_code: 1, stdout: "{printed}\n" })
 }
