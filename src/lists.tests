@@ -65,7 +65,7 @@ test "a size may use a later list whose size is constant" {
   expect outcome(fields, each(`x = [09], y = {1, 2}`, "is [03 09 01 02]")) == "03 09 01 02"
 }
 
-test "the new words can still be names" {
+test "list, of and count can be names too" {
   expect outcome("list u8, of u8 = list, count u8 = of + 1", "list = 1") == "01 01 02"
   file = `
     crc count { width = 8, poly = 7 }

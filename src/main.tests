@@ -469,7 +469,7 @@ test "a circle through a record is refused" with scenarios {
   )
 }
 
-test "the words of lists are still names, and hex may touch its keyword" with scenarios {
+test "the words of lists can be names, and hex may touch its keyword" with scenarios {
   source = `
     message Page from host { list u8, index u8 default 3, count u8 = index + list, of bytes(1) default[01] }
     conversation "Old names" {

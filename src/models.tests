@@ -217,6 +217,7 @@ fn Dialect.declare(self, side: Side) -> Text {
 }
 
 pub data Line { side: Side, amount: Amount, data: Letters }
+pub type FewLines = List<Line> where 1 <= it.size <= 3
 pub type Letters = List<Letter> where it.size <= 20
 
 pub type Amount =

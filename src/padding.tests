@@ -51,7 +51,7 @@ test "the padding is one byte, in brackets or quotes" {
   expect outcome("r list \{ x text(4) padded {pad} }", "") == "r.x {advice}"
 }
 
-test "padded and with are still names" {
+test "padded and with can be names too" {
   fields = "with list(1) of u8, x text until padded\n padded u8 = 0, y u8 default with [00]"
   expect outcome(fields, `with = {7}, x = "A"`) == "07 41 00 07"
   expect outcome(fields, `with = {7}, x = "", y = padded + with[00]`) == "07 00 07"
