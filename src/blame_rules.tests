@@ -1,5 +1,8 @@
-// Tries the rules that settle the blame where the hex alone can't.
+// Tries the rules that settle the blame where the hex alone can't. The other tests of blame are in
+// pinpointing.tests.
+import server/scenarios { CommandResult }
 import ./helpers { blamed_for, correction, mistake_in, pasted, verdict }
+import ./main { expect_run }
 
 // The alphabet is small, so that text often holds a part of its ending.
 type Letter = Int where 0 <= it < 5
@@ -164,4 +167,177 @@ test "if bytes are left over, the correction is the longest right message that t
   beginnings = List.filled_by(wire.size, size => copy wire[..size])
   longest = beginnings.last_where(beginning => mistake_in(fields, pasted(beginning)) is none)
   expect mistake.corrected?.wire == longest and mistake.start == longest?.size
+}
+
+// The rest run the whole command.
+
+test "a short line ending is filled out, and the text is kept" with scenarios {
+  source = `
+    message Set from host { line text until end, end text = "\r\n" }
+    conversation "Right" { Set is [42 41 55 44 3D 39 36 30 30 0D 0A] }
+    conversation "No LF" { Set is [42 41 55 44 3D 39 36 30 30 0D] }
+    conversation "No ending" { Set is [42 41 55 44 3D 39 36 30 30] }
+    `
+  printed = `
+    p.wire:3: Set.end, at offset 9, is missing or cut short
+      in         message 1 of "No LF"
+      written    42 41 55 44 3D 39 36 30 30 0D
+                                            ^^
+      corrected  42 41 55 44 3D 39 36 30 30 0D 0A
+
+    p.wire:4: Set.end, at offset 9, is missing or cut short
+      in         message 1 of "No ending"
+      written    42 41 55 44 3D 39 36 30 30
+                                            ^^
+      corrected  42 41 55 44 3D 39 36 30 30 0D 0A
+
+    Checked 3 examples: 1 right, 2 wrong.
+    `
+  expect_run("check p.wire", source, CommandResult { exit_code: 1, stdout: "{printed}\n" })
+}
+
+test "a second line is extra, and a lone LF is kept as text" with scenarios {
+  source = `
+    message Reply from modem { line text until end, end text = "\r\n" }
+    conversation "Two lines" { Reply is [4F 4B 0D 0A 4F 4B 0D 0A] }
+    conversation "Only LF" { Reply is [4F 4B 0A] }
+    `
+  printed = `
+    p.wire:2: the message should end after Reply.end, but goes on at offset 4
+      in         message 1 of "Two lines"
+      written    4F 4B 0D 0A 4F 4B 0D 0A
+                             ^^ ^^ ^^ ^^
+      corrected  4F 4B 0D 0A
+
+    p.wire:3: Reply.end, at offset 3, is missing or cut short
+      in         message 1 of "Only LF"
+      written    4F 4B 0A
+                          ^^
+      corrected  4F 4B 0A 0D 0A
+
+    Checked 2 examples: 0 right, 2 wrong.
+    `
+  expect_run("check p.wire", source, CommandResult { exit_code: 1, stdout: "{printed}\n" })
+}
+
+test "a list's last ending is only missing if its record was begun" with scenarios {
+  source = `
+    message Names from device { n u8 = count(names), names list(n) { name text until end, end text = ";" } }
+    conversation "One too many" { Names is [02 41 3B] }
+    conversation "No last ending" { Names is [02 41 3B 42] }
+    `
+  printed = `
+    p.wire:2: Names.n, at offset 0, is wrong
+      in         message 1 of "One too many"
+      written    02 41 3B
+                 ^^
+      found      [02] = 2
+      expected   [01] = 1
+                 count of names
+      corrected  01 41 3B
+
+    p.wire:3: Names.names[1].end, at offset 4, is missing or cut short
+      in         message 1 of "No last ending"
+      written    02 41 3B 42
+                             ^^
+      corrected  02 41 3B 42 3B
+
+    Checked 2 examples: 0 right, 2 wrong.
+    `
+  expect_run("check p.wire", source, CommandResult { exit_code: 1, stdout: "{printed}\n" })
+}
+
+test "a short checksum is blamed, and not the star before it" with scenarios {
+  source = `
+    message Sentence from receiver {
+      start text = "$", type text(5), fields text until star, star text = "*"
+      checksum hex2 = xor8(type..fields), end text = "\r\n"
+    }
+    conversation "One digit" { Sentence is [24 47 50 48 44 54 2C 32 37 34 2E 30 37 2C 54 2A 33 0D 0A] }
+    conversation "No star" { Sentence is [24 47 50 48 44 54 2C 32 37 34 2E 30 37 2C 54 2B 30 33 0D 0A] }
+    `
+  printed = `
+    p.wire:5: Sentence.checksum, at offset 16, is wrong
+      in         message 1 of "One digit"
+      written    24 47 50 48 44 54 2C 32 37 34 2E 30 37 2C 54 2A
+                 33 0D 0A
+                 ^^ ^^
+      found      [33 0D]
+      expected   [30 33] = 3
+                 xor8 of type to fields
+      corrected  24 47 50 48 44 54 2C 32 37 34 2E 30 37 2C 54 2A
+                 30 33 0D 0A
+
+    p.wire:6: Sentence.star, at offset 15, is wrong
+      in         message 1 of "No star"
+      written    24 47 50 48 44 54 2C 32 37 34 2E 30 37 2C 54 2B
+                                                              ^^
+                 30 33 0D 0A
+      found      [2B] = "+"
+      expected   [2A] = "*"
+      corrected  24 47 50 48 44 54 2C 32 37 34 2E 30 37 2C 54 2A
+                 30 33 0D 0A
+
+    Checked 2 examples: 0 right, 2 wrong.
+    `
+  expect_run("check p.wire", source, CommandResult { exit_code: 1, stdout: "{printed}\n" })
+}
+
+test "a wrong second comma is blamed, and not the first" with scenarios {
+  source = `
+    message Uart from host {
+      baud text until c1, c1 text = ",", bits text until c2, c2 text = ","
+      stop text until end, end text = "\r\n"
+    }
+    conversation "Right" { Uart is [39 36 30 30 2C 38 2C 31 0D 0A] }
+    conversation "A semicolon" { Uart is [39 36 30 30 2C 3B 0D 0A] }
+    `
+  printed = `
+    p.wire:6: Uart.c2, at offset 5, is wrong
+      in         message 1 of "A semicolon"
+      written    39 36 30 30 2C 3B 0D 0A
+                                ^^
+      found      [3B] = ";"
+      expected   [2C] = ","
+      corrected  39 36 30 30 2C 2C 0D 0A
+
+    Checked 2 examples: 1 right, 1 wrong.
+    `
+  expect_run("check p.wire", source, CommandResult { exit_code: 1, stdout: "{printed}\n" })
+}
+
+test "a stated value's missing delimiter is reported where it belongs" with scenarios {
+  source = `
+    message Tag from host { name text until nul, nul u8 = 0, id u16be }
+    conversation "No nul" { Tag name = "A", id = 0x0500 is [41 05 00] }
+    `
+  printed = `
+    p.wire:2: Tag.nul, at offset 1, is wrong
+      in         message 1 of "No nul"
+      written    41 05 00
+                    ^^
+      found      [05] = 5
+      expected   [00] = 0
+      corrected  41 00 05 00
+
+    Checked 1 example: 0 right, 1 wrong.
+    `
+  expect_run("check p.wire", source, CommandResult { exit_code: 1, stdout: "{printed}\n" })
+}
+
+test "an odd byte is all that a correction drops" with scenarios {
+  source = `
+    message Twin from host { x bytes, y bytes(length(x)) }
+    conversation "An odd byte" { Twin is [01 02 03 04 05] }
+    `
+  printed = `
+    p.wire:2: the message should end after Twin.y, but goes on at offset 4
+      in         message 1 of "An odd byte"
+      written    01 02 03 04 05
+                             ^^
+      corrected  01 02 03 04
+
+    Checked 1 example: 0 right, 1 wrong.
+    `
+  expect_run("check p.wire", source, CommandResult { exit_code: 1, stdout: "{printed}\n" })
 }
