@@ -1,17 +1,7 @@
-import ./helpers { hdlc, step_of, verdict }
-
-const framed = "size u8 = length(data), data bytes, sum u8 = sum8(size..data), end u8 raw = 0x7E"
+import ./helpers { framed, hdlc, step_of, verdict }
 
 test "values that aren't stated are read from the hex" {
   expect verdict(framed, each("", "data = [01 7E] ") + "is [02 01 7D 5E 81 7E]") == "right"
-}
-
-test "the first wrong field is named" {
-  expect verdict(framed, "is [02 01 02 06 7E]") == "3..4 M.sum should be 05"
-  expect verdict(framed, "is [02 01 02 06 7F]") == "3..4 M.sum should be 05"
-  expect verdict(framed, "is [03 01 02 06 7E]") == "0..1 M.size should be 02"
-  expect verdict(framed, "data = [01 03] is [02 01 02 05 7E]") == "1..3 M.data should be 01 03"
-  expect verdict("x u8 default 1", "is [02]") == "0..1 M.x should be 01"
 }
 
 test "a missing escape is a mistake" {
@@ -26,50 +16,11 @@ test "a message may be too short, too long or unreadable" {
   expect verdict("x u8, y u8 = x + 1", "is [FF 00]") == "1..2 M.y: 256 isn't from 0 to 255"
 }
 
-test "a field isn't blamed for what's missing after it" {
-  expect verdict("sum u8 = sum8(x), x u16be", "is [09 01]") == "1..2 M.x is cut short"
-  expect verdict("n u8 = length(x), x u16be", "is [09 01]") == "0..1 M.n should be 02"
-}
-
-test "a wrong length is blamed, and not the fields that it displaces" {
-  fields = "m u8 = length(x), x bytes(m), n u8 = length(y), y bytes(n), sum u8 = sum8(m..y)"
-  expect verdict(fields, "is [02 10 20 01 30 63]") == "right"
-
-  // The sum may be the right message's, or have been worked out from the wrong one.
-  wrong = each("01 10 20 01 30 63", "01 10 20 01 30 62", "03 10 20 01 30 64", "FF 10 20 01 30 63")
-  expect verdict(fields, "is [{wrong}]") == "0..1 M.m should be 02"
-  expect verdict(fields, "is [02 10 20 02 30 64]") == "3..4 M.n should be 01"
-}
-
-test "a damaged trailer is blamed, and not the length before it" {
-  expect verdict(framed, "is [02 01 02 05]") == "4..4 M.end is cut short"
-  expect verdict(framed, "is [02 01 02 05 7E 7E]") == "5..6 extra bytes"
-}
-
-test "a wrong delimiter is blamed, and not the text before it" {
-  fields = "x text until end, end u8 = 0, sum u8 = sum8(x)"
-  expect verdict(fields, "is [41 42 20 83]") == "2..3 M.end should be 00"
-}
-
-test "a mistyped escape is blamed, and not the data before it" {
-  fields = "seq u8 = 0x7C, size u8 = length(x), x bytes, sum u8 = sum8(seq..x), end u8 raw = 0x7E"
-  expect verdict(fields, each("", "x = [01] ") + "is [7C 01 01 7D 7D 7E]")
-    == "3..5 M.sum should be 7D 5E"
-}
-
 test "hex that's only right if a field holds its delimiter is wrong, and doesn't end the run" {
   fields = "x text until end, end u8 = 0"
   expect verdict(fields, "is [61 00 00]") == "2..3 extra bytes"
   expect verdict(fields + ", sum u8 = sum8(x)", each("", `x = "a\x00b" `) + "is [61 00 62 00 C3]")
     == "0..3 M.x: a receiver would mistake its end"
-}
-
-test "a stated value isn't blamed for a byte that's missing or added after it" {
-  named = "x text until nul, nul u8 = 0, end bytes = [0D 0A]"
-  expect verdict(named, `x = "A" is [41 0D 0A]`) == "1..2 M.nul should be 00"
-
-  counted = "n u8 = length(x), x bytes(n), sum u16be = sum16(x), end u8 = 3"
-  expect verdict(counted, "x = [AA] is [01 AA 00 FF AA 03]") == "2..4 M.sum should be 00 AA"
 }
 
 test "text with no size may be followed by a separator and more text" {

@@ -11,6 +11,13 @@ import ./values { quoted, spaced_hex }
 // On one line, so that it doesn't change the line numbers of what follows.
 pub const hdlc = `escapes { [7E] as [7D 5E], [7D] as [7D 5D] } `
 
+// The fields of messages that several files try.
+pub const framed =
+  "size u8 = length(data), data bytes, sum u8 = sum8(size..data), end u8 raw = 0x7E"
+
+pub const counted = "n u8 = count(ids), ids list(n) of u8"
+pub const tagged = `params list { id u8 default index + 1, size u8 = length(data), data bytes(size), check u8 = sum8(id..data) }`
+
 // Returns a file with one message, M, and one conversation.
 pub fn file_of(fields: Str, steps: Str = "", declarations: Str = hdlc) -> Text {
   "{declarations} message M from a \{ {fields} } conversation \"T\" \{ {steps} }"

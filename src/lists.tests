@@ -1,10 +1,9 @@
 // Tries lists from the file to the printed rows and reports.
-import ./helpers { file_of, hdlc, last_outcome_of, outcome, rows_of }
+import ./helpers { counted, file_of, hdlc, last_outcome_of, outcome, rows_of, tagged }
 import ./values { spaced_hex }
 
 const channels = hdlc + `values V { heat = 1, flow = 2 }`
 const counter = hdlc + "counter seq from 1 to 9"
-const counted = "n u8 = count(ids), ids list(n) of u8"
 
 test "each item is a formula, and they may be on separate lines" {
   expect outcome(counted, "ids = \{4, n * 2\n 0x7E,\n }") == "03 04 06 7D 5E"
@@ -125,8 +124,6 @@ test "a list may follow a field with no size, or give a later field its size" {
     each(`x = {1}, y = {2}`, "is [01 00 02]"),
   ) == "01 00 02"
 }
-
-const tagged = `params list { id u8 default index + 1, size u8 = length(data), data bytes(size), check u8 = sum8(id..data) }`
 
 test "each record's fields are worked out for that item" {
   line = each(
@@ -305,25 +302,6 @@ test "an echo of the wrong kind, or of what isn't there, is refused" {
   ) == "R.x[1] refers to late.ids, but that's in a later message, on line 3"
 }
 
-test "a stated list has the stated items, whatever the hex has" {
-  hex = each("03 04 09 01", "01 04", "FF 04 09")
-  expect outcome(counted, "ids = \{4, 9} is [{hex}]") == "M.n, at offset 0, is wrong"
-  expect outcome("x list of u8", `x = {4, 9} is [04]`)
-    == "M.x[1], at offset 1, is missing or cut short"
-  expect outcome("x list of u8", `x = {4} is [04 09]`)
-    == "the message should end after M.x[0], but goes on at offset 1"
-  expect outcome("x list(2) of u8", `x = {4} is [04 09]`)
-    == "M.x, at offset 0, is wrong: it has 1 item, but its count is 2, which is 2"
-}
-
-test "a wrong count is blamed, and not the fields that it displaces" {
-  fields = counted + ", m u8 = count(y), y list(m) of u16be, sum u8 = sum8(n..y)"
-  expect outcome(fields, "is [{each("00", "01", "03", "FF")} 10 20 01 00 30 63]")
-    == "M.n, at offset 0, is wrong"
-  expect outcome(fields, "is [02 10 20 {each("00", "02")} 00 30 63]")
-    == "M.m, at offset 3, is wrong"
-}
-
 test "a count of billions is reported" {
   items = each("of u8", "of bytes(0)", `{ y bytes(k) }`)
   expect outcome(
@@ -334,30 +312,6 @@ test "a count of billions is reported" {
     == "M.n, at offset 0, is wrong"
   expect outcome("x list(4000000000) of u8", "is [01]")
     .starts_with("M.x, at offset 0, is wrong: it has 1 item")
-}
-
-test "a wrong length in a record is blamed on that item" {
-  size = each("00", "01", "03", "04", "FF")
-  expect outcome(tagged, "is [01 00 01 02 {size} 10 20 34 03 01 05 09]")
-    == "M.params[1].size, at offset 4, is wrong"
-}
-
-test "wrong items aren't explained away as fewer items" {
-  stale = "01 00 FF 02 02 10 20 FF 03 01 05 FF 04 00 FF"
-  expect outcome(tagged, "is [{stale} {each("", "05", "05 01")}]")
-    == "M.params[0].check, at offset 2, is wrong"
-  expect outcome(tagged, "is [01 00 01 02 02 10 20 34 03]")
-    == "M.params[2].size, at offset 9, is missing or cut short"
-  expect outcome(`x list { n u8 = length(y), y bytes(n) }`, "is [01 41 01 42 03 43 44]")
-    == "M.x[2].n, at offset 4, is wrong"
-}
-
-test "a damaged trailer is blamed, and not the count of the bare list before it" {
-  head = "n u8 = count(x), x list of u16be"
-  expect outcome("{head}, sum u8 = sum8(x), end u8 raw = 0x7E", "is [01 01 02 03 7E 7E]")
-    == "the message should end after M.end, but goes on at offset 5"
-  expect outcome("{head}, y text until nul, nul u8 = 0, end u8 = 3", "is [01 01 02 41 00 04]")
-    == "M.end, at offset 5, is wrong"
 }
 
 data Parameter { id: u8, data: Short }

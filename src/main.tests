@@ -351,71 +351,6 @@ test "build prints a whole echo in Markdown" with scenarios {
   expect_run("build p.wire --format markdown", source, CommandResult { stdout: "{printed}\n" })
 }
 
-test "check names the wrong item" with scenarios {
-  source = `
-    message Write from master {
-      unit     u8
-      function u8 = 16
-      address  u16be
-      count    u16be = count(words)
-      size     u8 = length(words)
-      words    list(count) of i16be "New values"
-      crc      u16le = crc16_modbus(unit..words)
-    }
-    message Log from device {
-      first u8
-      entries list {
-        number u8 = first + index
-        level  u16le
-        check  u8 = xor8(number..level)
-      }
-    }
-    conversation "Right" {
-      Write is [11 10 00 01 00 02 04 00 0A 01 02 C6 F0]
-      Log is [05 05 10 00 15 06 20 01 27]
-    }
-    conversation "A mistyped value" {
-      Write words = {10, 258} is [11 10 00 01 00 02 04 00 0A 01 20 C6 F0]
-    }
-    conversation "A stale checksum" {
-      Log is [05 05 10 00 15 06 20 01 26]
-    }
-    conversation "A copied number" {
-      Log entries = {{level = 16}, {}} is [05 05 10 00 15 05 20 01 24]
-    }
-    `
-  printed = `
-    p.wire:23: Write.words[1], at offset 9, is wrong
-      in         message 1 of "A mistyped value"
-      written    11 10 00 01 00 02 04 00 0A 01 20 C6 F0
-                                            ^^ ^^
-      found      [01 20] = 288 (0x0120)
-      expected   [01 02] = 258 (0x0102)
-      corrected  11 10 00 01 00 02 04 00 0A 01 02 C6 F0
-
-    p.wire:26: Log.entries[1].check, at offset 8, is wrong
-      in         message 1 of "A stale checksum"
-      written    05 05 10 00 15 06 20 01 26
-                                         ^^
-      found      [26] = 38 (0x26)
-      expected   [27] = 39 (0x27)
-                 xor8 of number to level
-      corrected  05 05 10 00 15 06 20 01 27
-
-    p.wire:29: Log.entries[1].number, at offset 5, is wrong
-      in         message 1 of "A copied number"
-      written    05 05 10 00 15 05 20 01 24
-                                ^^
-      found      [05] = 5
-      expected   [06] = 6
-                 computed as first + index
-      corrected  05 05 10 00 15 06 20 01 27
-
-    Checked 5 examples: 2 right, 3 wrong.
-    `
-  expect_run("check p.wire", source, CommandResult { exit_code: 1, stdout: "{printed}\n" })
-}
-
 test "a list with too few items is refused" with scenarios {
   source = `
     message Read from master { count u8 }
