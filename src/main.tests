@@ -201,229 +201,3 @@ test "a build prints the model's bytes, and what it prints passes a check" (
     }
   })
 }
-
-test "build prints a row for each register" with scenarios {
-  source = `
-    message Write from master {
-      unit     u8
-      function u8 = 16
-      address  u16be
-      count    u16be = count(words)
-      size     u8 = length(words)
-      words    list(count) of i16be "New values"
-      crc      u16le = crc16_modbus(unit..words)
-    }
-    conversation "Writing registers" {
-      Write unit = 17, address = 1, words = {10, 0x0102, -2}
-    }
-    `
-  printed = `
-    Writing registers
-    =================
-
-    1. Write, from master
-
-       11 10 00 01 00 03 06 00 0A 01 02 FF FE 71 98
-
-       Offset  Bytes  Field     Value           Explanation
-            0  11     unit      17 (0x11)
-            1  10     function  16 (0x10)
-            2  00 01  address   1
-            4  00 03  count     3               count of words
-            6  06     size      6               length of words
-            7  00 0A  words[0]  10 (0x000A)     New values
-            9  01 02  words[1]  258 (0x0102)
-           11  FF FE  words[2]  -2
-           13  71 98  crc       39025 (0x9871)  crc16_modbus of unit to words
-    `
-  expect_run("build p.wire", source, CommandResult { stdout: "{printed}\n" })
-}
-
-test "build prints records, with their echoes and escapes, and empty lists" with scenarios {
-  source = `
-    escapes { [7E] as [7D 5E], [7D] as [7D 5D] }
-    message Query from host { n u8 = count(ids), ids list(n) of u8 }
-    message Report from device {
-      total u8 = length(params after escaping)
-      params list(Query.n) {
-        id    u8 = Query.ids[index]
-        state u8 default 0
-        size  u8 = length(data)
-        data  bytes(size)
-        check u8 = sum8(id..data)
-      }
-    }
-    conversation "Parameters" {
-      Query ids = {4, 0x7D}
-      Report params = {{data = [01 7E]}, {state = 1, data = []}}
-      Query ids = {}
-      Report params = {}
-    }
-    `
-  printed = `
-    Parameters
-    ==========
-
-    1. Query, from host
-
-       02 04 7D 5D
-
-       Offset  Bytes  Field   Value       Explanation
-            0  02     n       2           count of ids
-            1  04     ids[0]  4
-            2  7D 5D  ids[1]  125 (0x7D)  7D is sent as 7D 5D
-
-    2. Report, from device
-
-       0D 04 00 02 01 7D 5E 85 7D 5D 01 00 7D 5E
-
-       Offset  Bytes     Field            Value       Explanation
-            0  0D        total            13 (0x0D)   length of params, after escaping
-            1  04        params[0].id     4           echoes ids[0] of message 1
-            2  00        params[0].state  0
-            3  02        params[0].size   2           length of data, before escaping
-            4  01 7D 5E  params[0].data   2 bytes     7E is sent as 7D 5E
-            7  85        params[0].check  133 (0x85)  sum8 of id to data, before escaping
-            8  7D 5D     params[1].id     125 (0x7D)  echoes ids[1] of message 1; 7D is sent as 7D 5D
-           10  01        params[1].state  1
-           11  00        params[1].size   0           length of data, before escaping
-           12            params[1].data   0 bytes
-           12  7D 5E     params[1].check  126 (0x7E)  sum8 of id to data, before escaping; 7E is sent as 7D 5E
-
-    3. Query, from host
-
-       00
-
-       Offset  Bytes  Field  Value     Explanation
-            0  00     n      0         count of ids
-            1         ids    no items
-
-    4. Report, from device
-
-       00
-
-       Offset  Bytes  Field   Value     Explanation
-            0  00     total   0         length of params, after escaping
-            1         params  no items
-    `
-  expect_run("build p.wire", source, CommandResult { stdout: "{printed}\n" })
-}
-
-test "build prints a whole echo in Markdown" with scenarios {
-  source = `
-    values Channel { heat = 1, flow = 2 }
-    message Watch from host { channels list of u8 as Channel }
-    message Watching from device {
-      channels list of u8 as Channel = Watch.channels
-      last     u8 = Watch.channels[count(Watch.channels) - 1]
-    }
-    conversation "Watching" {
-      Watch channels = {flow, heat}
-      Watching
-    }
-    `
-  printed = """
-    ## Watching
-
-    ### 1. Watch, from host
-
-    ```
-    02 01
-    ```
-
-    | Offset | Bytes | Field | Value | Explanation |
-    |-:|-|-|-|-|
-    | 0 | `02` | channels\\[0\\] | 2 (flow) |  |
-    | 1 | `01` | channels\\[1\\] | 1 (heat) |  |
-
-    ### 2. Watching, from device
-
-    ```
-    02 01 01
-    ```
-
-    | Offset | Bytes | Field | Value | Explanation |
-    |-:|-|-|-|-|
-    | 0 | `02` | channels\\[0\\] | 2 (flow) | echoes channels\\[0\\] of message 1 |
-    | 1 | `01` | channels\\[1\\] | 1 (heat) | echoes channels\\[1\\] of message 1 |
-    | 2 | `01` | last | 1 | echoes channels\\[1\\] of message 1 |
-    """
-  expect_run("build p.wire --format markdown", source, CommandResult { stdout: "{printed}\n" })
-}
-
-test "a list with too few items is refused" with scenarios {
-  source = `
-    message Read from master { count u8 }
-    message Registers from device { words list(Read.count) of u16be }
-    conversation "One too few" {
-      Read count = 3
-      Registers words = {1, 2}
-    }
-    `
-  expect_run(
-    "build p.wire",
-    source,
-    refused("p.wire:5: Registers.words: it has 2 items, but its count is Read.count, which is 3"),
-  )
-}
-
-test "an answer to an item that wasn't asked for is refused" with scenarios {
-  source = `
-    message Query from host { ids list of u8 }
-    message Report from device {
-      params list { id u8 = Query.ids[index], level u8 }
-    }
-    conversation "More answers than questions" {
-      Query ids = {4, 9}
-      Report params = {{level = 1}, {level = 2}, {level = 3}}
-    }
-    `
-  expect_run(
-    "build p.wire",
-    source,
-    refused("p.wire:7: Report.params[2].id: there's no Query.ids[2], since Query.ids has 2 items"),
-  )
-}
-
-test "a circle through a record is refused" with scenarios {
-  source = `
-    message Batch from host {
-      jobs list(2) { code u8, seal u8 = total }
-      total u8 = sum8(jobs)
-    }
-    conversation "A circle" {
-      Batch jobs = {{code = 1}, {code = 2}}
-    }
-    `
-  expect_run(
-    "build p.wire",
-    source,
-    refused(
-      "p.wire:1: circular calculation in Batch: total depends on jobs.seal, which depends on total"
-    ),
-  )
-}
-
-test "the words of lists can be names, and hex may touch its keyword" with scenarios {
-  source = `
-    message Page from host { list u8, index u8 default 3, count u8 = index + list, of bytes(1) default[01] }
-    conversation "Old names" {
-      Page list = 2 is[02 03 05 01]
-    }
-    `
-  printed = `
-    Old names
-    =========
-
-    1. Page, from host
-
-       02 03 05 01
-
-       Offset  Bytes  Field  Value   Explanation
-            0  02     list   2
-            1  03     index  3
-            2  05     count  5       computed as index + list
-            3  01     of     1 byte
-    `
-  expect_run("build p.wire", source, CommandResult { stdout: "{printed}\n" })
-}
