@@ -163,3 +163,49 @@ nor the layout gives is read from it, be it a whole list or a value that a state
 State the values that the manual's prose mentions: a typo in
 one that you leave out can only show up as a wrong checksum or echo. `build` checks such messages
 too, and annotates them if they're right.
+
+## Checking
+
+A list that you state has the items that you state. In any other, **a check counts the items as a
+receiver would, unless the message then doesn't end with the hex, and another number leaves just one
+mistake.** A receiver goes by the list's count. It gives a bare list the items that leave room for the
+later fields, or if no number does, just enough to use up the hex. Whole items are never written off
+as extra bytes to leave just one mistake.
+
+Hex alone can't always settle the blame, so a check follows these rules:
+- Say a message ends with a constant, just after text or bytes with `until` or no size. If adding some or all of that constant makes the hex right, it's missing or cut short. The correction keeps every byte that you wrote, and adds the fewest.
+- An `until` delimiter that a receiver finds is blamed only if that leaves fewer wrong fields, or if the value before it is stated.
+- Of two guesses that only leave bytes over, it takes the one that leaves fewer.
+
+## Pitfalls and limits
+
+### What a frame or a padded field can hold
+
+Only `until` or escaping keeps a frame's marker out of a field. A `raw` length of 126 prints `7E 7E …`
+in an HDLC frame, and text with no size may hold the CR LF that ends its message.
+
+A padded value can't end with its pad byte, since a receiver would drop that byte, so `[01 00]` is
+refused in a field that's `padded with [00]`. And if you don't state a padded value, a check reads a
+wrong pad byte as part of it. A padded field's size has no limit of its own, so filling one that's
+too large for memory ends the run with 102.
+
+### Blame
+
+Beyond the rules under [Checking](#checking), blame is a guess. A check searches for the likeliest way
+to split damaged hex, and tries fewer ways the longer the message is. With values unstated:
+- A wrong length can be misplaced in just five records of 64 bytes. Even with no list, the search can miss it past about 1 KB with two counted fields, or 150 KB with one.
+- A missing checksum can be blamed on an earlier length or constant.
+- After text with no size, a record's mistake can be blamed on the text's terminator.
+- A mistyped line ending may be kept as text, so `OK\n` is corrected to `OK\n\r\n`.
+- A wrong or missing delimiter that doesn't end the message can be put in the wrong place, over some of the text, or be taken for a later one that's just like it. So declare CR LF as one field.
+- Past about 1 KB, more bytes may be called extra than need be.
+
+Even with its values stated, a record that lacks its last byte can be blamed on its data.
+
+### Speed
+
+A run gets slow when a field with no size is followed by another whose size varies, since that takes
+quadratic time. If the last delimiter of such a message is missing, 4 KB takes some 3 seconds.
+A bare list is such a field too. And if a field with no size comes before 10,000 records whose sizes
+vary, a long value there, or a wrong length or constant anywhere, can take many minutes. Otherwise 10,000
+records build and check within seconds.
