@@ -179,22 +179,47 @@ Hex alone can't always settle the blame, so a check follows these rules:
 
 ## Pitfalls and limits
 
+### Slips that get no warning
+
+- A forgotten `=` or `+` turns text into a description or a note. `magic text(2) "OK"` passes the hex for `NO`, and `M s = "AT" "+RST"` sends only `AT`.
+- A field named `index` replaces the item's number in the message's records, even if it's the frame's. With `index u8 = 7` in the frame, `r list(2) { i u8 = index }` builds `07 07`, and not `00 01`.
+- Two uses of a counter in one message get the same number, so `{next(c), next(c)}` builds `01 01`.
+- A circle among a frame's fields isn't refused until a message is declared in that frame.
+
+### One refusal hides every report
+
+A value that can't be worked out on a line without hex is a refused file, even if it was echoed from
+earlier hex. A check then exits with 2, and reports none of the wrong examples in any conversation.
+
+### A field with no size
+
+Such a field is read as the shortest that suits the later fields' sizes, constants and lengths.
+Checksums and echoed values don't help to find its end, so a right example can fail, and its correction
+can spoil it. Given `a text, k u8 = length(b), b bytes(k), c u8 = sum8(b)`, the hex `[03 41 01 42 42]`
+is right for `a = [03 41], b = [42]`, but a check takes `a` as empty, and changes the checksum to `84`.
+
 ### What a frame or a padded field can hold
 
 Only `until` or escaping keeps a frame's marker out of a field. A `raw` length of 126 prints `7E 7E …`
 in an HDLC frame, and text with no size may hold the CR LF that ends its message.
 
 A padded value can't end with its pad byte, since a receiver would drop that byte, so `[01 00]` is
-refused in a field that's `padded with [00]`. And if you don't state a padded value, a check reads a
-wrong pad byte as part of it. A padded field's size has no limit of its own, so filling one that's
-too large for memory ends the run with 102.
+refused in a field that's `padded with [00]`. That goes for echoes too. If a padded field echoes an
+unpadded one that holds `"PUMP    "`, hex with those same eight bytes is called wrong, so add padding
+to both at once.
+
+If you don't state a padded value, a check reads a wrong pad byte as part of it. And if the padding is
+a byte short, the next byte is read into the value, so a checksum after it is called missing.
+
+A padded field's size has no limit of its own. One of 10 MB takes some 340 MB to build, and one that's
+too large for memory ends the run with 102, and a stack trace that doesn't name the field.
 
 ### Blame
 
 Beyond the rules under [Checking](#checking), blame is a guess. A check searches for the likeliest way
 to split damaged hex, and tries fewer ways the longer the message is. With values unstated:
-- A wrong length can be misplaced in just five records of 64 bytes. Even with no list, the search can miss it past about 1 KB with two counted fields, or 150 KB with one.
-- A missing checksum can be blamed on an earlier length or constant.
+- A wrong length can be misplaced in just five records of 64 bytes. Even with no list, the search can miss it past about 1 KB with two counted fields, or 150 KB with one. The correction may then rewrite right text.
+- A missing checksum can be blamed on an earlier length or constant, even a length that's sent twice. The correction then drops some of the data.
 - After text with no size, a record's mistake can be blamed on the text's terminator.
 - A mistyped line ending may be kept as text, so `OK\n` is corrected to `OK\n\r\n`.
 - A wrong or missing delimiter that doesn't end the message can be put in the wrong place, over some of the text, or be taken for a later one that's just like it. So declare CR LF as one field.
@@ -207,5 +232,8 @@ Even with its values stated, a record that lacks its last byte can be blamed on 
 A run gets slow when a field with no size is followed by another whose size varies, since that takes
 quadratic time. If the last delimiter of such a message is missing, 4 KB takes some 3 seconds.
 A bare list is such a field too. And if a field with no size comes before 10,000 records whose sizes
-vary, a long value there, or a wrong length or constant anywhere, can take many minutes. Otherwise 10,000
-records build and check within seconds.
+vary, a long value there, or a wrong length or constant anywhere, can take many minutes.
+
+Items of fixed size can be slow too. A bare list of 10,000 names before a counted list takes up to a
+minute to build or check, where `list(n)` takes under a second. So can 10,000 such items after text with
+no size, or longer, if the hex lacks its last byte. Otherwise 10,000 records build and check within seconds.
