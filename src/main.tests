@@ -7,6 +7,7 @@ const modbus: [u8] = embed "../examples/modbus.wire"
 const old_manual: [u8] = embed "../examples/old_manual.wire"
 const sensor: [u8] = embed "../examples/sensor.wire"
 const modbus_text: [u8] = embed "../examples/modbus.txt"
+const readme: [u8] = embed "../README.md"
 
 pub fn with_tool(scene: fn()) {
   scenarios.run(
@@ -36,6 +37,13 @@ test "build prints annotated examples" with scenarios {
   with_tool(() => {
     expect run_command("build modbus") == CommandResult { stdout: modbus_text.utf8_lossy() }
   })
+}
+
+test "README.md shows the example files whole, and what a build prints" {
+  for file in [modbus, modbus_text, old_manual] {
+    lines = file.utf8_lossy().lines().map(line => "    {line}".trim_end() + "\n")
+    expect readme.contains(lines.join(""))
+  }
 }
 
 test "build prints Markdown, in which a value can't break a table" with scenarios {
