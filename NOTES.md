@@ -27,6 +27,7 @@ These add to SPEC.md, README.md and REFERENCE.md.
 ### Where a field ends
 - A receiver is assumed to know where a message ends. Hex that it would split differently, as when a field holds its own delimiter, is a wrong example and not a refused file.
 - A field with no size, or a bare `list`, is read as the shortest that lets the later fields fit, with their constants in place and the computed lengths and counts right, those inside records aside. Such a length may also use fields, echoes and counters, but not a checksum. If that isn't the value that was meant, a build refuses the message, and a check can fail it.
+- If every end of such a field spoils a constant or a length, a check takes the shortest bytes or text that let the later fields take the rest of the hex. A bare list would sooner spoil a constant than a length.
 - A size or a count may use a later list only by its count or its length, and only if that's constant. A size inside a bare list can't use that list's count.
 - Unless the items are stated, a check believes a count of items that take no bytes up to 65,535 more than the hex has bytes, and reads at most 255 empty items in a row into a bare list.
 - Only the pad bytes at the very end of a field are padding, so if nothing states the value, `[41 20 00 20]` padded with `[20]` is right, and reads as `"A \x00"`.

@@ -219,7 +219,7 @@ too large for memory ends the run with 102, and a stack trace that doesn't name 
 Beyond the rules under [Checking](#checking), blame is a guess. A check searches for the likeliest way
 to split damaged hex, and tries fewer ways the longer the message is. With values unstated:
 - A wrong length can be misplaced in just five records of 64 bytes. Even with no list, the search can miss it past about 1 KB with two counted fields, or 150 KB with one. The correction may then rewrite right text.
-- A missing checksum can be blamed on an earlier length or constant, even a length that's sent twice. The correction then drops some of the data.
+- A missing checksum can be blamed on an earlier length or constant, even a length that's sent twice. The correction may then drop some of the data.
 - After text with no size, a record's mistake can be blamed on the text's terminator.
 - A mistyped line ending may be kept as text, so `OK\n` is corrected to `OK\n\r\n`.
 - A wrong or missing delimiter that doesn't end the message can be put in the wrong place, over some of the text, or be taken for a later one that's just like it. So declare CR LF as one field.
@@ -235,5 +235,6 @@ A bare list is such a field too. And if a field with no size comes before 10,000
 vary, a long value there, or a wrong length or constant anywhere, can take many minutes.
 
 Items of fixed size can be slow too. A bare list of 10,000 names before a counted list takes up to a
-minute to build or check, where `list(n)` takes under a second. So can 10,000 such items after text with
-no size, or longer, if the hex lacks its last byte. Otherwise 10,000 records build and check within seconds.
+minute to build or check, where `list(n)` takes under a second. If 10,000 such names follow text with no
+size, and the hex lacks its last byte, a check can take over a minute. Otherwise 10,000 records build
+and check within seconds.
