@@ -272,7 +272,8 @@ fn Declaration.find_named_values(self, scope: Scope) -> Frozen<NamedValues> {
   scope.named_values.get(name) else fail @place.problem("no values named {name} have been declared")
 }
 
-// One with no answer isn't refused until it's used.
+// Returns none for a formula that has no answer, too. That's only refused where its value is
+// needed.
 fn Declaration.constant(self) -> Value? {
   layouts.constant_of((try @assignment).draft, @is_open()) catch BadValue(_) { none }
 }

@@ -77,7 +77,8 @@ pub fn Field.inputs(self) -> List<Input> {
   inputs
 }
 
-// Returns the fields of a list's items, or for none, the message's own. Either kind are neighbors.
+// Returns the fields of a list's items, or the message's own if `list` is none. A layout keeps each
+// such group together.
 pub fn fields_in(list: Size?, fields: [Frozen<Field>]) -> [Frozen<Field>] {
   first = fields.find_where(field => field.list == list) else return []
   count = fields[first..].find_where(field => field.list != list) else fields.size - first
