@@ -234,7 +234,7 @@ quadratic time. If the last delimiter of such a message is missing, 4 KB takes s
 A bare list is such a field too. And if a field with no size comes before 10,000 records whose sizes
 vary, a long value there, or a wrong length or constant anywhere, can take many minutes.
 
-Items of fixed size can be slow too. A bare list of 10,000 names before a counted list takes up to a
-minute to build or check, where `list(n)` takes under a second. If 10,000 such names follow text with no
-size, and the hex lacks its last byte, a check can take over a minute. Otherwise 10,000 records build
-and check within seconds.
+Items of fixed size can be slow too. A bare list of 10,000 names before a counted list can take a
+minute or two to build or check, where `list(n)` takes under a second. If 10,000 such names follow
+text with no size, and the hex lacks its last byte, a check takes up to half a minute. Otherwise 10,000
+records build and check within seconds.
